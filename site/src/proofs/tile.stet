@@ -1,0 +1,125 @@
+part of tile
+
+// Every three corners enclose what they did before. So the area is the same, and so is the way that
+// the outline bends at each corner.
+spec fn has_same_sweeps(a: [Point], b: [Point]) -> Bool {
+  (a.size == 3 or a.size == 4)
+    and b.size == a.size
+    and exact_sweep(b[0], b[1], b[2]) == exact_sweep(a[0], a[1], a[2])
+    and if a.size == 4 {
+      exact_sweep(b[1], b[2], b[3]) == exact_sweep(a[1], a[2], a[3])
+        and exact_sweep(b[2], b[3], b[0]) == exact_sweep(a[2], a[3], a[0])
+        and exact_sweep(b[3], b[0], b[1]) == exact_sweep(a[3], a[0], a[1])
+    }
+}
+
+// A shear moves each point by `slide` for every `thickness` that it's above the held edge.
+spec data Shear { held: Edge, slide: Point, thickness: Int }
+
+spec fn runs_along_edge(shear: Shear) -> Bool {
+  shear.thickness > 0
+    and shear.slide.x * (shear.held.to.y - shear.held.from.y)
+      == shear.slide.y * (shear.held.to.x - shear.held.from.x)
+}
+
+// The shear takes p, which is on this layer, to q.
+spec fn moves(shear: Shear, p: Point, layer: Int, q: Point) -> Bool {
+  layer * shear.thickness == exact_sweep(shear.held.from, shear.held.to, p)
+    and q.x == p.x + shear.slide.x * layer
+    and q.y == p.y + shear.slide.y * layer
+}
+
+proof fn shear_keeps_shape(shear: Shear, p: [Point], layers: [Int], q: [Point]) {
+  require (p.size == 3 or p.size == 4) and layers.size == p.size and q.size == p.size
+  require runs_along_edge(shear)
+  require every i in 0..p.size { moves(shear, p[i], layers[i], q[i]) }
+  claim has_same_sweeps(p, q)
+  claim is_leaned_on(shear.held, p, q)
+
+  shear_keeps_sweep(shear, p[0], p[1], p[2], layers[0], layers[1], layers[2], q[0], q[1], q[2])
+  if p.size == 4 {
+    shear_keeps_sweep(shear, p[1], p[2], p[3], layers[1], layers[2], layers[3], q[1], q[2], q[3])
+    shear_keeps_sweep(shear, p[2], p[3], p[0], layers[2], layers[3], layers[0], q[2], q[3], q[0])
+    shear_keeps_sweep(shear, p[3], p[0], p[1], layers[3], layers[0], layers[1], q[3], q[0], q[1])
+  }
+}
+
+proof fn shear_keeps_sweep(
+  shear: Shear,
+  a: Point,
+  b: Point,
+  c: Point,
+  layer_a: Int,
+  layer_b: Int,
+  layer_c: Int,
+  new_a: Point,
+  new_b: Point,
+  new_c: Point,
+) {
+  require runs_along_edge(shear)
+  require moves(shear, a, layer_a, new_a)
+  require moves(shear, b, layer_b, new_b)
+  require moves(shear, c, layer_c, new_c)
+  claim exact_sweep(new_a, new_b, new_c) == exact_sweep(a, b, c)
+
+  spec (s, rise_b, rise_c) = (shear.slide, layer_b - layer_a, layer_c - layer_a)
+  spec across_b = s.x * (b.y - a.y) - s.y * (b.x - a.x)
+  spec across_c = s.x * (c.y - a.y) - s.y * (c.x - a.x)
+  prove exact_sweep(new_a, new_b, new_c)
+    == exact_sweep(a, b, c) + rise_b * across_c - rise_c * across_b
+
+  // The two extra terms cancel, because the slide is parallel to the held edge.
+  spec (run, drop) = (shear.held.to.x - shear.held.from.x, shear.held.to.y - shear.held.from.y)
+  spec height_b = run * (b.y - a.y) - drop * (b.x - a.x)
+  spec height_c = run * (c.y - a.y) - drop * (c.x - a.x)
+  prove height_b == rise_b * shear.thickness and height_c == rise_c * shear.thickness
+  prove height_b * across_c - height_c * across_b == (run * s.y - drop * s.x) * exact_sweep(a, b, c)
+  prove height_b * across_c == height_c * across_b
+  cancel_factor(shear.thickness, rise_b, across_c, rise_c, across_b)
+}
+
+proof fn cancel_factor(factor: Int, a: Int, b: Int, c: Int, d: Int) {
+  require factor > 0 and (a * factor) * b == (c * factor) * d
+  claim a * b == c * d
+}
+
+// A quarter turn about the pivot takes p to q.
+spec fn orbits(pivot: Point, turn: Turn, p: Point, q: Point) -> Bool {
+  match turn {
+    :right => q.x - pivot.x == pivot.y - p.y and q.y - pivot.y == p.x - pivot.x
+    :left => q.x - pivot.x == p.y - pivot.y and q.y - pivot.y == pivot.x - p.x
+  }
+}
+
+proof fn turn_keeps_shape(pivot: Point, turn: Turn, p: [Point], q: [Point]) {
+  require (p.size == 3 or p.size == 4) and q.size == p.size
+  require every i in 0..p.size { orbits(pivot, turn, p[i], q[i]) }
+  claim has_same_sweeps(p, q)
+}
+
+proof fn lean_is_undone(tile: Tile, push: Push, leaned: Tile) {
+  require tile.leaned(push) returns _ and tile.leaned(push) == leaned
+  claim if leaned.leaned(push.reversed()) returns back { back == tile }
+
+  spec held = tile.edge(push.edge)
+  prove leaned.edge(push.edge) == held
+  prove if tile.heights(held) returns before and leaned.heights(held) returns after {
+    identical(before, after)
+  }
+
+  prove if tile.layers(held) returns before and leaned.layers(held) returns after {
+    identical(before, after)
+  }
+}
+
+proof fn turn_is_undone(tile: Tile, turn: Turn, turned: Tile) {
+  require tile.turned(turn) returns _ and tile.turned(turn) == turned
+  claim if turned.turned(turn.reversed()) returns back { back == tile }
+
+  spec (p, q) = (tile.corners, turned.corners)
+  prove every i in 0..p.size { orbits(tile.pivot(), turn, p[i], q[i]) }
+  prove if turned.pivot() returns pivot { pivot == tile.pivot() } by {
+    cases p.size == 3
+    cases turn
+  }
+}
