@@ -1,0 +1,144 @@
+// The figures, each cut into the tiles that a puzzle is scrambled from.
+import json { Json }
+import ./grid { Bounds, Point, points }
+import ./tile { Tile }
+
+// Every figure is drawn inside this frame.
+pub const frame = Bounds { low: Point {}, high: Point { x: 14, y: 12 } }
+
+pub table Clay | label: Str {
+  cream        | "Cream"
+  ochre        | "Ochre"
+  red          | "Red"
+  brown        | "Brown"
+  blue         | "Blue"
+  green        | "Green"
+}
+
+pub data Part { clay: Clay, tile: Tile }
+
+// `sky` is the color behind the figure once it's finished.
+pub table Figure | title: Str   | sky: Literal {
+  ram            | "Ram’s head" | "#2f6f73"
+  boat           | "Sailboat"   | "#3a6ea5"
+  tulip          | "Tulip"      | "#5b4a86"
+  fish           | "Fish"       | "#1f6673"
+  swallow        | "Swallow"    | "#8a4b5c"
+  swan           | "Swan"       | "#2d5a4c"
+  rooster        | "Rooster"    | "#4a4f8c"
+  fox            | "Fox"        | "#3f6b45"
+  cat            | "Cat"        | "#34507f"
+}
+
+pub Figure is Json
+
+pub fn Figure.tiles(self) -> List<Tile> { @parts().map(part => part.tile) }
+
+// The figure that comes after this one, going round to the first again.
+pub fn Figure.next(self) -> Figure { Figure.all[(Int(self) + 1) % Figure.all.size] }
+
+pub fn Figure.parts(self) -> List<Part> {
+  match self {
+    :ram => with_mirror_image([
+      cut(:cream, [(2, 0), (5, 0), (7, 2), (4, 2)]),
+      cut(:ochre, [(2, 0), (4, 2), (0, 2)]),
+      cut(:cream, [(0, 2), (2, 2), (2, 9), (0, 6)]),
+      cut(:ochre, [(2, 7), (4, 6), (2, 9)]),
+      cut(:red, [(4, 2), (7, 2), (7, 11), (6, 11)]),
+    ])
+    :boat => [
+      cut(:blue, [(7, 0), (10, 0), (7, 2)]),
+      cut(:cream, [(7, 1), (7, 9), (2, 7)]),
+      cut(:ochre, [(7, 3), (12, 9), (7, 8)]),
+      cut(:red, [(1, 9), (7, 9), (9, 12), (3, 12)]),
+      cut(:brown, [(7, 9), (13, 9), (9, 12)]),
+    ]
+    :tulip => [
+      cut(:red, [(4, 1), (7, 4), (7, 8), (4, 5)]),
+      cut(:red, [(10, 1), (10, 5), (7, 8), (7, 4)]),
+      cut(:ochre, [(7, 0), (9, 2), (7, 4), (5, 2)]),
+      cut(:green, [(7, 12), (1, 7), (7, 9)]),
+      cut(:green, [(7, 12), (7, 8), (13, 6)]),
+    ]
+    :fish => [
+      cut(:blue, [(0, 6), (4, 3), (9, 3), (5, 6)]),
+      cut(:cream, [(0, 6), (5, 6), (9, 9), (4, 9)]),
+      cut(:ochre, [(5, 6), (9, 3), (11, 6)]),
+      cut(:ochre, [(5, 6), (11, 6), (9, 9)]),
+      cut(:red, [(11, 6), (14, 2), (13, 6)]),
+      cut(:red, [(11, 6), (13, 6), (14, 10)]),
+      cut(:red, [(5, 3), (10, 0), (8, 3)]),
+      cut(:red, [(5, 9), (7, 9), (9, 11)]),
+    ]
+    :swallow => [
+      cut(:blue, [(0, 0), (7, 3), (3, 3)]),
+      cut(:blue, [(3, 3), (7, 3), (10, 6), (6, 6)]),
+      cut(:ochre, [(7, 3), (10, 0), (10, 6)]),
+      cut(:cream, [(6, 6), (12, 6), (9, 9), (3, 9)]),
+      cut(:red, [(12, 4), (14, 4), (12, 6), (10, 6)]),
+      cut(:blue, [(5, 7), (3, 9), (0, 8)]),
+      cut(:blue, [(3, 9), (6, 9), (0, 12)]),
+    ]
+    :swan => [
+      cut(:red, [(0, 3), (3, 1), (2, 3)]),
+      cut(:cream, [(3, 1), (5, 1), (6, 3), (2, 3)]),
+      cut(:cream, [(4, 3), (6, 3), (3, 8), (1, 8)]),
+      cut(:cream, [(1, 8), (7, 8), (9, 11), (3, 11)]),
+      cut(:blue, [(4, 8), (11, 3), (9, 8)]),
+      cut(:ochre, [(7, 8), (12, 8), (9, 11)]),
+      cut(:ochre, [(9, 8), (14, 4), (12, 8)]),
+    ]
+    :rooster => [
+      cut(:red, [(2, 2), (5, 0), (4, 2)]),
+      cut(:ochre, [(0, 4), (2, 2), (2, 4)]),
+      cut(:cream, [(2, 2), (4, 2), (6, 6), (2, 6)]),
+      cut(:red, [(2, 6), (7, 6), (10, 9), (5, 9)]),
+      cut(:green, [(7, 6), (11, 0), (9, 8)]),
+      cut(:blue, [(9, 8), (14, 2), (12, 7), (10, 9)]),
+      cut(:ochre, [(6, 9), (9, 9), (6, 12)]),
+    ]
+    :fox => with_mirror_image([
+      cut(:brown, [(2, 0), (6, 4), (3, 4)]),
+      cut(:red, [(3, 4), (7, 4), (4, 7), (0, 7)]),
+      cut(:cream, [(0, 7), (4, 7), (7, 12)]),
+      cut(:ochre, [(7, 4), (7, 12), (4, 7)]),
+    ])
+    :cat => [
+      cut(:brown, [(1, 0), (4, 2), (2, 2)]),
+      cut(:brown, [(7, 0), (6, 2), (4, 2)]),
+      cut(:ochre, [(2, 2), (6, 2), (7, 4), (1, 4)]),
+      cut(:cream, [(1, 4), (7, 4), (4, 6)]),
+      cut(:red, [(4, 6), (7, 4), (10, 10), (7, 12)]),
+      cut(:cream, [(4, 6), (7, 12), (3, 12)]),
+      cut(:ochre, [(7, 12), (10, 10), (11, 12)]),
+      cut(:brown, [(11, 12), (10, 10), (14, 4)]),
+    ]
+  }
+}
+
+// The eyes and other lines that are painted on a figure, as an SVG path.
+pub table markings(figure: Figure) -> Str {
+  :ram     => "M5.1 4.6q.6 0 1 .6M8.9 4.6q-.6 0 -1 .6M6.3 9.3l.7 .7l.7 -.7M7 10v.6"
+  :boat    => "M4.6 10.4h.01M6 10.4h.01M7.4 10.4h.01M7 .1V9"
+  :tulip   => "M7 8V11.8M6.2 1.8h.01M7 1.3h.01M7.8 1.8h.01"
+  :fish    => "M2.9 5.1h.01M.9 6.3q.8 .5 1.6 .2"
+  :swallow => "M12.1 4.8h.01"
+  :swan    => "M3.7 1.9h.01"
+  :rooster => "M3 3.1h.01"
+  :fox     => "M4.9 6.9q.8 0 1.2 .8M9.1 6.9q-.8 0 -1.2 .8M6.7 11.1h.6l-.3 .4z"
+  :cat     => "M2.5 3.1q.4 .4 .8 0M4.7 3.1q.4 .4 .8 0M3.8 4.1h.4l-.2 .2zM4 4.3q0 .6 -.6 .5M4 4.3q0 .6 .6 .5"
+}
+
+fn cut(clay: Clay, corners: [(Int, Int)]) -> Part { part_of(clay, points(corners)) }
+
+fn part_of(clay: Clay, take corners: List<Point>) -> Part {
+  Part { clay, tile: Tile.of(corners) else panic("a part of a figure isn't a tile") }
+}
+
+fn with_mirror_image(parts: [Part]) -> List<Part> { parts + parts.map(mirrored) }
+
+// A mirror makes the corners go the other way round, so they're reversed too.
+fn mirrored(part: Part) -> Part {
+  corners = part.tile.corners.map(corner => Point { x: frame.high.x - corner.x, y: corner.y })
+  part_of(part.clay, corners.reversed())
+}
