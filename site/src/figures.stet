@@ -48,7 +48,7 @@ pub fn Figure.parts(self) -> List<Part> {
     ])
     :boat => [
       cut(:blue, [(7, 0), (10, 0), (7, 2)]),
-      cut(:cream, [(7, 1), (7, 9), (2, 7)]),
+      cut(:cream, [(7, 2), (7, 9), (3, 7)]),
       cut(:ochre, [(7, 3), (12, 9), (7, 8)]),
       cut(:red, [(1, 9), (7, 9), (9, 12), (3, 12)]),
       cut(:brown, [(7, 9), (13, 9), (9, 12)]),
@@ -92,9 +92,9 @@ pub fn Figure.parts(self) -> List<Part> {
       cut(:red, [(2, 2), (5, 0), (4, 2)]),
       cut(:ochre, [(0, 4), (2, 2), (2, 4)]),
       cut(:cream, [(2, 2), (4, 2), (6, 6), (2, 6)]),
-      cut(:red, [(2, 6), (7, 6), (10, 9), (5, 9)]),
-      cut(:green, [(7, 6), (11, 0), (9, 8)]),
-      cut(:blue, [(9, 8), (14, 2), (12, 7), (10, 9)]),
+      cut(:red, [(2, 6), (8, 6), (11, 9), (5, 9)]),
+      cut(:green, [(6, 6), (11, 0), (8, 6)]),
+      cut(:blue, [(8, 6), (14, 2), (10, 8)]),
       cut(:ochre, [(6, 9), (9, 9), (6, 12)]),
     ]
     :fox => with_mirror_image([
@@ -108,10 +108,10 @@ pub fn Figure.parts(self) -> List<Part> {
       cut(:brown, [(7, 0), (6, 2), (4, 2)]),
       cut(:ochre, [(2, 2), (6, 2), (7, 4), (1, 4)]),
       cut(:cream, [(1, 4), (7, 4), (4, 6)]),
-      cut(:red, [(4, 6), (7, 4), (10, 10), (7, 12)]),
-      cut(:cream, [(4, 6), (7, 12), (3, 12)]),
-      cut(:ochre, [(7, 12), (10, 10), (11, 12)]),
-      cut(:brown, [(11, 12), (10, 10), (14, 4)]),
+      cut(:ochre, [(4, 6), (7, 4), (7, 10), (4, 12)]),
+      cut(:red, [(7, 4), (10, 8), (10, 12), (7, 8)]),
+      cut(:brown, [(7, 8), (10, 12), (7, 12)]),
+      cut(:brown, [(10, 12), (10, 10), (14, 4)]),
     ]
   }
 }

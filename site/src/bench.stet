@@ -1,0 +1,111 @@
+// The potter's bench. The figure is always in the same place, and the tiles wait on shelves, which
+// are beside it on a wide screen and below it on a tall one.
+import ./grid { Bounds, Point }
+import ./tile { Tile }
+
+pub type Bench = wide | tall
+
+pub fn Bench.bounds(self) -> Bounds {
+  match self {
+    :wide => between(-10, -2, 24, 14)
+    :tall => between(-2, -1, 16, 26)
+  }
+}
+
+fn Bench.shelves(self) -> List<Bounds> {
+  match self {
+    :wide => [between(-9, -2, -1, 14), between(15, -2, 23, 14)]
+    :tall => [between(-2, 13, 16, 26)]
+  }
+}
+
+fn between(left: Int, top: Int, right: Int, bottom: Int) -> Bounds {
+  Bounds { low: Point { x: left, y: top }, high: Point { x: right, y: bottom } }
+}
+
+// The shortest slide that brings a tile wholly onto the bench.
+pub fn Bench.way_back_on(self, tile: Tile) -> Point {
+  (room, box) = (@bounds(), tile.bounds())
+  Point {
+    x: max(room.low.x - box.low.x, 0) + min(room.high.x - box.high.x, 0),
+    y: max(room.low.y - box.low.y, 0) + min(room.high.y - box.high.y, 0),
+  }
+}
+
+// The slide that takes each tile to a place of its own on the shelves. They're spread out if
+// there's room, and otherwise packed tight.
+pub fn Bench.shelve(self, tiles: [Tile]) -> List<Point> {
+  boxes = tiles.map(tile => tile.bounds())
+  var places = @arrange(boxes, :spread)
+  if is_piled(places) { places = @arrange(boxes, :tight) }
+  List.filled_by(tiles.size, index => places[index].low.minus(boxes[index].low))
+}
+
+type Packing = spread | tight
+
+// The tallest choose first, since they have the fewest places to go.
+fn Bench.arrange(self, boxes: [Bounds], packing: Packing) -> List<Bounds> {
+  var places = boxes.list(), taken = List<Bounds>()
+  for index in boxes.sorted_indexes((a, b) => (a.height(), a.width()) > (b.height(), b.width())) {
+    wish = @even_spot(index, boxes.size)
+    choices = @shelves().flat_map(shelf => places_on(shelf, boxes[index]))
+    best = choices.min_by(place => {
+      piled = taken.sum(other => shared_area(place, other))
+      match packing {
+        :spread => (piled, taken.count(other => touch(place, other)), distance(place, wish))
+        :tight => (piled, place.low.y, place.low.x)
+      }
+    })
+
+    places[index] = best else panic("a tile is too large for any shelf")
+    taken.push(places[index])
+  }
+
+  places
+}
+
+// Where a tile's middle would be if the tiles were all one size, and evenly spread.
+fn Bench.even_spot(self, index: Int, count: Int) -> Point {
+  match self {
+    :wide => {
+      (side, row) = (index % 2, index / 2)
+      rows = (count + 1 - side) / 2
+      zigzag = if rows > 3 { row % 2 * 4 - 2 } else { 0 }
+      Point { x: if side == 0 { -5 + zigzag } else { 19 - zigzag }, y: -1 + (14 * row + 7) / rows }
+    }
+    :tall => {
+      columns = (count + 1) / 2
+      Point { x: -1 + (16 * (index / 2) + 8) / columns, y: 16 + index % 2 * 7 }
+    }
+  }
+}
+
+fn places_on(shelf: Bounds, box: Bounds) -> List<Bounds> {
+  var places = List<Bounds>()
+  for y in shelf.low.y..=shelf.high.y - box.height() {
+    for x in shelf.low.x..=shelf.high.x - box.width() {
+      places.push(between(x, y, x + box.width(), y + box.height()))
+    }
+  }
+
+  places
+}
+
+fn is_piled(places: [Bounds]) -> Bool {
+  places.size.any_below(i => places[..i].any(other => shared_area(places[i], other) > 0))
+}
+
+fn shared_area(a: Bounds, b: Bounds) -> Int {
+  width = min(a.high.x, b.high.x) - max(a.low.x, b.low.x)
+  height = min(a.high.y, b.high.y) - max(a.low.y, b.low.y)
+  max(width, 0) * max(height, 0)
+}
+
+fn touch(a: Bounds, b: Bounds) -> Bool {
+  a.low.x <= b.high.x and b.low.x <= a.high.x and a.low.y <= b.high.y and b.low.y <= a.high.y
+}
+
+fn distance(place: Bounds, spot: Point) -> Int {
+  gap = place.low.plus(place.high).minus(spot.times(2))
+  gap.dot(gap)
+}

@@ -1,0 +1,59 @@
+// One tile's journey away from its place in the figure, with the way back.
+import random { Rng }
+import ./shapes
+import ./tile { Move, Step, Tile, exact_area }
+
+pub type Scramble {
+  pub readonly home: Tile,
+  pub readonly tile: Tile,
+  pub readonly way_back: List<Step>,
+}
+  claim exact_area(@tile) == exact_area(@home)
+  // The way back starts from the tile as it lies, and ends at its home.
+  claim @tile == if @way_back.is_empty() { @home } else { @way_back[0].from }
+  claim every i in 0..@way_back.size {
+    @way_back[i].to == if i + 1 == @way_back.size { @home } else { @way_back[i + 1].from }
+  }
+
+pub fn Scramble.new(home: Tile) -> Scramble { Scramble { home, tile: home, way_back: [] } }
+
+pub fn Scramble.push_count(self) -> Int { @way_back.count(step => step.move is :lean(_)) }
+
+pub fn Scramble.make(edit self, move: Move) {
+  step = @tile.step_back_from(move) else return
+  @tile = step.from
+  @way_back.insert(0, step)
+}
+
+// Leans the tile toward a plain shape, so that the player has to lean it into a slanted one. Any
+// shape will do that's within `slack` percent of the plainest. A tile that has no tidy shape so
+// many pushes away gets fewer.
+pub fn Scramble.push_at_random(edit self, edit rng: Rng, depth: Int, slack: Int) {
+  if depth <= 0 { return }
+  choices = shapes.exactly_away(@tile, depth).filter(route => suits_shelf(route.tile))
+  plainest = choices.map(route => shapes.slant(route.tile)).min()
+    else return @push_at_random(edit rng, depth - 1, slack)
+
+  plain = choices.filter(route => 100 * shapes.slant(route.tile) <= (100 + slack) * plainest)
+  for push in plain[rng.below(plain.size)].pushes { @make(:lean(push)) }
+}
+
+// A long or straggling tile would take up the room of two.
+fn suits_shelf(tile: Tile) -> Bool {
+  box = tile.bounds()
+  max(box.width(), box.height()) <= 9
+    and min(box.width(), box.height()) <= 6
+    and box.width() * box.height() <= min(tile.half_squares() * 5 / 4 + 2, 30)
+}
+
+// A long tile is left standing upright, since that's how it fits on a shelf.
+pub fn Scramble.turn_at_random(edit self, edit rng: Rng) {
+  var quarters = rng.below(4)
+  box = @tile.bounds()
+  if (if quarters % 2 == 0 { box.width() } else { box.height() }) > 6 {
+    quarters = (quarters + 1) % 4
+  }
+
+  if quarters == 3 { return @make(:turn(:left)) }
+  for _ in 0..quarters { @make(:turn(:right)) }
+}
