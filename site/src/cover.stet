@@ -49,6 +49,8 @@ pub spec fn depth(tiles: [Tile], spot: Spot) -> Int { tiles.count(tile => is_ins
 
 // A figure is given as one way to cut it into tiles, but any other way fills it too.
 pub fn fills(tiles: [Tile], figure: [Tile]) -> Bool {
+  claim if tiles == figure { result }
+
   // A gap would be a spot with less clay than the figure has, and an overlap one with more.
   claim if result {
     every spot: Spot {

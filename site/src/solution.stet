@@ -1,0 +1,56 @@
+// Solves a puzzle by playing its scramble backward, under the same rules as a player.
+import ./game { Game, spent }
+import ./puzzle { Puzzle }
+import ./tile { Move }
+
+// A move of the solution, and the game once it has been made.
+pub data Frame { index: Int, move: Move, game: Game }
+
+pub data Solution { frames: List<Frame>, end: Game }
+
+pub fn solve(puzzle: Puzzle) -> Solution {
+  // No move is refused, for want of a push or otherwise, so every tile gets home.
+  claim result.end.pieces.size == puzzle.scrambles.size
+  claim every i, scramble in puzzle.scrambles { result.end.pieces[i].tile == scramble.home }
+
+  var game = Game(puzzle), frames = List<Frame>()
+  for index in 0..puzzle.scrambles.size {
+    invariant identical(game.puzzle, puzzle)
+    invariant every i, scramble in puzzle.scrambles {
+      game.pieces[i].tile == if i < index { scramble.home } else { scramble.tile }
+    }
+
+    invariant spent(game.pieces) <= puzzle.scrambles[..index].sum(scramble => scramble.push_count())
+
+    bring_home(edit game, index, edit frames)
+  }
+
+  Solution { frames, end: game }
+}
+
+fn bring_home(edit game: Game, index: Int, edit frames: List<Frame>) {
+  require 0 <= index < game.pieces.size
+  spec scramble = old game.puzzle.scrambles[index]
+  proved require game.pieces[index].tile == game.puzzle.scrambles[index].tile
+  proved require spent(game.pieces) + game.puzzle.scrambles[index].push_count()
+    <= game.puzzle.allowance
+  claim identical(game.puzzle, old game.puzzle)
+  claim game.pieces[index].tile == scramble.home
+  claim every i, piece in old game.pieces { i == index or game.pieces[i].tile == piece.tile }
+  claim spent(game.pieces) <= spent(old game.pieces) + scramble.push_count()
+
+  way_back = copy game.puzzle.scrambles[index].way_back
+  for done, step in way_back {
+    invariant identical(game.puzzle, old game.puzzle)
+    invariant game.pieces[index].tile
+      == if done == way_back.size { scramble.home } else { way_back[done].from }
+    invariant every i, piece in old game.pieces { i == index or game.pieces[i].tile == piece.tile }
+    invariant spent(game.pieces)
+      <= spent(old game.pieces) + way_back[..done].count(it => it.move is :lean(_))
+
+    prove way_back.count(it => it.move is :lean(_))
+      >= way_back[..done + 1].count(it => it.move is :lean(_))
+    game.play(index, step.move)
+    frames.push(Frame { index, move: step.move, game })
+  }
+}
