@@ -85,6 +85,12 @@ pub fn outline(tiles: [Tile]) -> List<Edge> {
   steps.filter(step => not steps.has(step.reversed()))
 }
 
+// The steps along which two tiles meet, each given once.
+pub fn seams(tiles: [Tile]) -> List<Edge> {
+  steps = walk_round(tiles)
+  steps.filter(step => step.from < step.to and steps.has(step.reversed()))
+}
+
 fn walk_round(tiles: [Tile]) -> List<Edge> {
   claim every spot: Spot { crossings(result, spot) == windings(tiles, spot) }
 

@@ -1,4 +1,4 @@
-import ./grid { Point }
+import ./grid { Point, points }
 import ./tile { Tile, tile_at }
 
 const whole = [tile_at([(0, 0), (4, 0), (4, 2), (0, 2)])]
@@ -35,4 +35,5 @@ test "an outline leaves out the seams" {
   steps = outline([left, right])
   expect steps.size == 12
   expect steps.sorted() == outline(whole).sorted()
+  expect seams([left, right]).map(step => step.from) == points([(2, 0), (2, 1)])
 }
