@@ -41,9 +41,9 @@ pub fn Figure.parts(self) -> List<Part> {
   match self {
     :ram => with_mirror_image([
       cut(:cream, [(2, 0), (5, 0), (7, 2), (4, 2)]),
-      cut(:ochre, [(2, 0), (4, 2), (0, 2)]),
-      cut(:cream, [(0, 2), (2, 2), (2, 9), (0, 6)]),
-      cut(:ochre, [(2, 7), (4, 6), (2, 9)]),
+      cut(:ochre, [(2, 0), (4, 2), (2, 4), (0, 2)]),
+      cut(:cream, [(0, 2), (2, 4), (2, 9), (0, 7)]),
+      cut(:ochre, [(2, 7), (4, 5), (2, 9)]),
       cut(:red, [(4, 2), (7, 2), (7, 11), (6, 11)]),
     ])
     :boat => [

@@ -32,9 +32,10 @@ pub type Puzzle {
 // The bench only decides where the tiles lie, and not their shapes.
 pub fn Puzzle.deal(recipe: Recipe, bench: Bench) -> Puzzle {
   var rng = random.new(recipe.seed)
-  var scrambles = recipe.figure.tiles().map(home => Scramble(home))
+  homes = recipe.figure.tiles()
+  var scrambles = homes.map(home => Scramble(home))
   for edit scramble in scrambles {
-    scramble.push_at_random(edit rng, recipe.level.depth, recipe.level.slack)
+    scramble.push_at_random(edit rng, homes, recipe.level.depth, recipe.level.slack)
     scramble.turn_at_random(edit rng)
   }
 

@@ -23,7 +23,8 @@ test "the tiles are dealt onto the bench, clear of the figure and of each other"
 test "every tile needs a push, and the allowance has the level's spare ones on top" {
   recipe = Recipe { figure: each(Figure.all), level: each(Level.apprentice, :potter), seed: 5 }
   puzzle = Puzzle.deal(recipe, :wide)
-  expect puzzle.scrambles.all(it => shapes.shape(it.tile) != shapes.shape(it.home))
+  finished = puzzle.homes().map(shapes.shape)
+  expect not dealt_tiles(puzzle).any(tile => finished.has(shapes.shape(tile)))
   expect puzzle.allowance == puzzle.scrambles.size + if recipe.level == :potter { 2 } else { 3 }
 }
 

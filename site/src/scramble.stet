@@ -27,12 +27,17 @@ pub fn Scramble.make(edit self, move: Move) {
 
 // Leans the tile toward a plain shape, so that the player has to lean it into a slanted one. Any
 // shape will do that's within `slack` percent of the plainest. A tile that has no tidy shape so
-// many pushes away gets fewer.
-pub fn Scramble.push_at_random(edit self, edit rng: Rng, depth: Int, slack: Int) {
+// many pushes away gets fewer. It never ends up shaped like any part of the figure, as it would if
+// it were pushed into its own mirror image.
+pub fn Scramble.push_at_random(edit self, edit rng: Rng, figure: [Tile], depth: Int, slack: Int) {
   if depth <= 0 { return }
-  choices = shapes.exactly_away(@tile, depth).filter(route => suits_shelf(route.tile))
+  finished = figure.map(shapes.shape)
+  choices = shapes.exactly_away(@tile, depth).filter(route => {
+    suits_shelf(route.tile) and not finished.has(shapes.shape(route.tile))
+  })
+
   plainest = choices.map(route => shapes.slant(route.tile)).min()
-    else return @push_at_random(edit rng, depth - 1, slack)
+    else return @push_at_random(edit rng, figure, depth - 1, slack)
 
   plain = choices.filter(route => 100 * shapes.slant(route.tile) <= (100 + slack) * plainest)
   for push in plain[rng.below(plain.size)].pushes { @make(:lean(push)) }
