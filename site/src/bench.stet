@@ -8,14 +8,14 @@ pub type Bench = wide | tall
 pub fn Bench.bounds(self) -> Bounds {
   match self {
     :wide => between(-10, -2, 24, 14)
-    :tall => between(-2, -1, 16, 26)
+    :tall => between(-2, -1, 16, 27)
   }
 }
 
 fn Bench.shelves(self) -> List<Bounds> {
   match self {
     :wide => [between(-9, -2, -1, 14), between(15, -2, 23, 14)]
-    :tall => [between(-2, 13, 16, 26)]
+    :tall => [between(-2, 13, 16, 27)]
   }
 }
 
@@ -33,15 +33,20 @@ pub fn Bench.way_back_on(self, tile: Tile) -> Point {
 }
 
 // The slide that takes each tile to a place of its own on the shelves. They're spread out if
-// there's room, and otherwise packed tight.
+// there's room, and otherwise packed more and more tightly.
 pub fn Bench.shelve(self, tiles: [Tile]) -> List<Point> {
   boxes = tiles.map(tile => tile.bounds())
-  var places = @arrange(boxes, :spread)
-  if is_piled(places) { places = @arrange(boxes, :tight) }
-  List.filled_by(tiles.size, index => places[index].low.minus(boxes[index].low))
+  var best = @arrange(boxes, :spread)
+  for packing in [Packing.close, :tight] {
+    if total_crowding(best) == (0, 0) { break }
+    places = @arrange(boxes, packing)
+    if total_crowding(places) < total_crowding(best) { best = places }
+  }
+
+  List.filled_by(tiles.size, index => best[index].low.minus(boxes[index].low))
 }
 
-type Packing = spread | tight
+type Packing = spread | close | tight
 
 // The tallest choose first, since they have the fewest places to go.
 fn Bench.arrange(self, boxes: [Bounds], packing: Packing) -> List<Bounds> {
@@ -50,10 +55,12 @@ fn Bench.arrange(self, boxes: [Bounds], packing: Packing) -> List<Bounds> {
     wish = @even_spot(index, boxes.size)
     choices = @shelves().flat_map(shelf => places_on(shelf, boxes[index]))
     best = choices.min_by(place => {
-      piled = taken.sum(other => shared_area(place, other))
+      (piled, touching) = crowding(place, taken)
+      reading_order = 100 * place.low.y + place.low.x
       match packing {
-        :spread => (piled, taken.count(other => touch(place, other)), distance(place, wish))
-        :tight => (piled, place.low.y, place.low.x)
+        :spread => (piled, touching, distance(place, wish))
+        :close => (piled, touching, reading_order)
+        :tight => (piled, 0, reading_order)
       }
     })
 
@@ -91,8 +98,14 @@ fn places_on(shelf: Bounds, box: Bounds) -> List<Bounds> {
   places
 }
 
-fn is_piled(places: [Bounds]) -> Bool {
-  places.size.any_below(i => places[..i].any(other => shared_area(places[i], other) > 0))
+// How much of the others a place covers, and how many of them it touches.
+fn crowding(place: Bounds, others: [Bounds]) -> (Int, Int) {
+  (others.sum(other => shared_area(place, other)), others.count(other => touch(place, other)))
+}
+
+fn total_crowding(places: [Bounds]) -> (Int, Int) {
+  each_place = List.filled_by(places.size, i => crowding(places[i], places[..i]))
+  (each_place.sum(it => it.0), each_place.sum(it => it.1))
 }
 
 fn shared_area(a: Bounds, b: Bounds) -> Int {

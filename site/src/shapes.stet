@@ -52,8 +52,8 @@ fn extended(route: Route) -> List<Route> {
 // This is least for squares and blunt triangles that sit straight on the grid.
 pub fn slant(tile: Tile) -> Int {
   box = tile.bounds()
-  2 * box.width() * box.height() + tile.edges().sum(edge => {
+  3 * box.width() * box.height() + tile.edges().sum(edge => {
     way = edge.to.minus(edge.from)
-    way.dot(way)
+    way.dot(way) + if way.x == 0 or way.y == 0 { 0 } else { 6 }
   })
 }
