@@ -1,35 +1,62 @@
 // The bench, with the figure and the tiles on it.
+import ./bench { Bench }
 import ./clay
 import ./cover
 import ./drawing
 import ./figures { Figure }
-import ./bench { Bench }
+import ./game { Game }
+import ./hand
 import ./studio
 
 const margin = 0.6
 
 pub view Board() {
   live puzzle = studio.game.puzzle
-  live parts = @puzzle.recipe.figure.parts()
+  live bounds = @puzzle.bench.bounds()
+
+  // The drawing keeps its proportions, so it's scaled by whichever way it fits more tightly.
+  fn squares_per_pixel(event: PointerEvent) -> F64 {
+    max(
+      (F64(@bounds.width()) + 2.0 * margin) / event.width,
+      (F64(@bounds.height()) + 2.0 * margin) / event.height,
+    )
+  }
 
   <svg
     id="board"
-    viewBox={drawing.view_box(@puzzle.bench.bounds(), margin)}
+    class.dragging={hand.is_dragging}
+    viewBox={drawing.view_box(@bounds, margin)}
     role="group"
     aria-label="The bench"
+    on.pointerdown={if event.target_is_self { hand.press_bench(event) }}
+    on.pointermove={hand.follow(event, squares_per_pixel(event))}
+    on.pointerup={hand.release(event)}
+    on.pointercancel={hand.cancel_drag()}
   >
     <Mold figure={@puzzle.recipe.figure} shows_seams={@puzzle.recipe.level.shows_seams}/>
     <Grid bench={@puzzle.bench}/>
-    for index, piece in studio.game.pieces key index {
-      <g id="tile-{index}" class="tile">
-        <clay.Slab
-          clay={@parts[index].clay}
-          dealt={@puzzle.scrambles[index].tile}
-          corners={drawing.corners_of(piece.tile)}
-        />
-      </g>
-    }
+    <Tiles game={hand.preview}/>
   </svg>
+}
+
+view Tiles(game: Game) {
+  live parts = game.puzzle.recipe.figure.parts()
+
+  for index in hand.pile {
+    <g
+      id="tile-{index}"
+      class="tile"
+      class.selected={hand.selected == index}
+      on.pointerdown={hand.press_tile(index, event)}
+    >
+      <clay.GlidingSlab
+        clay={@parts[index].clay}
+        dealt={game.puzzle.scrambles[index].tile}
+        piece={game.pieces[index]}
+        time={170ms}
+      />
+    </g>
+  }
 }
 
 // The hollow that the tiles have to fill.

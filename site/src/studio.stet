@@ -1,5 +1,26 @@
-// The game that's on the bench.
+// The game that's on the bench, and its history.
+import extra/undo
 import ./game { Game }
 import ./puzzle { Puzzle, Recipe }
+import ./tile { Move }
 
-pub var game = Game(Puzzle.deal(Recipe { figure: :ram, level: :apprentice, seed: 0 }, :wide))
+pub var game = Game(Puzzle.deal(Recipe { figure: :ram, level: :apprentice, seed: 2 }, :wide))
+var history = undo.History<Game>.new(max_steps: 200)
+
+pub live can_undo = @history.can_undo()
+pub live can_redo = @history.can_redo()
+
+pub fn play(index: Int, move: Move) {
+  var next = @game
+  if not next.play(index, move) { return }
+  next.keep_on_bench(index)
+  advance_to(next)
+}
+
+pub fn undo_move() { @history.undo(edit @game) }
+pub fn redo_move() { @history.redo(edit @game) }
+
+fn advance_to(take next: Game) {
+  if next == @game { return }
+  @history.record(replace(edit @game, next))
+}

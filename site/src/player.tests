@@ -1,0 +1,43 @@
+// Helpers for page tests, which use the page as a player does and read back what it draws.
+import test_tabs { BrowserTab, css, open_blank_tab }
+
+// Without motion, each tile is drawn in its place as soon as it has been moved.
+pub fn open_studio(width: Int = 1280, height: Int = 800) -> BrowserTab {
+  tab = open_blank_tab()
+  tab.set_reduced_motion(true)
+  tab.resize(width, height)
+  tab.visit("/")
+  tab
+}
+
+// A tile's corners as they're drawn, such as "M0,0 2,0 2,2Z".
+pub fn drawn(tab: BrowserTab, index: Int) -> Text {
+  tab.attribute(css("#tile-{index} .body"), "d") else panic("the tile isn't drawn")
+}
+
+pub fn numbers_in(text: Str) -> List<F64> {
+  spaced = text.replace("M", " ").replace("Z", " ").replace(",", " ")
+  spaced.words().list().map(word => word.to_float() else panic("{word} isn't a number"))
+}
+
+pub fn point_to(tab: BrowserTab, x: F64, y: F64) { tab.point_at(css("#board"), x, y) }
+
+pub fn middle_of(tab: BrowserTab, index: Int) -> (F64, F64) {
+  corners = numbers_in(drawn(tab, index)).chunks(2).list()
+  (corners.sum(it => it[0]) / F64(corners.size), corners.sum(it => it[1]) / F64(corners.size))
+}
+
+// Presses the middle of a tile, and moves by some grid squares without letting go.
+pub fn pull(tab: BrowserTab, index: Int, right: F64, down: F64) {
+  (x, y) = middle_of(tab, index)
+  point_to(tab, x, y)
+  tab.pointer_down()
+  point_to(tab, x + right, y + down)
+}
+
+pub fn drag(tab: BrowserTab, index: Int, right: F64, down: F64) {
+  pull(tab, index, right, down)
+  tab.pointer_up()
+}
+
+pub fn tap(tab: BrowserTab, index: Int) { drag(tab, index, 0.0, 0.0) }
