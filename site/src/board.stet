@@ -6,9 +6,10 @@ import ./drawing
 import ./figures { Figure }
 import ./game { Game }
 import ./hand
+import ./handles
 import ./studio
 
-const margin = 0.6
+const margin = 0.9
 
 pub view Board() {
   live puzzle = studio.game.puzzle
@@ -36,6 +37,7 @@ pub view Board() {
     <Mold figure={@puzzle.recipe.figure} shows_seams={@puzzle.recipe.level.shows_seams}/>
     <Grid bench={@puzzle.bench}/>
     <Tiles game={hand.preview}/>
+    if hand.selected is some(index) { <handles.Handles index={index}/> }
   </svg>
 }
 

@@ -6,6 +6,7 @@
 .clay-green { --clay: #7c9d5c; --slip: #a4bd7d }
 
 .body { fill: var(--clay); stroke: #24150c99; stroke-width: 0.035; stroke-linejoin: round }
+.grain, .lit, .shaded { pointer-events: none }
 .stripe { fill: var(--slip) }
 .comb { fill: none; stroke: #3a1d0c; stroke-width: 0.045; opacity: 0.26 }
 .lit { fill: #fff8e8 }

@@ -31,11 +31,13 @@ pub fn view_box(bounds: Bounds, margin: F64) -> Text {
   "{pair(at(bounds.low) - margin)} {pair(size)}"
 }
 
-// A path of dots, if it's stroked with round caps.
+// A line of no length is a dot, if it's stroked with round caps.
+pub fn dot(spot: Vec) -> Text { "M{pair(spot)}h0" }
+
 pub fn grid_dots(bounds: Bounds) -> Text {
   var path = ""
   for y in bounds.low.y..=bounds.high.y {
-    for x in bounds.low.x..=bounds.high.x { path.add("M{x},{y}h0") }
+    for x in bounds.low.x..=bounds.high.x { path.add(dot(at(Point { x, y }))) }
   }
 
   path

@@ -10,11 +10,15 @@ import ./tile { Move }
 const tap_radius = 5.0
 
 // What a press does if it turns out to be a tap.
-type Tap = nothing | turn
+type Tap = nothing | turn | let_go
 
 data Drag { pointer: Int, start: Vec, tap: Tap, move: Move? = none }
 
 pub var selected: Int? = none
+
+// The edge of the selected tile that's being held still. While there's one, a drag leans the tile.
+pub var held: Int? = none
+
 var drag: Drag? = none
 
 // The tiles that have been picked up, the latest last.
@@ -44,19 +48,43 @@ pub fn select(index: Int) {
 }
 
 pub fn put_down() {
-  cancel_drag()
+  let_go()
   @selected = none
+}
+
+pub fn hold(edge: Int) {
+  cancel_drag()
+  @held = edge
+}
+
+pub fn let_go() {
+  cancel_drag()
+  @held = none
 }
 
 pub fn press_tile(index: Int, event: PointerEvent) {
   if not can_press(event) { return }
-  tap: Tap = if @selected == index { :turn } else { :nothing }
+  tap: Tap = if @selected != index { :nothing } else if @held is none { :turn } else { :let_go }
   select(index)
-  @drag = Drag { pointer: event.id, start: position(event), tap }
+  begin_drag(event, tap)
 }
 
+// A pin can be tapped to hold its edge, or dragged to hold it and lean in one go.
+pub fn press_pin(edge: Int, event: PointerEvent) {
+  if not can_press(event) { return }
+  tap: Tap = if @held == edge { :let_go } else { :nothing }
+  hold(edge)
+  begin_drag(event, tap)
+}
+
+// A small tile is hard to get a finger on, so once an edge is held, a drag anywhere leans it.
 pub fn press_bench(event: PointerEvent) {
-  if can_press(event) { put_down() }
+  if not can_press(event) { return }
+  if @held is none { put_down() } else { begin_drag(event, :let_go) }
+}
+
+fn begin_drag(event: PointerEvent, tap: Tap) {
+  @drag = Drag { pointer: event.id, start: position(event), tap }
 }
 
 // A second finger is ignored until the first is lifted.
@@ -71,19 +99,31 @@ pub fn follow(event: PointerEvent, squares_per_pixel: F64) {
   current = @drag else return
   way = position(event) - current.start
   if event.id != current.pointer or (current.move is none and way.length() < tap_radius) { return }
-  tile = studio.game.pieces[index].tile
-  @drag = Drag {
-    ..current,
-    move: gesture.slide(tile, studio.game.puzzle.bench, way * squares_per_pixel),
+  (tile, reach) = (studio.game.pieces[index].tile, way * squares_per_pixel)
+  move = if @held is some(edge) {
+    gesture.lean(tile, edge, reach)
+  } else {
+    gesture.slide(tile, studio.game.puzzle.bench, reach)
   }
+
+  @drag = Drag { ..current, move }
 }
 
 pub fn release(event: PointerEvent) {
   index = @selected else return
   if @drag?.pointer != event.id { return }
   ended = @drag.take() else return
-  if ended.move is some(move) { return studio.play(index, move) }
-  if ended.tap == :turn { studio.play(index, :turn(:right)) }
+  if ended.move is some(move) {
+    // An edge stays held until something has come of holding it.
+    if studio.play(index, move) { let_go() }
+    return
+  }
+
+  match ended.tap {
+    :nothing => {}
+    :turn => studio.play(index, :turn(:right))
+    :let_go => let_go()
+  }
 }
 
 pub fn cancel_drag() { @drag = none }

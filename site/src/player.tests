@@ -41,3 +41,12 @@ pub fn drag(tab: BrowserTab, index: Int, right: F64, down: F64) {
 }
 
 pub fn tap(tab: BrowserTab, index: Int) { drag(tab, index, 0.0, 0.0) }
+
+pub fn pushes(tab: BrowserTab) -> Text { tab.texts(css("#pushes")).join("") }
+
+// Holds an edge of a tile, and drags the rest by some grid squares.
+pub fn lean(tab: BrowserTab, index: Int, edge: Int, right: F64, down: F64) {
+  if tab.count(css("#tile-{index}.selected")) == 0 { tap(tab, index) }
+  tab.click(css("#pin-{edge} .head"))
+  drag(tab, index, right, down)
+}

@@ -10,9 +10,10 @@ var history = undo.History<Game>.new(max_steps: 200)
 pub live can_undo = @history.can_undo()
 pub live can_redo = @history.can_redo()
 
-pub fn play(index: Int, move: Move) {
+// Returns false if the move was refused, or came to nothing.
+pub fn play(index: Int, move: Move) -> ignorable Bool {
   var next = @game
-  if not next.play(index, move) { return }
+  next.play(index, move)
   next.keep_on_bench(index)
   advance_to(next)
 }
@@ -20,7 +21,8 @@ pub fn play(index: Int, move: Move) {
 pub fn undo_move() { @history.undo(edit @game) }
 pub fn redo_move() { @history.redo(edit @game) }
 
-fn advance_to(take next: Game) {
-  if next == @game { return }
+fn advance_to(take next: Game) -> ignorable Bool {
+  if next == @game { return false }
   @history.record(replace(edit @game, next))
+  true
 }

@@ -1,0 +1,68 @@
+// What's drawn round the selected tile: a pin for each edge, or else the edge that's held and the
+// rails that the other corners slide on.
+import ./drawing
+import ./grid { Edge }
+import ./hand
+import ./studio
+import ./tile { Push, Tile, max_span }
+
+pub view Handles(index: Int) {
+  tile = studio.game.pieces[index].tile
+
+  if hand.held is some(edge) {
+    <Rails tile={tile} edge={edge}/>
+    <Clamp edge={tile.edge(edge)}/>
+  }
+
+  // The key lets the pins fade in afresh, once the tile has glided to where they are.
+  <g class="pins" class.hidden={hand.is_dragging} key={drawing.polygons([tile])}>
+    for number, edge in tile.edges() key number {
+      <Pin index={index} number={number} edge={edge}/>
+    }
+  </g>
+}
+
+view Pin(index: Int, number: Int, edge: Edge) {
+  (from, to) = (drawing.at(edge.from), drawing.at(edge.to))
+  degrees = (to.y - from.y).atan2(to.x - from.x).to_degrees()
+  size = if studio.game.puzzle.bench == :tall { 1.45 } else { 1.0 }
+
+  <g
+    id="pin-{number}"
+    class="pin"
+    class.held={hand.held == number}
+    class.spent={not studio.game.can_lean(index, number)}
+    transform="translate({drawing.pair(from.mix(to, 0.5))}) rotate({degrees}) scale({size})"
+    on.pointerdown={hand.press_pin(number, event)}
+  >
+    <circle class="reach" cy="-0.56" r="0.56"/>
+    <path class="needle" d="M0,0V-0.3"/>
+    <circle class="head" cy="-0.5" r="0.27"/>
+    <circle class="dimple" cy="-0.5" r="0.09"/>
+  </g>
+}
+
+// A batten along the held edge.
+view Clamp(edge: Edge) {
+  (from, to) = (drawing.at(edge.from), drawing.at(edge.to))
+  out = drawing.outward(from, to) * 0.1
+  overhang = (to - from).normalize_or_zero() * 0.3
+
+  <path class="clamp" d={drawing.line(from + out - overhang, to + out + overhang)}/>
+}
+
+// Each corner that can move has a rail, with a stop at every grid point that it can reach.
+view Rails(tile: Tile, edge: Int) {
+  live reachable = List
+    .filled_by(4 * max_span + 1, i => i - 2 * max_span)
+    .filter_map(notches => tile.leaned(Push { edge, notches }))
+
+  <g class="rails">
+    for corner, layer in tile.layers(tile.edge(edge)) key corner {
+      if layer == 0 { continue }
+      stops = @reachable.map(leaned => drawing.at(leaned.corners[corner]))
+      <path class="rail" d={drawing.line(stops[0], stops[stops.size - 1])}/>
+      <path class="stops" d={stops.map(drawing.dot).join("")}/>
+    }
+  </g>
+}

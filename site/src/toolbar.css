@@ -1,0 +1,18 @@
+footer {
+  display: grid;
+  grid-template: "allowance coach tools" / auto minmax(0, 1fr) auto;
+  align-items: center;
+  gap: 6px 28px;
+  min-height: 54px;
+}
+
+p { margin: 0 }
+
+.allowance { grid-area: allowance; display: grid; gap: 4px; min-width: 150px; color: #cdbfae }
+.allowance p { white-space: nowrap; font-variant-numeric: tabular-nums }
+.allowance strong { color: var(--chalk); font-size: 1.15em }
+.none-left strong { color: var(--gold) }
+
+.chips { display: flex; gap: 4px }
+.push { width: 9px; height: 14px; border-radius: 2px; background: #df8658; transition: 0.25s }
+.push.spent { background: #ffffff26; transform: skewX(-24deg) }
