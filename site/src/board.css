@@ -3,6 +3,8 @@ svg {
   width: 100%;
   height: 100%;
   overflow: visible;
+  border-radius: inherit;
+  outline-offset: -3px;
   touch-action: none;
   user-select: none;
   -webkit-user-select: none;

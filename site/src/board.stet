@@ -27,8 +27,9 @@ pub view Board() {
     id="board"
     class.dragging={hand.is_dragging}
     viewBox={drawing.view_box(@bounds, margin)}
-    role="group"
-    aria-label="The bench"
+    role="application"
+    tabindex="0"
+    aria-label="The bench. N picks up a tile, E holds an edge, and the arrow keys slide or lean."
     on.pointerdown={if event.target_is_self { hand.press_bench(event) }}
     on.pointermove={hand.follow(event, squares_per_pixel(event))}
     on.pointerup={hand.release(event)}

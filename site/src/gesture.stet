@@ -1,4 +1,4 @@
-// Reads a drag as a move. `reach` is how far the pointer has gone, in grid squares.
+// Reads a drag or a key as a move. `reach` is how far the pointer has gone, in grid squares.
 import ./bench { Bench }
 import ./drawing { Vec }
 import ./grid { Point }
@@ -18,6 +18,12 @@ pub fn lean(tile: Tile, edge: Int, reach: Vec) -> Move {
   var notches = nearest(reach.dot(notch) / notch.length_squared())
   while tile.leaned(Push { edge, notches }) is none { notches -= notches.sign() }
   :lean(Push { edge, notches })
+}
+
+// An arrow key slides a tile by one square, or leans it by one notch if an edge is held.
+pub fn nudge(tile: Tile, held: Int?, arrow: Point) -> Move {
+  edge = held else return :slide(arrow)
+  :lean(Push { edge, notches: tile.edge(edge).stride().dot(arrow).sign() })
 }
 
 fn nearest(value: F64) -> Int { value.round().to_int_clamped(-99, 99) }

@@ -18,6 +18,13 @@ pub fn play(index: Int, move: Move) -> ignorable Bool {
   advance_to(next)
 }
 
+pub fn unlean(index: Int) {
+  var next = @game
+  next.unlean(index)
+  next.keep_on_bench(index)
+  advance_to(next)
+}
+
 pub fn undo_move() { @history.undo(edit @game) }
 pub fn redo_move() { @history.redo(edit @game) }
 

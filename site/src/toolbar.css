@@ -16,3 +16,21 @@ p { margin: 0 }
 .chips { display: flex; gap: 4px }
 .push { width: 9px; height: 14px; border-radius: 2px; background: #df8658; transition: 0.25s }
 .push.spent { background: #ffffff26; transform: skewX(-24deg) }
+
+.tools { grid-area: tools; display: flex; gap: 10px }
+.tools > div { display: flex; padding: 2px; border-radius: 12px; background: #ffffff0d }
+
+.tool {
+  flex: 1;
+  flex-direction: column;
+  gap: 3px;
+  min-width: 64px;
+  height: 50px;
+  padding: 0 6px;
+  color: var(--chalk);
+  font-size: 0.75rem;
+  white-space: nowrap;
+}
+
+.tool :global(svg) { width: 20px; height: 20px }
+.tool:disabled { opacity: 0.35 }

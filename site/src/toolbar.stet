@@ -1,11 +1,40 @@
 // The bar below the bench.
+import icons { Icon }
+import ./commands { Command }
 import ./game { Game }
 import ./hand
 
 pub view Toolbar() {
   <footer>
     <Allowance game={hand.preview}/>
+    <div class="tools">
+      <div role="group" aria-label="The selected tile">
+        <Tool command={:turn_left} icon={icons.rotate_ccw}/>
+        <Tool command={:turn_right} icon={icons.rotate_cw}/>
+        <Tool
+          command={:unlean}
+          icon={icons.square_arrow_left}
+          tip={"Take back this tile’s last push"}
+        />
+      </div>
+      <div role="group" aria-label="The game">
+        <Tool command={:undo} icon={icons.undo_2}/>
+        <Tool command={:redo} icon={icons.redo_2}/>
+      </div>
+    </div>
   </footer>
+}
+
+view Tool(command: Command, icon: icons.Drawing, tip: Str? = none) {
+  <button
+    class="tool ghost"
+    disabled={not commands.available.has(command)}
+    data-tip={tip}
+    on.click={commands.run(command)}
+  >
+    <Icon name={icon}/>
+    <span>{command.label}</span>
+  </button>
 }
 
 // Each push is a chip of clay, which leans over once it has been spent.

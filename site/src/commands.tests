@@ -1,0 +1,96 @@
+import test_tabs { BrowserTab, css }
+import ./player { drag, drawn, lean, open_studio, point_to, pull, pushes, tap }
+
+with test_tabs
+
+const brow = "M18,11 15,11 15,9 18,9Z"
+
+fn press_all(tab: BrowserTab, keys: Str) {
+  for key in keys.words() { tab.press(key) }
+}
+
+test "the keys pick up, slide, lean and turn a tile" {
+  tab = open_studio()
+  press_all(tab, "n left left up")
+  expect drawn(tab, 0) == "M16,10 13,10 13,8 16,8Z"
+  press_all(tab, "e right right up")
+  expect drawn(tab, 0) == "M16,10 13,10 15,8 18,8Z" and pushes(tab) == "12 of 13 pushes left"
+  press_all(tab, "escape down r shift+r")
+  expect drawn(tab, 0) == "M16,11 13,11 15,9 18,9Z"
+  press_all(tab, "escape down")
+  expect drawn(tab, 0) == "M16,11 13,11 15,9 18,9Z" and tab.count(css(".selected")) == 0
+}
+
+test "the keys go round the tiles, and round a triangle's three edges" {
+  tab = open_studio()
+  press_all(tab, "shift+n")
+  expect tab.count(css("#tile-9.selected")) == 1
+  press_all(tab, "n n n n e e e")
+  expect tab.count(css("#tile-3.selected")) == 1 and tab.count(css("#pin-2.held")) == 1
+  press_all(tab, "e")
+  expect tab.count(css(".held")) == 0
+}
+
+test "the tile's buttons wait for a tile, and turn it the way that they say" {
+  tab = open_studio()
+  expect ["Turn left", "Turn right", "Unlean", "Undo", "Redo"].all(label => tab.is_disabled(label))
+  tap(tab, 3)
+  tab.click("Turn right")
+  expect drawn(tab, 3) == "M20,2 22,4 20,4Z"
+  tab.click("Turn left")
+  tab.click("Turn left")
+  expect drawn(tab, 3) == "M22,4 20,2 22,2Z" and tab.is_disabled("Unlean")
+}
+
+test "Unlean gives back that tile's push, and leaves the others alone" {
+  tab = open_studio()
+  lean(tab, 0, 0, -2.0, 0.0)
+  lean(tab, 2, 1, 0.0, 2.0)
+  tap(tab, 0)
+  tab.click("Unlean")
+  expect drawn(tab, 0) == brow and drawn(tab, 2) == "M-5,5 -3,3 -3,8 -5,10Z"
+  expect pushes(tab) == "12 of 13 pushes left" and tab.is_disabled("Unlean")
+}
+
+test "Undo and Redo go through whole drags, with their pushes" {
+  tab = open_studio()
+  drag(tab, 0, -3.0, 0.0)
+  lean(tab, 0, 0, -2.0, 0.0)
+  tab.click("Undo")
+  expect drawn(tab, 0) == "M15,11 12,11 12,9 15,9Z" and pushes(tab) == "13 of 13 pushes left"
+  tab.click("Undo")
+  expect drawn(tab, 0) == brow and tab.is_disabled("Undo")
+  tab.click("Redo")
+  tab.click("Redo")
+  expect drawn(tab, 0) == "M15,11 12,11 10,9 13,9Z" and pushes(tab) == "12 of 13 pushes left"
+}
+
+test "Escape abandons a drag, and letting go afterward does nothing" {
+  tab = open_studio()
+  pull(tab, 0, -6.0, 0.0)
+  tab.press("escape")
+  point_to(tab, 3.0, 3.0)
+  tab.pointer_up()
+  expect drawn(tab, 0) == brow and tab.is_disabled("Undo")
+}
+
+test "a tile can be turned while it's being carried" {
+  tab = open_studio()
+  pull(tab, 0, -6.0, 0.0)
+  tab.press("r")
+  tab.pointer_up()
+  expect drawn(tab, 0) == "M10,11 10,8 12,8 12,11Z"
+}
+
+test "once the pushes are spent, no other edge will lean" {
+  tab = open_studio()
+
+  // Either arrow may be across the held edge. One is pressed twice, so that they can't cancel.
+  for _ in 0..10 { press_all(tab, "n e left up up") }
+  for _ in 0..3 { press_all(tab, "n e e left up up") }
+  expect pushes(tab) == "0 of 13 pushes left"
+  before = drawn(tab, 3)
+  press_all(tab, "n e e left up up")
+  expect drawn(tab, 3) == before and tab.count(css("#tile-3.selected")) == 1
+  expect tab.count(css(".pin.spent")) == 2
+}
