@@ -4,11 +4,13 @@ svg {
   height: 100%;
   overflow: visible;
   border-radius: inherit;
-  outline-offset: -3px;
+  outline: none;
   touch-action: none;
   user-select: none;
   -webkit-user-select: none;
 }
+
+svg:focus-visible { outline: 2px solid #f3ead866; outline-offset: -2px }
 
 path { stroke-linecap: round; stroke-linejoin: round }
 
@@ -21,6 +23,24 @@ path { stroke-linecap: round; stroke-linejoin: round }
 .mold .markings { fill: none; stroke: var(--chalk); stroke-width: 0.2; opacity: 0.25 }
 
 .tile { cursor: grab; filter: drop-shadow(0.05px 0.12px 0.08px #0008) }
+.tile.settled { filter: none }
 .tile:hover { filter: drop-shadow(0.05px 0.12px 0.08px #0008) brightness(1.06) }
 .tile.selected { filter: drop-shadow(0.1px 0.24px 0.18px #000a) brightness(1.08) }
 .dragging, .dragging .tile { cursor: grabbing }
+.halo { fill: none; stroke: transparent; stroke-width: 0.6; cursor: grab }
+
+.rim.faint { stroke-width: 0.04; opacity: 0.55; pointer-events: none }
+
+.overlap { fill: #ff2d55b3; stroke: #fff; stroke-width: 0.05; pointer-events: none; animation: appear 0.3s both }
+@keyframes appear { 0%, 40% { opacity: 0 } }
+
+text {
+  font: 600 16px var(--font-sans);
+  text-anchor: middle;
+  dominant-baseline: central;
+  text-rendering: geometricPrecision;
+  pointer-events: none;
+}
+
+.part-area { fill: var(--chalk); opacity: 0.5 }
+.badge-area { fill: #fff; stroke: #24150c; stroke-width: 4; stroke-linejoin: round; paint-order: stroke }

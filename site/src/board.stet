@@ -1,13 +1,16 @@
 // The bench, with the figure and the tiles on it.
 import ./bench { Bench }
 import ./clay
+import ./coach
 import ./cover
 import ./drawing
 import ./figures { Figure }
+import ./fit { Fit }
 import ./game { Game }
 import ./hand
 import ./handles
 import ./studio
+import ./tile { Tile }
 
 const margin = 0.9
 
@@ -38,17 +41,30 @@ pub view Board() {
     <Mold figure={@puzzle.recipe.figure} shows_seams={@puzzle.recipe.level.shows_seams}/>
     <Grid bench={@puzzle.bench}/>
     <Tiles game={hand.preview}/>
-    if hand.selected is some(index) { <handles.Handles index={index}/> }
+    <Rim figure={@puzzle.recipe.figure}/>
+    if not hand.is_dragging {
+      <Overlaps tiles={studio.game.tiles()} fits={studio.fits}/>
+    }
+    if hand.selected is some(index) {
+      <Area tile={hand.preview.pieces[index].tile} class="badge-area"/>
+      <handles.Handles index={index}/>
+    }
   </svg>
 }
 
 view Tiles(game: Game) {
   live parts = game.puzzle.recipe.figure.parts()
 
+  // A thin tile is hard to get a finger on, so a press just beside it picks it up too.
+  for index, tile in game.tiles() key index {
+    <path class="halo" d={drawing.polygons([tile])} on.pointerdown={hand.press_tile(index, event)}/>
+  }
+
   for index in hand.pile {
     <g
       id="tile-{index}"
       class="tile"
+      class.settled={studio.fits[index] == :fits}
       class.selected={hand.selected == index}
       on.pointerdown={hand.press_tile(index, event)}
     >
@@ -66,14 +82,47 @@ view Tiles(game: Game) {
 view Mold(figure: Figure, shows_seams: Bool) {
   live tiles = figure.tiles()
 
-  <g class="mold" role="img" aria-label="The outline to fill: {figure.title}">
-    <path class="hollow" d={drawing.polygons(@tiles)}/>
+  <g class="mold">
+    <path
+      class="hollow"
+      role="img"
+      aria-label="The outline to fill: {figure.title}"
+      d={drawing.polygons(@tiles)}
+    />
     if shows_seams {
       <path class="seams" d={drawing.lines(cover.seams(@tiles))}/>
+      for i, tile in @tiles key i {
+        <Area tile={tile} class="part-area"/>
+      }
     }
     <path class="rim" d={drawing.lines(cover.outline(@tiles))}/>
     <path class="markings" d={figures.markings(figure)}/>
   </g>
+}
+
+// The figure's outline shows faintly through the tiles, so that one can be leaned to meet it.
+view Rim(figure: Figure) {
+  <path class="rim faint" d={drawing.lines(cover.outline(figure.tiles()))}/>
+}
+
+view Area(tile: Tile, ...text) {
+  middle = drawing.middle(drawing.corners_of(tile))
+
+  // Browsers lay out very small text badly, so this is set at an ordinary size and scaled down.
+  <text transform="translate({drawing.pair(middle)}) scale(0.035)" aria-hidden="true" ...>
+    {coach.area(tile)}
+  </text>
+}
+
+// Marks the clay that's doubled up in the figure.
+view Overlaps(tiles: [Tile], fits: [Fit]) {
+  for index, tile in tiles key index {
+    if fits[index] == :loose { continue }
+    under = tiles[..index].filter(other => fit.overlap(other, tile))
+    if under.is_empty() { continue }
+    <clipPath id="over-{index}"><path d={drawing.polygons([tile])}/></clipPath>
+    <path class="overlap" clip-path="url(#over-{index})" d={drawing.polygons(under)}/>
+  }
 }
 
 view Grid(bench: Bench) { <path class="dots" d={drawing.grid_dots(bench.bounds())}/> }

@@ -50,3 +50,6 @@ pub fn lean(tab: BrowserTab, index: Int, edge: Int, right: F64, down: F64) {
   tab.click(css("#pin-{edge} .head"))
   drag(tab, index, right, down)
 }
+
+pub fn headline(tab: BrowserTab) -> Text { tab.texts(css("#headline")).join("") }
+pub fn detail(tab: BrowserTab) -> Text { tab.texts(css("#detail")).join("") }

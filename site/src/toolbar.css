@@ -17,6 +17,10 @@ p { margin: 0 }
 .push { width: 9px; height: 14px; border-radius: 2px; background: #df8658; transition: 0.25s }
 .push.spent { background: #ffffff26; transform: skewX(-24deg) }
 
+.coach { grid-area: coach; text-align: center; line-height: 1.3 }
+#headline { font: 600 1.2rem / 1.25 var(--font-heading) }
+#detail { color: #cdbfae }
+
 .tools { grid-area: tools; display: flex; gap: 10px }
 .tools > div { display: flex; padding: 2px; border-radius: 12px; background: #ffffff0d }
 

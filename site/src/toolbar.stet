@@ -1,12 +1,20 @@
 // The bar below the bench.
 import icons { Icon }
+import ./coach
 import ./commands { Command }
 import ./game { Game }
 import ./hand
+import ./studio
 
 pub view Toolbar() {
+  live remark = coach.remark(studio.game, studio.fits, hand.selected, hand.held)
+
   <footer>
     <Allowance game={hand.preview}/>
+    <div class="coach" role="status">
+      <p id="headline">{@remark.headline}</p>
+      <p id="detail">{@remark.detail}</p>
+    </div>
     <div class="tools">
       <div role="group" aria-label="The selected tile">
         <Tool command={:turn_left} icon={icons.rotate_ccw}/>

@@ -1,0 +1,65 @@
+// The two lines below the bench, which say how things stand and what to do next.
+import ./fit { Fit }
+import ./game { Game }
+import ./tile { Tile }
+
+pub data Remark { headline: Text, detail: Text }
+
+pub fn remark(game: Game, fits: [Fit], selected: Int?, held: Int?) -> Remark {
+  index = selected else return overview(game, fits)
+  if held is some(edge) { return on_leaning(game, index, edge) }
+
+  how_to_change = "Tap a pin to hold that edge still, or tap the tile to turn it."
+  match fits[index] {
+    :loose => Remark { headline: describe(game, index), detail: how_to_change }
+    :sticks_out => Remark { headline: "This tile sticks out of the figure", detail: how_to_change }
+    :overlaps => Remark { headline: "This tile overlaps another", detail: how_to_change }
+    :fits => Remark { headline: "That fits. {tally(fits)}", detail: "Pick up another tile." }
+  }
+}
+
+fn overview(game: Game, fits: [Fit]) -> Remark {
+  if fits.has(:fits) {
+    return Remark { headline: tally(fits), detail: "Fill the figure, with no gap and no overlap." }
+  }
+
+  Remark {
+    headline: "Lean the tiles until they fill the {game.puzzle.recipe.figure.title.lower_ascii()}",
+    detail: "Tap or drag a tile to begin. However it leans, its area stays the same.",
+  }
+}
+
+fn on_leaning(game: Game, index: Int, edge: Int) -> Remark {
+  if not game.can_lean(index, edge) {
+    return Remark {
+      headline: "You have no pushes left",
+      detail: "Unlean a tile to get its push back.",
+    }
+  }
+
+  is_free = game.pieces[index].pushes.last()?.edge == edge
+  Remark {
+    headline: "Drag along the gold edge to lean the tile",
+    detail: if is_free {
+      "It’s the same edge as last time, so this is free."
+    } else {
+      "It costs one push, however far you go."
+    },
+  }
+}
+
+fn tally(fits: [Fit]) -> Text {
+  count = fits.count(fit => fit == :fits)
+  "{count} of {fits.size} tiles {if count == 1 { "is" } else { "are" }} in"
+}
+
+fn describe(game: Game, index: Int) -> Text {
+  tile = game.pieces[index].tile
+  clay = game.puzzle.recipe.figure.parts()[index].clay
+  "{clay.label} {if tile.corners.size == 3 { "triangle" } else { "tile" }}, area {area(tile)}"
+}
+
+// In grid squares, such as "4½".
+pub fn area(tile: Tile) -> Text {
+  "{tile.half_squares() / 2}{if tile.half_squares() % 2 == 1 { "½" } else { "" }}"
+}

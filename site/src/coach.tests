@@ -1,0 +1,38 @@
+import test_tabs { css }
+import ./player { detail, drag, headline, lean, open_studio, tap }
+import ./tile { tile_at }
+
+test "half a square is written as a fraction" {
+  expect area(tile_at([(0, 0), (3, 0), (0, 3)])) == "4½"
+  expect area(tile_at([(0, 0), (3, 0), (0, 2)])) == "3"
+}
+
+test "the coach follows a tile from the shelf into the figure" with test_tabs {
+  tab = open_studio()
+  expect headline(tab) == "Lean the tiles until they fill the ram’s head"
+  tap(tab, 0)
+  expect headline(tab) == "Cream tile, area 6"
+  drag(tab, 0, -11.0, -9.0)
+  expect headline(tab) == "This tile sticks out of the figure"
+  tab.press("e")
+  expect detail(tab) == "It costs one push, however far you go."
+  drag(tab, 0, -2.0, 0.0)
+  expect headline(tab) == "That fits. 1 of 10 tiles is in"
+  expect tab.count(css(".settled")) == 1 and tab.texts(css(".badge-area")) == ["6"]
+  tab.press("e")
+  expect detail(tab) == "It’s the same edge as last time, so this is free."
+}
+
+test "an overlap in the figure is marked, and counts for neither tile" with test_tabs {
+  tab = open_studio()
+  drag(tab, 0, -10.0, -7.0)
+  expect headline(tab) == "That fits. 1 of 10 tiles is in" and tab.count(css(".overlap")) == 0
+  drag(tab, 3, -14.0, 0.0)
+  expect headline(tab) == "This tile overlaps another" and tab.count(css(".settled")) == 0
+  expect tab.attribute(css(".overlap"), "d") == "M8,4 5,4 5,2 8,2Z"
+  expect tab.attribute(css("#over-3 path"), "d") == "M6,4 8,2 8,4Z"
+}
+
+test "an apprentice is shown the area of each part" with test_tabs {
+  expect open_studio().texts(css(".part-area")).join(" ") == "6 8 10 2 18 6 8 10 2 18"
+}
