@@ -44,3 +44,7 @@ h1 img { width: 1.2em; height: 1.2em }
   background: radial-gradient(ellipse at 50% 40%, #3a4846, #28322f 85%);
   box-shadow: inset 0 0 0 1px #ffffff12, inset 0 2px 30px #0005;
 }
+
+@media (prefers-reduced-motion: reduce) {
+  *, ::before, ::after { animation: none !important; transition: none !important }
+}

@@ -9,6 +9,7 @@ import ./fit { Fit }
 import ./game { Game }
 import ./hand
 import ./handles
+import ./picture
 import ./studio
 import ./tile { Tile }
 
@@ -38,18 +39,24 @@ pub view Board() {
     on.pointerup={hand.release(event)}
     on.pointercancel={hand.cancel_drag()}
   >
-    <Mold figure={@puzzle.recipe.figure} shows_seams={@puzzle.recipe.level.shows_seams}/>
-    <Grid bench={@puzzle.bench}/>
-    <Tiles game={hand.preview}/>
-    <Rim figure={@puzzle.recipe.figure}/>
-    if not hand.is_dragging {
-      <Overlaps tiles={studio.game.tiles()} fits={studio.fits}/>
-    }
-    if hand.selected is some(index) {
-      <Area tile={hand.preview.pieces[index].tile} class="badge-area"/>
-      <handles.Handles index={index}/>
-    }
+    if studio.is_solved { <picture.Picture game={studio.game}/> } else { <Workings/> }
   </svg>
+}
+
+view Workings() {
+  live recipe = studio.game.puzzle.recipe
+
+  <Mold figure={@recipe.figure} shows_seams={@recipe.level.shows_seams}/>
+  <Grid bench={studio.game.puzzle.bench}/>
+  <Tiles game={hand.preview}/>
+  <Rim figure={@recipe.figure}/>
+  if not hand.is_dragging {
+    <Overlaps tiles={studio.game.tiles()} fits={studio.fits}/>
+  }
+  if hand.selected is some(index) {
+    <Area tile={hand.preview.pieces[index].tile} class="badge-area"/>
+    <handles.Handles index={index}/>
+  }
 }
 
 view Tiles(game: Game) {

@@ -6,6 +6,7 @@ import ./tile { Tile }
 pub data Remark { headline: Text, detail: Text }
 
 pub fn remark(game: Game, fits: [Fit], selected: Int?, held: Int?) -> Remark {
+  if game.is_solved() { return praise(game) }
   index = selected else return overview(game, fits)
   if held is some(edge) { return on_leaning(game, index, edge) }
 
@@ -18,13 +19,20 @@ pub fn remark(game: Game, fits: [Fit], selected: Int?, held: Int?) -> Remark {
   }
 }
 
+fn praise(game: Game) -> Remark {
+  Remark {
+    headline: "You made the {game.puzzle.recipe.figure.name_in_text()} in {game.pushes_used().with_noun("push", "pushes")}",
+    detail: "The stripes show how each tile was leaned.",
+  }
+}
+
 fn overview(game: Game, fits: [Fit]) -> Remark {
   if fits.has(:fits) {
     return Remark { headline: tally(fits), detail: "Fill the figure, with no gap and no overlap." }
   }
 
   Remark {
-    headline: "Lean the tiles until they fill the {game.puzzle.recipe.figure.title.lower_ascii()}",
+    headline: "Lean the tiles until they fill the {game.puzzle.recipe.figure.name_in_text()}",
     detail: "Tap or drag a tile to begin. However it leans, its area stays the same.",
   }
 }

@@ -29,7 +29,7 @@ pub live available = Command.all.filter(is_available)
 
 fn is_available(command: Command) -> Bool {
   match command {
-    :next_tile | :previous_tile => true
+    :next_tile | :previous_tile => not studio.is_solved
     :unlean => hand.selected is some(index) and not studio.game.pieces[index].pushes.is_empty()
     :undo => studio.can_undo
     :redo => studio.can_redo

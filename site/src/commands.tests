@@ -1,13 +1,9 @@
-import test_tabs { BrowserTab, css }
-import ./player { drag, drawn, lean, open_studio, point_to, pull, pushes, tap }
+import test_tabs { css }
+import ./player { drag, drawn, lean, open_studio, point_to, press_all, pull, pushes, tap }
 
 with test_tabs
 
 const brow = "M18,11 15,11 15,9 18,9Z"
-
-fn press_all(tab: BrowserTab, keys: Str) {
-  for key in keys.words() { tab.press(key) }
-}
 
 test "the keys pick up, slide, lean and turn a tile" {
   tab = open_studio()

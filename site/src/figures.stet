@@ -32,6 +32,8 @@ pub table Figure | title: Str   | sky: Literal {
 
 pub Figure is Json
 
+pub fn Figure.name_in_text(self) -> Text { @title.lower_ascii() }
+
 pub fn Figure.tiles(self) -> List<Tile> { @parts().map(part => part.tile) }
 
 // The figure that comes after this one, going round to the first again.

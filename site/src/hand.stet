@@ -128,6 +128,13 @@ pub fn release(event: PointerEvent) {
 
 pub fn cancel_drag() { @drag = none }
 
+// A finished picture has no tile to hold.
+task put_down_when_solved {
+  run while studio.is_solved
+
+  put_down()
+}
+
 // A button that's let go over another window is never reported.
 task cancel_on_blur {
   loop {

@@ -1,5 +1,8 @@
 // Helpers for page tests, which use the page as a player does and read back what it draws.
 import test_tabs { BrowserTab, css, open_blank_tab }
+import ./grid { Point }
+import ./puzzle { Puzzle, Recipe }
+import ./scramble { Scramble }
 
 // Without motion, each tile is drawn in its place as soon as it has been moved.
 pub fn open_studio(width: Int = 1280, height: Int = 800) -> BrowserTab {
@@ -53,3 +56,47 @@ pub fn lean(tab: BrowserTab, index: Int, edge: Int, right: F64, down: F64) {
 
 pub fn headline(tab: BrowserTab) -> Text { tab.texts(css("#headline")).join("") }
 pub fn detail(tab: BrowserTab) -> Text { tab.texts(css("#detail")).join("") }
+
+pub fn press_all(tab: BrowserTab, keys: Str) {
+  for key in keys.words() { tab.press(key) }
+}
+
+// Makes the moves that reverse one tile's scramble, with the keyboard.
+pub fn key_home(tab: BrowserTab, scramble: Scramble) {
+  for step in scramble.way_back {
+    match step.move {
+      :slide(way) => {
+        for _ in 0..way.x.abs() {
+          tab.press(if way.x < 0 { "left" } else { "right" })
+        }
+
+        for _ in 0..way.y.abs() {
+          tab.press(if way.y < 0 { "up" } else { "down" })
+        }
+      }
+      :turn(turn) => tab.press(if turn == :right { "r" } else { "shift+r" })
+      :lean(push) => {
+        way = step.from.edge(push.edge).stride().times(push.notches)
+        for _ in 0..=push.edge { tab.press("e") }
+        for _ in 0..push.notches.abs() { tab.press(arrow_for(way)) }
+        tab.press("escape")
+      }
+    }
+  }
+}
+
+fn arrow_for(way: Point) -> Str {
+  if way.x != 0 {
+    return if way.x < 0 { "left" } else { "right" }
+  }
+
+  if way.y < 0 { "up" } else { "down" }
+}
+
+// Solves the puzzle that's on the bench, which has to be this one, untouched.
+pub fn solve_by_keys(tab: BrowserTab, recipe: Recipe) {
+  for scramble in Puzzle.deal(recipe, :wide).scrambles {
+    tab.press("n")
+    key_home(tab, scramble)
+  }
+}

@@ -8,6 +8,7 @@ import ./tile { Move }
 pub var game = Game(Puzzle.deal(Recipe { figure: :ram, level: :apprentice, seed: 2 }, :wide))
 var history = undo.History<Game>.new(max_steps: 200)
 
+pub live is_solved = @game.is_solved()
 pub live fits = fit.fits_of(@game.tiles(), @game.puzzle.homes())
 pub live can_undo = @history.can_undo()
 pub live can_redo = @history.can_redo()
