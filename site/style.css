@@ -45,6 +45,11 @@ h1 img { width: 1.2em; height: 1.2em }
   box-shadow: inset 0 0 0 1px #ffffff12, inset 0 2px 30px #0005;
 }
 
+@media (max-width: 560px), (max-height: 480px) {
+  .studio { gap: 6px; padding: 6px 8px 8px }
+  h1 { gap: 6px; font-size: 1.15rem }
+}
+
 @media (prefers-reduced-motion: reduce) {
   *, ::before, ::after { animation: none !important; transition: none !important }
 }

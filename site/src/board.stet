@@ -44,12 +44,10 @@ pub view Board() {
 }
 
 view Workings() {
-  live recipe = studio.game.puzzle.recipe
-
-  <Mold figure={@recipe.figure} shows_seams={@recipe.level.shows_seams}/>
+  <Mold figure={studio.recipe.figure} shows_seams={studio.recipe.level.shows_seams}/>
   <Grid bench={studio.game.puzzle.bench}/>
   <Tiles game={hand.preview}/>
-  <Rim figure={@recipe.figure}/>
+  <Rim figure={studio.recipe.figure}/>
   if not hand.is_dragging {
     <Overlaps tiles={studio.game.tiles()} fits={studio.fits}/>
   }

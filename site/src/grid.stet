@@ -58,5 +58,9 @@ pub fn Bounds.around(corners: [Point]) -> Bounds {
   Bounds { low, high }
 }
 
+pub fn Bounds.has(self, point: Point) -> Bool {
+  @low.x <= point.x <= @high.x and @low.y <= point.y <= @high.y
+}
+
 pub fn Bounds.width(self) -> Int { @high.x - @low.x }
 pub fn Bounds.height(self) -> Int { @high.y - @low.y }

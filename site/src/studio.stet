@@ -1,13 +1,19 @@
-// The game that's on the bench, and its history.
+// The game that's on the bench, its history, and the notebook that it's saved in.
+import storage
 import extra/undo
+import ./bench { Bench }
 import ./fit
 import ./game { Game }
-import ./puzzle { Puzzle, Recipe }
+import ./notebook { Notebook, Work }
 import ./tile { Move }
 
-pub var game = Game(Puzzle.deal(Recipe { figure: :ram, level: :apprentice, seed: 2 }, :wide))
+live saved = storage.slot("lean-the-clay", Notebook {}, on.outside_change: catch_up())
+pub live notes = @saved.value
+
+pub var game = @notes.work_on(@notes.figure, @notes.level).resume(bench_for_window())
 var history = undo.History<Game>.new(max_steps: 200)
 
+pub live recipe = @game.puzzle.recipe
 pub live is_solved = @game.is_solved()
 pub live fits = fit.fits_of(@game.tiles(), @game.puzzle.homes())
 pub live can_undo = @history.can_undo()
@@ -28,11 +34,45 @@ pub fn unlean(index: Int) {
   advance_to(next)
 }
 
-pub fn undo_move() { @history.undo(edit @game) }
-pub fn redo_move() { @history.redo(edit @game) }
+pub fn undo_move() {
+  if @history.undo(edit @game) { save() }
+}
+
+pub fn redo_move() {
+  if @history.redo(edit @game) { save() }
+}
 
 fn advance_to(take next: Game) -> ignorable Bool {
   if next == @game { return false }
   @history.record(replace(edit @game, next))
+  save()
   true
+}
+
+fn load(work: Work) {
+  @game = work.resume(bench_for_window())
+  @history.clear()
+}
+
+fn save() {
+  (work, is_finished) = (Work.of(@game), @is_solved)
+  @saved.change(notebook => notebook.keep(work, is_finished))
+}
+
+// Another tab may have worked on this same puzzle, and the next move here mustn't erase that.
+fn catch_up() {
+  work = @notes.work_on(@recipe.figure, @recipe.level)
+  if work.resume(@game.puzzle.bench) != @game { load(work) }
+}
+
+fn bench_for_window() -> Bench {
+  (width, height) = Window.size()
+  if width < height { :tall } else { :wide }
+}
+
+task follow_window {
+  loop {
+    await Window.wait_for(["resize"])
+    if bench_for_window() != @game.puzzle.bench { load(Work.of(@game)) }
+  }
 }

@@ -1,9 +1,9 @@
+/* The rows have fixed heights, or a longer remark would shrink the bench in the middle of a drag. */
 footer {
   display: grid;
-  grid-template: "allowance coach tools" / auto minmax(0, 1fr) auto;
+  grid-template: "allowance coach tools" 54px / auto minmax(0, 1fr) auto;
   align-items: center;
   gap: 6px 28px;
-  min-height: 54px;
 }
 
 p { margin: 0 }
@@ -38,3 +38,32 @@ p { margin: 0 }
 
 .tool :global(svg) { width: 20px; height: 20px }
 .tool:disabled { opacity: 0.35 }
+
+@media (max-width: 1150px) {
+  footer { column-gap: 14px }
+  #headline { font-size: 1.05rem }
+  #detail { font-size: 0.8rem; line-height: 1.2 }
+  .tool { min-width: 58px; padding: 0 2px }
+}
+
+@media (max-width: 960px) and (orientation: landscape) {
+  footer { grid-template-rows: 46px }
+  .allowance { min-width: 0; font-size: 0.8rem }
+  .chips { gap: 2px }
+  .push { width: 5px; height: 10px }
+  #headline { font-size: 0.9rem; line-height: 1.1 }
+  #detail { font-size: 0.72rem; line-height: 1.1 }
+  .tools { gap: 4px }
+  .tool { min-width: 38px; height: 42px }
+  .tool span { position: absolute; width: 1px; overflow: hidden; opacity: 0 }
+}
+
+@media (orientation: portrait) {
+  footer { grid-template: "allowance" 20px "coach" 50px "tools" 54px / minmax(0, 1fr); row-gap: 4px }
+  .allowance { display: flex; align-items: center; justify-content: center; gap: 12px; font-size: 0.85rem }
+  .chips { gap: 3px }
+  .push { width: 7px; height: 12px }
+  .tools { gap: 6px }
+  .tools > div { flex: 1 }
+  .tool { min-width: 0; font-size: 0.68rem }
+}

@@ -1,0 +1,64 @@
+import ./shapes
+import ./solution
+import ./tile { Move, Turn }
+
+type Small = Int where -6 <= it <= 6
+pub type Deed = slide(Small, Small) | turn(Turn) | lean(u8, Small) | unlean
+
+// A game in which the player has done these things, each to the tile that its number picks.
+pub fn after_deeds(recipe: Recipe, deeds: [(u8, Deed)]) -> Game {
+  var game = Game(Puzzle.deal(recipe, :wide))
+  for (number, deed) in deeds {
+    index = Int(number) % game.pieces.size
+    match deed {
+      :slide(x, y) => game.play(index, :slide(Point { x, y }))
+      :turn(turn) => game.play(index, :turn(turn))
+      :lean(edge, notches) => game.play(index, :lean(Push { edge: Int(edge) % 4, notches }))
+      :unlean => game.unlean(index)
+    }
+
+    game.keep_on_bench(index)
+  }
+
+  game
+}
+
+test "a saved game comes back just as it was" (recipe: Recipe, deeds: List<(u8, Deed)>) {
+  set_time_limit(120s)
+  game = after_deeds(recipe, deeds)
+  expect json.decode<Work>(json.encode(Work.of(game))).resume(:wide) == game
+}
+
+test "on the other bench, every tile keeps its shape and its pushes" (
+  figure: Figure,
+  deeds: List<(u8, Deed)>,
+) {
+  set_time_limit(120s)
+  game = after_deeds(Recipe { figure, level: :potter, seed: 1 }, deeds)
+  moved = Work.of(game).resume(:tall)
+  expect moved.tiles().map(shapes.footprint) == game.tiles().map(shapes.footprint)
+  expect moved.pushes_left() == game.pushes_left()
+  expect moved.tiles().all(tile => Bench.tall.way_back_on(tile) == Point {})
+}
+
+test "whatever has been saved, it comes back as a game on the bench" (work: Work) {
+  set_time_limit(120s)
+  game = work.resume(:wide)
+  expect game.pushes_left() >= 0
+  expect game.tiles().all(tile => Bench.wide.way_back_on(tile) == Point {})
+}
+
+pub fn finished_work(figure: Figure, level: Level) -> Work {
+  Work.of(solution.solve(Puzzle.deal(Recipe { figure, level, seed: first_seed }, :wide)).end)
+}
+
+test "starting a figure again doesn't take its picture out of the gallery" {
+  var notebook = Notebook {}
+  notebook.keep(finished_work(:fox, :potter), true)
+  notebook.keep(finished_work(:fox, :apprentice), true)
+  restarted = Work { recipe: Recipe { figure: :fox, level: :potter, seed: 9 } }
+  notebook.keep(restarted, false)
+  expect notebook.work_on(:fox, :potter) == restarted and notebook.latest.size == 2
+  expect notebook.best(:fox) == finished_work(:fox, :potter) and notebook.best(:cat) is none
+  expect Level.all.map(level => notebook.has_finished(:fox, level)) == [true, true, false]
+}

@@ -1,0 +1,46 @@
+import test_tabs { css, open_blank_tab, open_tab, wait }
+import ./player { drag, drawn, lean, open_studio, press_all, pushes }
+
+with test_tabs
+
+test "the work is still there after a reload, but a move that was undone isn't" {
+  tab = open_tab("/")
+  press_all(tab, "n left e right right escape r up ctrl+z")
+  tab.reload()
+  expect drawn(tab, 0) == "M16,10 16,7 18,9 18,12Z" and pushes(tab) == "12 of 13 pushes left"
+}
+
+test "a second tab takes up the first one's moves, and can't undo them away" {
+  (first, second) = (open_tab("/"), open_tab("/"))
+  press_all(second, "n n up")
+  press_all(first, "n left")
+  wait(1s)
+  expect second.is_disabled("Undo")
+  press_all(second, "up")
+  first.reload()
+  expect drawn(first, 0) == "M17,11 14,11 14,9 17,9Z" and drawn(first, 1) == "M21,9 19,7 19,3 21,5Z"
+}
+
+test "a notebook that can't be read gives a fresh ram" {
+  tab = open_tab("/")
+  tab.store(:local, "lean-the-clay", `{"figure": "dodo"}`, is_heard: false)
+  tab.reload()
+  expect pushes(tab) == "13 of 13 pushes left"
+}
+
+test "the game goes on when the browser has no room to save it" {
+  tab = open_tab("/")
+  tab.set_storage_full(true)
+  press_all(tab, "n left left")
+  wait(1s)
+  expect drawn(tab, 0) == "M16,11 13,11 13,9 16,9Z"
+}
+
+test "when a phone is turned upright, the shelves move below the figure and the work stays" {
+  tab = open_studio(844, 390)
+  drag(tab, 0, -11.0, -9.0)
+  lean(tab, 0, 0, -2.0, 0.0)
+  tab.resize(390, 844)
+  expect drawn(tab, 0) == "M7,2 4,2 2,0 5,0Z" and pushes(tab) == "12 of 13 pushes left"
+  expect player.middle_of(tab, 4).1 > 13.0
+}
