@@ -23,20 +23,6 @@ body { background: var(--wood) }
   color: var(--chalk);
 }
 
-.studio > header { display: flex; align-items: center; gap: 8px }
-
-h1 {
-  display: flex;
-  align-items: center;
-  gap: 10px;
-  margin: 0 auto 0 0;
-  font-size: 1.6rem;
-  font-weight: 600;
-  white-space: nowrap;
-}
-
-h1 img { width: 1.2em; height: 1.2em }
-
 .stage {
   position: relative;
   overflow: hidden;
@@ -47,7 +33,6 @@ h1 img { width: 1.2em; height: 1.2em }
 
 @media (max-width: 560px), (max-height: 480px) {
   .studio { gap: 6px; padding: 6px 8px 8px }
-  h1 { gap: 6px; font-size: 1.15rem }
 }
 
 @media (prefers-reduced-motion: reduce) {

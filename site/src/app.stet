@@ -3,6 +3,9 @@ import widgets/shortcuts
 import widgets/tooltips
 import ./board
 import ./commands
+import ./farewell
+import ./masthead
+import ./studio
 import ./toolbar
 
 view Page() {
@@ -16,10 +19,11 @@ view Page() {
       }
     }
   >
-    <header>
-      <h1><img src="/icon.svg" alt=""/>"Lean the Clay"</h1>
-    </header>
-    <main class="stage"><board.Board/></main>
+    <masthead.Masthead/>
+    <main class="stage">
+      <board.Board/>
+      if studio.is_solved { <farewell.Farewell/> }
+    </main>
     <toolbar.Toolbar/>
     <tooltips.Tooltips/>
   </div>

@@ -19,6 +19,8 @@ pub table Command | label: Str                | keys: shortcuts.Keys {
   unlean          | "Unlean"                  | "u"
   undo            | "Undo"                    | "mod+z"
   redo            | "Redo"                    | "mod+shift+z"
+  start_over      | "Start over"              | ""
+  scramble_again  | "New scramble"            | ""
 }
 
 pub fn shortcut(command: Command) -> shortcuts.Command<Command> {
@@ -33,6 +35,7 @@ fn is_available(command: Command) -> Bool {
     :unlean => hand.selected is some(index) and not studio.game.pieces[index].pushes.is_empty()
     :undo => studio.can_undo
     :redo => studio.can_redo
+    :start_over | :scramble_again => true
     else => hand.selected is not none
   }
 }
@@ -49,6 +52,14 @@ pub fn run(command: Command) {
     :release => if hand.held is none { hand.put_down() } else { hand.let_go() }
     :undo => studio.undo_move()
     :redo => studio.redo_move()
+    :start_over => {
+      hand.put_down()
+      studio.start_over()
+    }
+    :scramble_again => {
+      hand.put_down()
+      studio.scramble_again()
+    }
     else => if hand.selected is some(index) { run_on_tile(command, index) }
   }
 }

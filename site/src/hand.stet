@@ -1,8 +1,10 @@
 // What the player has hold of. A drag changes nothing in the studio until it's let go.
 import vectors { vec2 }
 import ./drawing { Vec }
+import ./figures { Figure }
 import ./game { Game }
 import ./gesture
+import ./puzzle { Level }
 import ./studio
 import ./tile { Move }
 
@@ -50,6 +52,12 @@ pub fn select(index: Int) {
 pub fn put_down() {
   let_go()
   @selected = none
+}
+
+// Another figure has other tiles, so the hand has to be empty before it's opened.
+pub fn turn_to(figure: Figure, level: Level) {
+  put_down()
+  studio.open(figure, level)
 }
 
 pub fn hold(edge: Int) {

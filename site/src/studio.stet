@@ -2,9 +2,11 @@
 import storage
 import extra/undo
 import ./bench { Bench }
+import ./figures { Figure }
 import ./fit
 import ./game { Game }
 import ./notebook { Notebook, Work }
+import ./puzzle { Level, Puzzle, Recipe }
 import ./tile { Move }
 
 live saved = storage.slot("lean-the-clay", Notebook {}, on.outside_change: catch_up())
@@ -34,12 +36,26 @@ pub fn unlean(index: Int) {
   advance_to(next)
 }
 
+// These two can be undone, so neither has to ask first.
+pub fn start_over() { advance_to(Game(@game.puzzle)) }
+
+pub fn scramble_again() {
+  seed = u32(Random.below(1 << 32))
+  advance_to(Game(Puzzle.deal(Recipe { ..@recipe, seed }, @game.puzzle.bench)))
+}
+
 pub fn undo_move() {
   if @history.undo(edit @game) { save() }
 }
 
 pub fn redo_move() {
   if @history.redo(edit @game) { save() }
+}
+
+pub fn open(figure: Figure, level: Level) {
+  if (figure, level) == (@recipe.figure, @recipe.level) { return }
+  load(@notes.work_on(figure, level))
+  save()
 }
 
 fn advance_to(take next: Game) -> ignorable Bool {

@@ -1,0 +1,24 @@
+/* It stands where the shelves were, which are empty by now. */
+.farewell {
+  position: absolute;
+  top: 50%;
+  right: 3%;
+  display: grid;
+  gap: 8px;
+  width: min(20%, 250px);
+  min-width: 160px;
+  translate: 0 -50%;
+  animation: rise 0.6s 1.2s both;
+}
+
+@keyframes rise { from { opacity: 0; transform: translateY(12px) } }
+
+.eyebrow { margin: 0; color: var(--gold); font-size: 0.75rem; letter-spacing: 0.12em; text-transform: uppercase }
+h2 { margin: 0 0 10px; font-size: clamp(1.5rem, 3vw, 2.6rem); line-height: 1 }
+.others { display: grid; gap: 8px }
+
+@media (orientation: portrait) {
+  .farewell { top: 76%; right: 50%; width: min(86%, 320px); translate: 50% -50%; text-align: center }
+  .others { grid-auto-flow: column }
+  h2 { font-size: 2rem }
+}

@@ -1,0 +1,24 @@
+// What's offered beside a finished picture.
+import icons { Icon }
+import ./commands
+import ./hand
+import ./puzzle { Level }
+import ./studio
+
+pub view Farewell() {
+  live recipe = studio.recipe
+
+  <section class="farewell" aria-label="Finished">
+    <p class="eyebrow">"Fresh from the kiln"</p>
+    <h2>{@recipe.figure.title}</h2>
+    <button class="primary" on.click={hand.turn_to(@recipe.figure.next(), @recipe.level)}>
+      "Next: {@recipe.figure.next().title}"<Icon name={icons.arrow_right}/>
+    </button>
+    <div class="others">
+      if Level.all.get(Int(@recipe.level) + 1) is some(harder) {
+        <button on.click={hand.turn_to(@recipe.figure, harder)}>"Try it as a {harder.name}"</button>
+      }
+      <button on.click={commands.run(:scramble_again)}>"Scramble again"</button>
+    </div>
+  </section>
+}

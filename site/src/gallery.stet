@@ -1,0 +1,84 @@
+// The shelf of figures, where finished pictures are shown and the next one is chosen.
+import icons { Icon }
+import widgets/dialog
+import ./drawing
+import ./figures { Figure }
+import ./hand
+import ./notebook { Work }
+import ./picture
+import ./puzzle { Level }
+import ./studio
+
+table summary(level: Level) -> Str {
+  :apprentice => "The seams are drawn in. One push a tile, and three to spare."
+  :potter     => "Only the outline. One push a tile, and two to spare."
+  :master     => "Only the outline. Up to two pushes a tile, and none to spare."
+}
+
+pub view Gallery(on.close) {
+  <dialog.Dialog class="gallery" aria-label="Figures" on.close={on.close()}>
+    <header>
+      <h2>"Choose a figure"</h2>
+      <button class="ghost icon" aria-label="Close" on.click={on.close()}>
+        <Icon name={icons.x}/>
+      </button>
+    </header>
+    <div class="levels">
+      <div class="segmented" role="group" aria-label="Level">
+        for level in Level.all {
+          <button
+            aria-pressed={level == studio.recipe.level}
+            on.click={hand.turn_to(studio.recipe.figure, level)}
+          >
+            {level.title}
+          </button>
+        }
+      </div>
+      <p id="level-summary">{summary(studio.recipe.level)}</p>
+    </div>
+    <div class="figures">
+      for figure in Figure.all {
+        <Card
+          figure={figure}
+          on.choose={
+            hand.turn_to(figure, studio.recipe.level)
+            on.close()
+          }
+        />
+      }
+    </div>
+  </dialog.Dialog>
+}
+
+view Card(figure: Figure, on.choose) {
+  live best = studio.notes.best(figure)
+  live passed = Level.all.filter(level => studio.notes.has_finished(figure, level))
+  live is_current = figure == studio.recipe.figure
+  live record = if @passed.is_empty() {
+    ""
+  } else {
+    ", finished as {@passed.map(level => level.name).join(" and ")}"
+  }
+
+  <button
+    id="figure-{figure.name}"
+    class="plain figure"
+    aria-label="{figure.title}{@record}"
+    aria-current={if @is_current { "true" }}
+    autofocus={@is_current}
+    on.click={on.choose()}
+  >
+    <svg viewBox="-1.8 -2.8 17.6 17.6" aria-hidden="true">
+      if @best is some(work) {
+        <picture.Picture game={work.resume(:wide)}/>
+      } else {
+        <path class="blank" d={drawing.polygons(figure.tiles())}/>
+        <path class="blank-markings" d={figures.markings(figure)}/>
+      }
+    </svg>
+    <span>{figure.title}</span>
+    <span class="medals">
+      for level in Level.all { <span class="medal" class.won={@passed.has(level)}></span> }
+    </span>
+  </button>
+}

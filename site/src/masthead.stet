@@ -1,0 +1,33 @@
+// The bar above the bench.
+import icons { Icon }
+import widgets/menus
+import ./commands { Command }
+import ./gallery
+import ./studio
+
+pub view Masthead() {
+  var is_choosing = false
+
+  <header>
+    <h1><img src="/icon.svg" alt=""/><span>"Lean the Clay"</span></h1>
+    <button id="chooser" aria-haspopup="dialog" on.click={@is_choosing = true}>
+      <Icon name={icons.layout_grid}/>
+      <span>
+        {studio.recipe.figure.title}<span class="level">" · {studio.recipe.level.title}"</span>
+      </span>
+    </button>
+    <menus.Menu class="ghost icon" aria-label="More">
+      view label() { <Icon name={icons.ellipsis}/> }
+      <Item command={:start_over}><Icon name={icons.eraser}/></Item>
+      <Item command={:scramble_again}><Icon name={icons.shuffle}/></Item>
+    </menus.Menu>
+  </header>
+  if @is_choosing { <gallery.Gallery on.close={@is_choosing = false}/> }
+}
+
+view Item(command: Command, children: view()) {
+  <menus.MenuItem disabled={not commands.available.has(command)} on.click={commands.run(command)}>
+    children()
+    {command.label}
+  </menus.MenuItem>
+}
