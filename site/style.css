@@ -12,6 +12,8 @@
 
 body { background: var(--wood) }
 
+.studio h2 { font-family: var(--font-heading) }
+
 .studio {
   display: grid;
   grid-template: auto minmax(0, 1fr) auto / minmax(0, 1fr);

@@ -44,3 +44,8 @@ text {
 
 .part-area { fill: var(--chalk); opacity: 0.5 }
 .badge-area { fill: #fff; stroke: #24150c; stroke-width: 4; stroke-linejoin: round; paint-order: stroke }
+
+/* The finished picture moves over, to share the bench with the words beside it. */
+.on-show-wide { translate: -4.5px 0; animation: move-over 0.9s 0.9s both }
+.on-show-tall { translate: 0 1.6px; animation: move-over 0.9s 0.35s both }
+@keyframes move-over { from { translate: 0 0 } }

@@ -39,7 +39,11 @@ pub view Board() {
     on.pointerup={hand.release(event)}
     on.pointercancel={hand.cancel_drag()}
   >
-    if studio.is_solved { <picture.Picture game={studio.game}/> } else { <Workings/> }
+    if studio.is_solved {
+      <g class="on-show-{@puzzle.bench.name}"><picture.Picture game={studio.game}/></g>
+    } else {
+      <Workings/>
+    }
   </svg>
 }
 

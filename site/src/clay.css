@@ -5,8 +5,9 @@
 .clay-blue { --clay: #5b93ab; --slip: #88b8c8 }
 .clay-green { --clay: #7c9d5c; --slip: #a4bd7d }
 
-.body { fill: var(--clay); stroke: #24150c99; stroke-width: 0.035; stroke-linejoin: round }
-.grain, .lit, .shaded { pointer-events: none }
+.body { fill: var(--clay) }
+.edge { fill: none; stroke: #24150c99; stroke-width: 0.035; stroke-linejoin: round }
+.grain, .edge, .lit, .shaded { pointer-events: none }
 .stripe { fill: var(--slip) }
 .comb { fill: none; stroke: #3a1d0c; stroke-width: 0.045; opacity: 0.26 }
 .lit { fill: #fff8e8 }

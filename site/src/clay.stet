@@ -12,6 +12,7 @@ pub view Slab(clay: Clay, dealt: Tile, corners: [Vec]) {
     <g class="grain" transform={drawing.distortion(drawing.corners_of(dealt), corners)}>
       <Stripes tile={dealt}/>
     </g>
+    <path class="edge" d={drawing.polygon(corners)}/>
     for i, bevel in drawing.bevels(corners, 0.1) key i {
       <path
         class={if bevel.light > 0.0 { "lit" } else { "shaded" }}

@@ -2,13 +2,13 @@
 .farewell {
   position: absolute;
   top: 50%;
-  right: 3%;
+  left: 66%;
   display: grid;
   gap: 8px;
-  width: min(20%, 250px);
+  width: min(24%, 270px);
   min-width: 160px;
   translate: 0 -50%;
-  animation: rise 0.6s 1.2s both;
+  animation: rise 0.6s 1.5s both;
 }
 
 @keyframes rise { from { opacity: 0; transform: translateY(12px) } }
@@ -18,7 +18,7 @@ h2 { margin: 0 0 10px; font-size: clamp(1.5rem, 3vw, 2.6rem); line-height: 1 }
 .others { display: grid; gap: 8px }
 
 @media (orientation: portrait) {
-  .farewell { top: 76%; right: 50%; width: min(86%, 320px); translate: 50% -50%; text-align: center }
+  .farewell { top: 80%; left: 50%; width: min(86%, 320px); translate: -50% -50%; text-align: center }
   .others { grid-auto-flow: column }
-  h2 { font-size: 2rem }
+  h2 { margin-bottom: 2px; font-size: 1.8rem }
 }

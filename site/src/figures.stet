@@ -123,10 +123,10 @@ pub table markings(figure: Figure) -> Str {
   :ram     => "M5.1 4.6q.6 0 1 .6M8.9 4.6q-.6 0 -1 .6M6.3 9.3l.7 .7l.7 -.7M7 10v.6"
   :boat    => "M4.6 10.4h.01M6 10.4h.01M7.4 10.4h.01M7 .1V9"
   :tulip   => "M7 8V11.8M6.2 1.8h.01M7 1.3h.01M7.8 1.8h.01"
-  :fish    => "M2.9 5.1h.01M.9 6.3q.8 .5 1.6 .2"
-  :swallow => "M12.1 4.8h.01"
-  :swan    => "M3.7 1.9h.01"
-  :rooster => "M3 3.1h.01"
+  :fish    => "M2.9 5.0a.11 .11 0 1 0 .01 0M.9 6.3q.8 .5 1.6 .2"
+  :swallow => "M12.1 4.7a.11 .11 0 1 0 .01 0"
+  :swan    => "M3.7 1.8a.11 .11 0 1 0 .01 0"
+  :rooster => "M3 3.0a.11 .11 0 1 0 .01 0"
   :fox     => "M4.9 6.9q.8 0 1.2 .8M9.1 6.9q-.8 0 -1.2 .8M6.7 11.1h.6l-.3 .4z"
   :cat     => "M2.5 3.1q.4 .4 .8 0M4.7 3.1q.4 .4 .8 0M3.8 4.1h.4l-.2 .2zM4 4.3q0 .6 -.6 .5M4 4.3q0 .6 .6 .5"
 }
