@@ -34,7 +34,7 @@ pub fn exactly_away(tile: Tile, depth: Int) -> List<Route> {
 
 // Every way to add one more push, the gentlest first. A notch moves some corner by at least a grid
 // square, so no push is longer than from one extreme of the span to the other.
-fn extended(route: Route) -> List<Route> {
+pub fn extended(route: Route) -> List<Route> {
   var longer = List<Route>()
   for distance in 1..=2 * max_span {
     for edge in 0..route.tile.corners.size {
