@@ -7,6 +7,7 @@
   --font-heading: "Iowan Old Style", "Palatino Linotype", Palatino, Georgia, "Liberation Serif", serif;
   --chalk: #f3ead8;
   --gold: #ffd274;
+  --hint: #6fd3ff;
   --wood: #211915;
 }
 

@@ -34,6 +34,10 @@ path { stroke-linecap: round; stroke-linejoin: round }
 .overlap { fill: #ff2d55b3; stroke: #fff; stroke-width: 0.05; pointer-events: none; animation: appear 0.3s both }
 @keyframes appear { 0%, 40% { opacity: 0 } }
 
+.hint-place, .hint-shape { stroke: var(--hint); pointer-events: none; animation: appear 0.3s both }
+.hint-place { fill: var(--hint); fill-opacity: 0.35; stroke-width: 0.09 }
+.hint-shape { fill: none; stroke-width: 0.1; stroke-dasharray: 0.22 0.24; filter: drop-shadow(0 0 0.05px #000) }
+
 text {
   font: 600 16px var(--font-sans);
   text-anchor: middle;

@@ -9,6 +9,8 @@ import ./fit { Fit }
 import ./game { Game }
 import ./hand
 import ./handles
+import ./helper
+import ./hints { Hint }
 import ./picture
 import ./studio
 import ./tile { Tile }
@@ -55,6 +57,7 @@ view Workings() {
   if not hand.is_dragging {
     <Overlaps tiles={studio.game.tiles()} fits={studio.fits}/>
   }
+  if helper.hint is some(hint) { <HintMarks hint={hint}/> }
   if hand.selected is some(index) {
     <Area tile={hand.preview.pieces[index].tile} class="badge-area"/>
     <handles.Handles index={index}/>
@@ -121,6 +124,14 @@ view Area(tile: Tile, ...text) {
   <text transform="translate({drawing.pair(middle)}) scale(0.035)" aria-hidden="true" ...>
     {coach.area(tile)}
   </text>
+}
+
+view HintMarks(hint: Hint) {
+  <path class="hint-place" d={drawing.polygons([hint.place])}/>
+  if helper.shows_how and hint.advice is :lean(push) {
+    leaned = studio.game.pieces[hint.index].tile.leaned(push) else return
+    <path class="hint-shape" d={drawing.polygons([leaned])}/>
+  }
 }
 
 // Marks the clay that's doubled up in the figure.

@@ -1,6 +1,7 @@
 // The two lines below the bench, which say how things stand and what to do next.
 import ./fit { Fit }
 import ./game { Game }
+import ./hints { Hint }
 import ./tile { Tile }
 
 pub data Remark { headline: Text, detail: Text }
@@ -16,6 +17,19 @@ pub fn remark(game: Game, fits: [Fit], selected: Int?, held: Int?) -> Remark {
     :sticks_out => Remark { headline: "This tile sticks out of the figure", detail: how_to_change }
     :overlaps => Remark { headline: "This tile overlaps another", detail: how_to_change }
     :fits => Remark { headline: "That fits. {tally(fits)}", detail: "Pick up another tile." }
+  }
+}
+
+pub fn on_hint(hint: Hint, shows_how: Bool) -> Remark {
+  Remark {
+    headline: "This tile belongs in the blue patch",
+    detail: match hint.advice {
+      _ if not shows_how => "Ask for another hint to see how."
+      :unlean => "Its last push is one that you can’t spare, so unlean it."
+      :lean(_) => "Tap the blue pin, and lean the tile to meet the dashes."
+      :turn(turn) => "Turn it {turn.name}."
+      :slide => "It has the right shape, so drag it there."
+    },
   }
 }
 

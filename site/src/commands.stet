@@ -3,6 +3,7 @@ import widgets/shortcuts
 import ./gesture
 import ./grid { Point }
 import ./hand
+import ./helper
 import ./studio
 
 pub table Command | label: Str                | keys: shortcuts.Keys {
@@ -19,6 +20,7 @@ pub table Command | label: Str                | keys: shortcuts.Keys {
   unlean          | "Unlean"                  | "u"
   undo            | "Undo"                    | "mod+z"
   redo            | "Redo"                    | "mod+shift+z"
+  hint            | "Hint"                    | "h"
   start_over      | "Start over"              | ""
   scramble_again  | "New scramble"            | ""
 }
@@ -31,7 +33,7 @@ pub live available = Command.all.filter(is_available)
 
 fn is_available(command: Command) -> Bool {
   match command {
-    :next_tile | :previous_tile => not studio.is_solved
+    :next_tile | :previous_tile | :hint => not studio.is_solved
     :unlean => hand.selected is some(index) and not studio.game.pieces[index].pushes.is_empty()
     :undo => studio.can_undo
     :redo => studio.can_redo
@@ -52,6 +54,7 @@ pub fn run(command: Command) {
     :release => if hand.held is none { hand.put_down() } else { hand.let_go() }
     :undo => studio.undo_move()
     :redo => studio.redo_move()
+    :hint => helper.ask()
     :start_over => {
       hand.put_down()
       studio.start_over()

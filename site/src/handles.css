@@ -9,6 +9,7 @@ path { fill: none; stroke-linecap: round }
 .needle { stroke: var(--chalk); stroke-width: 0.07 }
 .head { fill: var(--chalk); stroke: #1b1410; stroke-width: 0.05; transition: r 0.12s, fill 0.12s }
 .dimple { fill: #1b1410; opacity: 0.7; pointer-events: none }
+.hinted .head { r: 0.36px; fill: var(--hint) }
 .pin:hover .head, .held .head { r: 0.34px; fill: var(--gold) }
 .spent { opacity: 0.4 }
 

@@ -3,6 +3,7 @@
 import ./drawing
 import ./grid { Edge }
 import ./hand
+import ./helper
 import ./studio
 import ./tile { Push, Tile, max_span }
 
@@ -31,6 +32,9 @@ view Pin(index: Int, number: Int, edge: Edge) {
     id="pin-{number}"
     class="pin"
     class.held={hand.held == number}
+    class.hinted={
+      helper.shows_how and helper.hint?.advice is some(:lean(push)) and push.edge == number
+    }
     class.spent={not studio.game.can_lean(index, number)}
     transform="translate({drawing.pair(from.mix(to, 0.5))}) rotate({degrees}) scale({size})"
     on.pointerdown={hand.press_pin(number, event)}

@@ -1,4 +1,3 @@
-import ./figures { Figure }
 import ./grid { Point }
 import ./notebook { Deed, after_deeds }
 import ./puzzle { Level, Puzzle, Recipe }

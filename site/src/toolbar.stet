@@ -4,10 +4,15 @@ import ./coach
 import ./commands { Command }
 import ./game { Game }
 import ./hand
+import ./helper
 import ./studio
 
 pub view Toolbar() {
-  live remark = coach.remark(studio.game, studio.fits, hand.selected, hand.held)
+  live remark = if helper.hint is some(hint) {
+    coach.on_hint(hint, helper.shows_how)
+  } else {
+    coach.remark(studio.game, studio.fits, hand.selected, hand.held)
+  }
 
   <footer>
     <Allowance game={hand.preview}/>
@@ -28,6 +33,7 @@ pub view Toolbar() {
       <div role="group" aria-label="The game">
         <Tool command={:undo} icon={icons.undo_2}/>
         <Tool command={:redo} icon={icons.redo_2}/>
+        <Tool command={:hint} icon={icons.lightbulb}/>
       </div>
     </div>
   </footer>
