@@ -5,6 +5,7 @@ import ./board
 import ./commands
 import ./farewell
 import ./masthead
+import ./replay
 import ./studio
 import ./toolbar
 
@@ -22,7 +23,7 @@ view Page() {
     <masthead.Masthead/>
     <main class="stage">
       <board.Board/>
-      if studio.is_solved { <farewell.Farewell/> }
+      if studio.is_solved and not replay.is_on { <farewell.Farewell/> }
     </main>
     <toolbar.Toolbar/>
     <tooltips.Tooltips/>

@@ -26,6 +26,7 @@ path { stroke-linecap: round; stroke-linejoin: round }
 .tile.settled { filter: none }
 .tile:hover { filter: drop-shadow(0.05px 0.12px 0.08px #0008) brightness(1.06) }
 .tile.selected { filter: drop-shadow(0.1px 0.24px 0.18px #000a) brightness(1.08) }
+.tile.watched { pointer-events: none }
 .dragging, .dragging .tile { cursor: grabbing }
 .halo { fill: none; stroke: transparent; stroke-width: 0.6; cursor: grab }
 

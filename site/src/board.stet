@@ -12,6 +12,7 @@ import ./handles
 import ./helper
 import ./hints { Hint }
 import ./picture
+import ./replay
 import ./studio
 import ./tile { Tile }
 
@@ -41,7 +42,13 @@ pub view Board() {
     on.pointerup={hand.release(event)}
     on.pointercancel={hand.cancel_drag()}
   >
-    if studio.is_solved {
+    if replay.scene is some(scene) {
+      if scene.frame is none and scene.game.is_solved() {
+        <picture.Picture game={scene.game}/>
+      } else {
+        <Replay scene={scene}/>
+      }
+    } else if studio.is_solved {
       <g class="on-show-{@puzzle.bench.name}"><picture.Picture game={studio.game}/></g>
     } else {
       <Workings/>
@@ -61,6 +68,28 @@ view Workings() {
   if hand.selected is some(index) {
     <Area tile={hand.preview.pieces[index].tile} class="badge-area"/>
     <handles.Handles index={index}/>
+  }
+}
+
+view Replay(scene: replay.Scene) {
+  live game = scene.game
+  live figure = @game.puzzle.recipe.figure
+  live parts = @figure.parts()
+
+  <Mold figure={@figure} shows_seams={false}/>
+  <Grid bench={@game.puzzle.bench}/>
+  for index, piece in @game.pieces key index {
+    <g id="tile-{index}" class="tile watched">
+      <clay.GlidingSlab
+        clay={@parts[index].clay}
+        dealt={@game.puzzle.scrambles[index].tile}
+        piece={piece}
+        time={replay.move_time}
+      />
+    </g>
+  }
+  if scene.frame is some(frame) and frame.move is :lean(push) {
+    <handles.Clamp edge={@game.pieces[frame.index].tile.edge(push.edge)}/>
   }
 }
 

@@ -33,9 +33,22 @@ pub fn on_hint(hint: Hint, shows_how: Bool) -> Remark {
   }
 }
 
+pub fn on_replay(game: Game) -> Remark {
+  Remark {
+    headline: if game.is_solved() {
+      "Solved in {pushes_made(game)}"
+    } else {
+      "Here’s the scramble, played backward"
+    },
+    detail: "Your own tiles are just as you left them.",
+  }
+}
+
+fn pushes_made(game: Game) -> Text { game.pushes_used().with_noun("push", "pushes") }
+
 fn praise(game: Game) -> Remark {
   Remark {
-    headline: "You made the {game.puzzle.recipe.figure.name_in_text()} in {game.pushes_used().with_noun("push", "pushes")}",
+    headline: "You made the {game.puzzle.recipe.figure.name_in_text()} in {pushes_made(game)}",
     detail: "The stripes show how each tile was leaned.",
   }
 }

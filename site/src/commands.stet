@@ -4,6 +4,7 @@ import ./gesture
 import ./grid { Point }
 import ./hand
 import ./helper
+import ./replay
 import ./studio
 
 pub table Command | label: Str                | keys: shortcuts.Keys {
@@ -21,6 +22,7 @@ pub table Command | label: Str                | keys: shortcuts.Keys {
   undo            | "Undo"                    | "mod+z"
   redo            | "Redo"                    | "mod+shift+z"
   hint            | "Hint"                    | "h"
+  watch           | "Watch the solution"      | ""
   start_over      | "Start over"              | ""
   scramble_again  | "New scramble"            | ""
 }
@@ -32,12 +34,13 @@ pub fn shortcut(command: Command) -> shortcuts.Command<Command> {
 pub live available = Command.all.filter(is_available)
 
 fn is_available(command: Command) -> Bool {
+  if replay.is_on { return command == :release }
   match command {
     :next_tile | :previous_tile | :hint => not studio.is_solved
     :unlean => hand.selected is some(index) and not studio.game.pieces[index].pushes.is_empty()
     :undo => studio.can_undo
     :redo => studio.can_redo
-    :start_over | :scramble_again => true
+    :watch | :start_over | :scramble_again => true
     else => hand.selected is not none
   }
 }
@@ -51,10 +54,12 @@ pub fn run(command: Command) {
   match command {
     :next_tile => hand.select(((hand.selected else -1) + 1) % count)
     :previous_tile => hand.select(((hand.selected else 0) + count - 1) % count)
+    :release if replay.is_on => replay.stop()
     :release => if hand.held is none { hand.put_down() } else { hand.let_go() }
     :undo => studio.undo_move()
     :redo => studio.redo_move()
     :hint => helper.ask()
+    :watch => replay.start()
     :start_over => {
       hand.put_down()
       studio.start_over()

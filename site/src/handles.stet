@@ -47,7 +47,7 @@ view Pin(index: Int, number: Int, edge: Edge) {
 }
 
 // A batten along the held edge.
-view Clamp(edge: Edge) {
+pub view Clamp(edge: Edge) {
   (from, to) = (drawing.at(edge.from), drawing.at(edge.to))
   out = drawing.outward(from, to) * 0.1
   overhang = (to - from).normalize_or_zero() * 0.3

@@ -20,6 +20,7 @@ pub view Masthead() {
       view label() { <Icon name={icons.ellipsis}/> }
       <Item command={:start_over}><Icon name={icons.eraser}/></Item>
       <Item command={:scramble_again}><Icon name={icons.shuffle}/></Item>
+      <Item command={:watch}><Icon name={icons.play}/></Item>
     </menus.Menu>
   </header>
   if @is_choosing { <gallery.Gallery on.close={@is_choosing = false}/> }

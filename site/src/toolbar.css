@@ -37,6 +37,7 @@ p { margin: 0 }
 }
 
 .tool :global(svg) { width: 20px; height: 20px }
+.back { flex: 1; height: 44px; padding-inline: 28px }
 .tool:disabled { opacity: 0.35 }
 
 @media (max-width: 1150px) {

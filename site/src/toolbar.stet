@@ -5,38 +5,45 @@ import ./commands { Command }
 import ./game { Game }
 import ./hand
 import ./helper
+import ./replay
 import ./studio
 
-pub view Toolbar() {
-  live remark = if helper.hint is some(hint) {
-    coach.on_hint(hint, helper.shows_how)
-  } else {
-    coach.remark(studio.game, studio.fits, hand.selected, hand.held)
-  }
+live remark = current_remark()
 
+fn current_remark() -> coach.Remark {
+  if replay.scene is some(scene) { return coach.on_replay(scene.game) }
+  if helper.hint is some(hint) { return coach.on_hint(hint, helper.shows_how) }
+  coach.remark(studio.game, studio.fits, hand.selected, hand.held)
+}
+
+pub view Toolbar() {
   <footer>
-    <Allowance game={hand.preview}/>
+    <Allowance game={replay.scene?.game else hand.preview}/>
     <div class="coach" role="status">
       <p id="headline">{@remark.headline}</p>
       <p id="detail">{@remark.detail}</p>
     </div>
     <div class="tools">
-      <div role="group" aria-label="The selected tile">
-        <Tool command={:turn_left} icon={icons.rotate_ccw}/>
-        <Tool command={:turn_right} icon={icons.rotate_cw}/>
-        <Tool
-          command={:unlean}
-          icon={icons.square_arrow_left}
-          tip={"Take back this tile’s last push"}
-        />
-      </div>
-      <div role="group" aria-label="The game">
-        <Tool command={:undo} icon={icons.undo_2}/>
-        <Tool command={:redo} icon={icons.redo_2}/>
-        <Tool command={:hint} icon={icons.lightbulb}/>
-      </div>
+      if replay.is_on {
+        <button class="primary back" autofocus on.click={replay.stop()}>"Back to my tiles"</button>
+      } else {
+        <Tools/>
+      }
     </div>
   </footer>
+}
+
+view Tools() {
+  <div role="group" aria-label="The selected tile">
+    <Tool command={:turn_left} icon={icons.rotate_ccw}/>
+    <Tool command={:turn_right} icon={icons.rotate_cw}/>
+    <Tool command={:unlean} icon={icons.square_arrow_left} tip={"Take back this tile’s last push"}/>
+  </div>
+  <div role="group" aria-label="The game">
+    <Tool command={:undo} icon={icons.undo_2}/>
+    <Tool command={:redo} icon={icons.redo_2}/>
+    <Tool command={:hint} icon={icons.lightbulb}/>
+  </div>
 }
 
 view Tool(command: Command, icon: icons.Drawing, tip: Str? = none) {

@@ -1,0 +1,49 @@
+import test_tabs { BrowserTab, css, open_tab, wait }
+import ./player { drawn, headline, press_all, pushes }
+
+with test_tabs
+
+fn watch_after_one_push() -> BrowserTab {
+  tab = open_tab("/")
+  tab.set_frame_rate(4)
+  press_all(tab, "n e left")
+  tab.click("More")
+  tab.click("Watch the solution")
+  tab
+}
+
+fn expect_own_game(tab: BrowserTab) {
+  wait(40s)
+  expect drawn(tab, 0) == "M18,11 15,11 14,9 17,9Z" and pushes(tab) == "12 of 13 pushes left"
+}
+
+test "the solution plays to the end within the allowance, and isn't counted as the player's" {
+  tab = watch_after_one_push()
+  expect pushes(tab) == "13 of 13 pushes left"
+  wait(40s)
+  expect headline(tab) == "Solved in 10 pushes" and pushes(tab) == "3 of 13 pushes left"
+  expect tab.count(css(".picture .slab")) == 10 and tab.count(css(".farewell")) == 0
+  tab.click("Back to my tiles")
+  expect_own_game(tab)
+  tab.click(css("#chooser"))
+  expect tab.name_of(css("#figure-ram")) == "Ram’s head"
+}
+
+test "keys do nothing during the replay, but for Escape, which stops it" {
+  tab = watch_after_one_push()
+  wait(3s)
+  press_all(tab, "n left ctrl+z h")
+  expect headline(tab) == "Here’s the scramble, played backward"
+  press_all(tab, "escape")
+  expect_own_game(tab)
+}
+
+test "choosing another figure stops the replay" {
+  tab = watch_after_one_push()
+  wait(3s)
+  tab.click(css("#chooser"))
+  tab.click(css("#figure-boat"))
+  wait(40s)
+  expect headline(tab) == "Lean the tiles until they fill the sailboat"
+  expect tab.count(css(".tile")) == 5
+}
