@@ -19,9 +19,10 @@ h1 img { width: 1.2em; height: 1.2em }
   h1 { gap: 6px; font-size: 1.15rem }
 }
 
-@media (max-width: 560px) {
+@media (max-width: 680px) {
   header { gap: 2px }
-  .level { display: none }
+  .level, #help span { display: none }
+  #help { padding-inline: 8px }
 }
 
 @media (max-width: 370px) {

@@ -3,10 +3,12 @@ import icons { Icon }
 import widgets/menus
 import ./commands { Command }
 import ./gallery
+import ./help
 import ./studio
 
 pub view Masthead() {
   var is_choosing = false
+  var is_helping = false
 
   <header>
     <h1><img src="/icon.svg" alt=""/><span>"Lean the Clay"</span></h1>
@@ -16,6 +18,9 @@ pub view Masthead() {
         {studio.recipe.figure.title}<span class="level">" · {studio.recipe.level.title}"</span>
       </span>
     </button>
+    <button id="help" class="ghost" aria-label="How to play" on.click={@is_helping = true}>
+      <Icon name={icons.circle_question_mark}/><span>"How to play"</span>
+    </button>
     <menus.Menu class="ghost icon" aria-label="More">
       view label() { <Icon name={icons.ellipsis}/> }
       <Item command={:start_over}><Icon name={icons.eraser}/></Item>
@@ -23,6 +28,7 @@ pub view Masthead() {
       <Item command={:watch}><Icon name={icons.play}/></Item>
     </menus.Menu>
   </header>
+  if @is_helping { <help.Help on.close={@is_helping = false}/> }
   if @is_choosing { <gallery.Gallery on.close={@is_choosing = false}/> }
 }
 

@@ -1,0 +1,82 @@
+// How to play.
+import icons { Icon }
+import widgets/dialog
+import widgets/shortcuts
+import ./clay { GlidingSlab }
+import ./commands { Command }
+import ./drawing
+import ./figures { Clay }
+import ./game { Piece }
+import ./grid { Bounds, Point, points }
+import ./handles
+import ./tile { Push, Tile }
+
+const square = Tile.of(points([(1, 1), (4, 1), (4, 4), (1, 4)])) else panic("it isn't a tile")
+const wedge = Tile.of(points([(11, 1), (13, 4), (9, 4)])) else panic("it isn't a tile")
+const sampler = Bounds { low: Point {}, high: Point { x: 17, y: 5 } }
+
+pub view Help(on.close) {
+  <dialog.Dialog class="help" aria-label="How to play" on.close={on.close()}>
+    <header>
+      <h2>"How to play"</h2>
+      <button class="ghost icon" aria-label="Close" on.click={on.close()}>
+        <Icon name={icons.x}/>
+      </button>
+    </header>
+    <Demonstration/>
+    <p>
+      "Fill the figure with the tiles, leaving no gap and no overlap. Any way that fills it counts."
+    </p>
+    <dl class="moves">
+      <dt>"Slide"</dt>
+      <dd>"Drag a tile. That’s free."</dd>
+      <dt>"Turn"</dt>
+      <dd>"Tap a tile to pick it up, and tap it again for a quarter turn. That’s free too."</dd>
+      <dt>"Lean"</dt>
+      <dd>
+        "Tap one of a tile’s pins to hold that edge still, and drag the rest along it, like a deck of cards. The area never changes. It costs one push, and Unlean gives that back."
+      </dd>
+    </dl>
+    <p>"You always have enough pushes. Ask for a hint, or watch the solution from the menu."</p>
+    <details>
+      <summary>"Keys"</summary>
+      <shortcuts.Sheet commands={Command.all.map(commands.shortcut)}/>
+    </details>
+  </dialog.Dialog>
+}
+
+view Demonstration() {
+  var is_leaning = false
+
+  task rock {
+    loop {
+      await sleep(if @is_leaning { 2s } else { 1.2s })
+      @is_leaning = not @is_leaning
+    }
+  }
+
+  <svg
+    viewBox={drawing.view_box(sampler, 0.4)}
+    role="img"
+    aria-label="A square leans into a long diamond, and a blunt triangle into a horn."
+  >
+    <path class="dots" d={drawing.grid_dots(sampler)}/>
+    <Sample
+      clay={:cream}
+      tile={square}
+      push={Push { edge: 2, notches: if @is_leaning { -4 } else { 0 } }}
+    />
+    <Sample
+      clay={:red}
+      tile={wedge}
+      push={Push { edge: 1, notches: if @is_leaning { -5 } else { 0 } }}
+    />
+  </svg>
+}
+
+view Sample(clay: Clay, tile: Tile, push: Push) {
+  leaned = tile.leaned(push) else return
+
+  <GlidingSlab clay={clay} dealt={tile} piece={Piece { tile: leaned }} time={900ms}/>
+  <handles.Clamp edge={tile.edge(push.edge)}/>
+}
