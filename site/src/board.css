@@ -32,7 +32,9 @@ path { stroke-linecap: round; stroke-linejoin: round }
 
 .rim.faint { stroke-width: 0.04; opacity: 0.55; pointer-events: none }
 
-.overlap { fill: #ff2d55b3; stroke: #fff; stroke-width: 0.05; pointer-events: none; animation: appear 0.3s both }
+.overlap { fill: url(#hatch); pointer-events: none; animation: appear 0.3s both }
+.hatch-ground { fill: #2a0a10 }
+.hatch-line { fill: #ff6b7d }
 @keyframes appear { 0%, 40% { opacity: 0 } }
 
 .hint-place, .hint-shape { stroke: var(--hint); pointer-events: none; animation: appear 0.3s both }
@@ -40,7 +42,7 @@ path { stroke-linecap: round; stroke-linejoin: round }
 .hint-shape { fill: none; stroke-width: 0.1; stroke-dasharray: 0.22 0.24; filter: drop-shadow(0 0 0.05px #000) }
 
 text {
-  font: 600 16px var(--font-sans);
+  font: 600 calc(16px * var(--mark-scale)) var(--font-sans);
   text-anchor: middle;
   dominant-baseline: central;
   text-rendering: geometricPrecision;

@@ -165,6 +165,16 @@ view HintMarks(hint: Hint) {
 
 // Marks the clay that's doubled up in the figure.
 view Overlaps(tiles: [Tile], fits: [Fit]) {
+  <pattern
+    id="hatch"
+    width="0.3"
+    height="0.3"
+    patternUnits="userSpaceOnUse"
+    patternTransform="rotate(45)"
+  >
+    <rect class="hatch-ground" width="0.3" height="0.3"/>
+    <rect class="hatch-line" width="0.11" height="0.3"/>
+  </pattern>
   for index, tile in tiles key index {
     if fits[index] == :loose { continue }
     under = tiles[..index].filter(other => fit.overlap(other, tile))

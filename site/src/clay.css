@@ -9,6 +9,6 @@
 .edge { fill: none; stroke: #24150c99; stroke-width: 0.035; stroke-linejoin: round }
 .grain, .edge, .lit, .shaded { pointer-events: none }
 .stripe { fill: var(--slip) }
-.comb { fill: none; stroke: #3a1d0c; stroke-width: 0.045; opacity: 0.26 }
+.comb { fill: none; stroke: #3a1d0c; stroke-width: 0.06; opacity: 0.33 }
 .lit { fill: #fff8e8 }
 .shaded { fill: #2b1206 }

@@ -127,7 +127,7 @@ pub table markings(figure: Figure) -> Str {
   :swallow => "M12.1 4.7a.11 .11 0 1 0 .01 0"
   :swan    => "M3.7 1.8a.11 .11 0 1 0 .01 0"
   :rooster => "M3 3.0a.11 .11 0 1 0 .01 0"
-  :fox     => "M4.9 6.9q.8 0 1.2 .8M9.1 6.9q-.8 0 -1.2 .8M6.7 11.1h.6l-.3 .4z"
+  :fox     => "M4.9 6.9q.8 0 1.2 .8M9.1 6.9q-.8 0 -1.2 .8M6.7 11.1h.6l-.3 .4zM7 11.1v.3"
   :cat     => "M2.5 3.1q.4 .4 .8 0M4.7 3.1q.4 .4 .8 0M3.8 4.1h.4l-.2 .2zM4 4.3q0 .6 -.6 .5M4 4.3q0 .6 .6 .5"
 }
 

@@ -5,6 +5,7 @@ path { fill: none; stroke-linecap: round }
 @keyframes appear { 0%, 45% { opacity: 0 } }
 
 .pin { cursor: pointer }
+.pin > * { scale: var(--mark-scale) }
 .reach { fill: transparent }
 .needle { stroke: var(--chalk); stroke-width: 0.07 }
 .head { fill: var(--chalk); stroke: #1b1410; stroke-width: 0.05; transition: r 0.12s, fill 0.12s }

@@ -26,7 +26,6 @@ pub view Handles(index: Int) {
 view Pin(index: Int, number: Int, edge: Edge) {
   (from, to) = (drawing.at(edge.from), drawing.at(edge.to))
   degrees = (to.y - from.y).atan2(to.x - from.x).to_degrees()
-  size = if studio.game.puzzle.bench == :tall { 1.45 } else { 1.0 }
 
   <g
     id="pin-{number}"
@@ -36,7 +35,7 @@ view Pin(index: Int, number: Int, edge: Edge) {
       helper.shows_how and helper.hint?.advice is some(:lean(push)) and push.edge == number
     }
     class.spent={not studio.game.can_lean(index, number)}
-    transform="translate({drawing.pair(from.mix(to, 0.5))}) rotate({degrees}) scale({size})"
+    transform="translate({drawing.pair(from.mix(to, 0.5))}) rotate({degrees})"
     on.pointerdown={hand.press_pin(number, event)}
   >
     <circle class="reach" cy="-0.56" r="0.56"/>
