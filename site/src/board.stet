@@ -1,20 +1,15 @@
 // The bench, with the figure and the tiles on it.
-import ./bench { Bench }
 import ./clay
-import ./coach
-import ./cover
 import ./drawing
-import ./figures { Figure }
-import ./fit { Fit }
 import ./game { Game }
 import ./hand
 import ./handles
 import ./helper
-import ./hints { Hint }
+import ./marks { Area, HintMarks, Overlaps }
+import ./mold { Grid, Mold, Rim }
 import ./picture
 import ./replay
 import ./studio
-import ./tile { Tile }
 
 const margin = 0.9
 
@@ -64,7 +59,9 @@ view Workings() {
   if not hand.is_dragging {
     <Overlaps tiles={studio.game.tiles()} fits={studio.fits}/>
   }
-  if helper.hint is some(hint) { <HintMarks hint={hint}/> }
+  if helper.hint is some(hint) {
+    <HintMarks hint={hint} tile={studio.game.pieces[hint.index].tile} shows_how={helper.shows_how}/>
+  }
   if hand.selected is some(index) {
     <Area tile={hand.preview.pieces[index].tile} class="badge-area"/>
     <handles.Handles index={index}/>
@@ -118,70 +115,3 @@ view Tiles(game: Game) {
     </g>
   }
 }
-
-// The hollow that the tiles have to fill.
-view Mold(figure: Figure, shows_seams: Bool) {
-  live tiles = figure.tiles()
-
-  <g class="mold">
-    <path
-      class="hollow"
-      role="img"
-      aria-label="The outline to fill: {figure.title}"
-      d={drawing.polygons(@tiles)}
-    />
-    if shows_seams {
-      <path class="seams" d={drawing.lines(cover.seams(@tiles))}/>
-      for i, tile in @tiles key i {
-        <Area tile={tile} class="part-area"/>
-      }
-    }
-    <path class="rim" d={drawing.lines(cover.outline(@tiles))}/>
-    <path class="markings" d={figures.markings(figure)}/>
-  </g>
-}
-
-// The figure's outline shows faintly through the tiles, so that one can be leaned to meet it.
-view Rim(figure: Figure) {
-  <path class="rim faint" d={drawing.lines(cover.outline(figure.tiles()))}/>
-}
-
-view Area(tile: Tile, ...text) {
-  middle = drawing.middle(drawing.corners_of(tile))
-
-  // Browsers lay out very small text badly, so this is set at an ordinary size and scaled down.
-  <text transform="translate({drawing.pair(middle)}) scale(0.035)" aria-hidden="true" ...>
-    {coach.area(tile)}
-  </text>
-}
-
-view HintMarks(hint: Hint) {
-  <path class="hint-place" d={drawing.polygons([hint.place])}/>
-  if helper.shows_how and hint.advice is :lean(push) {
-    leaned = studio.game.pieces[hint.index].tile.leaned(push) else return
-    <path class="hint-shape" d={drawing.polygons([leaned])}/>
-  }
-}
-
-// Marks the clay that's doubled up in the figure.
-view Overlaps(tiles: [Tile], fits: [Fit]) {
-  <pattern
-    id="hatch"
-    width="0.3"
-    height="0.3"
-    patternUnits="userSpaceOnUse"
-    patternTransform="rotate(45)"
-  >
-    <rect class="hatch-ground" width="0.3" height="0.3"/>
-    <rect class="hatch-line" width="0.11" height="0.3"/>
-  </pattern>
-  for index, tile in tiles key index {
-    if fits[index] == :loose { continue }
-    under = tiles[..index].filter(other => fit.overlap(other, tile))
-    if under.is_empty() { continue }
-    <clipPath id="over-{index}"><path d={drawing.polygons([tile])}/></clipPath>
-    <path class="overlap" clip-path="url(#over-{index})" d={drawing.polygons(under)}/>
-  }
-}
-
-view Grid(bench: Bench) { <path class="dots" d={drawing.grid_dots(bench.bounds())}/> }

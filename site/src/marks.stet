@@ -1,0 +1,44 @@
+// What's drawn over the tiles to inform the player: areas, hints and overlaps.
+import ./coach
+import ./drawing
+import ./fit { Fit }
+import ./hints { Hint }
+import ./tile { Tile }
+
+pub view Area(tile: Tile, ...text) {
+  middle = drawing.middle(drawing.corners_of(tile))
+
+  // Browsers lay out very small text badly, so this is set at an ordinary size and scaled down.
+  <text transform="translate({drawing.pair(middle)}) scale(0.035)" aria-hidden="true" ...>
+    {coach.area(tile)}
+  </text>
+}
+
+pub view HintMarks(hint: Hint, tile: Tile, shows_how: Bool) {
+  <path class="hint-place" d={drawing.polygons([hint.place])}/>
+  if shows_how and hint.advice is :lean(push) {
+    leaned = tile.leaned(push) else return
+    <path class="hint-shape" d={drawing.polygons([leaned])}/>
+  }
+}
+
+// Marks the clay that's doubled up in the figure.
+pub view Overlaps(tiles: [Tile], fits: [Fit]) {
+  <pattern
+    id="hatch"
+    width="0.3"
+    height="0.3"
+    patternUnits="userSpaceOnUse"
+    patternTransform="rotate(45)"
+  >
+    <rect class="hatch-ground" width="0.3" height="0.3"/>
+    <rect class="hatch-line" width="0.11" height="0.3"/>
+  </pattern>
+  for index, tile in tiles key index {
+    if fits[index] == :loose { continue }
+    under = tiles[..index].filter(other => fit.overlap(other, tile))
+    if under.is_empty() { continue }
+    <clipPath id="over-{index}"><path d={drawing.polygons([tile])}/></clipPath>
+    <path class="overlap" clip-path="url(#over-{index})" d={drawing.polygons(under)}/>
+  }
+}
