@@ -89,4 +89,5 @@ test "once the pushes are spent, no other edge will lean" {
   press_all(tab, "n e e left up up")
   expect drawn(tab, 3) == before and tab.count(css("#tile-3.selected")) == 1
   expect tab.count(css(".pin.spent")) == 2
+  expect player.headline(tab) == "You have no pushes left"
 }

@@ -75,3 +75,18 @@ test "with motion, a tile glides, and comes to rest exactly on the grid" {
   wait(1s)
   expect drawn(tab, 0) == "M16,11 16,8 18,8 18,11Z"
 }
+
+test "a drag is abandoned if the player goes to another window" {
+  tab = open_studio()
+  pull(tab, 0, -6.0, 0.0)
+  tab.hide()
+  tab.show()
+  expect drawn(tab, 0) == brow
+}
+
+test "a finger just beside a tile picks it up" {
+  tab = open_studio()
+  tab.finger_down(css("#board"), 14.8, 10.5)
+  tab.finger_up()
+  expect tab.count(css("#tile-0.selected")) == 1
+}

@@ -84,3 +84,15 @@ test "leaning back on the same edge gives the push back" {
   lean(tab, 0, 0, 2.0, 0.0)
   expect drawn(tab, 0) == brow and pushes(tab) == "13 of 13 pushes left"
 }
+
+test "with an edge held, a drag on the bare bench leans the tile too" {
+  tab = open_studio()
+  tap(tab, 0)
+  tab.click(css("#pin-0 .head"))
+  point_to(tab, 7.0, 13.0)
+  tab.pointer_down()
+  point_to(tab, 6.0, 13.0)
+  expect pushes(tab) == "12 of 13 pushes left"
+  tab.pointer_up()
+  expect drawn(tab, 0) == "M18,11 15,11 14,9 17,9Z"
+}
