@@ -11,8 +11,7 @@ part proofs/cover
 // Any point with rational coordinates, on or off the grid. It's at (x / scale, y / scale).
 pub data Spot { x: Int, y: Int, scale: Int where it > 0 }
 
-// This is positive if the spot is on the inner side of a tile's edge, and 0 if it's in line with
-// it.
+// This is positive on the inner side of a tile's edge, and 0 in line with the edge.
 spec fn side(from: Point, to: Point, spot: Spot) -> Int {
   (to.x - from.x) * (spot.y - from.y * spot.scale)
     - (to.y - from.y) * (spot.x - from.x * spot.scale)
@@ -61,7 +60,7 @@ pub fn fills(tiles: [Tile], figure: [Tile]) -> Bool {
   }
 
   proof windings_are_depths(tiles)
-  proof windings_are_depths(figure)
+  proof windings_are_depths(figure)  // The figure's depth is counted in the same way.
   (walked, wanted) = (walk_round(tiles), walk_round(figure))
   there = walked + backward(wanted)
   back = wanted + backward(walked)
@@ -75,7 +74,7 @@ fn are_same_steps(a: [Edge], b: [Edge]) -> Bool {
 
   (sorted_a, sorted_b) = (a.sorted(), b.sorted())
   proof order_is_ignored(a, sorted_a)
-  proof order_is_ignored(b, sorted_b)
+  proof order_is_ignored(b, sorted_b)  // Neither list's count is changed by sorting.
   sorted_a == sorted_b
 }
 

@@ -41,10 +41,8 @@ fn bring_home(edit game: Game, index: Int, edit frames: List<Frame>) {
 
   way_back = copy game.puzzle.scrambles[index].way_back
   for done, step in way_back {
-    invariant identical(game.puzzle, old game.puzzle)
     invariant game.pieces[index].tile
       == if done == way_back.size { scramble.home } else { way_back[done].from }
-    invariant every i, piece in old game.pieces { i == index or game.pieces[i].tile == piece.tile }
     invariant spent(game.pieces)
       <= spent(old game.pieces) + way_back[..done].count(it => it.move is :lean(_))
 

@@ -39,9 +39,7 @@ proof fn crossings_add_up(a: Point, b: Point, c: Point, stride: Point, count: In
 
 proof fn order_is_ignored(a: [Edge], b: [Edge]) {
   require is_permutation(a, b)
-  claim every spot: Spot { crossings(a, spot) == crossings(b, spot) } by {
-    permutation_sum(a, b, step => crossing(step.from, step.to, spot))
-  }
+  claim every spot: Spot { crossings(a, spot) == crossings(b, spot) }
 }
 
 proof fn windings_are_depths(tiles: [Tile]) {
@@ -87,8 +85,6 @@ proof fn quadrilateral_winds_once(a: Point, b: Point, c: Point, d: Point, spot: 
 
   triangle_winds_once(a, b, c, spot)
   triangle_winds_once(c, d, a, spot)
-  prove side(a, c, spot) == -side(c, a, spot)
-  prove crossing(a, c, spot) == -crossing(c, a, spot)
   prove ab * exact_sweep(c, d, a)
     == da * exact_sweep(a, b, c) + side(a, c, spot) * exact_sweep(d, a, b)
   prove if ab < 0 { da < 0 or side(a, c, spot) < 0 }

@@ -65,16 +65,10 @@ proof fn shear_keeps_sweep(
   spec (s, rise_b, rise_c) = (shear.slide, layer_b - layer_a, layer_c - layer_a)
   spec across_b = s.x * (b.y - a.y) - s.y * (b.x - a.x)
   spec across_c = s.x * (c.y - a.y) - s.y * (c.x - a.x)
+
+  // The shear adds two terms to the sweep. They cancel, since the slide is parallel to the edge.
   prove exact_sweep(new_a, new_b, new_c)
     == exact_sweep(a, b, c) + rise_b * across_c - rise_c * across_b
-
-  // The two extra terms cancel, because the slide is parallel to the held edge.
-  spec (run, drop) = (shear.held.to.x - shear.held.from.x, shear.held.to.y - shear.held.from.y)
-  spec height_b = run * (b.y - a.y) - drop * (b.x - a.x)
-  spec height_c = run * (c.y - a.y) - drop * (c.x - a.x)
-  prove height_b == rise_b * shear.thickness and height_c == rise_c * shear.thickness
-  prove height_b * across_c - height_c * across_b == (run * s.y - drop * s.x) * exact_sweep(a, b, c)
-  prove height_b * across_c == height_c * across_b
   cancel_factor(shear.thickness, rise_b, across_c, rise_c, across_b)
 }
 
@@ -118,8 +112,5 @@ proof fn turn_is_undone(tile: Tile, turn: Turn, turned: Tile) {
 
   spec (p, q) = (tile.corners, turned.corners)
   prove every i in 0..p.size { orbits(tile.pivot(), turn, p[i], q[i]) }
-  prove if turned.pivot() returns pivot { pivot == tile.pivot() } by {
-    cases p.size == 3
-    cases turn
-  }
+  prove if turned.pivot() returns pivot { pivot == tile.pivot() }
 }
