@@ -57,6 +57,16 @@ pub fn Game.play(edit self, index: Int, move: Move) -> ignorable Bool {
   // Only a lean costs anything, and no more than one push.
   claim spent(@pieces) <= spent(old @pieces) + if move is :lean(_) { 1 } else { 0 }
 
+  // A lean on a new edge is never free, and a slide or a turn never wins a push back.
+  claim if result
+      and move is :lean(push)
+      and push.notches != 0
+      and old @pieces[index].pushes.last()?.edge != push.edge {
+    spent(@pieces) == spent(old @pieces) + 1
+  }
+
+  claim move is :lean(_) or spent(@pieces) == spent(old @pieces)
+
   // A move that the tile can make is refused only if it's a lean and the allowance is spent.
   claim if old @pieces[index].tile.after(move) is not none and not result {
     move is :lean(_) and spent(@pieces) == @puzzle.allowance

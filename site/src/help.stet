@@ -37,7 +37,9 @@ pub view Help(on.close) {
         "Tap one of a tile’s pins to hold that edge still, and drag the rest along it, like a deck of cards. The area never changes. It costs one push, and Unlean gives that back."
       </dd>
     </dl>
-    <p>"You always have enough pushes. Ask for a hint, or watch the solution from the menu."</p>
+    <p>
+      "Every puzzle can be done within its pushes. If you’re stuck, ask for a hint, or watch the solution from the menu."
+    </p>
     <details>
       <summary>"Keys"</summary>
       <shortcuts.Sheet commands={Command.all.map(commands.shortcut)}/>
