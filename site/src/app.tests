@@ -19,6 +19,12 @@ test "the outline that's drawn is the figure that has to be filled" {
 
   // The sails meet along the mast from y = 3 to 8, and the hull's two parts in a single step.
   expect tab.attribute(css(".seams"), "d") == "M7,3 7,4M7,4 7,5M7,5 7,6M7,6 7,7M7,7 7,8M7,9 9,12"
+
+  // The rim takes 6 steps round the flag, 5 and 2 round the sails, and 20 round the hull.
+  for rim in [".mold .rim", ".rim.faint"] {
+    steps = numbers_in(tab.attribute(css(rim), "d") else panic("there's no rim")).chunks(4).list()
+    expect steps.size == 33 and steps[0] == [7.0, 0.0, 8.0, 0.0]
+  }
 }
 
 // Reads the rules off the drawing, without any of the page's own geometry.

@@ -10,6 +10,8 @@ test "half a square is written as a fraction" {
 test "the coach follows a tile from the shelf into the figure" with test_tabs {
   tab = open_studio()
   expect headline(tab) == "Lean the tiles until they fill the ram’s head"
+  tap(tab, 3)
+  expect headline(tab) == "Ochre triangle, area 2"
   tap(tab, 0)
   expect headline(tab) == "Cream tile, area 6"
   drag(tab, 0, -11.0, -9.0)

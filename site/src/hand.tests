@@ -90,3 +90,9 @@ test "a finger just beside a tile picks it up" {
   tab.finger_up()
   expect tab.count(css("#tile-0.selected")) == 1
 }
+
+test "a right click doesn't pick a tile up" {
+  tab = open_studio()
+  tab.right_click(css("#tile-0 .body"))
+  expect tab.count(css(".selected")) == 0
+}

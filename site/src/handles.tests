@@ -20,6 +20,9 @@ test "the stripes lean with the tile" {
   expect tab.attribute(css("#tile-0 .grain"), "transform") == "matrix(1,0 0,1 0,0)"
   lean(tab, 0, 0, -2.0, 0.0)
   expect tab.attribute(css("#tile-0 .grain"), "transform") == "matrix(1,0 1,1 -11,0)"
+  expect tab.attribute(css("#tile-0 .comb"), "d") == "M15.5,9 15.5,11M16.5,9 16.5,11M17.5,9 17.5,11"
+  expect tab.attribute(css("#tile-0 .stripe"), "d")
+    == "M15,9.34 18,9.34 18,9.66 15,9.66ZM15,10.34 18,10.34 18,10.66 15,10.66Z"
 }
 
 test "after a lean the edge is let go, so that the next drag slides the tile" {

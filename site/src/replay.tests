@@ -1,4 +1,4 @@
-import test_tabs { BrowserTab, css, open_tab, wait }
+import test_tabs { BrowserTab, becomes_true, css, open_tab, wait }
 import ./player { drawn, headline, press_all, pushes }
 
 with test_tabs
@@ -46,4 +46,12 @@ test "choosing another figure stops the replay" {
   wait(40s)
   expect headline(tab) == "Lean the tiles until they fill the sailboat"
   expect tab.count(css(".tile")) == 5
+}
+
+test "the replay marks the edge that's held, such as the upright side of a horn" {
+  tab = watch_after_one_push()
+  expect becomes_true(
+    20s,
+    () => tab.count(css(".clamp")) == 1 and tab.attribute(css(".clamp"), "d") == "M2.1,3.7 2.1,9.3",
+  )
 }

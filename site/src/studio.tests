@@ -10,6 +10,13 @@ test "the work is still there after a reload, but a move that was undone isn't" 
   expect drawn(tab, 0) == "M16,10 16,7 18,9 18,12Z" and pushes(tab) == "12 of 13 pushes left"
 }
 
+test "a move that was redone is saved again" {
+  tab = open_tab("/")
+  press_all(tab, "n left ctrl+z ctrl+shift+z")
+  tab.reload()
+  expect drawn(tab, 0) == "M17,11 14,11 14,9 17,9Z"
+}
+
 test "a second tab takes up the first one's moves, and can't undo them away" {
   (first, second) = (open_tab("/"), open_tab("/"))
   press_all(second, "n n up")
