@@ -66,9 +66,22 @@ proof fn shear_keeps_sweep(
   spec across_b = s.x * (b.y - a.y) - s.y * (b.x - a.x)
   spec across_c = s.x * (c.y - a.y) - s.y * (c.x - a.x)
 
-  // The shear adds two terms to the sweep. They cancel, since the slide is parallel to the edge.
+  // The shear adds two terms to the sweep.
   prove exact_sweep(new_a, new_b, new_c)
     == exact_sweep(a, b, c) + rise_b * across_c - rise_c * across_b
+
+  spec (run, drop) = (shear.held.to.x - shear.held.from.x, shear.held.to.y - shear.held.from.y)
+  spec height_b = run * (b.y - a.y) - drop * (b.x - a.x)
+  spec height_c = run * (c.y - a.y) - drop * (c.x - a.x)
+
+  // Each rise is a height above the held edge, in cards.
+  prove height_b == rise_b * shear.thickness and height_c == rise_c * shear.thickness
+
+  // So the terms differ by a multiple of how far the slide crosses that edge.
+  prove height_b * across_c - height_c * across_b == (run * s.y - drop * s.x) * exact_sweep(a, b, c)
+
+  // The slide is parallel to the edge, so they cancel.
+  prove height_b * across_c == height_c * across_b
   cancel_factor(shear.thickness, rise_b, across_c, rise_c, across_b)
 }
 
