@@ -60,7 +60,11 @@ fn overview(game: Game, fits: [Fit]) -> Remark {
 
   Remark {
     headline: "Lean the tiles until they fill the {game.puzzle.recipe.figure.name_in_text()}",
-    detail: "Tap or drag a tile to begin. However it leans, its area stays the same.",
+    detail: if game.puzzle.recipe.level.shows_seams {
+      "Tap a tile to begin. The numbers are areas, which a lean never changes."
+    } else {
+      "Tap a tile to begin. However it leans, its area stays the same."
+    },
   }
 }
 

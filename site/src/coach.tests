@@ -10,6 +10,7 @@ test "half a square is written as a fraction" {
 test "the coach follows a tile from the shelf into the figure" with test_tabs {
   tab = open_studio()
   expect headline(tab) == "Lean the tiles until they fill the ram’s head"
+  expect detail(tab) == "Tap a tile to begin. The numbers are areas, which a lean never changes."
   tap(tab, 3)
   expect headline(tab) == "Ochre triangle, area 2"
   tap(tab, 0)
