@@ -35,7 +35,7 @@ The rules are in files that have no vars or views, and use only whole numbers. T
 
 **Every corner stays on a grid point.** A corner is a pair of whole numbers, so it can't be anywhere else. A tile is drawn between grid points only while it glides from one place to the next.
 
-**Each tile keeps exactly its area.** It's proved that no lean, turn or slide changes a tile's area, and that in any game each tile has the area that it was dealt with. It's also proved that a lean leaves the held edge still, and moves the other corners only parallel to it. How far they move is only tested.
+**Each tile keeps exactly its area.** It's proved that no lean, turn or slide changes a tile's area, and that in any game each tile has the area that it was dealt with. It's also proved that a lean leaves the held edge still, and moves the other corners only parallel to it. How far they move, and where a turn or a slide puts them, is only tested.
 
 **The figure is covered with no gap or overlap.** It's proved that when the check accepts some tiles, every rational point that isn't on an edge lies under just as many of them as of the figure's own parts. That those parts don't overlap each other is tested, for all nine figures. The check is proved to accept the figure's own cut. That it accepts other cuts is only tested, as is the page's use of it.
 
