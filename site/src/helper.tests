@@ -31,3 +31,10 @@ test "a hint picks a tile if none is selected, and doesn't come back once that's
   expect tab.count(css("#tile-0.selected")) == 1 and tab.count(css(".hint-place")) == 0
   expect pushes(tab) == "13 of 13 pushes left"
 }
+
+test "a tile that has room is told to lean where it lies" {
+  tab = open_studio()
+  press_all(tab, "h h")
+  expect tab.count(css("#tile-0.selected")) == 1
+  expect tab.attribute(css(".hint-shape"), "d") == "M18,11 15,11 13,9 16,9Z"
+}

@@ -52,3 +52,30 @@ test "the seed changes the tiles, and the bench only changes where they lie" {
   other = Puzzle.deal(Recipe { ..recipe, seed: 2 }, :wide)
   expect dealt_tiles(other).map(shapes.footprint) != footprints
 }
+
+// Every corner of every tile, and the allowance, boiled down to one number.
+fn fingerprint(figure: Figure) -> Int {
+  var numbers = List<Int>()
+  for level in Level.all {
+    for seed in 0..4 {
+      for bench in Bench.all {
+        puzzle = Puzzle.deal(Recipe { figure, level, seed: u32(seed) }, bench)
+        numbers.push(puzzle.allowance)
+        for tile in dealt_tiles(puzzle) {
+          numbers += tile.corners.flat_map(corner => [corner.x, corner.y])
+        }
+      }
+    }
+  }
+
+  var total = 0
+  for number in numbers { total = (total * 101 + number).floor_mod(1_000_003) }
+  total
+}
+
+// Saved work is replayed from its seed, so a seed that dealt other tiles would garble it.
+test "a seed deals what it always has" {
+  set_time_limit(120s)
+  expect Figure.all.map(fingerprint)
+    == [321391, 28250, 537736, 680727, 627884, 493033, 741605, 358365, 779201]
+}

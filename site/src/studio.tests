@@ -51,3 +51,17 @@ test "when a phone is turned upright, the shelves move below the figure and the 
   expect drawn(tab, 0) == "M7,2 4,2 2,0 5,0Z" and pushes(tab) == "12 of 13 pushes left"
   expect player.middle_of(tab, 4).1 > 13.0
 }
+
+test "work that the first version of the page saved still opens" {
+  corners = [(21, 11), (-5, 3), (20, 4), (-6, 14), (-4, 2), (21, 12), (-6, 3), (-2, 9), (16, -2)]
+  worked = `{"pushes":[{"edge":0,"notches":2}],"turns":0,"corner":{"x":18,"y":10}}`
+  others = corners.map(((x, y)) => `{"pushes":[],"turns":0,"corner":{"x":` + "{x},\"y\":{y}\}\}")
+  old_notebook = `{"figure":"ram","level":"apprentice","finished":[],"latest":[`
+    + `{"recipe":{"figure":"ram","level":"apprentice","seed":2},"placements":[`
+    + "{worked},{others.join(",")}]\}]\}"
+
+  tab = open_blank_tab()
+  tab.store(:local, "lean-the-clay", old_notebook)
+  tab.visit("/")
+  expect drawn(tab, 0) == "M18,10 15,10 13,8 16,8Z" and pushes(tab) == "12 of 13 pushes left"
+}
