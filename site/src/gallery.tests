@@ -1,16 +1,10 @@
 import json
-import test_tabs { BrowserTab, css, open_tab, wait }
+import test_tabs { css, open_tab, wait }
 import ./notebook { Notebook, finished_work }
-import ./player { drawn, headline, press_all, pushes, solve_by_keys }
+import ./player { choose, drawn, headline, press_all, pushes, solve_by_keys }
 import ./puzzle { Recipe }
 
 with test_tabs
-
-fn choose(tab: BrowserTab, level: Str, figure: Str) {
-  tab.click(css("#chooser"))
-  tab.click(level)
-  tab.click(css("#figure-{figure}"))
-}
 
 test "each level has the seams and the allowance that it promises" {
   tab = open_tab("/")

@@ -1,5 +1,9 @@
-import test_tabs { css }
-import ./player { detail, drag, headline, lean, open_studio, press_all, pushes, tap }
+import test_tabs { BrowserTab, css }
+import ./grid { Point, points }
+import ./player {
+  choose, corners_in, detail, drag, drawn, headline, is_on_bench, lean, open_studio, press_all,
+  pushes, tap,
+}
 
 with test_tabs
 
@@ -37,4 +41,71 @@ test "a tile that has room is told to lean where it lies" {
   press_all(tab, "h h")
   expect tab.count(css("#tile-0.selected")) == 1
   expect tab.attribute(css(".hint-shape"), "d") == "M18,11 15,11 13,9 16,9Z"
+}
+
+fn mark(tab: BrowserTab, selector: Str) -> Text {
+  tab.attribute(css(selector), "d") else panic("{selector} isn't drawn")
+}
+
+fn drag_onto(tab: BrowserTab, index: Int, path: Str) {
+  way = corners_in(path).sorted()[0].minus(corners_in(drawn(tab, index)).sorted()[0])
+  drag(tab, index, F64(way.x), F64(way.y))
+}
+
+fn lean_to_dashes(tab: BrowserTab, index: Int, width: Int) {
+  (before, dashes) = (corners_in(drawn(tab, index)), mark(tab, ".hint-shape"))
+  expect is_on_bench(dashes, width)
+  after = corners_in(dashes)
+  edge = [0, 1, 2, 3].first_where(it => tab.count(css("#pin-{it}.hinted")) == 1)
+    else panic("no pin is blue")
+  ways = List.filled_by(before.size, i => after[i].minus(before[i]))
+  expect ways[edge] == Point {} and ways[(edge + 1) % ways.size] == Point {}
+  furthest = ways.max_by(way => way.dot(way)) else panic("the tile has no corners")
+  lean(tab, index, edge, F64(furthest.x), F64(furthest.y))
+  expect drawn(tab, index) == dashes
+}
+
+// Asks about a tile twice, and then does just what the words and the marks say.
+fn follow_hints(tab: BrowserTab, index: Int, width: Int) {
+  tap(tab, index)
+  press_all(tab, "h h")
+  for _ in 0..12 {
+    match detail(tab) {
+      "Tap the blue pin, and lean the tile to meet the dashes." => lean_to_dashes(tab, index, width)
+      "Turn it left." => tab.click("Turn left")
+      "Turn it right." => tab.click("Turn right")
+      "It has the right shape, so drag it there." => drag_onto(tab, index, mark(tab, ".hint-place"))
+      else => break
+    }
+  }
+}
+
+fn expect_tile_at(tab: BrowserTab, index: Int, corners: [(Int, Int)]) {
+  expect corners_in(drawn(tab, index)).sorted() == points(corners).sorted()
+}
+
+test "a master's tile in the corner of the bench is hinted home" {
+  tab = open_studio()
+  choose(tab, "Master", "ram")
+  expect_tile_at(tab, 4, [(-9, 14), (-9, 5), (-6, 9), (-6, 12)])
+  follow_hints(tab, 4, 1280)
+  expect_tile_at(tab, 4, [(4, 2), (7, 2), (7, 11), (6, 11)])
+  expect pushes(tab) == "18 of 20 pushes left"
+}
+
+test "a tile at the top of the first puzzle is hinted home" {
+  tab = open_studio()
+  expect_tile_at(tab, 7, [(-8, -2), (-6, -2), (-6, 3), (-8, 3)])
+  follow_hints(tab, 7, 1280)
+  expect_tile_at(tab, 7, [(14, 2), (14, 7), (12, 9), (12, 4)])
+  expect pushes(tab) == "12 of 13 pushes left"
+}
+
+test "a tile at the side of a phone is hinted home" {
+  tab = open_studio(390, 800)
+  choose(tab, "Apprentice", "fox")
+  expect_tile_at(tab, 7, [(-1, 20), (-2, 13), (2, 17)])
+  follow_hints(tab, 7, 390)
+  expect_tile_at(tab, 7, [(7, 4), (10, 7), (7, 12)])
+  expect pushes(tab) == "10 of 11 pushes left"
 }

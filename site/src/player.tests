@@ -13,6 +13,12 @@ pub fn open_studio(width: Int = 1280, height: Int = 800) -> BrowserTab {
   tab
 }
 
+pub fn choose(tab: BrowserTab, level: Str, figure: Str) {
+  tab.click(css("#chooser"))
+  tab.click(level)
+  tab.click(css("#figure-{figure}"))
+}
+
 // A tile's corners as they're drawn, such as "M0,0 2,0 2,2Z".
 pub fn drawn(tab: BrowserTab, index: Int) -> Text {
   tab.attribute(css("#tile-{index} .body"), "d") else panic("the tile isn't drawn")
@@ -21,6 +27,21 @@ pub fn drawn(tab: BrowserTab, index: Int) -> Text {
 pub fn numbers_in(text: Str) -> List<F64> {
   spaced = text.replace("M", " ").replace("Z", " ").replace(",", " ")
   spaced.words().list().map(word => word.to_float() else panic("{word} isn't a number"))
+}
+
+// The corners of a path that's drawn on the grid.
+pub fn corners_in(path: Str) -> List<Point> {
+  whole = numbers_in(path).map(number => number.to_int() else panic("{number} is too large"))
+  whole.chunks(2).list().map(pair => Point { x: pair[0], y: pair[1] })
+}
+
+// The bench's size is written out, so that this doesn't rely on the page's own geometry.
+pub fn is_on_bench(path: Str, window_width: Int) -> Bool {
+  corners_in(path).all(corner => if window_width < 800 {
+    -2 <= corner.x <= 16 and -1 <= corner.y <= 27
+  } else {
+    -10 <= corner.x <= 24 and -2 <= corner.y <= 14
+  })
 }
 
 pub fn point_to(tab: BrowserTab, x: F64, y: F64) { tab.point_at(css("#board"), x, y) }
