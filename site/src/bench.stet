@@ -23,6 +23,8 @@ fn between(left: Int, top: Int, right: Int, bottom: Int) -> Bounds {
   Bounds { low: Point { x: left, y: top }, high: Point { x: right, y: bottom } }
 }
 
+pub fn Bench.holds(self, tile: Tile) -> Bool { tile.corners.all(corner => @bounds().has(corner)) }
+
 // The shortest slide that brings a tile wholly onto the bench.
 pub fn Bench.way_back_on(self, tile: Tile) -> Point {
   (room, box) = (@bounds(), tile.bounds())

@@ -10,6 +10,11 @@ pub data Hint { index: Int, place: Tile, advice: Advice }
 
 // The hint is about the preferred tile if it can be. It's none once every tile is in place.
 pub fn next(game: Game, preferred: Int?) -> Hint? {
+  // The dashes, which show the tile as it would be after the lean, lie wholly on the bench.
+  claim if result is some(hint) and hint.advice is :lean(push) {
+    game.pieces[hint.index].tile.leaned(push) is some(dashes) and game.puzzle.bench.holds(dashes)
+  }
+
   places = choose_places(game)
   ways = List.filled_by(places.size, index => way(game.pieces[index], places[index]))
   order = List.filled_by(places.size, index => index).sorted_by(index => index != preferred)

@@ -1,18 +1,28 @@
+import ./bench { Bench }
+import ./figures { Figure }
 import ./grid { Point }
 import ./notebook { Deed, after_deeds }
 import ./puzzle { Level, Puzzle, Recipe }
 
+// Makes the move as the studio would. What a hint marks has to be where the tile ends up, so only a
+// move that has no mark may be slid back on.
 fn follow(edit game: Game, hint: Hint) {
   way_home = hint.place.bounds().low.minus(game.pieces[hint.index].tile.bounds().low)
   match hint.advice {
     :unlean => {
       expect not game.pieces[hint.index].pushes.is_empty()
       game.unlean(hint.index)
+      game.keep_on_bench(hint.index)
     }
     :lean(push) => expect game.play(hint.index, :lean(push))
-    :turn(turn) => expect game.play(hint.index, :turn(turn))
+    :turn(turn) => {
+      expect game.play(hint.index, :turn(turn))
+      game.keep_on_bench(hint.index)
+    }
     :slide => expect game.play(hint.index, :slide(way_home))
   }
+
+  expect [hint.place, game.pieces[hint.index].tile].all(tile => game.puzzle.bench.holds(tile))
 }
 
 fn follow_to_the_end(edit game: Game) {
@@ -22,11 +32,20 @@ fn follow_to_the_end(edit game: Game) {
 
 test "following the hints finishes any puzzle, from any muddle" (
   recipe: Recipe,
+  bench: Bench,
   deeds: List<(u8, Deed)>,
 ) {
   set_time_limit(300s)
-  var game = after_deeds(recipe, deeds)
+  var game = after_deeds(recipe, deeds, bench: bench)
   follow_to_the_end(edit game)
+}
+
+test "following the hints finishes everyone's first scrambles, with no push to waste" {
+  set_time_limit(120s)
+  recipe = Recipe { figure: each(Figure.all), level: each(Level.all), seed: 2 }
+  var game = Game(Puzzle.deal(recipe, each(Bench.all)))
+  follow_to_the_end(edit game)
+  expect game.pushes_left() == recipe.level.spare_pushes
 }
 
 fn ram(level: Level) -> Game {

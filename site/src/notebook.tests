@@ -6,8 +6,8 @@ type Small = Int where -6 <= it <= 6
 pub type Deed = slide(Small, Small) | turn(Turn) | lean(u8, Small) | unlean
 
 // A game in which the player has done these things, each to the tile that its number picks.
-pub fn after_deeds(recipe: Recipe, deeds: [(u8, Deed)]) -> Game {
-  var game = Game(Puzzle.deal(recipe, :wide))
+pub fn after_deeds(recipe: Recipe, deeds: [(u8, Deed)], bench: Bench = :wide) -> Game {
+  var game = Game(Puzzle.deal(recipe, bench))
   for (number, deed) in deeds {
     index = Int(number) % game.pieces.size
     match deed {
