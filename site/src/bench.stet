@@ -1,7 +1,7 @@
 // The potter's bench. The figure is always in the same place, and the tiles wait on shelves, which
 // are beside it on a wide screen and below it on a tall one.
 import ./grid { Bounds, Point }
-import ./tile { Tile }
+import ./tile { Move, Tile }
 
 pub type Bench = wide | tall
 
@@ -27,7 +27,21 @@ pub fn Bench.holds(self, tile: Tile) -> Bool { tile.corners.all(corner => @bound
 
 // The shortest slide that brings a tile wholly onto the bench.
 pub fn Bench.way_back_on(self, tile: Tile) -> Point {
-  (room, box) = (@bounds(), tile.bounds())
+  claim @holds(tile.slid(result))
+
+  @way_onto(tile.bounds())
+}
+
+// The shortest slide after which a tile is on the bench both before a move and after it. It's none
+// if the move takes more room than the whole bench has.
+pub fn Bench.way_to_room(self, tile: Tile, move: Move) -> Point? {
+  moved = try tile.after(move)
+  way = @way_onto(Bounds.around(tile.corners + moved.corners))
+  if @holds(tile.slid(way)) and @holds(moved.slid(way)) { way } else { none }
+}
+
+fn Bench.way_onto(self, box: Bounds) -> Point {
+  room = @bounds()
   Point {
     x: max(room.low.x - box.low.x, 0) + min(room.high.x - box.high.x, 0),
     y: max(room.low.y - box.low.y, 0) + min(room.high.y - box.high.y, 0),

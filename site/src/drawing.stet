@@ -13,6 +13,8 @@ pub fn middle(corners: [Vec]) -> Vec {
   vec2(corners.sum(corner => corner.x), corners.sum(corner => corner.y)) / F64(corners.size)
 }
 
+pub fn middle_of(tile: Tile) -> Vec { middle(corners_of(tile)) }
+
 // Adding zero turns -0 into 0.
 fn number(value: F64) -> Text { "{value.round_to(3) + 0.0}" }
 
@@ -21,6 +23,11 @@ pub fn pair(spot: Vec) -> Text { "{number(spot.x)},{number(spot.y)}" }
 pub fn polygon(corners: [Vec]) -> Text { "M{corners.map(pair).join(" ")}Z" }
 
 pub fn line(from: Vec, to: Vec) -> Text { "M{pair(from)} {pair(to)}" }
+
+pub fn arrow(from: Vec, to: Vec) -> Text {
+  (back, out) = ((from - to).normalize_or_zero() * 0.35, outward(from, to) * 0.3)
+  line(from, to) + line(to + back + out, to) + line(to + back - out, to)
+}
 
 pub fn polygons(tiles: [Tile]) -> Text { tiles.map(tile => polygon(corners_of(tile))).join("") }
 

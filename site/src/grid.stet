@@ -48,6 +48,13 @@ pub data Bounds { low: Point, high: Point }
 
 pub fn Bounds.around(corners: [Point]) -> Bounds {
   require not corners.is_empty()
+  claim every corner in corners { result.has(corner) }
+
+  // Each side touches a corner.
+  claim any corner in corners { corner.x == result.low.x }
+  claim any corner in corners { corner.y == result.low.y }
+  claim any corner in corners { corner.x == result.high.x }
+  claim any corner in corners { corner.y == result.high.y }
 
   var low = corners[0], high = corners[0]
   for corner in corners {

@@ -1,8 +1,10 @@
 import test_tabs { BrowserTab, css }
+import vectors { vec2 }
+import ./drawing
 import ./grid { Point, points }
 import ./player {
-  choose, corners_in, detail, drag, drawn, headline, is_on_bench, lean, open_studio, press_all,
-  pushes, tap,
+  choose, corners_in, detail, drag, drawn, headline, is_on_bench, lean, open_studio, point_to,
+  press_all, pushes, tap,
 }
 
 with test_tabs
@@ -60,8 +62,16 @@ fn lean_to_dashes(tab: BrowserTab, index: Int, width: Int) {
     else panic("no pin is blue")
   ways = List.filled_by(before.size, i => after[i].minus(before[i]))
   expect ways[edge] == Point {} and ways[(edge + 1) % ways.size] == Point {}
-  furthest = ways.max_by(way => way.dot(way)) else panic("the tile has no corners")
-  lean(tab, index, edge, F64(furthest.x), F64(furthest.y))
+
+  // The tile is taken just inside the corner that has furthest to go, and that's led to its dashes.
+  far = ways.sorted_indexes((a, b) => a.dot(a) > b.dot(b))[0]
+  (x, y) = player.middle_of(tab, index)
+  grip = drawing.at(before[far]).mix(vec2(x, y), 0.1)
+  tab.click(css("#pin-{edge} .head"))
+  point_to(tab, grip.x, grip.y)
+  tab.pointer_down()
+  point_to(tab, grip.x + F64(ways[far].x), grip.y + F64(ways[far].y))
+  tab.pointer_up()
   expect drawn(tab, index) == dashes
 }
 
@@ -72,6 +82,12 @@ fn follow_hints(tab: BrowserTab, index: Int, width: Int) {
   for _ in 0..12 {
     match detail(tab) {
       "Tap the blue pin, and lean the tile to meet the dashes." => lean_to_dashes(tab, index, width)
+      "It needs room to lean, so drag it along the arrow." => {
+        spot = mark(tab, ".hint-room")
+        expect is_on_bench(spot, width) and tab.count(css(".hint-shape, .hinted")) == 0
+        drag_onto(tab, index, spot)
+        expect drawn(tab, index) == spot
+      }
       "Turn it left." => tab.click("Turn left")
       "Turn it right." => tab.click("Turn right")
       "It has the right shape, so drag it there." => drag_onto(tab, index, mark(tab, ".hint-place"))
@@ -108,4 +124,39 @@ test "a tile at the side of a phone is hinted home" {
   follow_hints(tab, 7, 390)
   expect_tile_at(tab, 7, [(7, 4), (10, 7), (7, 12)])
   expect pushes(tab) == "10 of 11 pushes left"
+}
+
+test "a tile with no room is shown the shortest slide that makes some, and isn't moved" {
+  tab = open_studio()
+  tap(tab, 7)
+  press_all(tab, "h")
+  expect tab.count(css(".hint-room, .hint-arrow")) == 0
+  press_all(tab, "h")
+  expect drawn(tab, 7) == "M-6,3 -8,3 -8,-2 -6,-2Z" and pushes(tab) == "13 of 13 pushes left"
+  expect mark(tab, ".hint-room") == "M-6,5 -8,5 -8,0 -6,0Z"
+  expect mark(tab, ".hint-arrow") == "M-7,0.5 -7,2.5M-6.7,2.15 -7,2.5M-7.3,2.15 -7,2.5"
+
+  press_all(tab, "e")
+  expect detail(tab) == "Tap the gold pin to let go, and drag the tile along the arrow."
+  tab.click(css(".pin.held .head"))
+  expect detail(tab) == "It needs room to lean, so drag it along the arrow."
+
+  press_all(tab, "down")
+  expect mark(tab, ".hint-room") == "M-6,5 -8,5 -8,0 -6,0Z"
+  press_all(tab, "down")
+  expect mark(tab, ".hint-shape") == "M-6,3 -8,5 -8,0 -6,-2Z"
+  expect tab.count(css(".hint-room, .hint-arrow")) == 0
+}
+
+test "a tile whose lean is taller than the bench is turned first" {
+  tab = open_studio()
+  choose(tab, "Apprentice", "cat")
+  press_all(tab, "n n n e e down down down escape h h")
+  expect detail(tab) == "It needs room to lean, so turn it right."
+  expect mark(tab, ".hint-room") == "M18,7 24,11 22,11 13,5Z" and tab.count(css(".hint-arrow")) == 0
+  tab.click("Turn right")
+  expect drawn(tab, 2) == "M18,7 24,11 22,11 13,5Z"
+  press_all(tab, "escape")
+  follow_hints(tab, 2, 1280)
+  expect_tile_at(tab, 2, [(2, 2), (6, 2), (7, 4), (1, 4)])
 }

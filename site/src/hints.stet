@@ -1,18 +1,25 @@
 // Works out a next step from wherever the player has got to, without wasting what they've done.
+import ./bench { Bench }
 import ./game { Game, Piece }
 import ./shapes
 import ./tile { Push, Tile, Turn }
 
-pub type Advice = unlean | lean(Push) | turn(Turn) | slide
+// A tile is slid or turned aside to make room for a lean, and then lies on `spot`.
+pub type Advice =
+  | unlean
+  | slide_aside(spot: Tile)
+  | turn_aside(spot: Tile)
+  | lean(Push)
+  | turn(Turn)
+  | slide
 
 // What to do next with one tile, on its way to `place`.
 pub data Hint { index: Int, place: Tile, advice: Advice }
 
 // The hint is about the preferred tile if it can be. It's none once every tile is in place.
 pub fn next(game: Game, preferred: Int?) -> Hint? {
-  // The dashes, which show the tile as it would be after the lean, lie wholly on the bench.
-  claim if result is some(hint) and hint.advice is :lean(push) {
-    game.pieces[hint.index].tile.leaned(push) is some(dashes) and game.puzzle.bench.holds(dashes)
+  claim if result is some(hint) {
+    stays_on_bench(hint.advice, game.pieces[hint.index].tile, game.puzzle.bench)
   }
 
   places = choose_places(game)
@@ -26,12 +33,21 @@ pub fn next(game: Game, preferred: Int?) -> Hint? {
 
   index = try order.first_where(it => not lies_on(game.pieces[it].tile, places[it]))
   advice: Advice = if ways[index].first is some(push) {
-    :lean(push)
+    lean_or_make_room(game.pieces[index].tile, push, game.puzzle.bench)
   } else {
     turn_or_slide(game.pieces[index].tile, places[index])
   }
 
   Hint { index, place: places[index], advice }
+}
+
+// The dashes that show a lean lie wholly on the bench, and so does the outline that makes room.
+spec fn stays_on_bench(advice: Advice, tile: Tile, bench: Bench) -> Bool {
+  match advice {
+    :lean(push) => tile.leaned(push) is some(dashes) and bench.holds(dashes)
+    :slide_aside(spot) | :turn_aside(spot) => bench.holds(spot)
+    :unlean | :turn(_) | :slide => true
+  }
 }
 
 // A tile that the player has put in another's place, such as the other horn's, can stay there, as
@@ -85,6 +101,22 @@ fn way(piece: Piece, place: Tile) -> Way {
 
 fn fewest_pushes(game: Game, index: Int, place: Tile) -> Int {
   way(Piece { tile: game.puzzle.scrambles[index].tile }, place).pushes
+}
+
+// A lean that's too long for the bench either way round is made in parts, which count as one push.
+fn lean_or_make_room(tile: Tile, push: Push, bench: Bench) -> Advice {
+  claim stays_on_bench(result, tile, bench)
+
+  if push.notches == 0 { panic("the bench has no room for a single notch") }
+  if tile.leaned(push) is some(leaned) and bench.holds(leaned) { return :lean(push) }
+  if bench.way_to_room(tile, :lean(push)) is some(aside) { return :slide_aside(tile.slid(aside)) }
+
+  turned = tile.turned(:right)
+  if bench.way_to_room(turned, :lean(push)) is not none {
+    return :turn_aside(turned.slid(bench.way_back_on(turned)))
+  }
+
+  lean_or_make_room(tile, Push { ..push, notches: push.notches - push.notches.sign() }, bench)
 }
 
 fn turn_or_slide(tile: Tile, place: Tile) -> Advice {

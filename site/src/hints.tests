@@ -7,19 +7,28 @@ import ./puzzle { Level, Puzzle, Recipe }
 // Makes the move as the studio would. What a hint marks has to be where the tile ends up, so only a
 // move that has no mark may be slid back on.
 fn follow(edit game: Game, hint: Hint) {
-  way_home = hint.place.bounds().low.minus(game.pieces[hint.index].tile.bounds().low)
+  low = game.pieces[hint.index].tile.bounds().low
   match hint.advice {
     :unlean => {
       expect not game.pieces[hint.index].pushes.is_empty()
       game.unlean(hint.index)
       game.keep_on_bench(hint.index)
     }
+    :slide_aside(spot) => {
+      expect game.play(hint.index, :slide(spot.bounds().low.minus(low)))
+      expect game.pieces[hint.index].tile == spot
+    }
+    :turn_aside(spot) => {
+      expect game.play(hint.index, :turn(:right))
+      game.keep_on_bench(hint.index)
+      expect game.pieces[hint.index].tile == spot
+    }
     :lean(push) => expect game.play(hint.index, :lean(push))
     :turn(turn) => {
       expect game.play(hint.index, :turn(turn))
       game.keep_on_bench(hint.index)
     }
-    :slide => expect game.play(hint.index, :slide(way_home))
+    :slide => expect game.play(hint.index, :slide(hint.place.bounds().low.minus(low)))
   }
 
   expect [hint.place, game.pieces[hint.index].tile].all(tile => game.puzzle.bench.holds(tile))
@@ -83,4 +92,44 @@ test "hints don't go round in circles when a tile's last push spoiled its shape"
   recipe = Recipe { figure: :swan, level: :apprentice, seed: 23 }
   var game = after_deeds(recipe, [(5, :lean(0, 6)), (5, :lean(1, 1)), (5, :lean(0, 4))])
   follow_to_the_end(edit game)
+}
+
+test "a lean that's too long for the bench either way round is made in two parts, for no more" {
+  recipe = Recipe { figure: :swan, level: :apprentice, seed: 2 }
+  var game = after_deeds(recipe, [(1, :lean(0, 1)), (1, :lean(1, 1)), (1, :lean(3, -5))])
+  expect way(game.pieces[1], game.puzzle.homes()[1]).first == Push { edge: 3, notches: 9 }
+  var notches = List<Int>()
+  for _ in 0..8 {
+    hint = next(game, 1) else break
+    if hint.index != 1 { break }
+    if hint.advice is :lean(push) and push.edge == 3 { notches.push(push.notches) }
+    follow(edit game, hint)
+  }
+
+  expect notches.size == 2 and notches.sum() == 9 and game.pushes_used() == 4
+  expect lies_on(game.pieces[1].tile, game.puzzle.homes()[1])
+}
+
+// One tile of each shape that any number of pushes can give a part.
+fn every_shape_of(part: Tile) -> List<Tile> {
+  var seen = Set.of([shapes.shape(part)]), tiles: List<Tile> = [part], done = 0
+  while done < tiles.size {
+    routes = shapes.extended(shapes.Route { tile: tiles[done] })
+    tiles += routes.map(route => route.tile).filter(tile => seen.add(shapes.shape(tile)))
+    done += 1
+  }
+
+  tiles
+}
+
+test "there's room for a notch of any lean, whatever shape a tile has been pushed into" {
+  set_time_limit(120s)
+  bench = each(Bench.all)
+  for tile in each(Figure.all).tiles().flat_map(every_shape_of) {
+    for route in shapes.extended(shapes.Route { tile }) {
+      push = route.pushes[0]
+      if push.notches.abs() > 1 { break }
+      expect [tile, tile.turned(:right)].any(it => bench.way_to_room(it, :lean(push)) is not none)
+    }
+  }
 }

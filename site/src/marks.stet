@@ -6,7 +6,7 @@ import ./hints { Hint }
 import ./tile { Tile }
 
 pub view Area(tile: Tile, ...text) {
-  middle = drawing.middle(drawing.corners_of(tile))
+  middle = drawing.middle_of(tile)
 
   // Browsers lay out very small text badly, so this is set at an ordinary size and scaled down.
   <text transform="translate({drawing.pair(middle)}) scale(0.035)" aria-hidden="true" ...>
@@ -19,6 +19,12 @@ pub view HintMarks(hint: Hint, tile: Tile, shows_how: Bool) {
   if shows_how and hint.advice is :lean(push) {
     leaned = tile.leaned(push) else return
     <path class="hint-shape" d={drawing.polygons([leaned])}/>
+  }
+  if shows_how and hint.advice is (:slide_aside(spot) | :turn_aside(spot)) {
+    <path class="hint-room" d={drawing.polygons([spot])}/>
+  }
+  if shows_how and hint.advice is :slide_aside(spot) {
+    <path class="hint-arrow" d={drawing.arrow(drawing.middle_of(tile), drawing.middle_of(spot))}/>
   }
 }
 
