@@ -1,5 +1,5 @@
 import test_tabs { BrowserTab, becomes_true, css, open_tab, wait }
-import ./player { drawn, headline, press_all, pushes }
+import ./player { choose, drawn, headline, is_on_bench, open_studio, press_all, pushes }
 
 with test_tabs
 
@@ -54,4 +54,30 @@ test "the replay marks the edge that's held, such as the upright side of a horn"
     20s,
     () => tab.count(css(".clamp")) == 1 and tab.attribute(css(".clamp"), "d") == "M2.1,3.7 2.1,9.3",
   )
+}
+
+// Looks at every tile more often than a move is made, and gives the words at the end.
+fn watch_on_bench(width: Int, figure: Str) -> Text {
+  tab = open_studio(width, 800)
+  choose(tab, "Master", figure)
+  tab.click("More")
+  tab.click("Watch the solution")
+  for _ in 0..200 {
+    count = tab.count(css(".tile.watched"))
+    if count == 0 { break }
+    for index in 0..count { expect is_on_bench(drawn(tab, index), width) }
+    wait(move_time)
+  }
+
+  headline(tab)
+}
+
+test "the master's ram is solved on the wide bench" {
+  set_time_limit(120s)
+  expect watch_on_bench(1280, "ram") == "Solved in 20 pushes"
+}
+
+test "the master's swallow is solved on a phone's bench" {
+  set_time_limit(120s)
+  expect watch_on_bench(390, "swallow") == "Solved in 14 pushes"
 }
