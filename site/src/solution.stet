@@ -1,5 +1,6 @@
 // Solves a puzzle by playing its scramble backward, under the same rules as a player.
-import ./game { Game, spent }
+import ./bench { Bench }
+import ./game { Game, Piece, spent }
 import ./puzzle { Puzzle }
 import ./tile { Move }
 
@@ -8,10 +9,15 @@ pub data Frame { index: Int, move: Move, game: Game }
 
 pub data Solution { frames: List<Frame>, end: Game }
 
+spec fn is_on_bench(pieces: [Piece], bench: Bench) -> Bool {
+  every piece in pieces { bench.holds(piece.tile) }
+}
+
 pub fn solve(puzzle: Puzzle) -> Solution {
   // No move is refused, for want of a push or otherwise, so every tile gets home.
   claim result.end.pieces.size == puzzle.scrambles.size
   claim every i, scramble in puzzle.scrambles { result.end.pieces[i].tile == scramble.home }
+  claim every frame in result.frames { is_on_bench(frame.game.pieces, puzzle.bench) }
 
   var game = Game(puzzle), frames = List<Frame>()
   for index in 0..puzzle.scrambles.size {

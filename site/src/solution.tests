@@ -1,5 +1,4 @@
 import ./puzzle { Recipe }
-import ./bench { Bench }
 
 test "the reversed scramble fills the figure at its last move" (recipe: Recipe, bench: Bench) {
   set_time_limit(120s)
@@ -8,4 +7,23 @@ test "the reversed scramble fills the figure at its last move" (recipe: Recipe, 
   expect solution.end.is_solved() and not Game(puzzle).is_solved()
   expect solution.end.pushes_left() == recipe.level.spare_pushes
   expect solution.frames.last()?.game == solution.end
+}
+
+// Makes each move as the studio would for a player, who has to get just what was shown.
+fn expect_player_can_copy(puzzle: Puzzle) {
+  var game = Game(puzzle)
+  for frame in solve(puzzle).frames {
+    before = copy game.pieces[frame.index].tile
+    expect game.play(frame.index, frame.move)
+    game.keep_on_bench(frame.index)
+    expect game == frame.game
+    if frame.move is :lean(push) {
+      expect game.pieces[frame.index].tile.edge(push.edge) == before.edge(push.edge)
+    }
+  }
+}
+
+test "a player can copy every move of the solution" (recipe: Recipe, bench: Bench) {
+  set_time_limit(120s)
+  expect_player_can_copy(Puzzle.deal(recipe, bench))
 }
