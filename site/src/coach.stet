@@ -27,7 +27,8 @@ pub fn on_hint(hint: Hint, shows_how: Bool, is_edge_held: Bool) -> Remark {
       _ if not shows_how => "Ask for another hint to see how."
       :unlean => "Its last push is one that you can’t spare, so unlean it."
       // While an edge is held, a drag would lean the tile and spend a push.
-      :slide_aside(_) if is_edge_held => "Tap the gold pin to let go, and drag the tile along the arrow."
+      :slide_aside(_) if is_edge_held =>
+        "Tap the gold pin to let go, and drag the tile along the arrow."
       :slide_aside(_) => "It needs room to lean, so drag it along the arrow."
       :turn_aside(_) => "It needs room to lean, so turn it right."
       :lean(_) => "Tap the blue pin, and lean the tile to meet the dashes."
