@@ -27,6 +27,7 @@ The brief left these open:
 - Turns are quarter turns, and a tile can't be flipped over.
 - No tile stretches past 12 squares in width or height. One that ends up over the edge of the bench is slid back on.
 - A hint's dashes always lie on the bench. If a tile has no room for its lean, the hint first marks the shortest slide that makes room, or a turn if no slide would. A lean that's too long for the bench either way round is hinted in parts, which count as one push.
+- The solution makes only moves that a player can. It slides a tile aside where a lean or a turn needs the room.
 - Any arrangement that fills the figure wins, and not just the one that was scrambled.
 - The browser keeps your work on each figure at each level. Undo covers Start over and New scramble, but it doesn't go back past a reload, a change of figure or level, a move in another tab, or turning the screen.
 

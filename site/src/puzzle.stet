@@ -26,6 +26,7 @@ pub type Puzzle {
   pub readonly scrambles: List<Scramble>,
   pub readonly allowance: Int,
 }
+  claim every scramble in @scrambles { scramble.bench == @bench }
   // The allowance covers every push that it takes to reverse the scramble.
   claim @allowance >= @scrambles.sum(scramble => scramble.push_count())
 
@@ -33,7 +34,7 @@ pub type Puzzle {
 pub fn Puzzle.deal(recipe: Recipe, bench: Bench) -> Puzzle {
   var rng = random.new(recipe.seed)
   homes = recipe.figure.tiles()
-  var scrambles = homes.map(home => Scramble(home))
+  var scrambles = homes.map(home => Scramble(home, bench))
   for edit scramble in scrambles {
     scramble.push_at_random(edit rng, homes, recipe.level.depth, recipe.level.slack)
     scramble.turn_at_random(edit rng)

@@ -1,9 +1,12 @@
 // One tile's journey away from its place in the figure, with the way back.
 import random { Rng }
+import ./bench { Bench }
+import ./grid { Point }
 import ./shapes
 import ./tile { Move, Step, Tile, exact_area }
 
 pub type Scramble {
+  pub readonly bench: Bench,
   pub readonly home: Tile,
   pub readonly tile: Tile,
   pub readonly way_back: List<Step>,
@@ -14,33 +17,51 @@ pub type Scramble {
   claim every i in 0..@way_back.size {
     @way_back[i].to == if i + 1 == @way_back.size { @home } else { @way_back[i + 1].from }
   }
+  // It never leaves the bench, so a player can follow it.
+  claim @bench.holds(@home) and every step in @way_back { @bench.holds(step.from) }
 
-pub fn Scramble.new(home: Tile) -> Scramble { Scramble { home, tile: home, way_back: [] } }
+pub fn Scramble.new(home: Tile, bench: Bench) -> Scramble {
+  require bench.holds(home)
+
+  Scramble { bench, home, tile: home, way_back: [] }
+}
 
 pub fn Scramble.push_count(self) -> Int { @way_back.count(step => step.move is :lean(_)) }
 
+// A tile that has no room for the move is slid aside first.
 pub fn Scramble.make(edit self, move: Move) {
+  if @bench.way_to_room(@tile, move) is some(aside) and aside != Point {} { @record(:slide(aside)) }
+  @record(move)
+}
+
+fn Scramble.record(edit self, move: Move) {
   step = @tile.step_back_from(move) else return
+  if not @bench.holds(step.from) { panic("the bench has no room for a move of the scramble") }
   @tile = step.from
   @way_back.insert(0, step)
 }
 
-// Leans the tile toward a plain shape, so that the player has to lean it into a slanted one. Any
-// shape will do that's within `slack` percent of the plainest. A tile that has no tidy shape so
+// Leans the tile toward a plain shape, so that the player has to lean it into a slanted one.
+pub fn Scramble.push_at_random(edit self, edit rng: Rng, figure: [Tile], depth: Int, slack: Int) {
+  plain = plain_routes(@tile, figure, depth, slack)
+  if plain.is_empty() { return }
+  for push in plain[rng.below(plain.size)].pushes { @make(:lean(push)) }
+}
+
+// Any shape will do that's within `slack` percent of the plainest. A tile that has no tidy shape so
 // many pushes away gets fewer. It never ends up shaped like any part of the figure, as it would if
 // it were pushed into its own mirror image.
-pub fn Scramble.push_at_random(edit self, edit rng: Rng, figure: [Tile], depth: Int, slack: Int) {
-  if depth <= 0 { return }
+fn plain_routes(tile: Tile, figure: [Tile], depth: Int, slack: Int) -> List<shapes.Route> {
+  if depth <= 0 { return [] }
   finished = figure.map(shapes.shape)
-  choices = shapes.exactly_away(@tile, depth).filter(route => {
+  choices = shapes.exactly_away(tile, depth).filter(route => {
     suits_shelf(route.tile) and not finished.has(shapes.shape(route.tile))
   })
 
   plainest = choices.map(route => shapes.slant(route.tile)).min()
-    else return @push_at_random(edit rng, figure, depth - 1, slack)
+    else return plain_routes(tile, figure, depth - 1, slack)
 
-  plain = choices.filter(route => 100 * shapes.slant(route.tile) <= (100 + slack) * plainest)
-  for push in plain[rng.below(plain.size)].pushes { @make(:lean(push)) }
+  choices.filter(route => 100 * shapes.slant(route.tile) <= (100 + slack) * plainest)
 }
 
 // A long or straggling tile would take up the room of two.

@@ -27,6 +27,7 @@ pub fn solve(puzzle: Puzzle) -> Solution {
     }
 
     invariant spent(game.pieces) <= puzzle.scrambles[..index].sum(scramble => scramble.push_count())
+    invariant every frame in frames { is_on_bench(frame.game.pieces, puzzle.bench) }
 
     bring_home(edit game, index, edit frames)
   }
@@ -40,6 +41,9 @@ fn bring_home(edit game: Game, index: Int, edit frames: List<Frame>) {
   proved require game.pieces[index].tile == game.puzzle.scrambles[index].tile
   proved require spent(game.pieces) + game.puzzle.scrambles[index].push_count()
     <= game.puzzle.allowance
+  proved require is_on_bench(game.pieces, game.puzzle.bench)
+  proved require every frame in frames { is_on_bench(frame.game.pieces, game.puzzle.bench) }
+  claim every frame in frames { is_on_bench(frame.game.pieces, game.puzzle.bench) }
   claim identical(game.puzzle, old game.puzzle)
   claim game.pieces[index].tile == scramble.home
   claim every i, piece in old game.pieces { i == index or game.pieces[i].tile == piece.tile }
@@ -51,6 +55,8 @@ fn bring_home(edit game: Game, index: Int, edit frames: List<Frame>) {
       == if done == way_back.size { scramble.home } else { way_back[done].from }
     invariant spent(game.pieces)
       <= spent(old game.pieces) + way_back[..done].count(it => it.move is :lean(_))
+    invariant is_on_bench(game.pieces, game.puzzle.bench)
+    invariant every frame in frames { is_on_bench(frame.game.pieces, game.puzzle.bench) }
 
     prove way_back.count(it => it.move is :lean(_))
       >= way_back[..done + 1].count(it => it.move is :lean(_))
