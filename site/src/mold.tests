@@ -1,5 +1,6 @@
 import test_tabs { BrowserTab, css }
 import vectors { vec2 }
+import ./coach
 import ./drawing { Vec }
 import ./player { choose, numbers_in, open_studio }
 
@@ -38,8 +39,77 @@ test "the fox's eyes, the cat's mouth and the sailboat's portholes have no numbe
     ("boat", "3 14 12½ 18 9", [vec2(4.6, 10.4), vec2(6.0, 10.4)]),
   )
 
-  tab = open_studio(each(1280, 390), 800)
+  tab = open_studio(each(390, 1280), 800)
   choose(tab, "Apprentice", figure)
   expect tab.texts(css(".part-area")).join(" ") == areas
   for label in labels(tab) { expect not spots.any(spot => label.touches(spot)) }
+}
+
+// Points close together along a path. It knows just the commands that the markings use.
+fn points_along(path: Str) -> List<Vec> {
+  var spaced: Text = path
+  for letter in ["M", "q", "l", "h", "v", "V", "a", "z"] {
+    spaced = spaced.replace(letter, ";{letter} ")
+  }
+
+  var spots = List<Vec>(), start = vec2(0.0, 0.0), pen = start
+  for command in spaced.split(';').list()[1..] {
+    (letter, rest) = command.cut(' ')
+    n = numbers_in(rest else "")
+    if letter == "M" {
+      (start, pen) = (vec2(n[0], n[1]), vec2(n[0], n[1]))
+      continue
+    }
+
+    way = match (letter, n.size) {
+      ("q", 4) | ("l", 2) | ("a", 7) => vec2(n[n.size - 2], n[n.size - 1])
+      ("h", 1) => vec2(n[0], 0.0)
+      ("v", 1) => vec2(0.0, n[0])
+      ("V", 1) => vec2(0.0, n[0] - pen.y)
+      ("z", 0) => start - pen
+      else => panic("can't follow {command}")
+    }
+
+    bend = if letter == "q" { vec2(n[0], n[1]) } else { way / 2.0 }
+    for step in 0..=100 {
+      t = F64(step) / 100.0
+      spots.push(
+        pen
+          + if letter == "a" {
+            // The only arcs are round eyes, which hang from where they start.
+            vec2((t * 6.3).sin(), 1.0 - (t * 6.3).cos()) * n[0]
+          } else {
+            (bend * t).mix(bend.mix(way, t), t)
+          }
+      )
+    }
+
+    pen = pen + way
+  }
+
+  spots
+}
+
+test "in every figure, each number is in its own part and clear of the paint" {
+  set_time_limit(120s)
+  tab = open_studio(each(390, 1280), 800)
+  var misplaced = List<Text>()
+  for figure in Figure.all {
+    choose(tab, "Apprentice", figure.name)
+    paint = points_along(tab.attribute(css(".markings"), "d") else panic("there's no paint"))
+    (parts, numbers) = (figure.tiles(), labels(tab))
+    expect not paint.is_empty() and tab.texts(css(".part-area")) == parts.map(coach.area)
+    for index, label in numbers {
+      is_inside = parts[index].edges().all(edge => {
+        (from, to) = (drawing.at(edge.from), drawing.at(edge.to))
+        (to - from).cross(label.middle - from) > 0.0
+      })
+
+      if not is_inside or paint.any(spot => label.touches(spot)) {
+        misplaced.push("{figure.name} {index}")
+      }
+    }
+  }
+
+  expect misplaced == []
 }
