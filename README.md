@@ -19,7 +19,7 @@ It's a page of HTML and SVG, written in Stet. Stet's pages are experimental, and
 | Lean it | Tap a pin to hold that edge, and then drag | E, the arrows, and Escape to let go |
 | Take back its last push | Unlean | U |
 
-An apprentice sees the figure's seams, and has three spare pushes. A potter sees only the outline, and has two. A master's tiles need up to two pushes each, with none to spare. A hint shows where a tile belongs, and a second one shows how to get it there. The menu can play the whole solution.
+An apprentice sees the figure's seams and each part's area, and has three spare pushes. A potter sees only the outline, and has two. A master's tiles need up to two pushes each, with none to spare. A hint shows where a tile belongs, and a second one shows how to get it there. The menu can play the whole solution.
 
 The brief left these open:
 
@@ -28,6 +28,7 @@ The brief left these open:
 - No tile stretches past 12 squares in width or height. One that ends up over the edge of the bench is slid back on.
 - A hint's dashes always lie on the bench. If a tile has no room for its lean, the hint first marks the shortest slide that makes room, or a turn if no slide would. A lean that's too long for the bench either way round is hinted in parts, which count as one push.
 - The solution makes only moves that a player can. It slides a tile aside where a lean or a turn needs the room.
+- An apprentice's numbers are each inside their own part, and clear of the eyes and other painted marks.
 - Any arrangement that fills the figure wins, and not just the one that was scrambled.
 - The browser keeps your work on each figure at each level. Undo covers Start over and New scramble, but it doesn't go back past a reload, a change of figure or level, a move in another tab, or turning the screen.
 

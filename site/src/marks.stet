@@ -5,8 +5,9 @@ import ./fit { Fit }
 import ./hints { Hint }
 import ./tile { Tile }
 
-pub view Area(tile: Tile, ...text) {
-  middle = drawing.middle_of(tile)
+// The number is in the middle of the tile, unless it's given another spot.
+pub view Area(tile: Tile, spot: drawing.Vec? = none, ...text) {
+  middle = spot else drawing.middle_of(tile)
 
   // Browsers lay out very small text badly, so this is set at an ordinary size and scaled down.
   <text transform="translate({drawing.pair(middle)}) scale(0.035)" aria-hidden="true" ...>

@@ -1,4 +1,5 @@
 // What's under the tiles: the grid, and the figure that they have to fill.
+import vectors { vec2 }
 import ./bench { Bench }
 import ./cover
 import ./drawing
@@ -20,12 +21,23 @@ pub view Mold(figure: Figure, shows_seams: Bool) {
     if shows_seams {
       <path class="seams" d={drawing.lines(cover.seams(@tiles))}/>
       for i, tile in @tiles key i {
-        <Area tile={tile} class="part-area"/>
+        <Area tile={tile} spot={clear_spot(figure, i)} class="part-area"/>
       }
     }
     <path class="rim" d={drawing.lines(cover.outline(@tiles))}/>
     <path class="markings" d={figures.markings(figure)}/>
   </g>
+}
+
+// Where a part's number goes, if the figure's markings are painted over that part's middle.
+table clear_spot(figure: Figure, part: Int) -> drawing.Vec? {
+  :boat    | 3 => vec2(3.3, 10.4)
+  :swallow | 4 => vec2(11.35, 5.45)
+  :swan    | 1 => vec2(4.65, 2.2)
+  :fox     | 3 => vec2(6.15, 8.7)
+  :fox     | 7 => vec2(7.85, 8.7)
+  :cat     | 3 => vec2(5.25, 4.5)
+  _        | _ => none
 }
 
 // The figure's outline shows faintly through the tiles, so that one can be leaned to meet it.
