@@ -44,7 +44,9 @@ The rules are in files that have no vars or views, and use only whole numbers. T
 
 **The allowance covers the reversed scramble.** It's proved, for every puzzle, that playing its scramble backward under the game's own rules brings every tile home within the allowance. It's also proved that a lean on a new edge costs one push, and that no game has more pushes spent than its allowance.
 
-Everything else is only tested: that a puzzle is dealt from the figure that's shown, that following the hints finishes a muddled game, that saved work comes back, and all that the page draws and does. The page tests read corners, stripes and counts back from the drawing.
+**Hints and the solution stay on the bench.** It's proved that a hint's dashes lie wholly on the bench, as does the outline that makes room for them. That room can always be made is tested, for every shape that a tile can be pushed into. It's also proved that every tile is on the bench after each move of the solution. That rests on each move of the scramble having room, which is checked on every deal, and tested for every scramble that a seed can choose.
+
+Everything else is only tested: that a puzzle is dealt from the figure that's shown, that a seed always deals the same tiles, that following the hints finishes a muddled game, that saved work comes back, and all that the page draws and does. The page tests read corners, stripes and counts back from the drawing.
 
 ## The code
 
