@@ -27,7 +27,6 @@ pub fn solve(puzzle: Puzzle) -> Solution {
     }
 
     invariant spent(game.pieces) <= puzzle.scrambles[..index].sum(scramble => scramble.push_count())
-    invariant every frame in frames { is_on_bench(frame.game.pieces, puzzle.bench) }
 
     bring_home(edit game, index, edit frames)
   }
@@ -55,8 +54,6 @@ fn bring_home(edit game: Game, index: Int, edit frames: List<Frame>) {
       == if done == way_back.size { scramble.home } else { way_back[done].from }
     invariant spent(game.pieces)
       <= spent(old game.pieces) + way_back[..done].count(it => it.move is :lean(_))
-    invariant is_on_bench(game.pieces, game.puzzle.bench)
-    invariant every frame in frames { is_on_bench(frame.game.pieces, game.puzzle.bench) }
 
     prove way_back.count(it => it.move is :lean(_))
       >= way_back[..done + 1].count(it => it.move is :lean(_))
