@@ -138,11 +138,21 @@ pub fn Turn.reversed(self) -> Turn {
 
 pub fn Tile.turned(self, turn: Turn) -> Tile {
   claim exact_area(result) == exact_area(self)
+  claim result.corners.size == @corners.size
+  claim every i, corner in @corners { orbits(@pivot(), turn, corner, result.corners[i]) }
 
   pivot = @pivot()
   corners = @corners.map(corner => orbit(corner, pivot, turn))
   proof turn_keeps_shape(pivot, turn, @corners, corners)
   Tile { corners }
+}
+
+// A quarter turn about the pivot takes p to q.
+spec fn orbits(pivot: Point, turn: Turn, p: Point, q: Point) -> Bool {
+  match turn {
+    :right => q.x - pivot.x == pivot.y - p.y and q.y - pivot.y == p.x - pivot.x
+    :left => q.x - pivot.x == p.y - pivot.y and q.y - pivot.y == pivot.x - p.x
+  }
 }
 
 fn orbit(corner: Point, pivot: Point, turn: Turn) -> Point {
@@ -153,6 +163,11 @@ fn orbit(corner: Point, pivot: Point, turn: Turn) -> Point {
 // The grid point that's nearest the middle. A tie goes toward the first corner, so that a turned
 // tile has the same pivot, and four turns leave it where it was.
 fn Tile.pivot(self) -> Point {
+  // It's within half a square of the corners' average, both across and down.
+  spec count = @corners.size
+  claim -count <= 2 * (result.x * count - @corners.sum(corner => corner.x)) <= count
+  claim -count <= 2 * (result.y * count - @corners.sum(corner => corner.y)) <= count
+
   c = @corners
   var total = c[1].minus(c[0]).plus(c[2].minus(c[0]))
   if c.size == 4 { total = total.plus(c[3].minus(c[0])) }
@@ -166,8 +181,15 @@ fn rounded_share(total: Int, corner_count: Int) -> Int {
 
 pub fn Tile.slid(self, offset: Point) -> Tile {
   claim exact_area(result) == exact_area(self)
+  claim is_slid(self, offset, result)
 
   Tile { corners: @corners.map(corner => corner.plus(offset)) }
+}
+
+pub spec fn is_slid(before: Tile, offset: Point, after: Tile) -> Bool {
+  after.corners.size == before.corners.size and every i, corner in before.corners {
+    after.corners[i].x == corner.x + offset.x and after.corners[i].y == corner.y + offset.y
+  }
 }
 
 pub type Move = lean(Push) | turn(Turn) | slide(Point)

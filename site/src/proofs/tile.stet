@@ -90,14 +90,6 @@ proof fn cancel_factor(factor: Int, a: Int, b: Int, c: Int, d: Int) {
   claim a * b == c * d
 }
 
-// A quarter turn about the pivot takes p to q.
-spec fn orbits(pivot: Point, turn: Turn, p: Point, q: Point) -> Bool {
-  match turn {
-    :right => q.x - pivot.x == pivot.y - p.y and q.y - pivot.y == p.x - pivot.x
-    :left => q.x - pivot.x == p.y - pivot.y and q.y - pivot.y == pivot.x - p.x
-  }
-}
-
 proof fn turn_keeps_shape(pivot: Point, turn: Turn, p: [Point], q: [Point]) {
   require (p.size == 3 or p.size == 4) and q.size == p.size
   require every i in 0..p.size { orbits(pivot, turn, p[i], q[i]) }
