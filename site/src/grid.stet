@@ -1,5 +1,6 @@
 // Exact geometry on whole numbers. As on the screen, y points down.
 import json { Json }
+import ./exact { Vector, way }
 
 // A grid point, or the way from one to another.
 pub data Point { x: Int = 0, y: Int = 0 }
@@ -38,9 +39,12 @@ pub fn Edge.stride(self) -> Point {
   claim result.x * @stride_count() == @to.x - @from.x
   claim result.y * @stride_count() == @to.y - @from.y
   claim result.x * (@to.y - @from.y) == result.y * (@to.x - @from.x)
+  claim Vector { x: result.x, y: result.y } == way(@from, @to).lowest_terms()
 
   count = @stride_count()
-  Point { x: (@to.x - @from.x) / count, y: (@to.y - @from.y) / count }
+  stride = Point { x: (@to.x - @from.x) / count, y: (@to.y - @from.y) / count }
+  proof exact.is_in_lowest_terms(way(@from, @to), count, Vector { x: stride.x, y: stride.y })
+  stride
 }
 
 // An upright rectangle, from its top left corner to its bottom right.

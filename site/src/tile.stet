@@ -1,5 +1,7 @@
 // A tile of clay, and the three things that can be done to it: a push, a turn and a slide.
 import json { Json }
+import ./exact { Count, Vector, way }
+import ./form { Form }
 import ./grid { Bounds, Edge, Point, exact_sweep, sweep }
 
 part proofs/tile
@@ -45,6 +47,8 @@ pub spec fn exact_area(tile: Tile) -> Int {
     + (c[2].x * last.y - last.x * c[2].y)
     + (last.x * c[0].y - c[0].x * last.y)
 }
+
+pub spec fn Tile.form(self) -> Form { Form.of(@corners) }
 
 // This is none unless the corners make a tile.
 pub fn Tile.of(take corners: List<Point>) -> Tile? {
@@ -100,6 +104,9 @@ fn Tile.heights(self, held: Edge) -> List<Int> {
 fn common_divisor(numbers: [Int]) -> Int {
   claim result >= 0
   claim every number in numbers { number == 0 or (result > 0 and number % result == 0) }
+  claim every divisor: Int {
+    if divisor > 0 and every number in numbers { number % divisor == 0 } { result % divisor == 0 }
+  }
 
   last = numbers.last() else return 0
   common_divisor(numbers[..numbers.size - 1]).gcd(last)
@@ -110,6 +117,11 @@ pub fn Tile.leaned(self, push: Push) -> Tile? {
   claim if result is some(leaned) { exact_area(leaned) == exact_area(self) }
   claim if result is some(leaned) { is_leaned_on(@edge(push.edge), @corners, leaned.corners) }
 
+  // It goes just as far as it's pushed, and is refused only if it has to be.
+  spec wanted = @form().leaned(push.edge, push.notches)
+  claim if result is some(leaned) { leaned.form() == wanted }
+  claim (result is none) == (push.edge >= @corners.size or not wanted.is_within_span())
+
   if push.edge >= @corners.size { return none }
   held = @edge(push.edge)
   slide = held.stride().times(push.notches)
@@ -117,6 +129,7 @@ pub fn Tile.leaned(self, push: Push) -> Tile? {
   corners = List.filled_by(@corners.size, i => @corners[i].plus(slide.times(layers[i])))
   spec shear = Shear { held, slide, thickness: common_divisor(@heights(held)) }
   proof shear_keeps_shape(shear, @corners, layers, corners)
+  proof shear_is_lean(self, push, shear, layers, corners)
   if fits_span(corners) { Tile { corners } } else { none }
 }
 
@@ -126,6 +139,22 @@ spec fn is_leaned_on(held: Edge, before: [Point], after: [Point]) -> Bool {
     exact_sweep(held.from, held.to, after[i]) == exact_sweep(held.from, held.to, corner)
       and if corner == held.from or corner == held.to { after[i] == corner }
   }
+}
+
+// No lean is skipped. Any tile that shares the held edge, and has the same area and the same
+// heights above that edge, is a whole number of notches away.
+pub proof fn every_lean_has_a_notch(tile: Tile, edge: Size, other: Tile) {
+  require edge < tile.corners.size and exact_area(other) == exact_area(tile)
+  require is_leaned_on(tile.edge(edge), tile.corners, other.corners)
+  claim any notches: Count { other.form() == tile.form().leaned(edge, notches.value) }
+
+  spec (before, after) = (tile.form().starting_at(edge), other.form().starting_at(edge))
+  form_from_edge(tile, edge)
+  form_from_edge(other, edge)
+  prove other.edge(edge) == tile.edge(edge)
+  spec notches = Count { value: form.notches_between(before, after) }
+  form.shear_has_notches(before, after)
+  prove other.form() == tile.form().leaned(edge, notches.value)
 }
 
 // A quarter turn is the only kind that keeps the corners on the grid.
@@ -140,6 +169,7 @@ pub fn Tile.turned(self, turn: Turn) -> Tile {
   claim exact_area(result) == exact_area(self)
   claim result.corners.size == @corners.size
   claim every i, corner in @corners { orbits(@pivot(), turn, corner, result.corners[i]) }
+  claim result.form() == @form().turned(if turn == :right { 1 } else { 3 })
 
   pivot = @pivot()
   corners = @corners.map(corner => orbit(corner, pivot, turn))

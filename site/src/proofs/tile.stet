@@ -119,3 +119,110 @@ proof fn turn_is_undone(tile: Tile, turn: Turn, turned: Tile) {
   prove every i in 0..p.size { orbits(tile.pivot(), turn, p[i], q[i]) }
   prove if turned.pivot() returns pivot { pivot == tile.pivot() }
 }
+
+// The code works a lean out from the corners, and a Form from its sides.
+proof fn shear_is_lean(tile: Tile, push: Push, shear: Shear, layers: [Int], q: [Point]) {
+  spec p = tile.corners
+
+  require push.edge < p.size and layers.size == p.size and q.size == p.size
+  require shear.held.from == p[push.edge]
+    and shear.held.to == p[if push.edge + 1 == p.size { 0 } else { push.edge + 1 }]
+  require has_whole_notches(shear, push.notches, p)
+  require every i in 0..p.size { moves(shear, p[i], layers[i], q[i]) }
+
+  claim Form.of(q) == tile.form().leaned(push.edge, push.notches)
+
+  spec (edge, fourth) = (push.edge, if p.size == 3 { 0 } else { 3 })
+  if edge == 0 {
+    shear_is_lean_on_first(shear, push.notches, p, layers, q, 0, 1, 2, fourth)
+  }
+
+  if edge == 1 {
+    shear_is_lean_on_first(shear, push.notches, p, layers, q, 1, 2, fourth, 0)
+  }
+
+  if edge == 2 {
+    shear_is_lean_on_first(shear, push.notches, p, layers, q, 2, fourth, 0, 1)
+  }
+
+  if edge == 3 {
+    shear_is_lean_on_first(shear, push.notches, p, layers, q, 3, 0, 1, 2)
+  }
+}
+
+// a, b, c and d are the corners' numbers, from the start of the held edge.
+proof fn shear_is_lean_on_first(
+  shear: Shear,
+  notches: Int,
+  p: [Point],
+  layers: [Int],
+  q: [Point],
+  a: Size,
+  b: Size,
+  c: Size,
+  d: Size,
+) {
+  require layers.size == p.size and q.size == p.size and max(max(a, b), max(c, d)) < p.size
+  require every i in 0..p.size { i == a or i == b or i == c or i == d }
+  require shear.held.from == p[a] and shear.held.to == p[b]
+  require is_within_span(p)
+  require exact_sweep(p[a], p[b], p[c]) > 0 or exact_sweep(p[a], p[b], p[d]) > 0
+  require has_whole_notches(shear, notches, p)
+  require every i in 0..p.size { moves(shear, p[i], layers[i], q[i]) }
+  claim Form.through(q[a], q[b], q[c], q[d])
+    == Form.through(p[a], p[b], p[c], p[d]).leaned_on_first(notches)
+
+  spec heights = Form.through(p[a], p[b], p[c], p[d]).heights()
+  form.heights_are_sweeps(p[a], p[b], p[c], p[d])
+  prove layers[a] == 0 and layers[b] == 0
+  form.cross_is_small(way(p[a], p[b]), way(p[a], p[c]))
+  form.cross_is_small(way(p[a], p[b]), way(p[a], p[d]))
+  prove -2 * max_span * max_span <= heights.x <= 2 * max_span * max_span
+    and -2 * max_span * max_span <= heights.y <= 2 * max_span * max_span
+  prove every corner in p {
+    exact_sweep(p[a], p[b], corner) % heights.factors().count == 0
+  }
+
+  exact.is_in_lowest_terms(heights, shear.thickness, Vector { x: layers[c], y: layers[d] })
+}
+
+// The slide is so many strides along the held edge, and the cards are as thick as they can be.
+spec fn has_whole_notches(shear: Shear, notches: Int, corners: [Point]) -> Bool {
+  Edge { from, to } = shear.held
+  Vector { x: shear.slide.x, y: shear.slide.y } == way(from, to).lowest_terms().times(notches)
+    and shear.thickness > 0
+    and every divisor: Int {
+      if divisor > 0 and every corner in corners { exact_sweep(from, to, corner) % divisor == 0 } {
+        shear.thickness % divisor == 0
+      }
+    }
+}
+
+// A tile's corners, going round and round. A triangle's first corner is its fourth too.
+spec fn corner_at(tile: Tile, number: Int) -> Point {
+  require 0 <= number < 8
+
+  index = if number < 4 { number } else { number - 4 }
+  tile.corners[if index < tile.corners.size { index } else { 0 }]
+}
+
+proof fn form_from_edge(tile: Tile, edge: Size) {
+  require edge < tile.corners.size
+
+  spec (from, to) = (corner_at(tile, edge), corner_at(tile, edge + 1))
+  spec seen = tile.form().starting_at(edge)
+  spec (near, far) = (corner_at(tile, edge + 2), corner_at(tile, edge + 3))
+  claim seen.is_closed() and seen.a == way(from, to) and seen.area() == exact_area(tile)
+  claim seen.heights() == Vector { x: exact_sweep(from, to, near), y: exact_sweep(from, to, far) }
+  claim not seen.heights().is_zero()
+
+  prove seen == Form.through(from, to, near, far)
+  form.heights_are_sweeps(from, to, near, far)
+  form_has_area(tile)
+  form.area_from_any_edge(tile.form(), edge)
+  prove exact_sweep(from, to, near) > 0 or exact_sweep(from, to, far) > 0 by {
+    cases edge, tile.corners.size
+  }
+}
+
+proof fn form_has_area(tile: Tile) { claim tile.form().area() == exact_area(tile) }

@@ -1,0 +1,62 @@
+part of form
+
+pub proof fn cross_is_small(a: Vector, b: Vector) {
+  require is_short(a) and is_short(b)
+  claim -2 * max_span * max_span <= a.cross(b) <= 2 * max_span * max_span
+}
+
+pub proof fn heights_are_sweeps(a: Point, b: Point, c: Point, d: Point) {
+  claim Form.through(a, b, c, d).heights()
+    == Vector { x: exact_sweep(a, b, c), y: exact_sweep(a, b, d) }
+}
+
+// How many strides along the first edge the third and fourth corners have gone.
+spec fn strides_between(before: Form, after: Form) -> Vector {
+  witness = before.a.factors().witness
+  Vector {
+    x: after.b.dot(witness) - before.b.dot(witness),
+    y: before.d.dot(witness) - after.d.dot(witness),
+  }
+}
+
+pub spec fn notches_between(before: Form, after: Form) -> Int {
+  strides_between(before, after).dot(before.heights().factors().witness)
+}
+
+pub proof fn shear_has_notches(before: Form, after: Form) {
+  require before.is_closed() and after.is_closed() and not before.heights().is_zero()
+  require after.a == before.a and after.heights() == before.heights()
+  require after.area() == before.area()
+  claim after == before.leaned_on_first(notches_between(before, after))
+
+  spec (held, layers) = (before.a.factors(), before.heights().factors())
+  spec (near, far) = (after.b.plus(before.b.times(-1)), before.d.plus(after.d.times(-1)))
+  spec strides = strides_between(before, after)
+
+  // Each corner keeps its height, so it goes a whole number of strides.
+  exact.parallel_is_multiple(before.a, near)
+  exact.parallel_is_multiple(before.a, far)
+  prove near == held.stride.times(strides.x) and far == held.stride.times(strides.y)
+
+  // The area is kept, so those numbers are in proportion to the heights.
+  prove near.cross(before.d) + far.cross(before.a.plus(before.b)) == near.cross(far)
+  prove near.cross(far) == 0
+  prove held.stride.cross(before.d) * strides.x
+      + held.stride.cross(before.a.plus(before.b)) * strides.y
+    == 0
+  prove before.heights().cross(strides)
+    == held.count * (
+      held.stride.cross(before.d) * strides.x
+        + held.stride.cross(before.a.plus(before.b)) * strides.y
+    )
+  exact.parallel_is_multiple(before.heights(), strides)
+  spec notches = notches_between(before, after)
+  prove strides.x == layers.stride.x * notches and strides.y == layers.stride.y * notches
+  prove near == held.stride.times(notches).times(layers.stride.x)
+  prove far == held.stride.times(notches).times(layers.stride.y)
+}
+
+pub proof fn area_from_any_edge(form: Form, edge: Int) {
+  require form.is_closed()
+  claim form.starting_at(edge).area() == form.area()
+}
