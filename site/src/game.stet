@@ -1,7 +1,10 @@
 // A puzzle in play: where the tiles are, and the pushes that have been spent on them.
 import ./cover
+import ./form { Form }
 import ./puzzle { Puzzle }
 import ./tile { Move, Push, Tile, exact_area }
+
+part proofs/game
 
 // `pushes` are those that have shaped the tile since it was dealt, and `turns` is how many quarters
 // it has been turned to the right.
@@ -13,12 +16,41 @@ pub type Game { pub readonly puzzle: Puzzle, pub readonly pieces: List<Piece> }
   claim every i, piece in @pieces {
     exact_area(piece.tile) == exact_area(@puzzle.scrambles[i].tile)
   }
+  // Each tile has the shape that its pushes and turns give it, so no lean goes uncounted.
+  claim every i, piece in @pieces { is_made_from(@puzzle.scrambles[i].tile, piece) }
   // Nobody ever spends more than the allowance.
   claim spent(@pieces) <= @puzzle.allowance
 
 pub spec fn spent(pieces: [Piece]) -> Int { pieces.sum(piece => piece.pushes.size) }
 
+pub spec fn is_made_from(dealt: Tile, piece: Piece) -> Bool {
+  piece.tile.corners.size == dealt.corners.size
+    and 0 <= piece.turns < 4
+    and can_be_pushed(dealt, piece.pushes)
+    and piece.tile.form() == pushed(dealt, piece.pushes).turned(piece.turns)
+}
+
+pub spec fn pushed(dealt: Tile, pushes: [Push]) -> Form {
+  last = pushes.last() else return dealt.form()
+  pushed(dealt, pushes[..pushes.size - 1]).leaned(last.edge, last.notches)
+}
+
+// The tile can take each push in its turn. None is counted that has no notches, or that's on the
+// same edge as the one before.
+pub spec fn can_be_pushed(dealt: Tile, pushes: [Push]) -> Bool {
+  last = pushes.last() else return true
+  earlier = pushes[..pushes.size - 1]
+  can_be_pushed(dealt, earlier)
+    and last.edge < dealt.corners.size
+    and last.notches != 0
+    and earlier.last()?.edge != last.edge
+    and pushed(dealt, pushes).is_within_span()
+}
+
 pub fn Game.new(take puzzle: Puzzle) -> Game {
+  claim identical(result.puzzle, puzzle)
+  claim every i, scramble in puzzle.scrambles { result.pieces[i] == Piece { tile: scramble.tile } }
+
   pieces = puzzle.scrambles.map(scramble => Piece { tile: scramble.tile })
   Game { puzzle, pieces }
 }
@@ -31,7 +63,11 @@ pub fn Game.pushes_used(self) -> Int {
   @pieces.sum(piece => piece.pushes.size)
 }
 
-pub fn Game.pushes_left(self) -> Int { @puzzle.allowance - @pushes_used() }
+pub fn Game.pushes_left(self) -> Int {
+  claim result == @puzzle.allowance - spent(@pieces) and result >= 0
+
+  @puzzle.allowance - @pushes_used()
+}
 
 pub fn Game.is_solved(self) -> Bool { cover.fills(@tiles(), @puzzle.homes()) }
 
@@ -51,6 +87,7 @@ pub fn Game.play(edit self, index: Int, move: Move) -> ignorable Bool {
     identical(self, old self)
   }
 
+  claim if result { is_recorded(old @pieces[index], move, @pieces[index]) }
   claim identical(@puzzle, old @puzzle)
   claim every i, piece in old @pieces { i == index or identical(@pieces[i], piece) }
 
@@ -67,12 +104,24 @@ pub fn Game.play(edit self, index: Int, move: Move) -> ignorable Bool {
 
   claim move is :lean(_) or spent(@pieces) == spent(old @pieces)
 
-  // A move that the tile can make is refused only if it's a lean and the allowance is spent.
+  // A push is returned just when a lean takes the tile's last one right back.
+  spec is_taken_back = move is :lean(push) and cancels(push, old @pieces[index].pushes)
+  claim if result and is_taken_back {
+    spent(@pieces) == spent(old @pieces) - 1
+  } else {
+    spent(@pieces) >= spent(old @pieces)
+  }
+
+  // A move that the tile can make is refused only if it's a lean on a new edge, and the allowance
+  // is spent.
   claim if old @pieces[index].tile.after(move) is not none and not result {
-    move is :lean(_) and spent(@pieces) == @puzzle.allowance
+    move is :lean(push)
+      and @pieces[index].pushes.last()?.edge != push.edge
+      and spent(@pieces) == @puzzle.allowance
   }
 
   if move is :lean(push) and not @can_lean(index, push.edge) { return false }
+  spec before = @pieces[index]
   edit piece = @pieces[index]
   piece.tile = piece.tile.after(move) else return false
   if move is :lean(push) { add_push(edit piece.pushes, push) }
@@ -80,11 +129,41 @@ pub fn Game.play(edit self, index: Int, move: Move) -> ignorable Bool {
     piece.turns = (piece.turns + if turn == :right { 1 } else { 3 }) % 4
   }
 
+  proof record_stays_true(@puzzle.scrambles[index].tile, before, move, piece)
   true
+}
+
+spec fn cancels(push: Push, pushes: [Push]) -> Bool {
+  pushes.last() is some(last) and last.edge == push.edge and last.notches == -push.notches
+}
+
+// What a move does to a piece's pushes and turns.
+pub spec fn is_recorded(before: Piece, move: Move, after: Piece) -> Bool {
+  match move {
+    :lean(push) => is_added(before.pushes, push, after.pushes) and after.turns == before.turns
+    :turn(turn) =>
+      after.pushes == before.pushes and after.turns == (before.turns + turn.quarters()) % 4
+    :slide(_) => after.pushes == before.pushes and after.turns == before.turns
+  }
+}
+
+spec fn is_added(before: [Push], push: Push, after: [Push]) -> Bool {
+  if before.last() is some(last) and last.edge == push.edge {
+    earlier = before[..before.size - 1]
+    if cancels(push, before) { return after == earlier }
+    return after.size == before.size
+      and after[..earlier.size] == earlier
+      and after[earlier.size].edge == push.edge
+      and after[earlier.size].notches == last.notches + push.notches
+  }
+
+  if push.notches == 0 { after == before } else { after == before + [push] }
 }
 
 // Two pushes in a row on one edge are counted as one, or as none if they cancel.
 fn add_push(edit pushes: List<Push>, push: Push) {
+  claim is_added(old pushes, push, pushes)
+
   var notches: Int = push.notches
   if pushes.last() is some(last) and last.edge == push.edge {
     notches += last.notches
@@ -98,7 +177,21 @@ fn add_push(edit pushes: List<Push>, push: Push) {
 pub fn Game.unlean(edit self, index: Int) {
   require 0 <= index < @pieces.size
 
+  // It's never refused, even with no pushes left. So by Game's claims, the tile gets back the shape
+  // that it had before that push.
+  spec pushes = old @pieces[index].pushes
+  claim if pushes.is_empty() {
+    identical(self, old self)
+  } else {
+    @pieces[index].pushes == pushes[..pushes.size - 1] and spent(@pieces) == spent(old @pieces) - 1
+  }
+
+  claim @pieces[index].turns == old @pieces[index].turns
+  claim identical(@puzzle, old @puzzle)
+  claim every i, piece in old @pieces { i == index or identical(@pieces[i], piece) }
+
   last = @pieces[index].pushes.last() else return
+  proof last_push_can_be_reversed(@puzzle.scrambles[index].tile, @pieces[index])
   @play(index, :lean(last.reversed()))
 }
 

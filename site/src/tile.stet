@@ -48,7 +48,11 @@ pub spec fn exact_area(tile: Tile) -> Int {
     + (last.x * c[0].y - c[0].x * last.y)
 }
 
-pub spec fn Tile.form(self) -> Form { Form.of(@corners) }
+pub spec fn Tile.form(self) -> Form {
+  claim result.is_within_span()
+
+  Form.of(@corners)
+}
 
 // This is none unless the corners make a tile.
 pub fn Tile.of(take corners: List<Point>) -> Tile? {
@@ -165,11 +169,16 @@ pub fn Turn.reversed(self) -> Turn {
   if self == :left { :right } else { :left }
 }
 
+// How many right turns it comes to.
+pub spec fn Turn.quarters(self) -> Int {
+  if self == :right { 1 } else { 3 }
+}
+
 pub fn Tile.turned(self, turn: Turn) -> Tile {
   claim exact_area(result) == exact_area(self)
   claim result.corners.size == @corners.size
   claim every i, corner in @corners { orbits(@pivot(), turn, corner, result.corners[i]) }
-  claim result.form() == @form().turned(if turn == :right { 1 } else { 3 })
+  claim result.form() == @form().turned(turn.quarters())
 
   pivot = @pivot()
   corners = @corners.map(corner => orbit(corner, pivot, turn))
@@ -235,11 +244,21 @@ pub fn Move.reversed(self) -> Move {
 
 pub fn Tile.after(self, move: Move) -> Tile? {
   claim if result is some(moved) { exact_area(moved) == exact_area(self) }
+  claim if result is some(moved) { is_reshaped(self, move, moved) }
 
   match move {
     :lean(push) => @leaned(push)
     :turn(turn) => @turned(turn)
     :slide(offset) => @slid(offset)
+  }
+}
+
+pub spec fn is_reshaped(before: Tile, move: Move, after: Tile) -> Bool {
+  after.corners.size == before.corners.size and match move {
+    :lean(push) => push.edge < before.corners.size
+      and after.form() == before.form().leaned(push.edge, push.notches)
+    :turn(turn) => after.form() == before.form().turned(turn.quarters())
+    :slide(_) => after.form() == before.form()
   }
 }
 

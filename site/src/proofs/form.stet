@@ -60,3 +60,55 @@ pub proof fn area_from_any_edge(form: Form, edge: Int) {
   require form.is_closed()
   claim form.starting_at(edge).area() == form.area()
 }
+
+pub proof fn turns_add_up(form: Form, first: Int, second: Int) {
+  require 0 <= first < 4 and 0 <= second < 4
+  claim form.turned(first).turned(second) == form.turned((first + second) % 4)
+}
+
+pub proof fn span_ignores_turns(form: Form, quarters: Int) {
+  claim form.turned(quarters).is_within_span() == form.is_within_span()
+}
+
+pub proof fn no_notches_change_nothing(form: Form, edge: Int) {
+  require 0 <= edge < 4
+  claim form.leaned(edge, 0) == form
+}
+
+pub proof fn leans_add_up(form: Form, edge: Int, first: Int, second: Int) {
+  require 0 <= edge < 4
+  claim form.leaned(edge, first).leaned(edge, second) == form.leaned(edge, first + second)
+
+  spec seen = form.starting_at(edge)
+  prove form.leaned(edge, first).starting_at(edge) == seen.leaned_on_first(first)
+  leans_on_first_add_up(seen, first, second)
+}
+
+proof fn leans_on_first_add_up(form: Form, first: Int, second: Int) {
+  claim form.leaned_on_first(first).leaned_on_first(second) == form.leaned_on_first(first + second)
+
+  prove form.a.cross(form.a.lowest_terms()) == 0
+  prove form.leaned_on_first(first).heights() == form.heights()
+}
+
+pub proof fn lean_ignores_turns(form: Form, quarters: Int, edge: Int, notches: Int) {
+  require 0 <= edge < 4 and not form.turned(quarters).starting_at(edge).a.is_zero()
+  claim form.turned(quarters).leaned(edge, notches) == form.leaned(edge, notches).turned(quarters)
+
+  prove not form.starting_at(edge).a.is_zero()
+
+  lean_ignores_turn(form, edge, notches)
+  lean_ignores_turn(form.turned_right(), edge, notches)
+  lean_ignores_turn(form.turned_right().turned_right(), edge, notches)
+}
+
+proof fn lean_ignores_turn(form: Form, edge: Int, notches: Int) {
+  require 0 <= edge < 4 and not form.starting_at(edge).a.is_zero()
+  claim form.turned_right().leaned(edge, notches) == form.leaned(edge, notches).turned_right()
+
+  spec seen = form.starting_at(edge)
+  prove form.turned_right().starting_at(edge) == seen.turned_right()
+  exact.lowest_terms_turn(seen.a)
+  prove seen.turned_right().heights() == seen.heights()
+  prove seen.turned_right().leaned_on_first(notches) == seen.leaned_on_first(notches).turned_right()
+}

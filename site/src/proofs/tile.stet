@@ -206,7 +206,7 @@ spec fn corner_at(tile: Tile, number: Int) -> Point {
   tile.corners[if index < tile.corners.size { index } else { 0 }]
 }
 
-proof fn form_from_edge(tile: Tile, edge: Size) {
+pub proof fn form_from_edge(tile: Tile, edge: Size) {
   require edge < tile.corners.size
 
   spec (from, to) = (corner_at(tile, edge), corner_at(tile, edge + 1))
