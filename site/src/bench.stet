@@ -28,9 +28,24 @@ pub fn Bench.holds(self, tile: Tile) -> Bool { tile.corners.all(corner => @bound
 // The shortest slide that brings a tile wholly onto the bench.
 pub fn Bench.way_back_on(self, tile: Tile) -> Point {
   claim @holds(tile.slid(result))
+  claim (result == Point {}) == @holds(tile)
+  claim every other: Point {
+    if @would_hold(tile, other) {
+      is_no_further(result.x, other.x) and is_no_further(result.y, other.y)
+    }
+  }
 
   @way_onto(tile.bounds())
 }
+
+pub spec fn Bench.would_hold(self, tile: Tile, slide: Point) -> Bool {
+  Bounds { low, high } = @bounds()
+  every corner in tile.corners {
+    low.x <= corner.x + slide.x <= high.x and low.y <= corner.y + slide.y <= high.y
+  }
+}
+
+spec fn is_no_further(a: Int, b: Int) -> Bool { max(a, -a) <= max(b, -b) }
 
 // The shortest slide after which a tile is on the bench both before a move and after it. It's none
 // if the move takes more room than the whole bench has.

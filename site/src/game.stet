@@ -47,8 +47,12 @@ pub spec fn can_be_pushed(dealt: Tile, pushes: [Push]) -> Bool {
     and pushed(dealt, pushes).is_within_span()
 }
 
+pub spec fn Game.is_on_bench(self) -> Bool {
+  every piece in @pieces { @puzzle.bench.holds(piece.tile) }
+}
+
 pub fn Game.new(take puzzle: Puzzle) -> Game {
-  claim identical(result.puzzle, puzzle)
+  claim identical(result.puzzle, puzzle) and result.is_on_bench()
   claim every i, scramble in puzzle.scrambles { result.pieces[i] == Piece { tile: scramble.tile } }
 
   pieces = puzzle.scrambles.map(scramble => Piece { tile: scramble.tile })
@@ -197,6 +201,15 @@ pub fn Game.unlean(edit self, index: Int) {
 
 pub fn Game.keep_on_bench(edit self, index: Int) {
   require 0 <= index < @pieces.size
+  spec before = old @pieces[index]
+  claim @puzzle.bench.holds(@pieces[index].tile)
+  claim if @puzzle.bench.holds(before.tile) { self == old self }
+
+  // It's only a slide, and only of that tile.
+  claim @pieces[index].tile == before.tile.slid(@puzzle.bench.way_back_on(before.tile))
+  claim @pieces[index].pushes == before.pushes and @pieces[index].turns == before.turns
+  claim identical(@puzzle, old @puzzle)
+  claim every i, piece in old @pieces { i == index or identical(@pieces[i], piece) }
 
   @play(index, :slide(@puzzle.bench.way_back_on(@pieces[index].tile)))
 }

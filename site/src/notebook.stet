@@ -27,20 +27,31 @@ fn placement_of(piece: Piece) -> Placement {
 // The bench may not be the one that the work was saved on. A tile whose place is off this one goes
 // back to its shelf, and keeps its shape.
 pub fn Work.resume(self, bench: Bench) -> Game {
+  claim result.puzzle.bench == bench and result.is_on_bench()
+
   var game = Game(Puzzle.deal(@recipe, bench))
   for index, placement in @placements.first_items(game.pieces.size) {
-    for push in placement.pushes { game.play(index, :lean(push)) }
-    for _ in 0..placement.turns { game.play(index, :turn(:right)) }
-    if bench.bounds().has(placement.corner) {
-      tile = copy game.pieces[index].tile
-      way = placement.corner.minus(tile.corners[0])
-      if bench.way_back_on(tile.slid(way)) == Point {} { game.play(index, :slide(way)) }
-    }
-
-    game.keep_on_bench(index)
+    put_back(edit game, index, placement)
   }
 
   game
+}
+
+fn put_back(edit game: Game, index: Int, placement: Placement) {
+  require 0 <= index < game.pieces.size
+  claim identical(game.puzzle, old game.puzzle) and game.puzzle.bench.holds(game.pieces[index].tile)
+  claim every i, piece in old game.pieces { i == index or identical(game.pieces[i], piece) }
+
+  for push in placement.pushes { game.play(index, :lean(push)) }
+  for _ in 0..placement.turns { game.play(index, :turn(:right)) }
+  bench = game.puzzle.bench
+  if bench.bounds().has(placement.corner) {
+    tile = copy game.pieces[index].tile
+    way = placement.corner.minus(tile.corners[0])
+    if bench.way_back_on(tile.slid(way)) == Point {} { game.play(index, :slide(way)) }
+  }
+
+  game.keep_on_bench(index)
 }
 
 // Each list has at most one work for each figure at each level.

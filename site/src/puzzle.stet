@@ -32,6 +32,8 @@ pub type Puzzle {
 
 // The bench only decides where the tiles lie, and not their shapes.
 pub fn Puzzle.deal(recipe: Recipe, bench: Bench) -> Puzzle {
+  claim result.recipe == recipe and result.bench == bench
+
   var rng = random.new(recipe.seed)
   homes = recipe.figure.tiles()
   var scrambles = homes.map(home => Scramble(home, bench))

@@ -1,6 +1,5 @@
 // Solves a puzzle by playing its scramble backward, under the same rules as a player.
-import ./bench { Bench }
-import ./game { Game, Piece, spent }
+import ./game { Game, spent }
 import ./puzzle { Puzzle }
 import ./tile { Move }
 
@@ -9,15 +8,13 @@ pub data Frame { index: Int, move: Move, game: Game }
 
 pub data Solution { frames: List<Frame>, end: Game }
 
-spec fn is_on_bench(pieces: [Piece], bench: Bench) -> Bool {
-  every piece in pieces { bench.holds(piece.tile) }
-}
-
 pub fn solve(puzzle: Puzzle) -> Solution {
   // No move is refused, for want of a push or otherwise, so every tile gets home.
   claim result.end.pieces.size == puzzle.scrambles.size
   claim every i, scramble in puzzle.scrambles { result.end.pieces[i].tile == scramble.home }
-  claim every frame in result.frames { is_on_bench(frame.game.pieces, puzzle.bench) }
+  claim every frame in result.frames {
+    frame.game.puzzle.bench == puzzle.bench and frame.game.is_on_bench()
+  }
 
   var game = Game(puzzle), frames = List<Frame>()
   for index in 0..puzzle.scrambles.size {
@@ -40,9 +37,15 @@ fn bring_home(edit game: Game, index: Int, edit frames: List<Frame>) {
   proved require game.pieces[index].tile == game.puzzle.scrambles[index].tile
   proved require spent(game.pieces) + game.puzzle.scrambles[index].push_count()
     <= game.puzzle.allowance
-  proved require is_on_bench(game.pieces, game.puzzle.bench)
-  proved require every frame in frames { is_on_bench(frame.game.pieces, game.puzzle.bench) }
-  claim every frame in frames { is_on_bench(frame.game.pieces, game.puzzle.bench) }
+  proved require game.is_on_bench()
+  proved require every frame in frames {
+    frame.game.puzzle.bench == game.puzzle.bench and frame.game.is_on_bench()
+  }
+
+  claim every frame in frames {
+    frame.game.puzzle.bench == game.puzzle.bench and frame.game.is_on_bench()
+  }
+
   claim identical(game.puzzle, old game.puzzle)
   claim game.pieces[index].tile == scramble.home
   claim every i, piece in old game.pieces { i == index or game.pieces[i].tile == piece.tile }

@@ -1,3 +1,4 @@
+import ./bench { Bench }
 import ./puzzle { Recipe }
 
 test "the reversed scramble fills the figure at its last move" (recipe: Recipe, bench: Bench) {

@@ -7,14 +7,16 @@ import ./fit
 import ./game { Game }
 import ./notebook { Notebook, Work }
 import ./puzzle { Level, Puzzle, Recipe }
+import ./settled { Settled }
 import ./tile { Move }
 
 live saved = storage.slot("lean-the-clay", Notebook {}, on.outside_change: catch_up())
 pub live notes = @saved.value
 
-pub var game = @notes.work_on(@notes.figure, @notes.level).resume(bench_for_window())
-var history = undo.History<Game>.new(max_steps: 200)
+var settled = Settled(@notes.work_on(@notes.figure, @notes.level).resume(bench_for_window()))
+var history = undo.History<Settled>.new(max_steps: 200)
 
+pub live game = @settled.game
 pub live recipe = @game.puzzle.recipe
 pub live is_solved = @game.is_solved()
 pub live fits = fit.fits_of(@game.tiles(), @game.puzzle.homes())
@@ -22,34 +24,24 @@ pub live can_undo = @history.can_undo()
 pub live can_redo = @history.can_redo()
 
 // Returns false if the move was refused, or came to nothing.
-pub fn play(index: Int, move: Move) -> ignorable Bool {
-  var next = @game
-  next.play(index, move)
-  next.keep_on_bench(index)
-  advance_to(next)
-}
+pub fn play(index: Int, move: Move) -> ignorable Bool { advance_to(@settled.played(index, move)) }
 
-pub fn unlean(index: Int) {
-  var next = @game
-  next.unlean(index)
-  next.keep_on_bench(index)
-  advance_to(next)
-}
+pub fn unlean(index: Int) { advance_to(@settled.unleaned(index)) }
 
 // These two can be undone, so neither has to ask first.
-pub fn start_over() { advance_to(Game(@game.puzzle)) }
+pub fn start_over() { advance_to(Settled(Game(@game.puzzle))) }
 
 pub fn scramble_again() {
   seed = u32(Random.below(1 << 32))
-  advance_to(Game(Puzzle.deal(Recipe { ..@recipe, seed }, @game.puzzle.bench)))
+  advance_to(Settled(Game(Puzzle.deal(Recipe { ..@recipe, seed }, @game.puzzle.bench))))
 }
 
 pub fn undo_move() {
-  if @history.undo(edit @game) { save() }
+  if @history.undo(edit @settled) { save() }
 }
 
 pub fn redo_move() {
-  if @history.redo(edit @game) { save() }
+  if @history.redo(edit @settled) { save() }
 }
 
 pub fn open(figure: Figure, level: Level) {
@@ -58,15 +50,15 @@ pub fn open(figure: Figure, level: Level) {
   save()
 }
 
-fn advance_to(take next: Game) -> ignorable Bool {
-  if next == @game { return false }
-  @history.record(replace(edit @game, next))
+fn advance_to(take next: Settled) -> ignorable Bool {
+  if next == @settled { return false }
+  @history.record(replace(edit @settled, next))
   save()
   true
 }
 
 fn load(work: Work) {
-  @game = work.resume(bench_for_window())
+  @settled = Settled(work.resume(bench_for_window()))
   @history.clear()
 }
 
