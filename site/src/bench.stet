@@ -45,6 +45,15 @@ pub spec fn Bench.would_hold(self, tile: Tile, slide: Point) -> Bool {
   }
 }
 
+// Whether the tile would be on the bench if it were slid until its first corner lay at `first`.
+pub spec fn Bench.has_room_at(self, tile: Tile, first: Point) -> Bool {
+  Bounds { low, high } = @bounds()
+  every corner in tile.corners {
+    low.x <= corner.x - tile.corners[0].x + first.x <= high.x
+      and low.y <= corner.y - tile.corners[0].y + first.y <= high.y
+  }
+}
+
 spec fn is_no_further(a: Int, b: Int) -> Bool { max(a, -a) <= max(b, -b) }
 
 // The shortest slide after which a tile is on the bench both before a move and after it. It's none

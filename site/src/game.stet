@@ -207,6 +207,7 @@ pub fn Game.keep_on_bench(edit self, index: Int) {
 
   // It's only a slide, and only of that tile.
   claim @pieces[index].tile == before.tile.slid(@puzzle.bench.way_back_on(before.tile))
+  claim spent(@pieces) == spent(old @pieces)
   claim @pieces[index].pushes == before.pushes and @pieces[index].turns == before.turns
   claim identical(@puzzle, old @puzzle)
   claim every i, piece in old @pieces { i == index or identical(@pieces[i], piece) }

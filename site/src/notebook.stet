@@ -3,10 +3,12 @@
 import json { Json }
 import ./bench { Bench }
 import ./figures { Figure }
-import ./game { Game, Piece }
+import ./game { Game, Piece, can_be_pushed, spent }
 import ./grid { Point }
 import ./puzzle { Level, Puzzle, Recipe }
-import ./tile { Push }
+import ./tile { Push, Tile }
+
+part proofs/notebook
 
 // Everyone's first scramble of each figure is the same. This one lays the ram's tiles out well.
 const first_seed: u32 = 2
@@ -27,23 +29,98 @@ fn placement_of(piece: Piece) -> Placement {
 // The bench may not be the one that the work was saved on. A tile whose place is off this one goes
 // back to its shelf, and keeps its shape.
 pub fn Work.resume(self, bench: Bench) -> Game {
-  claim result.puzzle.bench == bench and result.is_on_bench()
+  claim identical(result.puzzle, Puzzle.deal(@recipe, bench)) and result.is_on_bench()
+  claim if could_be_played(@placements, result.puzzle) {
+    every i, placement in @placements { is_restored(result.pieces[i], placement, bench) }
+  }
 
   var game = Game(Puzzle.deal(@recipe, bench))
+  spec puzzle = game.puzzle
   for index, placement in @placements.first_items(game.pieces.size) {
+    invariant identical(game.puzzle, puzzle) and game.is_on_bench()
+    invariant every i in index..game.pieces.size {
+      game.pieces[i] == Piece { tile: puzzle.scrambles[i].tile }
+    }
+
+    invariant if could_be_played(@placements, puzzle) {
+      spent(game.pieces) == pushes_in(@placements[..index])
+        and every i in 0..index { is_restored(game.pieces[i], @placements[i], bench) }
+    }
+
+    prove pushes_in(@placements[..index + 1]) <= pushes_in(@placements)
     put_back(edit game, index, placement)
   }
 
   game
 }
 
+// A game that's saved and resumed on its own bench has every corner, push and turn as it was.
+pub proof fn saved_game_comes_back(saved: Game) {
+  spec (recipe, bench) = (saved.puzzle.recipe, saved.puzzle.bench)
+
+  require saved.is_on_bench()
+
+  claim if Puzzle.deal(recipe, bench) returns dealt
+      and identical(dealt, saved.puzzle)
+      and Work.of(saved) returns work
+      and work.resume(bench) returns back {
+    back == saved
+  }
+}
+
+spec fn pushes_in(placements: [Placement]) -> Int { placements.sum(it => it.pushes.size) }
+
+spec fn could_be_played(placements: [Placement], puzzle: Puzzle) -> Bool {
+  placements.size == puzzle.scrambles.size
+    and pushes_in(placements) <= puzzle.allowance
+    and every i, placement in placements {
+      can_be_pushed(puzzle.scrambles[i].tile, placement.pushes)
+    }
+}
+
+// The piece has its pushes and turns, and its place too if there's room for it there.
+spec fn is_restored(piece: Piece, placement: Placement, bench: Bench) -> Bool {
+  piece.pushes == placement.pushes
+    and piece.turns == placement.turns
+    and if bench.has_room_at(piece.tile, placement.corner) {
+      piece.tile.corners[0] == placement.corner
+    }
+}
+
 fn put_back(edit game: Game, index: Int, placement: Placement) {
   require 0 <= index < game.pieces.size
+  spec dealt = old game.puzzle.scrambles[index].tile
+  spec is_playable = can_be_pushed(dealt, placement.pushes)
+    and spent(old game.pieces) + placement.pushes.size <= old game.puzzle.allowance
+  proved require game.pieces[index].pushes.is_empty() and game.pieces[index].turns == 0
   claim identical(game.puzzle, old game.puzzle) and game.puzzle.bench.holds(game.pieces[index].tile)
   claim every i, piece in old game.pieces { i == index or identical(game.pieces[i], piece) }
+  claim if is_playable {
+    is_restored(game.pieces[index], placement, game.puzzle.bench)
+      and spent(game.pieces) == spent(old game.pieces) + placement.pushes.size
+  }
 
-  for push in placement.pushes { game.play(index, :lean(push)) }
-  for _ in 0..placement.turns { game.play(index, :turn(:right)) }
+  for done, push in placement.pushes {
+    invariant game.pieces[index].turns == 0
+    invariant if is_playable {
+      game.pieces[index].pushes == placement.pushes[..done]
+        and spent(game.pieces) == spent(old game.pieces) + done
+    }
+
+    proof if is_playable { first_pushes_can_be_made(dealt, placement.pushes, done + 1) }
+    game.play(index, :lean(push))
+  }
+
+  for done in 0..placement.turns {
+    invariant game.pieces[index].turns == done
+    invariant if is_playable {
+      game.pieces[index].pushes == placement.pushes
+        and spent(game.pieces) == spent(old game.pieces) + placement.pushes.size
+    }
+
+    game.play(index, :turn(:right))
+  }
+
   bench = game.puzzle.bench
   if bench.bounds().has(placement.corner) {
     tile = copy game.pieces[index].tile
