@@ -3,13 +3,16 @@
 // Walk clockwise round every tile, from one grid point to the next. Where two tiles meet, each step
 // of one is undone by a step of the other, so what's left is the outline of all that they cover.
 // Now walk round the figure the other way. If that cancels the rest, the tiles fill it exactly.
+import ./exact { Vector, way }
+import ./form { is_short }
 import ./grid { Edge, Point, exact_sweep }
 import ./tile { Tile }
 
 part proofs/cover
+part proofs/any_cut
 
 // Any point with rational coordinates, on or off the grid. It's at (x / scale, y / scale).
-pub data Spot { x: Int, y: Int, scale: Int where it > 0 }
+pub spec data Spot { x: Int, y: Int, scale: Int where it > 0 }
 
 // This is positive on the inner side of a tile's edge, and 0 in line with the edge.
 spec fn side(from: Point, to: Point, spot: Spot) -> Int {
@@ -46,28 +49,33 @@ pub spec fn is_off_edges(tiles: [Tile], spot: Spot) -> Bool {
 // How many of the tiles lie over a spot.
 pub spec fn depth(tiles: [Tile], spot: Spot) -> Int { tiles.count(tile => is_inside(tile, spot)) }
 
+// A gap would be a spot with less clay than the figure has, and an overlap one with more.
+pub spec fn is_same_cover(tiles: [Tile], figure: [Tile]) -> Bool {
+  every spot: Spot {
+    if is_off_edges(tiles, spot) and is_off_edges(figure, spot) {
+      depth(tiles, spot) == depth(figure, spot)
+    }
+  }
+}
+
 // A figure is given as one way to cut it into tiles, but any other way fills it too.
 pub fn fills(tiles: [Tile], figure: [Tile]) -> Bool {
   claim if tiles == figure { result }
-
-  // A gap would be a spot with less clay than the figure has, and an overlap one with more.
-  claim if result {
-    every spot: Spot {
-      if is_off_edges(tiles, spot) and is_off_edges(figure, spot) {
-        depth(tiles, spot) == depth(figure, spot)
-      }
-    }
-  }
+  claim if result { is_same_cover(tiles, figure) }
+  claim if is_same_cover(tiles, figure) { result }
 
   proof windings_are_depths(tiles)
   proof windings_are_depths(figure)  // The figure's depth is counted in the same way.
   (walked, wanted) = (walk_round(tiles), walk_round(figure))
+  proof if is_same_cover(tiles, figure) { same_cover_has_same_steps(tiles, figure, walked, wanted) }
   there = walked + backward(wanted)
   back = wanted + backward(walked)
+  prove if is_same_cover(tiles, figure) { is_permutation(there, back) }
   are_same_steps(there, back)
 }
 
 fn are_same_steps(a: [Edge], b: [Edge]) -> Bool {
+  claim if is_permutation(a, b) { result }
   claim if result {
     every spot: Spot { crossings(a, spot) == crossings(b, spot) }
   }
@@ -92,10 +100,12 @@ pub fn seams(tiles: [Tile]) -> List<Edge> {
 
 fn walk_round(tiles: [Tile]) -> List<Edge> {
   claim every spot: Spot { crossings(result, spot) == windings(tiles, spot) }
+  claim is_round_walk(result)
 
   var steps = List<Edge>()
   for done, tile in tiles {
     invariant every spot: Spot { crossings(steps, spot) == windings(tiles[..done], spot) }
+    invariant is_round_walk(steps)
 
     steps.append(walk_round_tile(tile))
   }
@@ -105,6 +115,7 @@ fn walk_round(tiles: [Tile]) -> List<Edge> {
 
 fn walk_round_tile(tile: Tile) -> List<Edge> {
   claim every spot: Spot { crossings(result, spot) == winding(tile, spot) }
+  claim is_round_walk(result)
 
   steps = walk_along(tile.edge(0)) + walk_along(tile.edge(1)) + walk_along(tile.edge(2))
   if tile.corners.size == 3 { steps } else { steps + walk_along(tile.edge(3)) }
@@ -112,15 +123,19 @@ fn walk_round_tile(tile: Tile) -> List<Edge> {
 
 fn walk_along(edge: Edge) -> List<Edge> {
   require edge.from != edge.to
+  proved require is_short(way(edge.from, edge.to))
+  claim is_walk(result, edge.from, edge.to)
   claim every spot: Spot {
     crossings(result, spot) == crossing(edge.from, edge.to, spot)
   }
 
   stride = edge.stride()
+  proof exact.lowest_terms_are_lowest(way(edge.from, edge.to))
   var steps = List<Edge>(), from = edge.from
   for done in 0..edge.stride_count() {
     invariant from.x == edge.from.x + stride.x * done and from.y == edge.from.y + stride.y * done
     invariant every spot: Spot { crossings(steps, spot) == crossing(edge.from, from, spot) }
+    invariant is_walk(steps, edge.from, from)
 
     to = from.plus(stride)
     prove every spot: Spot {
@@ -138,6 +153,7 @@ fn walk_along(edge: Edge) -> List<Edge> {
 
 fn backward(steps: [Edge]) -> List<Edge> {
   claim every spot: Spot { crossings(result, spot) == -crossings(steps, spot) }
+  claim every step: Edge { result.count_of(step) == steps.count_of(step.reversed()) }
 
   steps.map(step => step.reversed())
 }

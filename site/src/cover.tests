@@ -1,3 +1,4 @@
+import ./figures { Figure }
 import ./grid { Point, points }
 import ./tile { Tile, tile_at }
 
@@ -36,4 +37,30 @@ test "an outline leaves out the seams" {
   expect steps.size == 12
   expect steps.sorted() == outline(whole).sorted()
   expect seams([left, right]).map(step => step.from) == points([(2, 0), (2, 1)])
+}
+
+// Cuts a tile in two, from one of its corners to a grid point on another edge.
+fn cut_in_two(tile: Tile, corner: Int, stop: Int) -> List<Tile> {
+  c = List.filled_by(tile.corners.size, i => tile.corners[(corner + i) % tile.corners.size])
+  far = Edge { from: c[1], to: c[2] }
+  point = far.from.plus(far.stride().times(1 + stop % far.stride_count()))
+  rest = [c[0], point] + c[if point == c[2] { 3 } else { 2 }..]
+  if rest.size < 3 { return [tile] }
+  [[c[0], c[1], point].list(), rest].map(part => Tile.of(part) else panic("a half isn't a tile"))
+}
+
+test "any figure is filled by smaller pieces, but not if one is lost or laid twice" (
+  figure: Figure,
+  cuts: List<(u8, u8, u8)>,
+  odd_one: u8,
+) {
+  var tiles = figure.tiles()
+  for (number, corner, stop) in cuts.first_items(12) {
+    tiles += cut_in_two(tiles.remove(Int(number) % tiles.size), corner, stop)
+  }
+
+  expect fills(tiles, figure.tiles())
+  index = Int(odd_one) % tiles.size
+  expect not fills(tiles + [tiles[index]], figure.tiles())
+  expect not fills(tiles[..index] + tiles[index + 1..], figure.tiles())
 }

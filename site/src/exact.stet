@@ -102,3 +102,41 @@ proof fn count_is_dot(whole: Vector) {
   prove found.stride.times(found.count).dot(found.witness)
     == found.count * found.stride.dot(found.witness)
 }
+
+pub proof fn lowest_terms_are_lowest(whole: Vector) {
+  require not whole.is_zero()
+
+  spec stride = whole.lowest_terms()
+  claim stride.factors().count == 1
+  claim max(stride.x, -stride.x) <= max(whole.x, -whole.x)
+    and max(stride.y, -stride.y) <= max(whole.y, -whole.y)
+
+  spec (found, witness) = (stride.factors(), whole.factors().witness)
+  prove found.stride.times(found.count).dot(witness) == found.count * found.stride.dot(witness)
+}
+
+pub proof fn level_stride_is_unit(stride: Vector) {
+  require stride.factors().count == 1 and stride.y == 0
+  claim stride.x == 1 or stride.x == -1
+
+  prove stride.x * stride.factors().witness.x == 1
+}
+
+pub proof fn parallel_strides_match(a: Vector, b: Vector) {
+  require a.factors().count == 1 and b.factors().count == 1 and a.cross(b) == 0
+  claim b == a or b == a.times(-1)
+
+  parallel_is_multiple(a, b)
+  spec (factor, witness) = (b.dot(a.factors().witness), b.factors().witness)
+  prove b == a.times(factor)
+  prove a.times(factor).dot(witness) == factor * a.dot(witness)
+  prove factor == 1 or factor == -1
+}
+
+pub proof fn reversed_stride_is_lowest(stride: Vector) {
+  require stride.factors().count == 1
+  claim stride.times(-1).factors().count == 1
+
+  spec (found, witness) = (stride.times(-1).factors(), stride.factors().witness)
+  prove found.stride.times(found.count).dot(witness) == found.count * found.stride.dot(witness)
+}

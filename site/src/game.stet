@@ -73,7 +73,19 @@ pub fn Game.pushes_left(self) -> Int {
   @puzzle.allowance - @pushes_used()
 }
 
-pub fn Game.is_solved(self) -> Bool { cover.fills(@tiles(), @puzzle.homes()) }
+pub fn Game.is_solved(self) -> Bool {
+  claim result == @is_filled()
+
+  cover.fills(@tiles(), @puzzle.homes())
+}
+
+// The tiles cover the figure with no gap or overlap, however they're arranged.
+pub spec fn Game.is_filled(self) -> Bool {
+  cover.is_same_cover(
+    @pieces.map(piece => piece.tile),
+    @puzzle.scrambles.map(scramble => scramble.home),
+  )
+}
 
 // Leaning a tile further on the edge that it last leaned on is still the same push, so it's free.
 pub fn Game.can_lean(self, index: Int, edge: Int) -> Bool {

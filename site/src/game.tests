@@ -1,6 +1,7 @@
 import ./grid { Point }
 import ./puzzle { Recipe }
 import ./shapes
+import ./solution
 
 // The boat has five tiles, so a potter has seven pushes.
 fn new_game() -> Game {
@@ -60,4 +61,11 @@ test "a tile that hangs over the edge is slid back just far enough" {
   game.keep_on_bench(0)
   box = game.pieces[0].tile.bounds()
   expect (box.high.x, box.low.y) == (24, -2)
+}
+
+test "a game is won by the figure's own cut, and not while one tile is a square out of place" {
+  var game = solution.solve(new_game().puzzle).end
+  expect game.is_solved()
+  game.play(each(0..5), :slide(each(Point { x: 1 }, Point { y: -1 })))
+  expect not game.is_solved()
 }

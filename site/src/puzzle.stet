@@ -33,6 +33,7 @@ pub type Puzzle {
 // The bench only decides where the tiles lie, and not their shapes.
 pub fn Puzzle.deal(recipe: Recipe, bench: Bench) -> Puzzle {
   claim result.recipe == recipe and result.bench == bench
+  claim result.homes() == recipe.figure.tiles()
 
   var rng = random.new(recipe.seed)
   homes = recipe.figure.tiles()
