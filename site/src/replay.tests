@@ -1,5 +1,7 @@
 import test_tabs { BrowserTab, becomes_true, css, open_tab, wait }
-import ./player { choose, drawn, headline, is_on_bench, open_studio, press_all, pushes }
+import ./player { choose, corners_in, drawn, headline, is_on_bench, open_studio, press_all, pushes }
+import ./puzzle { Puzzle, Recipe }
+import ./grid { Point }
 
 with test_tabs
 
@@ -80,4 +82,23 @@ test "the master's ram is solved on the wide bench" {
 test "the master's swallow is solved on a phone's bench" {
   set_time_limit(120s)
   expect watch_on_bench(390, "swallow") == "Solved in 14 pushes"
+}
+
+test "the replay draws the tiles as they were dealt, and then every frame in its turn" {
+  set_time_limit(120s)
+  tab = open_studio()
+  choose(tab, "Apprentice", "boat")
+  tab.click("More")
+  tab.click("Watch the solution")
+  var seen = List<List<List<Point>>>()
+  for _ in 0..100 {
+    if tab.count(css(".tile.watched")) == 0 { break }
+    now = List.filled_by(5, index => corners_in(drawn(tab, index)))
+    if seen.last() != now { seen.push(now) }
+    wait(move_time)
+  }
+
+  puzzle = Puzzle.deal(Recipe { figure: :boat, level: :apprentice, seed: 2 }, :wide)
+  games = [Game(puzzle)] + solution.solve(puzzle).frames.map(frame => frame.game)
+  expect seen == games.map(game => game.tiles().map(tile => tile.corners))
 }
