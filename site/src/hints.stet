@@ -1,8 +1,11 @@
 // Works out a next step from wherever the player has got to, without wasting what they've done.
 import ./bench { Bench }
+import ./cover { Spot }
 import ./game { Game, Piece }
 import ./shapes
-import ./tile { Push, Tile, Turn }
+import ./tile { Push, Tile, Turn, exact_area }
+
+part proofs/hints
 
 // A tile is slid or turned aside to make room for a lean, and then lies on `spot`.
 pub type Advice =
@@ -22,13 +25,32 @@ pub fn next(game: Game, preferred: Int?) -> Hint? {
     stays_on_bench(hint.advice, game.pieces[hint.index].tile, game.puzzle.bench)
   }
 
+  claim if result is some(hint) { is_place_for(game, hint.index, hint.place) }
+  claim if result is some(hint) { game.puzzle.bench.holds(hint.place) }
+  claim if result is some(hint) and hint.advice != :unlean {
+    not is_permutation(game.pieces[hint.index].tile.corners, hint.place.corners)
+  }
+
+  // Nobody is left without a hint before the figure is filled.
+  claim if result is none { game.is_filled() }
+
   places = choose_places(game)
   ways = List.filled_by(places.size, index => way(game.pieces[index], places[index]))
   order = List.filled_by(places.size, index => index).sorted_by(index => index != preferred)
 
   if ways.sum(it => it.pushes) > game.puzzle.allowance {
-    index = try order.first_where(it => ways[it].pushes > fewest_pushes(game, it, places[it]))
+    wasteful = order.first_where(it => ways[it].pushes > fewest_pushes(game, it, places[it]))
+    proof if wasteful is none {
+      prove every i in 0..places.size { order.has(i) }
+      thrifty_ways_are_affordable(game, places, ways)
+    }
+
+    index = try wasteful
     return Hint { index, place: places[index], advice: :unlean }
+  }
+
+  proof if every i, place in places { is_permutation(game.pieces[i].tile.corners, place.corners) } {
+    tiles_in_place_fill(game, places)
   }
 
   index = try order.first_where(it => not lies_on(game.pieces[it].tile, places[it]))
@@ -39,6 +61,13 @@ pub fn next(game: Game, preferred: Int?) -> Hint? {
   }
 
   Hint { index, place: places[index], advice }
+}
+
+// The blue patch is one of the figure's own parts, and has the tile's area.
+spec fn is_place_for(game: Game, index: Int, place: Tile) -> Bool {
+  0 <= index < game.pieces.size
+    and exact_area(place) == exact_area(game.pieces[index].tile)
+    and any scramble in game.puzzle.scrambles { scramble.home == place }
 }
 
 // The dashes that show a lean lie wholly on the bench, and so does the outline that makes room.
@@ -53,19 +82,35 @@ spec fn stays_on_bench(advice: Advice, tile: Tile, bench: Bench) -> Bool {
 // A tile that the player has put in another's place, such as the other horn's, can stay there, as
 // long as the allowance covers the swap.
 fn choose_places(game: Game) -> List<Tile> {
+  claim is_permutation(result, game.puzzle.homes())
+  claim every i, place in result { is_place_for(game, i, place) }
+  claim result == game.puzzle.homes() or is_affordable(game, result)
+
   (tiles, homes) = (game.tiles(), game.puzzle.homes())
   var places = copy homes
   for index, tile in tiles {
+    invariant is_permutation(places, homes)
+    invariant every i, place in places { is_place_for(game, i, place) }
+
     other = places.find_where(place => lies_on(tile, place)) else continue
+    proof same_corners_cover_alike(tile, places[other])
     if not lies_on(tiles[other], places[other]) { places.swap(index, other) }
   }
 
   if places == homes { return homes }
-  needed = List.filled_by(places.size, index => fewest_pushes(game, index, places[index])).sum()
-  if needed <= game.puzzle.allowance { places } else { homes }
+  if is_affordable(game, places) { places } else { homes }
 }
 
-fn lies_on(tile: Tile, place: Tile) -> Bool { tile.corners.sorted() == place.corners.sorted() }
+fn is_affordable(game: Game, places: [Tile]) -> Bool {
+  List.filled_by(places.size, index => fewest_pushes(game, index, places[index])).sum()
+    <= game.puzzle.allowance
+}
+
+fn lies_on(tile: Tile, place: Tile) -> Bool {
+  claim result == is_permutation(tile.corners, place.corners)
+
+  tile.corners.sorted() == place.corners.sorted()
+}
 
 // `pushes` is what the tile will have cost in all, and `first` is the next one to make, if any.
 data Way { pushes: Int, first: Push? = none }
@@ -99,8 +144,11 @@ fn way(piece: Piece, place: Tile) -> Way {
   Way { pushes, first }
 }
 
+// What a tile would cost if it were started again. Its scramble's way back is one way home.
 fn fewest_pushes(game: Game, index: Int, place: Tile) -> Int {
-  way(Piece { tile: game.puzzle.scrambles[index].tile }, place).pushes
+  scramble = game.puzzle.scrambles[index]
+  found = way(Piece { tile: scramble.tile }, place).pushes
+  if place == scramble.home { min(found, scramble.push_count()) } else { found }
 }
 
 // A lean that's too long for the bench either way round is made in parts, which count as one push.

@@ -133,3 +133,11 @@ test "there's room for a notch of any lean, whatever shape a tile has been pushe
     }
   }
 }
+
+// If it didn't, a hint would ask for a push to be taken back from a tile that has none.
+test "the search finds a way home that's no longer than the scramble's" (recipe: Recipe) {
+  set_time_limit(120s)
+  for scramble in Puzzle.deal(recipe, :wide).scrambles {
+    expect way(Piece { tile: scramble.tile }, scramble.home).pushes <= scramble.push_count()
+  }
+}

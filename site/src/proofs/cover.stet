@@ -110,3 +110,16 @@ proof fn triangle_winds_once(a: Point, b: Point, c: Point, spot: Spot) {
       + ca * (b.y * spot.scale - spot.y)
     == 0
 }
+
+pub proof fn depth_ignores_order(a: [Tile], b: [Tile], spot: Spot) {
+  require is_permutation(a, b)
+  claim depth(a, spot) == depth(b, spot)
+
+  permutation_sum(a, b, tile => Int(is_inside(tile, spot)))
+  depth_is_sum(a, spot)
+  depth_is_sum(b, spot)
+}
+
+proof fn depth_is_sum(tiles: [Tile], spot: Spot) {
+  claim depth(tiles, spot) == tiles.sum(tile => Int(is_inside(tile, spot)))
+}

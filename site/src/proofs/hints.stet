@@ -1,0 +1,74 @@
+part of hints
+
+proof fn thrifty_ways_are_affordable(game: Game, places: [Tile], ways: [Way]) {
+  spec scrambles = game.puzzle.scrambles
+
+  require ways.size == places.size and places.size == scrambles.size
+  require every i, place in places {
+    fewest_pushes(game, i, place) returns _ and ways[i].pushes <= fewest_pushes(game, i, place)
+  }
+
+  require places == scrambles.map(scramble => scramble.home)
+    or (is_affordable(game, places) returns _ and is_affordable(game, places))
+
+  claim ways.sum(it => it.pushes) <= game.puzzle.allowance
+
+  if places == scrambles.map(scramble => scramble.home) {
+    sum_is_bounded(ways, scrambles.map(scramble => scramble.push_count()))
+  } else {
+    sum_is_bounded(
+      ways,
+      List.filled_by(places.size, index => fewest_pushes(game, index, places[index])),
+    )
+  }
+}
+
+proof fn sum_is_bounded(ways: [Way], limits: [Int]) {
+  require ways.size == limits.size and every i, limit in limits { ways[i].pushes <= limit }
+  claim ways.sum(it => it.pushes) <= limits.sum()
+}
+
+// Both go round clockwise, so their corners are in the same order, from some start.
+proof fn same_corners_cover_alike(a: Tile, b: Tile) {
+  require is_permutation(a.corners, b.corners)
+  claim exact_area(a) == exact_area(b)
+  claim every spot: Spot { cover.is_inside(a, spot) == cover.is_inside(b, spot) }
+
+  spec (p, q) = (a.corners, b.corners)
+  prove every corner in q { p.has(corner) }
+  if p.size == 3 {
+    prove q == [p[0], p[1], p[2]] or q == [p[1], p[2], p[0]] or q == [p[2], p[0], p[1]]
+  } else {
+    prove q == [p[0], p[1], p[2], p[3]]
+      or q == [p[1], p[2], p[3], p[0]]
+      or q == [p[2], p[3], p[0], p[1]]
+      or q == [p[3], p[0], p[1], p[2]]
+  }
+}
+
+proof fn tiles_in_place_fill(game: Game, places: [Tile]) {
+  spec tiles = game.pieces.map(piece => piece.tile)
+  spec homes = game.puzzle.scrambles.map(scramble => scramble.home)
+
+  require is_permutation(places, homes)
+  require every i, place in places { is_permutation(game.pieces[i].tile.corners, place.corners) }
+
+  claim game.is_filled()
+
+  prove every spot: Spot { cover.depth(tiles, spot) == cover.depth(homes, spot) } by {
+    depths_match(tiles, places, spot)
+    cover.depth_ignores_order(places, homes, spot)
+  }
+}
+
+proof fn depths_match(tiles: [Tile], places: [Tile], spot: Spot) {
+  require tiles.size == places.size
+  require every i, place in places { is_permutation(tiles[i].corners, place.corners) }
+  claim cover.depth(tiles, spot) == cover.depth(places, spot)
+
+  if tiles.size > 0 {
+    spec last = tiles.size - 1
+    same_corners_cover_alike(tiles[last], places[last])
+    depths_match(tiles[..last], places[..last], spot)
+  }
+}
