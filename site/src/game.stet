@@ -90,6 +90,7 @@ pub spec fn Game.is_filled(self) -> Bool {
 // Leaning a tile further on the edge that it last leaned on is still the same push, so it's free.
 pub fn Game.can_lean(self, index: Int, edge: Int) -> Bool {
   require 0 <= index < @pieces.size
+  claim result == (spent(@pieces) < @puzzle.allowance or @pieces[index].pushes.last()?.edge == edge)
 
   @pushes_left() > 0 or @pieces[index].pushes.last()?.edge == edge
 }

@@ -31,6 +31,11 @@ pub fn next(game: Game, preferred: Int?) -> Hint? {
     not is_permutation(game.pieces[hint.index].tile.corners, hint.place.corners)
   }
 
+  // The allowance never stops a lean that a hint asks for.
+  claim if result is some(hint) and hint.advice is :lean(push) {
+    game.can_lean(hint.index, push.edge)
+  }
+
   // Nobody is left without a hint before the figure is filled.
   claim if result is none { game.is_filled() }
 
@@ -54,6 +59,7 @@ pub fn next(game: Game, preferred: Int?) -> Hint? {
   }
 
   index = try order.first_where(it => not lies_on(game.pieces[it].tile, places[it]))
+  proof ways_cost_more(game.pieces, ways, index)
   advice: Advice = if ways[index].first is some(push) {
     lean_or_make_room(game.pieces[index].tile, push, game.puzzle.bench)
   } else {
@@ -115,17 +121,22 @@ fn lies_on(tile: Tile, place: Tile) -> Bool {
 // `pushes` is what the tile will have cost in all, and `first` is the next one to make, if any.
 data Way { pushes: Int, first: Push? = none }
 
-// More pushes than any allowance has.
-const no_way = Way { pushes: 1000 }
+// A thousand more pushes are more than any allowance has.
+fn no_way(piece: Piece) -> Way { Way { pushes: piece.pushes.size + 1000 } }
 
 // The cheapest way to give a piece the shape of a place, with two more pushes at most.
 fn way(piece: Piece, place: Tile) -> Way {
+  claim result.pushes >= piece.pushes.size
+  claim if result.first is some(push) and piece.pushes.last()?.edge != push.edge {
+    result.pushes > piece.pushes.size
+  }
+
   goal = shapes.shape(place)
   if shapes.shape(piece.tile) == goal { return Way { pushes: piece.pushes.size } }
 
   // If its last push is all that's wrong, no way forward is as good as taking that back.
   if piece.pushes.last() is some(last) and piece.tile.leaned(last.reversed()) is some(before) {
-    if shapes.shape(before) == goal { return no_way }
+    if shapes.shape(before) == goal { return no_way(piece) }
   }
 
   near_goal = shapes.exactly_away(place, 1).map(route => shapes.shape(route.tile))
@@ -140,7 +151,7 @@ fn way(piece: Piece, place: Tile) -> Way {
     some((piece.pushes.size + cost + still_to_come, still_to_come, push))
   })
 
-  (pushes, _, first) = ways.min_by(it => (it.0, it.1)) else return no_way
+  (pushes, _, first) = ways.min_by(it => (it.0, it.1)) else return no_way(piece)
   Way { pushes, first }
 }
 
@@ -154,6 +165,7 @@ fn fewest_pushes(game: Game, index: Int, place: Tile) -> Int {
 // A lean that's too long for the bench either way round is made in parts, which count as one push.
 fn lean_or_make_room(tile: Tile, push: Push, bench: Bench) -> Advice {
   claim stays_on_bench(result, tile, bench)
+  claim result != :unlean and if result is :lean(part) { part.edge == push.edge }
 
   if push.notches == 0 { panic("the bench has no room for a single notch") }
   if tile.leaned(push) is some(leaned) and bench.holds(leaned) { return :lean(push) }

@@ -72,3 +72,14 @@ proof fn depths_match(tiles: [Tile], places: [Tile], spot: Spot) {
     depths_match(tiles[..last], places[..last], spot)
   }
 }
+
+proof fn ways_cost_more(pieces: [Piece], ways: [Way], index: Int) {
+  require ways.size == pieces.size
+    and every i, piece in pieces { ways[i].pushes >= piece.pushes.size }
+  claim ways.sum(it => it.pushes) - game.spent(pieces)
+    >= if 0 <= index < ways.size { ways[index].pushes - pieces[index].pushes.size } else { 0 }
+
+  if ways.size > 0 {
+    ways_cost_more(pieces[..ways.size - 1], ways[..ways.size - 1], index)
+  }
+}
