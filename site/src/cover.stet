@@ -15,7 +15,7 @@ part proofs/any_cut
 pub spec data Spot { x: Int, y: Int, scale: Int where it > 0 }
 
 // This is positive on the inner side of a tile's edge, and 0 in line with the edge.
-spec fn side(from: Point, to: Point, spot: Spot) -> Int {
+pub spec fn side(from: Point, to: Point, spot: Spot) -> Int {
   (to.x - from.x) * (spot.y - from.y * spot.scale)
     - (to.y - from.y) * (spot.x - from.x * spot.scale)
 }

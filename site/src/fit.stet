@@ -1,17 +1,29 @@
 // How each tile lies against the figure and the other tiles, to tell the player how it's going.
-import ./cover
-import ./grid { Edge, Point, sweep }
+import ./cover { Spot, is_inside, side }
+import ./grid { Edge, Point, exact_sweep, sweep }
 import ./tile { Tile }
+
+part proofs/fit
 
 pub type Fit = loose | sticks_out | overlaps | fits
 
 // Tiles that only touch don't overlap.
 pub fn overlap(a: Tile, b: Tile) -> Bool {
+  claim if not result { are_apart(a, b) }
+
+  proof parted_tiles_are_apart(a, b)
+  proof parted_tiles_are_apart(b, a)
   not a.edges().any(edge => is_beyond(edge, b.corners))
     and not b.edges().any(edge => is_beyond(edge, a.corners))
 }
 
+pub spec fn are_apart(a: Tile, b: Tile) -> Bool {
+  every spot: Spot { not (is_inside(a, spot) and is_inside(b, spot)) }
+}
+
 fn is_beyond(edge: Edge, corners: [Point]) -> Bool {
+  claim result == every corner in corners { exact_sweep(edge.from, edge.to, corner) <= 0 }
+
   corners.all(corner => sweep(edge.from, edge.to, corner) <= 0)
 }
 
