@@ -1,6 +1,6 @@
 // A game between moves. A lean or a turn can leave a tile over the edge of the bench, as the player
 // sees during a drag, but the studio only keeps games in which it has been slid back on.
-import ./game { Game }
+import ./game { Game, is_recorded }
 import ./tile { Move }
 
 pub type Settled { pub readonly game: Game }
@@ -15,6 +15,17 @@ pub fn Settled.new(take game: Game) -> Settled {
 
 pub fn Settled.played(self, index: Int, move: Move) -> Settled {
   require 0 <= index < @game.pieces.size
+  spec before = @game.pieces[index]
+  claim identical(result.game.puzzle, @game.puzzle)
+
+  // A move that's allowed is made, and any other changes nothing.
+  claim if before.tile.after(move) is some(moved)
+      and (if move is :lean(push) { @game.can_lean(index, push.edge) }) {
+    result.game.pieces[index].tile == moved.slid(@game.puzzle.bench.way_back_on(moved))
+      and is_recorded(before, move, result.game.pieces[index])
+  } else {
+    result.game == @game
+  }
 
   var game = @game
   game.play(index, move)
@@ -24,6 +35,9 @@ pub fn Settled.played(self, index: Int, move: Move) -> Settled {
 
 pub fn Settled.unleaned(self, index: Int) -> Settled {
   require 0 <= index < @game.pieces.size
+  spec pushes = @game.pieces[index].pushes
+  claim identical(result.game.puzzle, @game.puzzle)
+  claim result.game.pieces[index].pushes == pushes[..max(pushes.size - 1, 0)]
 
   var game = @game
   game.unlean(index)
