@@ -64,7 +64,7 @@ pub fn fills(tiles: [Tile], figure: [Tile]) -> Bool {
   claim if result { is_same_cover(tiles, figure) }
   claim if is_same_cover(tiles, figure) { result }
 
-  proof windings_are_depths(tiles)
+  proof windings_are_depths(tiles)   // A ray from a spot leaves each tile that's over it once.
   proof windings_are_depths(figure)  // The figure's depth is counted in the same way.
   (walked, wanted) = (walk_round(tiles), walk_round(figure))
   proof if is_same_cover(tiles, figure) { same_cover_has_same_steps(tiles, figure, walked, wanted) }
@@ -81,8 +81,8 @@ fn are_same_steps(a: [Edge], b: [Edge]) -> Bool {
   }
 
   (sorted_a, sorted_b) = (a.sorted(), b.sorted())
-  proof order_is_ignored(a, sorted_a)
-  proof order_is_ignored(b, sorted_b)  // Neither list's count is changed by sorting.
+  proof order_is_ignored(a, sorted_a)  // Sorting doesn't change how often a ray is crossed.
+  proof order_is_ignored(b, sorted_b)  // Nor does it in the other list.
   sorted_a == sorted_b
 }
 
@@ -133,7 +133,6 @@ fn walk_along(edge: Edge) -> List<Edge> {
   proof exact.lowest_terms_are_lowest(way(edge.from, edge.to))
   var steps = List<Edge>(), from = edge.from
   for done in 0..edge.stride_count() {
-    invariant from.x == edge.from.x + stride.x * done and from.y == edge.from.y + stride.y * done
     invariant every spot: Spot { crossings(steps, spot) == crossing(edge.from, from, spot) }
     invariant is_walk(steps, edge.from, from)
 

@@ -74,7 +74,6 @@ pub proof fn parallel_is_multiple(whole: Vector, other: Vector) {
   claim other == whole.lowest_terms().times(other.dot(whole.factors().witness))
 
   spec (stride, witness) = (whole.lowest_terms(), whole.factors().witness)
-  prove whole.cross(other) == whole.factors().count * stride.cross(other)
   prove stride.cross(other) == 0
   prove other.x * stride.dot(witness) - stride.x * other.dot(witness)
     == -witness.y * stride.cross(other)
@@ -87,11 +86,15 @@ pub proof fn lowest_terms_turn(whole: Vector) {
   claim whole.turned_right().lowest_terms() == whole.lowest_terms().turned_right()
 
   spec (plain, turned) = (whole.factors(), whole.turned_right().factors())
-  count_is_dot(whole.turned_right())
-  count_is_dot(whole)
-  prove turned.count == plain.count * plain.stride.turned_right().dot(turned.witness)
-  prove plain.count == turned.count * turned.stride.dot(plain.witness.turned_right())
-  prove plain.count == turned.count
+
+  // Each count is a multiple of the other.
+  prove plain.count == turned.count by {
+    count_is_dot(whole.turned_right())
+    count_is_dot(whole)
+    prove turned.count == plain.count * plain.stride.turned_right().dot(turned.witness)
+    prove plain.count == turned.count * turned.stride.dot(plain.witness.turned_right())
+  }
+
   is_in_lowest_terms(whole.turned_right(), plain.count, plain.stride.turned_right())
 }
 
@@ -113,13 +116,6 @@ pub proof fn lowest_terms_are_lowest(whole: Vector) {
 
   spec (found, witness) = (stride.factors(), whole.factors().witness)
   prove found.stride.times(found.count).dot(witness) == found.count * found.stride.dot(witness)
-}
-
-pub proof fn level_stride_is_unit(stride: Vector) {
-  require stride.factors().count == 1 and stride.y == 0
-  claim stride.x == 1 or stride.x == -1
-
-  prove stride.x * stride.factors().witness.x == 1
 }
 
 pub proof fn parallel_strides_match(a: Vector, b: Vector) {

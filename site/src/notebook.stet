@@ -47,7 +47,6 @@ pub fn Work.resume(self, bench: Bench) -> Game {
         and every i in 0..index { is_restored(game.pieces[i], @placements[i], bench) }
     }
 
-    prove pushes_in(@placements[..index + 1]) <= pushes_in(@placements)
     put_back(edit game, index, placement)
   }
 
@@ -65,6 +64,15 @@ pub proof fn saved_game_comes_back(saved: Game) {
       and Work.of(saved) returns work
       and work.resume(bench) returns back {
     back == saved
+  }
+
+  // Each piece comes back with its pushes, its turns and its first corner.
+  prove if Work.of(saved) returns work
+      and work.resume(bench) returns back
+      and identical(back.puzzle, saved.puzzle) {
+    back.pieces == saved.pieces
+  } by {
+    restored_pieces_are_same(saved, Work.of(saved).placements, Work.of(saved).resume(bench))
   }
 }
 
@@ -107,7 +115,8 @@ fn put_back(edit game: Game, index: Int, placement: Placement) {
         and spent(game.pieces) == spent(old game.pieces) + done
     }
 
-    proof if is_playable { first_pushes_can_be_made(dealt, placement.pushes, done + 1) }
+    // The tile can take this push, and it doesn't merge with the one before.
+    proof if is_playable { next_push_can_be_made(dealt, placement.pushes, done) }
     game.play(index, :lean(push))
   }
 

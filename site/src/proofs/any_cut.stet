@@ -60,8 +60,6 @@ proof fn same_cover_has_same_steps(tiles: [Tile], figure: [Tile], walked: [Edge]
       same_cover_has_same_outline(tiles, figure, walked, wanted, step)
     } else {
       if is_stride(step.reversed()) { reverse_is_stride(step.reversed()) }
-      prove walked.count_of(step) == 0 and walked.count_of(step.reversed()) == 0
-      prove wanted.count_of(step) == 0 and wanted.count_of(step.reversed()) == 0
     }
   }
 }
@@ -81,7 +79,6 @@ proof fn same_cover_has_same_outline(
 
   spec forward = if heads_right(step) { step } else { step.reversed() }
   reverse_is_stride(step)
-  prove is_stride(forward) and heads_right(forward)
   depths_differ_across(tiles, walked, forward)
   depths_differ_across(figure, wanted, forward)
 }
@@ -102,10 +99,18 @@ proof fn depths_differ_across(tiles: [Tile], steps: [Edge], step: Edge) {
   claim is_off_edges(tiles, inner) and is_off_edges(tiles, outer)
   claim depth(tiles, inner) - depth(tiles, outer) == times_left(steps, step)
 
-  prove every tile in tiles { is_off_edge(tile, inner) } by { spot_is_off_edge(tile, step, 1) }
-  prove every tile in tiles { is_off_edge(tile, outer) } by { spot_is_off_edge(tile, step, -1) }
-  windings_are_depth(tiles, inner)
-  windings_are_depth(tiles, outer)
+  // Neither spot is on an edge, so the crossings of its ray give its depth.
+  prove crossings(steps, inner) == depth(tiles, inner) and is_off_edges(tiles, inner) by {
+    prove every tile in tiles { is_off_edge(tile, inner) } by { spot_is_off_edge(tile, step, 1) }
+    windings_are_depth(tiles, inner)
+  }
+
+  // The same goes for the other side.
+  prove crossings(steps, outer) == depth(tiles, outer) and is_off_edges(tiles, outer) by {
+    prove every tile in tiles { is_off_edge(tile, outer) } by { spot_is_off_edge(tile, step, -1) }
+    windings_are_depth(tiles, outer)
+  }
+
   crossings_differ_across(steps, step)
 }
 
@@ -172,8 +177,6 @@ proof fn crossing_differs_across(other: Edge, step: Edge) {
 
   spec (line, along) = (way(other.from, other.to), way(step.from, step.to))
   if along.y == 0 {
-    exact.level_stride_is_unit(along)
-    if line.y == 0 { exact.level_stride_is_unit(line) }
     jump_across_level_step(other, step)
   } else if line.cross(along) == 0 and line.cross(way(other.from, step.from)) == 0 {
     jump_of_step_in_line(other, step)
@@ -208,11 +211,15 @@ proof fn jump_of_step_in_line(other: Edge, step: Edge) {
   sides_beside(other.from, other.to, step)
   exact.parallel_strides_match(along, line)
   spec gap = way(step.from, other.from)
-  prove along.cross(gap) == 0
-  exact.parallel_is_multiple(along, gap)
   spec count = gap.dot(along.factors().witness)
-  prove gap == along.times(count)
-  prove count == 0 or count == 1 or (count < 0 and gap.y * along.y < 0) or count > 1
+
+  // So the other step starts a whole number of strides along, and only passes the spots if it's
+  // this very step, one way or the other.
+  prove gap == along.times(count) by {
+    prove along.cross(gap) == 0
+    exact.parallel_is_multiple(along, gap)
+  }
+
   prove if along.y > 0 {
     (count < 0 and gap.y <= -along.y) or count == 0 or count == 1 or gap.y >= 2 * along.y
   }

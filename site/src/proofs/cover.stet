@@ -87,6 +87,8 @@ proof fn quadrilateral_winds_once(a: Point, b: Point, c: Point, d: Point, spot: 
   triangle_winds_once(c, d, a, spot)
   prove ab * exact_sweep(c, d, a)
     == da * exact_sweep(a, b, c) + side(a, c, spot) * exact_sweep(d, a, b)
+
+  // So a spot that's beyond ab is outside the other triangle too.
   prove if ab < 0 { da < 0 or side(a, c, spot) < 0 }
 }
 

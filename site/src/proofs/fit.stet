@@ -30,7 +30,6 @@ proof fn tile_is_beyond(line: Edge, tile: Tile, spot: Spot) {
   if c.size == 3 or side(c[2], c[0], spot) >= 0 {
     triangle_is_beyond(line, c[0], c[1], c[2], spot)
   } else {
-    prove side(c[0], c[2], spot) == -side(c[2], c[0], spot)
     triangle_is_beyond(line, c[2], c[3], c[0], spot)
   }
 }

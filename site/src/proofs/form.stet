@@ -40,7 +40,6 @@ pub proof fn shear_has_notches(before: Form, after: Form) {
 
   // The area is kept, so those numbers are in proportion to the heights.
   prove near.cross(before.d) + far.cross(before.a.plus(before.b)) == near.cross(far)
-  prove near.cross(far) == 0
   prove held.stride.cross(before.d) * strides.x
       + held.stride.cross(before.a.plus(before.b)) * strides.y
     == 0
@@ -51,7 +50,6 @@ pub proof fn shear_has_notches(before: Form, after: Form) {
     )
   exact.parallel_is_multiple(before.heights(), strides)
   spec notches = notches_between(before, after)
-  prove strides.x == layers.stride.x * notches and strides.y == layers.stride.y * notches
   prove near == held.stride.times(notches).times(layers.stride.x)
   prove far == held.stride.times(notches).times(layers.stride.y)
 }
@@ -80,13 +78,13 @@ pub proof fn leans_add_up(form: Form, edge: Int, first: Int, second: Int) {
   claim form.leaned(edge, first).leaned(edge, second) == form.leaned(edge, first + second)
 
   spec seen = form.starting_at(edge)
-  prove form.leaned(edge, first).starting_at(edge) == seen.leaned_on_first(first)
   leans_on_first_add_up(seen, first, second)
 }
 
 proof fn leans_on_first_add_up(form: Form, first: Int, second: Int) {
   claim form.leaned_on_first(first).leaned_on_first(second) == form.leaned_on_first(first + second)
 
+  // The first lean leaves the heights as they were, so the second has the same notch.
   prove form.a.cross(form.a.lowest_terms()) == 0
   prove form.leaned_on_first(first).heights() == form.heights()
 }
@@ -94,8 +92,6 @@ proof fn leans_on_first_add_up(form: Form, first: Int, second: Int) {
 pub proof fn lean_ignores_turns(form: Form, quarters: Int, edge: Int, notches: Int) {
   require 0 <= edge < 4 and not form.turned(quarters).starting_at(edge).a.is_zero()
   claim form.turned(quarters).leaned(edge, notches) == form.leaned(edge, notches).turned(quarters)
-
-  prove not form.starting_at(edge).a.is_zero()
 
   lean_ignores_turn(form, edge, notches)
   lean_ignores_turn(form.turned_right(), edge, notches)
@@ -107,8 +103,9 @@ proof fn lean_ignores_turn(form: Form, edge: Int, notches: Int) {
   claim form.turned_right().leaned(edge, notches) == form.leaned(edge, notches).turned_right()
 
   spec seen = form.starting_at(edge)
-  prove form.turned_right().starting_at(edge) == seen.turned_right()
   exact.lowest_terms_turn(seen.a)
+
+  // A turn doesn't change any height.
   prove seen.turned_right().heights() == seen.heights()
   prove seen.turned_right().leaned_on_first(notches) == seen.leaned_on_first(notches).turned_right()
 }

@@ -10,7 +10,6 @@ proof fn record_stays_true(dealt: Tile, before: Piece, move: Move, after: Piece)
   spec unturned = pushed(dealt, before.pushes)
   if move is :lean(push) {
     lean_under_turns(dealt, before, push)
-    prove after.tile.form() == unturned.leaned(push.edge, push.notches).turned(before.turns)
     form.span_ignores_turns(unturned.leaned(push.edge, push.notches), before.turns)
     added_push_is_made(dealt, before.pushes, push, after.pushes)
   }
@@ -39,8 +38,6 @@ proof fn added_push_is_made(dealt: Tile, before: [Push], push: Push, after: [Pus
     spec earlier = pushed(dealt, before[..before.size - 1])
     form.leans_add_up(earlier, push.edge, last.notches, push.notches)
     form.no_notches_change_nothing(earlier, push.edge)
-  } else {
-    form.no_notches_change_nothing(pushed(dealt, before), push.edge)
   }
 }
 
@@ -52,7 +49,6 @@ proof fn last_push_can_be_reversed(dealt: Tile, piece: Piece) {
   claim piece.tile.form().leaned(last.edge, -last.notches).is_within_span()
 
   spec earlier = pushed(dealt, piece.pushes[..piece.pushes.size - 1])
-  prove earlier.is_within_span()
   lean_under_turns(dealt, piece, last.reversed())
   form.leans_add_up(earlier, last.edge, last.notches, -last.notches)
   form.no_notches_change_nothing(earlier, last.edge)

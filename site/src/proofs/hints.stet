@@ -1,5 +1,6 @@
 part of hints
 
+// If no tile costs more than it would from the start, the allowance covers them all.
 proof fn thrifty_ways_are_affordable(game: Game, places: [Tile], ways: [Way]) {
   spec scrambles = game.puzzle.scrambles
 
@@ -13,6 +14,7 @@ proof fn thrifty_ways_are_affordable(game: Game, places: [Tile], ways: [Way]) {
 
   claim ways.sum(it => it.pushes) <= game.puzzle.allowance
 
+  // The allowance covers the way home, and other places are only chosen if it covers those.
   if places == scrambles.map(scramble => scramble.home) {
     sum_is_bounded(ways, scrambles.map(scramble => scramble.push_count()))
   } else {
@@ -35,7 +37,6 @@ proof fn same_corners_cover_alike(a: Tile, b: Tile) {
   claim every spot: Spot { cover.is_inside(a, spot) == cover.is_inside(b, spot) }
 
   spec (p, q) = (a.corners, b.corners)
-  prove every corner in q { p.has(corner) }
   if p.size == 3 {
     prove q == [p[0], p[1], p[2]] or q == [p[1], p[2], p[0]] or q == [p[2], p[0], p[1]]
   } else {
@@ -73,6 +74,7 @@ proof fn depths_match(tiles: [Tile], places: [Tile], spot: Spot) {
   }
 }
 
+// What one tile has yet to spend is no more than they all have.
 proof fn ways_cost_more(pieces: [Piece], ways: [Way], index: Int) {
   require ways.size == pieces.size
     and every i, piece in pieces { ways[i].pushes >= piece.pushes.size }

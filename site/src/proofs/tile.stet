@@ -175,12 +175,12 @@ proof fn shear_is_lean_on_first(
   spec heights = Form.through(p[a], p[b], p[c], p[d]).heights()
   form.heights_are_sweeps(p[a], p[b], p[c], p[d])
   prove layers[a] == 0 and layers[b] == 0
-  form.cross_is_small(way(p[a], p[b]), way(p[a], p[c]))
-  form.cross_is_small(way(p[a], p[b]), way(p[a], p[d]))
-  prove -2 * max_span * max_span <= heights.x <= 2 * max_span * max_span
-    and -2 * max_span * max_span <= heights.y <= 2 * max_span * max_span
-  prove every corner in p {
-    exact_sweep(p[a], p[b], corner) % heights.factors().count == 0
+
+  // The heights are small enough for the code's own numbers, so its divisor is their greatest.
+  spec limit = 2 * max_span * max_span
+  prove -limit <= heights.x <= limit and -limit <= heights.y <= limit by {
+    form.cross_is_small(way(p[a], p[b]), way(p[a], p[c]))
+    form.cross_is_small(way(p[a], p[b]), way(p[a], p[d]))
   }
 
   exact.is_in_lowest_terms(heights, shear.thickness, Vector { x: layers[c], y: layers[d] })
@@ -220,9 +220,6 @@ pub proof fn form_from_edge(tile: Tile, edge: Size) {
   form.heights_are_sweeps(from, to, near, far)
   form_has_area(tile)
   form.area_from_any_edge(tile.form(), edge)
-  prove exact_sweep(from, to, near) > 0 or exact_sweep(from, to, far) > 0 by {
-    cases edge, tile.corners.size
-  }
 }
 
 proof fn form_has_area(tile: Tile) { claim tile.form().area() == exact_area(tile) }
