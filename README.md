@@ -38,15 +38,23 @@ The rules are in files that have no vars or views, and use only whole numbers. T
 
 **Every corner stays on a grid point.** A corner is a pair of whole numbers, so it can't be anywhere else. A tile is drawn between grid points only while it glides from one place to the next.
 
-**Each tile keeps exactly its area.** It's proved that no lean, turn or slide changes a tile's area, and that in any game each tile has the area that it was dealt with. It's also proved that a lean leaves the held edge still, and moves the other corners only parallel to it. How far they move, and where a turn or a slide puts them, is only tested.
+**Each tile keeps exactly its area.** It's proved that no lean, turn or slide changes a tile's area, and that in any game each tile has the area that it was dealt with.
 
-**The figure is covered with no gap or overlap.** It's proved that when the check accepts some tiles, every rational point that isn't on an edge lies under just as many of them as of the figure's own parts. That those parts don't overlap each other is tested, for all nine figures. The check is proved to accept the figure's own cut. That it accepts other cuts is only tested, as is the page's use of it.
+**Each move puts every corner where it should.** It's proved that a slide moves all the corners alike, and that a turn is a quarter turn about a grid point that's nearest the middle. It's proved that a lean leaves the held edge still and slides the rest by just so many notches, that no lean which lands on the grid falls between two notches, and that a tile refuses one only if it lacks that edge or would stretch past 12. Reading a drag or a key as a move is only tested.
 
-**The allowance covers the reversed scramble.** It's proved, for every puzzle, that playing its scramble backward under the game's own rules brings every tile home within the allowance. It's also proved that a lean on a new edge costs one push, and that no game has more pushes spent than its allowance.
+**The figure is covered with no gap or overlap.** It's proved that a game counts as solved just when every rational point that isn't on an edge lies under as many tiles as it does parts of the figure. So any cut that fills the figure wins, and nothing else does. It's also proved that those parts are the ones of the figure that was asked for. That they don't overlap each other is tested for all nine figures, by a check that's proved to miss no overlap. That the page shows the picture when a game is solved is only tested.
 
-**Hints and the solution stay on the bench.** It's proved that a hint's dashes lie wholly on the bench, as does the outline that makes room for them. That room can always be made is tested, for every shape that a tile can be pushed into. It's also proved that every tile is on the bench after each move of the solution. That rests on each move of the scramble having room, which is checked on every deal, and tested for every scramble that a seed can choose.
+**Every push is counted.** It's proved that in any game, each tile has the shape that its listed pushes and turns give the tile that was dealt. A lean on a new edge costs one push, and more leaning on the last edge is free. A push is returned just when a lean takes a tile's last one right back, and Unlean always does that if the tile has a push. No game has more pushes spent than its allowance. All of that is proved too, and how many spare pushes a level has is only tested.
 
-Everything else is only tested: that a puzzle is dealt from the figure that's shown, that a seed always deals the same tiles, that following the hints finishes a muddled game, that saved work comes back, and all that the page draws and does. The page tests read corners, stripes and counts back from the drawing.
+**The allowance covers the reversed scramble.** It's proved, for every puzzle, that playing its scramble backward under the game's own rules fills the figure within the allowance. The solution's frames are proved to start from the deal, to follow one from another by their moves alone, and to finish with that filled figure. That the page draws them in order is only tested.
+
+**Tiles stay on the bench.** It's proved that every tile is on the bench in each game that the page keeps, whether it was dealt, played, undone or resumed. One that a move leaves over the edge is slid back by the shortest way, and isn't otherwise changed. During a drag, a leaning tile may be drawn over the edge until it's let go. It's also proved that every tile is on the bench after each move of the solution. All this rests on each move of the scramble having room, which is checked on every deal, and tested for every scramble that a seed can choose.
+
+**An unfinished game always has a hint.** That's proved, and so is that the blue patch is one of the figure's parts, has the tile's area and lies on the bench. It's also proved that a hint's dashes lie wholly on the bench, as does the outline that makes room for them, and that the allowance never stops a lean that's hinted. That room can always be made is tested, for every shape that a tile can be pushed into. It's only tested that the advice is good: that the tile can be given the patch's shape, that a tile which is to be unleaned has a push, and that following the hints finishes a muddled game.
+
+**Saved work comes back.** It's proved that a game's saved work, resumed on the same bench, has every corner, push and turn as it was. It's only tested that the work gets to the browser's storage and back, that tiles keep their shapes on the other bench, and that a seed deals the same tiles as it did in earlier versions.
+
+Everything else is only tested, including which tiles are marked as fitting, and all that the page draws and does. The page tests read corners, stripes and counts back from the drawing.
 
 ## The code
 
@@ -54,9 +62,10 @@ It's all in site/src.
 
 | Files | What they have |
 |-|-|
-| grid, tile, cover, proofs/ | The geometry: the three moves, and the check for a filled figure |
+| grid, tile, cover | The geometry: the three moves, and the check for a filled figure |
+| exact, form, proofs/ | Only for proofs: what the moves should do to a shape, and the lemmas |
 | figures, shapes, scramble, bench, puzzle | Dealing a puzzle |
-| game, solution, fit, hints, notebook | Playing, solving and saving one |
+| game, settled, solution, fit, hints, notebook | Playing, solving and saving one |
 | gesture, pose, drawing, coach | From drags to moves, and from tiles to paths and words |
 | studio, hand, helper, replay, commands | The page's state |
 | app, and the files with a .css beside them | The views |
