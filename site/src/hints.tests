@@ -141,3 +141,26 @@ test "the search finds a way home that's no longer than the scramble's" (recipe:
     expect way(Piece { tile: scramble.tile }, scramble.home).pushes <= scramble.push_count()
   }
 }
+
+// Pushes, turns and slides a tile onto any place that it can reach.
+fn lead_to(edit game: Game, index: Int, place: Tile) {
+  for _ in 0..2 {
+    game.play(index, :lean(way(game.pieces[index], place).first else break))
+  }
+
+  for _ in 0..3 {
+    if turn_or_slide(game.pieces[index].tile, place) != :slide { game.play(index, :turn(:right)) }
+  }
+
+  game.play(index, :slide(place.bounds().low.minus(game.pieces[index].tile.bounds().low)))
+}
+
+test "a tile in another's place is moved on, if the allowance doesn't cover the swap" {
+  var game = Game(Puzzle.deal(Recipe { figure: :rooster, level: :master, seed: 1 }, :wide))
+  homes = game.puzzle.homes()
+  lead_to(edit game, 1, homes[0])
+  expect lies_on(game.pieces[1].tile, homes[0])
+  expect next(game, 1)?.place == homes[1]
+  follow_to_the_end(edit game)
+  expect lies_on(game.pieces[0].tile, homes[0]) and lies_on(game.pieces[1].tile, homes[1])
+}
