@@ -1,7 +1,7 @@
 import json
 import test_tabs { BrowserTab, css, open_blank_tab, wait }
 import ./notebook { Notebook, Work }
-import ./player { headline, middle_of }
+import ./player { headline, middle_of, press_all }
 import ./puzzle { Puzzle, Recipe }
 import ./solution
 
@@ -31,4 +31,23 @@ test "the finger that taps the last tile into place doesn't also press Next" {
   }
 
   expect headline(tab) == "You made the ram’s head in 10 pushes"
+}
+
+fn buttons_on_bench(tab: BrowserTab) -> Int {
+  bench = tab.bounding_box(css("#board"))
+  tab.bounding_boxes(css("button")).count(button => button.overlaps(bench))
+}
+
+// A tap that's meant for a tile may land anywhere on the bench, and so may one tap too many.
+test "the bench has nothing to press for a second after a win, and then has the way on" {
+  (width, height) = each((1024, 768), (740, 360), (390, 844))
+  tab = open_nearly_finished(width, height, each(false, true))
+  press_all(tab, "shift+n shift+n shift+n r")
+  for _ in 0..4 {
+    expect tab.count(css(".picture")) == 1 and buttons_on_bench(tab) == 0
+    wait(300ms)
+  }
+
+  wait(1s)
+  expect buttons_on_bench(tab) == 3
 }
