@@ -8,7 +8,7 @@
   width: min(24%, 270px);
   min-width: 160px;
   translate: 0 -50%;
-  animation: rise 0.6s 1.5s both;
+  animation: rise 0.6s both;
 }
 
 @keyframes rise { from { opacity: 0; transform: translateY(12px) } }

@@ -7,7 +7,16 @@ import ./studio
 
 pub view Farewell() {
   live recipe = studio.recipe
+  var is_due = false
 
+  // A finger's click comes after the tap that wins, and would press a button that was there by
+  // then.
+  task wait_for_kiln {
+    await sleep(1.5s)
+    @is_due = true
+  }
+
+  if not @is_due { return }
   <section class="farewell" aria-label="Finished">
     <p class="eyebrow">"Fresh from the kiln"</p>
     <h2>{@recipe.figure.title}</h2>

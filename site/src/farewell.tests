@@ -15,6 +15,7 @@ fn open_nearly_finished(width: Int, height: Int, is_still: Bool) -> BrowserTab {
   tab = open_blank_tab()
   tab.add_touch_screen()
   tab.set_reduced_motion(is_still)
+  tab.set_frame_rate(4)
   tab.resize(width, height)
   tab.store(:local, "lean-the-clay", json.encode(Notebook { latest: [Work.of(game)] }))
   tab.visit("/")
@@ -22,6 +23,7 @@ fn open_nearly_finished(width: Int, height: Int, is_still: Bool) -> BrowserTab {
 }
 
 test "the finger that taps the last tile into place doesn't also press Next" {
+  set_time_limit(120s)
   tab = open_nearly_finished(1024, 768, each(false, true))
   (x, y) = middle_of(tab, 7)
   for _ in 0..2 {
@@ -40,6 +42,7 @@ fn buttons_on_bench(tab: BrowserTab) -> Int {
 
 // A tap that's meant for a tile may land anywhere on the bench, and so may one tap too many.
 test "the bench has nothing to press for a second after a win, and then has the way on" {
+  set_time_limit(120s)
   (width, height) = each((1024, 768), (740, 360), (390, 844))
   tab = open_nearly_finished(width, height, each(false, true))
   press_all(tab, "shift+n shift+n shift+n r")

@@ -40,6 +40,7 @@ test "a finished figure goes into the gallery, and leads on to the next" {
   choose(tab, "Master", "boat")
   solve_by_keys(tab, Recipe { figure: :boat, level: :master, seed: 2 })
   expect headline(tab) == "You made the sailboat in 10 pushes"
+  wait(2s)
   expect tab.texts(css(".farewell button")) == ["Next: Tulip", "Scramble again"]
   tab.click("Next: Tulip")
   expect tab.texts(css("#chooser")) == ["Tulip · Master"] and tab.count(css(".farewell")) == 0
@@ -54,6 +55,7 @@ test "a finished figure offers the next level up" {
   notebook = Notebook { figure: :fox, latest: [finished_work(:fox, :apprentice)] }
   tab.store(:local, "lean-the-clay", json.encode(notebook), is_heard: false)
   tab.reload()
+  wait(2s)
   tab.click("Try it as a potter")
   expect tab.texts(css("#chooser")) == ["Fox · Potter"] and pushes(tab) == "10 of 10 pushes left"
 }
