@@ -54,3 +54,19 @@ test "the bench has nothing to press for a second after a win, and then has the 
   wait(1s)
   expect buttons_on_bench(tab) == 3
 }
+
+test "in a square window, the words and buttons are clear of the finished figure" {
+  tab = open_nearly_finished(800, 800, true)
+  press_all(tab, "shift+n shift+n shift+n r")
+  wait(2s)
+  expect not tab.bounding_box(css(".farewell")).overlaps(tab.bounding_box(css(".fired")))
+}
+
+test "on a small phone, no button for a finished figure is cut off" {
+  tab = open_nearly_finished(320, 568, true)
+  press_all(tab, "shift+n shift+n shift+n r")
+  wait(2s)
+  (bench, button) = (tab.bounding_box(css("#board")), tab.bounding_box("Scramble again"))
+  expect button.x + button.width <= bench.x + bench.width
+  expect button.y + button.height <= bench.y + bench.height
+}
