@@ -1,5 +1,5 @@
 import json
-import test_tabs { BrowserTab, css, open_blank_tab, wait }
+import test_tabs { BoundingBox, BrowserTab, css, open_blank_tab, wait }
 import ./notebook { Notebook, Work }
 import ./player { headline, middle_of, press_all }
 import ./puzzle { Puzzle, Recipe }
@@ -69,4 +69,26 @@ test "on a small phone, no button for a finished figure is cut off" {
   (bench, button) = (tab.bounding_box(css("#board")), tab.bounding_box("Scramble again"))
   expect button.x + button.width <= bench.x + bench.width
   expect button.y + button.height <= bench.y + bench.height
+}
+
+fn is_within(inner: BoundingBox, outer: BoundingBox) -> Bool {
+  outer.x <= inner.x <= inner.x + inner.width <= outer.x + outer.width
+    and outer.y <= inner.y <= inner.y + inner.height <= outer.y + outer.height
+}
+
+test "in a window of any shape, the words and buttons are on the bench and clear of the figure" {
+  set_time_limit(120s)
+  tab = open_nearly_finished(1280, 800, true)
+  press_all(tab, "shift+n shift+n shift+n r")
+  wait(2s)
+  for width in [320, 390, 568, 667, 800, 1280] {
+    for height in [340, 390, 568, 667, 800, 1280] {
+      if max(width, height) < 568 { continue }
+      tab.resize(width, height)
+      (bench, figure) = (tab.bounding_box(css("#board")), tab.bounding_box(css(".fired")))
+      boxes = tab.bounding_boxes(css(".farewell, .farewell button"))
+      is_clear = boxes.all(box => is_within(box, bench) and not box.overlaps(figure))
+      expect (width, height, is_clear) == (width, height, true)
+    }
+  }
 }
