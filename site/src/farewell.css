@@ -22,3 +22,10 @@ h2 { margin: 0 0 10px; font-size: clamp(1.5rem, 3vw, 2.6rem); line-height: 1 }
   .others { grid-auto-flow: column }
   h2 { margin-bottom: 2px; font-size: 1.8rem }
 }
+
+@media (max-width: 370px), (max-height: 380px), (orientation: portrait) and (max-height: 680px) {
+  .farewell, .others { gap: 6px }
+  .eyebrow { display: none }
+  h2 { margin: 0; font-size: 1.4rem }
+  button { padding-inline: 8px; font-size: 0.875rem }
+}

@@ -81,14 +81,18 @@ test "in a window of any shape, the words and buttons are on the bench and clear
   tab = open_nearly_finished(1280, 800, true)
   press_all(tab, "shift+n shift+n shift+n r")
   wait(2s)
+  var cramped = List<(Int, Int)>()
   for width in [320, 390, 568, 667, 800, 1280] {
     for height in [340, 390, 568, 667, 800, 1280] {
       if max(width, height) < 568 { continue }
       tab.resize(width, height)
       (bench, figure) = (tab.bounding_box(css("#board")), tab.bounding_box(css(".fired")))
       boxes = tab.bounding_boxes(css(".farewell, .farewell button"))
-      is_clear = boxes.all(box => is_within(box, bench) and not box.overlaps(figure))
-      expect (width, height, is_clear) == (width, height, true)
+      if boxes.any(box => box.overlaps(figure) or not is_within(box, bench)) {
+        cramped.push((width, height))
+      }
     }
   }
+
+  expect cramped == []
 }

@@ -73,9 +73,10 @@ fn catch_up() {
   if work.resume(@game.puzzle.bench) != @game { load(work) }
 }
 
+// A square window counts as upright, as it does in the style sheets.
 fn bench_for_window() -> Bench {
   (width, height) = Window.size()
-  if width < height { :tall } else { :wide }
+  if width <= height { :tall } else { :wide }
 }
 
 task follow_window {
