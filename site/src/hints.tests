@@ -164,3 +164,18 @@ test "a tile in another's place is moved on, if the allowance doesn't cover the 
   follow_to_the_end(edit game)
   expect lies_on(game.pieces[0].tile, homes[0]) and lies_on(game.pieces[1].tile, homes[1])
 }
+
+test "a finished tile isn't unleaned for another tile's mistakes" {
+  var game = ram(:apprentice)
+  home = game.puzzle.homes()[0]
+
+  // The brow gets home in two pushes, which leaves two of the apprentice's three spare ones.
+  game.play(0, :lean(Push { edge: 0, notches: 1 }))
+  game.play(0, :lean(Push { edge: 2, notches: 1 }))
+  lead_to(edit game, 0, home)
+  expect lies_on(game.pieces[0].tile, home) and game.pushes_used() == 2
+
+  game.play(2, :lean(Push { edge: 0, notches: 1 }))
+  game.play(2, :lean(Push { edge: 1, notches: 1 }))
+  expect next(game, none) is some(Hint { index: 2, advice: :unlean, .. })
+}
