@@ -1,3 +1,4 @@
+import random
 import ./bench { Bench }
 import ./figures { Figure }
 import ./grid { Point }
@@ -178,4 +179,52 @@ test "a finished tile isn't unleaned for another tile's mistakes" {
   game.play(2, :lean(Push { edge: 0, notches: 1 }))
   game.play(2, :lean(Push { edge: 1, notches: 1 }))
   expect next(game, none) is some(Hint { index: 2, advice: :unlean, .. })
+}
+
+// Puts a tile on a place by the fewest pushes, without the hints' own search. It's left where it is
+// if that takes more than three, or more than the allowance has.
+fn force_to(edit game: Game, index: Int, place: Tile) {
+  for depth in 0..=3 {
+    routes = shapes.exactly_away(game.pieces[index].tile, depth)
+    route = routes.first_where(it => shapes.shape(it.tile) == shapes.shape(place)) else continue
+    if depth > game.pushes_left() { return }
+    for push in route.pushes { game.play(index, :lean(push)) }
+    return lead_to(edit game, index, place)
+  }
+}
+
+fn expect_hints_leave(edit game: Game, finished: [Int], preferred: Int) {
+  for _ in 0..100 {
+    hint = next(game, preferred) else break
+    expect not finished.has(hint.index)
+    follow(edit game, hint)
+  }
+
+  expect game.is_solved()
+}
+
+test "tiles that are home stay there, if the allowance covers the others from the start" (
+  recipe: Recipe,
+  luck: u32,
+) {
+  set_time_limit(300s)
+  var rng = random.new(luck)
+  puzzle = Puzzle.deal(recipe, :wide)
+  for _ in 0..4 {
+    var game = Game(puzzle), finished = List<Int>(), needed = 0
+    for index, scramble in puzzle.scrambles {
+      for _ in 0..rng.below(3) {
+        game.play(index, :lean(Push { edge: rng.below(4), notches: rng.below(2) * 2 - 1 }))
+      }
+
+      if rng.below(3) == 0 { force_to(edit game, index, scramble.home) }
+      game.keep_on_bench(index)
+      is_home = lies_on(game.pieces[index].tile, scramble.home)
+      if is_home { finished.push(index) }
+      needed += if is_home { game.pieces[index].pushes.size } else { scramble.push_count() }
+    }
+
+    if needed > puzzle.allowance { continue }
+    expect_hints_leave(edit game, finished, rng.below(game.pieces.size))
+  }
 }
