@@ -44,7 +44,12 @@ pub fn next(game: Game, preferred: Int?) -> Hint? {
   order = List.filled_by(places.size, index => index).sorted_by(index => index != preferred)
 
   if ways.sum(it => it.pushes) > game.puzzle.allowance {
-    wasteful = order.first_where(it => ways[it].pushes > fewest_pushes(game, it, places[it]))
+    // The worst waste is taken back first, since that may be enough, and a tile in its place last.
+    waste = List.filled_by(places.size, it => ways[it].pushes - fewest_pushes(game, it, places[it]))
+    wasteful = order
+      .filter(it => waste[it] > 0)
+      .min_by(it => (lies_on(game.pieces[it].tile, places[it]), -waste[it]))
+
     proof if wasteful is none {
       prove every i in 0..places.size { order.has(i) }
       thrifty_ways_are_affordable(game, places, ways)
