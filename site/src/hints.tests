@@ -228,3 +228,13 @@ test "tiles that are home stay there, if the allowance covers the others from th
     expect_hints_leave(edit game, finished, rng.below(game.pieces.size))
   }
 }
+
+test "one swap that costs too much doesn't undo another that costs nothing" {
+  var game = ram(:master)
+  homes = game.puzzle.homes()
+  force_to(edit game, 3, homes[8])
+  force_to(edit game, 4, homes[9])
+  expect lies_on(game.pieces[3].tile, homes[8]) and lies_on(game.pieces[4].tile, homes[9])
+  expect game.pieces.map(piece => piece.pushes.size) == [0, 0, 0, 2, 3, 0, 0, 0, 0, 0]
+  expect_hints_leave(edit game, [3], 3)
+}
