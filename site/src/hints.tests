@@ -238,3 +238,29 @@ test "one swap that costs too much doesn't undo another that costs nothing" {
   expect game.pieces.map(piece => piece.pushes.size) == [0, 0, 0, 2, 3, 0, 0, 0, 0, 0]
   expect_hints_leave(edit game, [3], 3)
 }
+
+fn pushes_to(fresh: Game, index: Int, place: Tile) -> Int? {
+  var game = copy fresh
+  force_to(edit game, index, place)
+  if lies_on(game.pieces[index].tile, place) { game.pushes_used() } else { none }
+}
+
+test "a swap that costs nothing is left alone, whatever other swaps have been made" {
+  set_time_limit(300s)
+  recipe = Recipe { figure: each(Figure.all), level: each(Level.all), seed: u32(each(1..3)) }
+  fresh = Game(Puzzle.deal(recipe, :wide))
+  (homes, scrambles) = (fresh.puzzle.homes(), fresh.puzzle.scrambles)
+  var game = copy fresh, free = List<Int>()
+  for twin, place in homes {
+    index =
+      homes[..twin].find_where(home => home.half_squares() == place.half_squares()) else continue
+    there = pushes_to(fresh, index, place) else continue
+    back = pushes_to(fresh, twin, homes[index]) else continue
+    force_to(edit game, index, place)
+    if there + back <= scrambles[index].push_count() + scrambles[twin].push_count() {
+      free.push(index)
+    }
+  }
+
+  expect_hints_leave(edit game, free, free.last() else 0)
+}
