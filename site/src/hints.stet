@@ -91,7 +91,7 @@ spec fn stays_on_bench(advice: Advice, tile: Tile, bench: Bench) -> Bool {
 }
 
 // A tile that the player has put in another's place, such as the other horn's, can stay there, as
-// long as the allowance covers the swap.
+// long as the allowance covers that swap as well as the earlier ones.
 fn choose_places(game: Game) -> List<Tile> {
   claim is_permutation(result, game.puzzle.homes())
   claim every i, place in result { is_place_for(game, i, place) }
@@ -102,14 +102,17 @@ fn choose_places(game: Game) -> List<Tile> {
   for index, tile in tiles {
     invariant is_permutation(places, homes)
     invariant every i, place in places { is_place_for(game, i, place) }
+    invariant places == homes or is_affordable(game, places)
 
     other = places.find_where(place => lies_on(tile, place)) else continue
     proof same_corners_cover_alike(tile, places[other])
-    if not lies_on(tiles[other], places[other]) { places.swap(index, other) }
+    if lies_on(tiles[other], places[other]) { continue }
+    var swapped = places
+    swapped.swap(index, other)
+    if is_affordable(game, swapped) { places = swapped }
   }
 
-  if places == homes { return homes }
-  if is_affordable(game, places) { places } else { homes }
+  places
 }
 
 fn is_affordable(game: Game, places: [Tile]) -> Bool {
