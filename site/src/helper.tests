@@ -160,3 +160,17 @@ test "a tile whose lean is taller than the bench is turned first" {
   follow_hints(tab, 2, 1280)
   expect_tile_at(tab, 2, [(2, 2), (6, 2), (7, 4), (1, 4)])
 }
+
+test "a tile whose edge is still held isn't told just to drag, which would lean it again" {
+  tab = open_studio()
+  press_all(tab, "h h e left left")
+  expect drawn(tab, 0) == "M18,11 15,11 13,9 16,9Z"
+  expect detail(tab) == "Tap the gold pin to let go, and drag the tile there."
+}
+
+test "once the blue pin has turned gold, the hint doesn't ask for it to be tapped again" {
+  tab = open_studio()
+  press_all(tab, "h h")
+  tab.click(css(".hinted .head"))
+  expect detail(tab) == "Drag along the gold edge until the tile meets the dashes."
+}
