@@ -67,7 +67,6 @@ fn lean_to_dashes(tab: BrowserTab, index: Int, width: Int) {
   far = ways.sorted_indexes((a, b) => a.dot(a) > b.dot(b))[0]
   (x, y) = player.middle_of(tab, index)
   grip = drawing.at(before[far]).mix(vec2(x, y), 0.1)
-  tab.click(css("#pin-{edge} .head"))
   point_to(tab, grip.x, grip.y)
   tab.pointer_down()
   point_to(tab, grip.x + F64(ways[far].x), grip.y + F64(ways[far].y))
@@ -75,13 +74,24 @@ fn lean_to_dashes(tab: BrowserTab, index: Int, width: Int) {
   expect drawn(tab, index) == dashes
 }
 
-// Asks about a tile twice, and then does just what the words and the marks say.
-fn follow_hints(tab: BrowserTab, index: Int, width: Int) {
+// Asks about a tile twice, and then does just what the words and the marks say. With `held`, that
+// edge is held before each new move.
+fn follow_hints(tab: BrowserTab, index: Int, width: Int, held: Int? = none) {
   tap(tab, index)
   press_all(tab, "h h")
   for _ in 0..12 {
+    if held is some(edge) and tab.count(css("#pin-{edge}.held")) == 0 {
+      tab.click(css("#pin-{edge} .head"))
+    }
+
+    if detail(tab).starts_with("Tap the gold pin to let go") { tab.click(css(".held .head")) }
     match detail(tab) {
-      "Tap the blue pin, and lean the tile to meet the dashes." => lean_to_dashes(tab, index, width)
+      "Tap the blue pin, and lean the tile to meet the dashes." => {
+        tab.click(css(".hinted .head"))
+        lean_to_dashes(tab, index, width)
+      }
+      "Drag along the gold edge until the tile meets the dashes." =>
+        lean_to_dashes(tab, index, width)
       "It needs room to lean, so drag it along the arrow." => {
         spot = mark(tab, ".hint-room")
         expect is_on_bench(spot, width) and tab.count(css(".hint-shape, .hinted")) == 0
@@ -173,4 +183,13 @@ test "once the blue pin has turned gold, the hint doesn't ask for it to be tappe
   press_all(tab, "h h")
   tab.click(css(".hinted .head"))
   expect detail(tab) == "Drag along the gold edge until the tile meets the dashes."
+}
+
+test "the hints get a tile home with no push wasted, whichever edge is held as they're read" {
+  set_time_limit(120s)
+  tab = open_studio()
+  choose(tab, "Master", "ram")
+  follow_hints(tab, 4, 1280, held: each(0..4))
+  expect_tile_at(tab, 4, [(4, 2), (7, 2), (7, 11), (6, 11)])
+  expect pushes(tab) == "18 of 20 pushes left"
 }
