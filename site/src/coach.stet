@@ -20,17 +20,20 @@ pub fn remark(game: Game, fits: [Fit], selected: Int?, held: Int?) -> Remark {
   }
 }
 
-pub fn on_hint(hint: Hint, shows_how: Bool, is_edge_held: Bool) -> Remark {
+pub fn on_hint(hint: Hint, shows_how: Bool, held: Int?) -> Remark {
   Remark {
     headline: "This tile belongs in the blue patch",
     detail: match hint.advice {
       _ if not shows_how => "Ask for another hint to see how."
       :unlean => "Its last push is one that you can’t spare, so unlean it."
       // While an edge is held, a drag would lean the tile and spend a push.
-      :slide_aside(_) if is_edge_held =>
+      :slide_aside(_) if held is not none =>
         "Tap the gold pin to let go, and drag the tile along the arrow."
+      :slide if held is not none => "Tap the gold pin to let go, and drag the tile there."
       :slide_aside(_) => "It needs room to lean, so drag it along the arrow."
       :turn_aside(_) => "It needs room to lean, so turn it right."
+      :lean(push) if held == push.edge =>
+        "Drag along the gold edge until the tile meets the dashes."
       :lean(_) => "Tap the blue pin, and lean the tile to meet the dashes."
       :turn(turn) => "Turn it {turn.name}."
       :slide => "It has the right shape, so drag it there."
