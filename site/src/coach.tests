@@ -39,3 +39,13 @@ test "an overlap in the figure is marked, and counts for neither tile" with test
 test "an apprentice is shown the area of each part" with test_tabs {
   expect open_studio().texts(css(".part-area")).join(" ") == "6 8 10 2 18 6 8 10 2 18"
 }
+
+test "an edge that the tile can't lean on is dimmed, and the coach says why" with test_tabs {
+  tab = open_studio()
+
+  // One notch along either long side of the ram's face would move a corner by 27 squares.
+  tap(tab, 4)
+  tab.click(css("#pin-1 .head"))
+  expect headline(tab) == "The tile can’t lean on this edge"
+  expect tab.count(css(".pin.spent")) == 2 and tab.count(css("#pin-1.spent, #pin-3.spent")) == 2
+}
