@@ -1,6 +1,8 @@
 import test_tabs { css }
+import ./notebook { Deed, after_deeds }
+import ./puzzle { Recipe }
 import ./player { detail, drag, headline, lean, open_studio, tap }
-import ./tile { tile_at }
+import ./tile { Push, tile_at }
 
 test "half a square is written as a fraction" {
   expect area(tile_at([(0, 0), (3, 0), (0, 3)])) == "4½"
@@ -48,4 +50,22 @@ test "an edge that the tile can't lean on is dimmed, and the coach says why" wit
   tab.click(css("#pin-1 .head"))
   expect headline(tab) == "The tile can’t lean on this edge"
   expect tab.count(css(".pin.spent")) == 2 and tab.count(css("#pin-1.spent, #pin-3.spent")) == 2
+}
+
+test "the coach invites a drag just when some lean on the held edge would be made" (
+  recipe: Recipe,
+  deeds: List<(u8, Deed)>,
+) {
+  set_time_limit(120s)
+  game = after_deeds(recipe, deeds)
+  for index, piece in game.pieces {
+    for edge in 0..piece.tile.corners.size {
+      would_lean = List.filled_by(49, i => i - 24).any(notches => {
+        var tried = copy game
+        notches != 0 and tried.play(index, :lean(Push { edge, notches }))
+      })
+
+      expect on_leaning(game, index, edge).headline.starts_with("Drag") == would_lean
+    }
+  }
 }
