@@ -77,6 +77,13 @@ fn overview(game: Game, fits: [Fit]) -> Remark {
 }
 
 fn on_leaning(game: Game, index: Int, edge: Int) -> Remark {
+  if game.pieces[index].tile.is_stiff_on(edge) {
+    return Remark {
+      headline: "The tile can’t lean on this edge",
+      detail: "It would stretch too far, so try another pin.",
+    }
+  }
+
   if not game.can_lean(index, edge) {
     return Remark {
       headline: "You have no pushes left",

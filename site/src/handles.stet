@@ -34,7 +34,9 @@ view Pin(index: Int, number: Int, edge: Edge) {
     class.hinted={
       helper.shows_how and helper.hint?.advice is some(:lean(push)) and push.edge == number
     }
-    class.spent={not studio.game.can_lean(index, number)}
+    class.spent={
+      not studio.game.can_lean(index, number) or studio.game.pieces[index].tile.is_stiff_on(number)
+    }
     transform="translate({drawing.pair(from.mix(to, 0.5))}) rotate({degrees})"
     on.pointerdown={hand.press_pin(number, event)}
   >

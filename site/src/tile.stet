@@ -137,6 +137,11 @@ pub fn Tile.leaned(self, push: Push) -> Tile? {
   if fits_span(corners) { Tile { corners } } else { none }
 }
 
+// Even one notch on this edge would stretch the tile too far, whichever way it went.
+pub fn Tile.is_stiff_on(self, edge: Int) -> Bool {
+  [1, -1].all(notches => @leaned(Push { edge, notches }) is none)
+}
+
 // The held edge's corners stay still, and every other corner stays as far from that edge as it was.
 spec fn is_leaned_on(held: Edge, before: [Point], after: [Point]) -> Bool {
   after.size == before.size and every i, corner in before {
