@@ -65,3 +65,23 @@ test "work that the first version of the page saved still opens" {
   tab.visit("/")
   expect drawn(tab, 0) == "M18,10 15,10 13,8 16,8Z" and pushes(tab) == "12 of 13 pushes left"
 }
+
+test "Start over can still be undone after the screen has turned" {
+  tab = open_tab("/")
+  press_all(tab, "n e left left")
+  tab.click("More")
+  tab.click("Start over")
+  tab.resize(390, 844)
+  expect tab.is_enabled("Undo")
+  tab.click("Undo")
+  expect pushes(tab) == "12 of 13 pushes left"
+}
+
+test "a tile that was set aside is still there when the screen turns and turns back" {
+  tab = open_tab("/")
+  press_all(tab, "n right right up")
+  tab.resize(390, 844)
+  tab.resize(1280, 800)
+  wait(1s)
+  expect drawn(tab, 0) == "M20,10 17,10 17,8 20,8Z"
+}
