@@ -1,4 +1,4 @@
-import test_tabs { css, open_blank_tab, open_tab, wait }
+import test_tabs { BrowserTab, css, open_blank_tab, open_tab, wait }
 import ./player { drag, drawn, lean, open_studio, press_all, pushes }
 
 with test_tabs
@@ -84,4 +84,34 @@ test "a tile that was set aside is still there when the screen turns and turns b
   tab.resize(1280, 800)
   wait(1s)
   expect drawn(tab, 0) == "M20,10 17,10 17,8 20,8Z"
+}
+
+table Act | keys: Str {
+  pick    | "n"
+  slide   | "right up"
+  turn    | "r"
+  lean    | "e left up escape"
+  undo    | "ctrl+z"
+  redo    | "ctrl+shift+z"
+}
+
+type Acts = List<Act> where it.size <= 8
+
+// All that a player has made, as the page shows it.
+fn work_shown(tab: BrowserTab) -> List<Text> {
+  wait(1s)
+  List.filled_by(10, index => drawn(tab, index)) + [pushes(tab)]
+}
+
+test "turning the screen and turning it back changes nothing, whenever it's done" (acts: Acts) {
+  set_time_limit(120s)
+  (still, turning) = (open_tab("/", browser: "desk"), open_tab("/", browser: "phone"))
+  for tab in [still, turning] { tab.set_frame_rate(4) }
+  for act in [Act.pick] + acts {
+    for tab in [still, turning] { press_all(tab, act.keys) }
+    turning.resize(390, 844)
+    turning.resize(1280, 800)
+    expect work_shown(turning) == work_shown(still)
+    expect ["Undo", "Redo"].all(label => turning.is_enabled(label) == still.is_enabled(label))
+  }
 }
