@@ -1,6 +1,8 @@
 // A game between moves. A lean or a turn can leave a tile over the edge of the bench, as the player
 // sees during a drag, but the studio only keeps games in which it has been slid back on.
+import ./bench { Bench }
 import ./game { Game, is_recorded }
+import ./notebook { Work }
 import ./tile { Move }
 
 pub type Settled { pub readonly game: Game }
@@ -11,6 +13,13 @@ pub fn Settled.new(take game: Game) -> Settled {
   claim identical(result.game, game)
 
   Settled { game }
+}
+
+// The same game as it lies on either bench.
+pub fn Settled.laid_on(self, bench: Bench) -> Settled {
+  claim if bench == @game.puzzle.bench { identical(result, self) }
+
+  if bench == @game.puzzle.bench { self } else { Settled { game: Work.of(@game).resume(bench) } }
 }
 
 pub fn Settled.played(self, index: Int, move: Move) -> Settled {

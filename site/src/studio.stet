@@ -13,9 +13,14 @@ import ./tile { Move }
 live saved = storage.slot("lean-the-clay", Notebook {}, on.outside_change: catch_up())
 pub live notes = @saved.value
 
-var settled = Settled(@notes.work_on(@notes.figure, @notes.level).resume(bench_for_window()))
+var bench = bench_for_window()
+
+// Each of these games stays on the bench that it was played on, so turning the screen loses
+// nothing.
+var latest = Settled(@notes.work_on(@notes.figure, @notes.level).resume(@bench))
 var history = undo.History<Settled>.new(max_steps: 200)
 
+live settled = @latest.laid_on(@bench)
 pub live game = @settled.game
 pub live recipe = @game.puzzle.recipe
 pub live is_solved = @game.is_solved()
@@ -33,15 +38,15 @@ pub fn start_over() { advance_to(Settled(Game(@game.puzzle))) }
 
 pub fn scramble_again() {
   seed = u32(Random.below(1 << 32))
-  advance_to(Settled(Game(Puzzle.deal(Recipe { ..@recipe, seed }, @game.puzzle.bench))))
+  advance_to(Settled(Game(Puzzle.deal(Recipe { ..@recipe, seed }, @bench))))
 }
 
 pub fn undo_move() {
-  if @history.undo(edit @settled) { save() }
+  if @history.undo(edit @latest) { save() }
 }
 
 pub fn redo_move() {
-  if @history.redo(edit @settled) { save() }
+  if @history.redo(edit @latest) { save() }
 }
 
 pub fn open(figure: Figure, level: Level) {
@@ -52,25 +57,25 @@ pub fn open(figure: Figure, level: Level) {
 
 fn advance_to(take next: Settled) -> ignorable Bool {
   if next == @settled { return false }
-  @history.record(replace(edit @settled, next))
+  @history.record(replace(edit @latest, next))
   save()
   true
 }
 
 fn load(work: Work) {
-  @settled = Settled(work.resume(bench_for_window()))
+  @latest = Settled(work.resume(@bench))
   @history.clear()
 }
 
 fn save() {
-  (work, is_finished) = (Work.of(@game), @is_solved)
+  (work, is_finished) = (Work.of(@latest.game), @is_solved)
   @saved.change(notebook => notebook.keep(work, is_finished))
 }
 
 // Another tab may have worked on this same puzzle, and the next move here mustn't erase that.
 fn catch_up() {
   work = @notes.work_on(@recipe.figure, @recipe.level)
-  if work.resume(@game.puzzle.bench) != @game { load(work) }
+  if work.resume(@latest.game.puzzle.bench) != @latest.game { load(work) }
 }
 
 // A square window counts as upright, as it does in the style sheets.
@@ -82,6 +87,6 @@ fn bench_for_window() -> Bench {
 task follow_window {
   loop {
     await Window.wait_for(["resize"])
-    if bench_for_window() != @game.puzzle.bench { load(Work.of(@game)) }
+    @bench = bench_for_window()
   }
 }

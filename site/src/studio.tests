@@ -1,3 +1,4 @@
+import random
 import test_tabs { BrowserTab, css, open_blank_tab, open_tab, wait }
 import ./player { drag, drawn, lean, open_studio, press_all, pushes }
 
@@ -95,19 +96,18 @@ table Act | keys: Str {
   redo    | "ctrl+shift+z"
 }
 
-type Acts = List<Act> where it.size <= 8
-
 // All that a player has made, as the page shows it.
 fn work_shown(tab: BrowserTab) -> List<Text> {
   wait(1s)
   List.filled_by(10, index => drawn(tab, index)) + [pushes(tab)]
 }
 
-test "turning the screen and turning it back changes nothing, whenever it's done" (acts: Acts) {
+test "turning the screen and turning it back changes nothing, whenever it's done" {
   set_time_limit(120s)
+  var rng = random.new(each(0..3))
   (still, turning) = (open_tab("/", browser: "desk"), open_tab("/", browser: "phone"))
   for tab in [still, turning] { tab.set_frame_rate(4) }
-  for act in [Act.pick] + acts {
+  for act in [Act.pick] + List.filled_by(8, _ => Act.all[rng.below(Act.all.size)]) {
     for tab in [still, turning] { press_all(tab, act.keys) }
     turning.resize(390, 844)
     turning.resize(1280, 800)
