@@ -115,3 +115,20 @@ test "turning the screen and turning it back changes nothing, whenever it's done
     expect ["Undo", "Redo"].all(label => turning.is_enabled(label) == still.is_enabled(label))
   }
 }
+
+// Another tab slides the brow three squares left, while this one is frozen and doesn't hear of it.
+fn miss_moves(tab: BrowserTab) {
+  other = open_tab("/", browser: "other")
+  press_all(other, "n left left left")
+  tab.store(:local, "lean-the-clay", other.stored(:local, "lean-the-clay"), is_heard: false)
+}
+
+const missed_brow = "M15,11 12,11 12,9 15,9Z"
+
+test "a tab that was frozen doesn't save over the moves that it missed" {
+  tab = open_tab("/")
+  miss_moves(tab)
+  press_all(tab, "n n up")
+  tab.reload()
+  expect drawn(tab, 0) == missed_brow
+}
