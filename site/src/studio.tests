@@ -1,6 +1,6 @@
 import random
 import test_tabs { BrowserTab, css, open_blank_tab, open_tab, wait }
-import ./player { drag, drawn, lean, open_studio, press_all, pushes }
+import ./player { choose, drag, drawn, lean, open_studio, press_all, pushes }
 
 with test_tabs
 
@@ -131,4 +131,25 @@ test "a tab that was frozen doesn't save over the moves that it missed" {
   press_all(tab, "n n up")
   tab.reload()
   expect drawn(tab, 0) == missed_brow
+}
+
+test "whatever a frozen tab does first, the newer work is what it then shows and keeps" {
+  tab = open_tab("/")
+  press_all(tab, "n n e up escape up up ctrl+z")
+  first = each("down", "r", "u", "ctrl+z", "ctrl+shift+z", "Start over", "New scramble", "ram")
+  if first == "ram" { choose(tab, "Apprentice", "boat") }
+  miss_moves(tab)
+  match first {
+    "ram" => choose(tab, "Apprentice", "ram")
+    "Start over" | "New scramble" => {
+      tab.click("More")
+      tab.click(first)
+    }
+    else => tab.press(first)
+  }
+
+  shown = work_shown(tab)
+  expect drawn(tab, 0) == missed_brow and tab.is_disabled("Undo")
+  tab.reload()
+  expect work_shown(tab) == shown
 }
