@@ -162,9 +162,26 @@ pub fn Notebook.best(self, figure: Figure) -> Work? {
   @finished.filter(work => work.recipe.figure == figure).max_by(work => Int(work.recipe.level))
 }
 
-// A finished picture stays in the gallery, even if the figure is then started again.
-pub fn Notebook.keep(edit self, work: Work, is_solved: Bool) {
+// `seen` is what the caller last knew to be saved for this figure and level. A finished picture
+// stays in the gallery, even if the figure is then started again.
+pub fn Notebook.keep(edit self, work: Work, seen: Work, is_solved: Bool) {
+  // Only work that the caller has seen is replaced, so never another tab's or another figure's.
+  spec figure = work.recipe.figure
+  spec level = work.recipe.level
+  spec is_current = old @work_on(figure, level) == seen
+  claim if is_current { @work_on(figure, level) == work }
+  claim every other in old @latest {
+    @latest.has(other) or (is_current and other.is_for(figure, level))
+  }
+
+  // A picture only ever gives way to a newer one of the same figure and level.
+  claim if is_current and is_solved { @finished.has(work) }
+  claim every other in old @finished {
+    @finished.has(other) or (is_current and is_solved and other.is_for(figure, level))
+  }
+
   (@figure, @level) = (work.recipe.figure, work.recipe.level)
+  if @work_on(@figure, @level) != seen { return }
   put(edit @latest, work)
   if is_solved { put(edit @finished, work) }
 }

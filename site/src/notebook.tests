@@ -54,10 +54,10 @@ pub fn finished_work(figure: Figure, level: Level) -> Work {
 
 test "starting a figure again doesn't take its picture out of the gallery" {
   var notebook = Notebook {}
-  notebook.keep(finished_work(:fox, :potter), true)
-  notebook.keep(finished_work(:fox, :apprentice), true)
+  notebook.keep(finished_work(:fox, :potter), notebook.work_on(:fox, :potter), true)
+  notebook.keep(finished_work(:fox, :apprentice), notebook.work_on(:fox, :apprentice), true)
   restarted = Work { recipe: Recipe { figure: :fox, level: :potter, seed: 9 } }
-  notebook.keep(restarted, false)
+  notebook.keep(restarted, finished_work(:fox, :potter), false)
   expect notebook.work_on(:fox, :potter) == restarted and notebook.latest.size == 2
   expect notebook.best(:fox) == finished_work(:fox, :potter) and notebook.best(:cat) is none
   expect Level.all.map(level => notebook.has_finished(:fox, level)) == [true, true, false]

@@ -67,9 +67,12 @@ fn load(work: Work) {
   @history.clear()
 }
 
+// A tab that was frozen may have missed another's work. Then this isn't saved, and the tab catches
+// up.
 fn save() {
+  seen = @notes.work_on(@recipe.figure, @recipe.level)
   (work, is_finished) = (Work.of(@latest.game), @is_solved)
-  @saved.change(notebook => notebook.keep(work, is_finished))
+  @saved.change(notebook => notebook.keep(work, seen, is_finished))
 }
 
 // Another tab may have worked on this same puzzle, and the next move here mustn't erase that.
