@@ -26,6 +26,7 @@ pub fn Settled.played(self, index: Int, move: Move) -> Settled {
   require 0 <= index < @game.pieces.size
   spec before = @game.pieces[index]
   claim identical(result.game.puzzle, @game.puzzle)
+  claim every i, piece in @game.pieces { i == index or identical(result.game.pieces[i], piece) }
 
   // A move that's allowed is made, and any other changes nothing.
   claim if before.tile.after(move) is some(moved)
@@ -46,6 +47,7 @@ pub fn Settled.unleaned(self, index: Int) -> Settled {
   require 0 <= index < @game.pieces.size
   spec pushes = @game.pieces[index].pushes
   claim identical(result.game.puzzle, @game.puzzle)
+  claim every i, piece in @game.pieces { i == index or identical(result.game.pieces[i], piece) }
   claim result.game.pieces[index].pushes == pushes[..max(pushes.size - 1, 0)]
 
   var game = @game
