@@ -14,7 +14,8 @@ pub fn slide(tile: Tile, bench: Bench, reach: Vec) -> Move {
 // will stretch. Only the part of the drag that's along that edge counts.
 pub fn lean(tile: Tile, edge: Int, reach: Vec) -> Move {
   held = tile.edge(edge)
-  notch = drawing.at(held.stride().times(tile.layers(held).max() else 1))
+  top_layer = tile.layers(held).max() else panic("the tile has no corners")
+  notch = drawing.at(held.stride().times(top_layer))
   var notches = nearest(reach.dot(notch) / notch.length_squared())
   while tile.leaned(Push { edge, notches }) is none { notches -= notches.sign() }
   :lean(Push { edge, notches })

@@ -35,7 +35,7 @@ pub fn Scramble.make(edit self, move: Move) {
 }
 
 fn Scramble.record(edit self, move: Move) {
-  step = @tile.step_back_from(move) else return
+  step = @tile.step_back_from(move) else panic("the tile can't make a move of the scramble")
   if not @bench.holds(step.from) { panic("the bench has no room for a move of the scramble") }
   @tile = step.from
   @way_back.insert(0, step)

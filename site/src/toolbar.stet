@@ -12,9 +12,7 @@ live remark = current_remark()
 
 fn current_remark() -> coach.Remark {
   if replay.scene is some(scene) { return coach.on_replay(scene.game) }
-  if helper.hint is some(hint) {
-    return coach.on_hint(hint, helper.shows_how, hand.held)
-  }
+  if helper.hint is some(hint) { return coach.on_hint(hint, helper.shows_how, hand.held) }
 
   coach.remark(studio.game, studio.fits, hand.selected, hand.held)
 }
