@@ -9,6 +9,13 @@ It's a page of HTML and SVG, written in Stet. Stet's pages are experimental, and
     stet prove          # proves the claims
     stet release        # writes the site to site/dist
 
+## Questions for the owner
+
+- Should Start over and New scramble ask first? They don't, since they can be undone. But Undo is emptied by a reload, a move in another tab, or a change of figure or level, even one that's changed right back, and the work that they cleared is then gone.
+- Should the gallery keep every finished picture? It keeps the latest for each figure and level, and shows the one at the highest level.
+- Should a lean stop at the edge of the bench? Now the tile can be dragged over the edge, partly out of sight, and is slid back when it's let go. Stopping it would keep the held edge still throughout, but the player would have to make room first.
+- Should hints help with a player's own cut? They lead to the figure's own parts, and look two pushes ahead for each tile. So they take apart any other cut, and a swap of two tiles in which one needs three pushes, though either might have won.
+
 ## Playing
 
 | To | With a pointer | With keys |
@@ -25,12 +32,15 @@ The brief left these open:
 
 - A lean costs one push however far it goes. More leaning on the edge that a tile last leaned on is the same push, and leaning it right back returns that push. Slides, turns and hints are free.
 - Turns are quarter turns, and a tile can't be flipped over.
-- No tile stretches past 12 squares in width or height. One that ends up over the edge of the bench is slid back on.
+- No tile stretches past 12 squares in width or height. One that ends up over the edge of the bench is slid back on. If even one notch on an edge would stretch it too far, that pin is dimmed, and the coach says why.
 - A hint's dashes always lie on the bench. If a tile has no room for its lean, the hint first marks the shortest slide that makes room, or a turn if no slide would. A lean that's too long for the bench either way round is hinted in parts, which count as one push.
+- A hint leaves a tile in another's place if the allowance covers that swap. When pushes have to be taken back, it starts with the worst waste, and comes to finished tiles last.
 - The solution makes only moves that a player can. It slides a tile aside where a lean or a turn needs the room.
 - An apprentice's numbers are each inside their own part, and clear of the eyes and other painted marks.
 - Any arrangement that fills the figure wins, and not just the one that was scrambled.
-- The browser keeps your work on each figure at each level. Undo covers Start over and New scramble, but it doesn't go back past a reload, a change of figure or level, a move in another tab, or turning the screen.
+- The browser keeps your work on each figure at each level. Undo covers Start over and New scramble, but it doesn't go back past a reload, a change of figure or level, or a move in another tab. A tab that missed another's work on its puzzle drops its own next move, and shows the newer work.
+- A window that's wider than it's tall has the shelves beside the figure, and any other has them below. When the screen turns, a tile whose place is off the new bench goes to its shelf, and comes back if the screen turns again before the next move.
+- The buttons beside a finished picture appear after a second and a half, so that the winning tap can't press one.
 
 ## The rules, and what's proved
 
@@ -40,7 +50,7 @@ The rules are in files that have no vars or views, and use only whole numbers. T
 
 **Each tile keeps exactly its area.** It's proved that no lean, turn or slide changes a tile's area, and that in any game each tile has the area that it was dealt with.
 
-**Each move puts every corner where it should.** It's proved that a slide moves all the corners alike, and that a turn is a quarter turn about a grid point that's nearest the middle. It's proved that a lean leaves the held edge still and slides the rest by just so many notches, that no lean which lands on the grid falls between two notches, and that a tile refuses one only if it lacks that edge or would stretch past 12. Reading a drag or a key as a move is only tested.
+**Each move puts every corner where it should.** It's proved that a slide moves all the corners alike, and that a turn is a quarter turn about a grid point that's nearest the middle. It's proved that a lean leaves the held edge still and slides the rest by just so many notches, that no lean which lands on the grid falls between two notches, and that a tile refuses one only if it lacks that edge or would stretch past 12. It's proved that a move leaves every other tile as it was. Reading a drag or a key as a move is only tested.
 
 **The figure is covered with no gap or overlap.** It's proved that a game counts as solved just when every rational point that isn't on an edge lies under as many tiles as it does parts of the figure. So any cut that fills the figure wins, and nothing else does. It's also proved that those parts are the ones of the figure that was asked for. That they don't overlap each other is tested for all nine figures, by a check that's proved to miss no overlap. That the page shows the picture when a game is solved is only tested.
 
@@ -50,9 +60,9 @@ The rules are in files that have no vars or views, and use only whole numbers. T
 
 **Tiles stay on the bench.** It's proved that every tile is on the bench in each game that the page keeps, whether it was dealt, played, undone or resumed. One that a move leaves over the edge is slid back by the shortest way, and isn't otherwise changed. During a drag, a leaning tile may be drawn over the edge until it's let go. It's also proved that every tile is on the bench after each move of the solution. All this rests on each move of the scramble having room, which is checked on every deal, and tested for every scramble that a seed can choose.
 
-**An unfinished game always has a hint.** That's proved, and so is that the blue patch is one of the figure's parts, has the tile's area and lies on the bench. It's also proved that a hint's dashes lie wholly on the bench, as does the outline that makes room for them, and that the allowance never stops a lean that's hinted. That room can always be made is tested, for every shape that a tile can be pushed into. It's only tested that the advice is good: that the tile can be given the patch's shape, that a tile which is to be unleaned has a push, and that following the hints finishes a muddled game.
+**An unfinished game always has a hint.** That's proved, and so is that the blue patch is one of the figure's parts, has the tile's area and lies on the bench. It's also proved that a hint's dashes lie wholly on the bench, as does the outline that makes room for them, and that the allowance never stops a lean that's hinted. That room can always be made is tested, for every shape that a tile can be pushed into. It's only tested that the advice is good: that the tile can be given the patch's shape, that a tile which is to be unleaned has a push, that following the hints finishes a muddled game, that they leave finished tiles and free swaps alone where the allowance lets them, and that their words suit the edge that's held.
 
-**Saved work comes back.** It's proved that a game's saved work, resumed on the same bench, has every corner, push and turn as it was. It's only tested that the work gets to the browser's storage and back, that tiles keep their shapes on the other bench, and that a seed deals the same tiles as it did in earlier versions.
+**Saved work comes back.** It's proved that a game's saved work, resumed on the same bench, has every corner, push and turn as it was. It's proved that a save replaces only the work that it's told the tab last saw, for that figure and level, and removes a picture only for a newer one of the same. It's only tested that the page tells it truly, that the work gets to the browser's storage and back, that tiles keep their shapes on the other bench, that turning the screen and back changes nothing, and that a seed deals the same tiles as it did in earlier versions.
 
 Everything else is only tested, including which tiles are marked as fitting, and all that the page draws and does. The page tests read corners, stripes and counts back from the drawing.
 
