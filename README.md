@@ -9,13 +9,6 @@ It's a page of HTML and SVG, written in Stet. Stet's pages are experimental, and
     stet prove          # proves the claims
     stet release        # writes the site to site/dist
 
-## Questions for the owner
-
-- Should Start over and New scramble ask first? They don't, since they can be undone. But Undo is emptied by a reload, a move in another tab, or a change of figure or level, even one that's changed right back, and the work that they cleared is then gone.
-- Should the gallery keep every finished picture? It keeps the latest for each figure and level, and shows the one at the highest level.
-- Should a lean stop at the edge of the bench? Now the tile can be dragged over the edge, partly out of sight, and is slid back when it's let go. Stopping it would keep the held edge still throughout, but the player would have to make room first.
-- Should hints help with a player's own cut? They lead to the figure's own parts, and look two pushes ahead for each tile. So they take apart any other cut, and a swap of two tiles in which one needs three pushes, though either might have won.
-
 ## Playing
 
 | To | With a pointer | With keys |
@@ -32,15 +25,36 @@ The brief left these open:
 
 - A lean costs one push however far it goes. More leaning on the edge that a tile last leaned on is the same push, and leaning it right back returns that push. Slides, turns and hints are free.
 - Turns are quarter turns, and a tile can't be flipped over.
-- No tile stretches past 12 squares in width or height. One that ends up over the edge of the bench is slid back on. If even one notch on an edge would stretch it too far, that pin is dimmed, and the coach says why.
+- No tile stretches past 12 squares in width or height. A lean doesn't stop at the edge of the bench, so the tile may go partly out of sight, and is slid back on when it's let go. If even one notch on an edge would stretch it too far, that pin is dimmed, and the coach says why.
 - A hint's dashes always lie on the bench. If a tile has no room for its lean, the hint first marks the shortest slide that makes room, or a turn if no slide would. A lean that's too long for the bench either way round is hinted in parts, which count as one push.
 - A hint leaves a tile in another's place if the allowance covers that swap. When pushes have to be taken back, it starts with the worst waste, and comes to finished tiles last.
+- Hints lead to the figure's own parts, and look two pushes ahead for each tile. So they take apart any other way of filling it, and a swap of two tiles in which one needs three pushes, though either might have won.
 - The solution makes only moves that a player can. It slides a tile aside where a lean or a turn needs the room.
 - An apprentice's numbers are each inside their own part, and clear of the eyes and other painted marks.
 - Any arrangement that fills the figure wins, and not just the one that was scrambled.
-- The browser keeps your work on each figure at each level. Undo covers Start over and New scramble, but it doesn't go back past a reload, a change of figure or level, or a move in another tab. A tab that missed another's work on its puzzle drops its own next move, and shows the newer work.
+- The browser keeps your work on each figure at each level. Start over and New scramble don't ask first, since Undo covers them. But it doesn't go back past a reload, a change of figure or level, or a move in another tab, and the work that they cleared is then gone. A tab that missed another's work on its puzzle drops its own next move, and shows the newer work.
+- The gallery keeps the latest finished picture for each figure and level, and shows the one at the highest level.
 - A window that's wider than it's tall has the shelves beside the figure, and any other has them below. When the screen turns, a tile whose place is off the new bench goes to its shelf, and comes back if the screen turns again before the next move.
 - The buttons beside a finished picture appear after a second and a half, so that the winning tap can't press one.
+
+## Cutting a figure of your own
+
+"Cut a figure", in the gallery, opens a board of 14 by 12 squares. Pick a clay, tap a tile's three or four corners in order, either way round, and tap the first again.
+
+- A tile is refused, with the reason, if it has a dent, crosses itself, has three corners in a line, doesn't fit within 9 by 6 squares or 6 by 9, overlaps another, or would be the thirteenth. Tiles may touch, lie apart or enclose a hole.
+- An unfinished cut survives leaving the board, and a reload.
+- "Keep it" needs two tiles, one that can be leaned, and a name of 1 to 24 characters, which is trimmed and otherwise shown as typed. It clears the board, adds the figure to the end of the gallery, and opens it.
+- Two figures are the same if their names, tiles and clays are, in whatever order they were cut. Keeping one again opens the one that's there, with its work.
+- A kept figure never changes. "Cut a copy" starts the board from any figure's tiles, and asks first if that would replace an unfinished cut.
+- Deleting a kept figure asks first, and removes its work and pictures. Any tab that was playing it goes to the ram's head. The nine can't be deleted.
+- A kept figure is played just as the nine are. A tile is dealt leaned, to a shape that no part has, whenever one push can give it such a shape within 9 by 6 squares, either way up. Any other is only turned and slid, and the board marks it so.
+- "Copy link" copies an address that holds the whole figure, or shows it if the browser won't copy. Opening it keeps the figure and opens it at the player's present level, with the same first scramble for everyone. It acts once, and leaves an unfinished cut alone. One that's damaged, or whose figure the board would refuse, changes nothing, and the page says so.
+
+These always hold:
+
+- A kept figure's parts don't overlap. It deals at every level, on either bench, with every scramble, and the reversed scramble fills it within the allowance.
+- Cutting, keeping, deleting or opening a link never loses another figure, or its work or pictures, in any tab.
+- The nine figures deal as they always have, and work that an earlier version saved still opens.
 
 ## The rules, and what's proved
 
