@@ -2,8 +2,8 @@
 import random { Rng }
 import ./bench { Bench }
 import ./grid { Point }
-import ./shapes
-import ./tile { Move, Step, Tile, exact_area }
+import ./shapes { Route }
+import ./tile { Move, Push, Step, Tile, exact_area }
 
 pub type Scramble {
   pub readonly bench: Bench,
@@ -44,32 +44,66 @@ fn Scramble.record(edit self, move: Move) {
 // Leans the tile toward a plain shape, so that the player has to lean it into a slanted one.
 pub fn Scramble.push_at_random(edit self, edit rng: Rng, figure: [Tile], depth: Int, slack: Int) {
   plain = plain_routes(@tile, figure, depth, slack)
-  if plain.is_empty() { return }
-  for push in plain[rng.below(plain.size)].pushes { @make(:lean(push)) }
+  if not plain.is_empty() { @follow(plain[rng.below(plain.size)].pushes) }
 }
 
-// Any shape will do that's within `slack` percent of the plainest. A tile that has no tidy shape so
-// many pushes away gets fewer. It never ends up shaped like any part of the figure, as it would if
-// it were pushed into its own mirror image.
-fn plain_routes(tile: Tile, figure: [Tile], depth: Int, slack: Int) -> List<shapes.Route> {
-  if depth <= 0 { return [] }
-  finished = figure.map(shapes.shape)
-  choices = shapes.exactly_away(tile, depth).filter(route => {
-    suits_shelf(route.tile) and not finished.has(shapes.shape(route.tile))
-  })
+// A tile that has no room for its pushes on one of the benches is turned first on both, so that
+// it's dealt the same way round on each.
+fn Scramble.follow(edit self, pushes: [Push]) {
+  if not has_room(@tile, pushes) { @make(:turn(:right)) }
+  for push in pushes { @make(:lean(push)) }
+}
 
-  plainest = choices.map(route => shapes.slant(route.tile)).min()
-    else return plain_routes(tile, figure, depth - 1, slack)
+fn has_room(tile: Tile, pushes: [Push]) -> Bool {
+  push = pushes.first() else return true
+  Bench.all.all(bench => bench.way_to_room(tile, :lean(push)) is not none)
+    and tile.leaned(push) is some(leaned)
+    and has_room(leaned, pushes[1..])
+}
 
+// Any other tile is only turned and slid, at every level.
+pub fn is_dealt_leaned(tile: Tile, figure: [Tile]) -> Bool {
+  not new_shapes(tile, figure, 1).is_empty()
+}
+
+// Any shape will do that's within `slack` percent of the plainest.
+fn plain_routes(tile: Tile, figure: [Tile], depth: Int, slack: Int) -> List<Route> {
+  choices = routes_to_choose(tile, figure, depth)
+  plainest = choices.map(route => shapes.slant(route.tile)).min() else return []
   choices.filter(route => 100 * shapes.slant(route.tile) <= (100 + slack) * plainest)
 }
 
-// A long or straggling tile would take up the room of two.
-fn suits_shelf(tile: Tile) -> Bool {
+// A tile that has no tidy shape so many pushes away gets fewer. If that doesn't help, it has to be
+// dealt untidy.
+fn routes_to_choose(tile: Tile, figure: [Tile], depth: Int) -> List<Route> {
+  if not is_dealt_leaned(tile, figure) { return [] }
+  var untidy = List<Route>()
+  for pushes in reverse 1..=depth {
+    routes = new_shapes(tile, figure, pushes)
+    tidy = routes.filter(route => is_tidy(route.tile))
+    if not tidy.is_empty() { return tidy }
+    if untidy.is_empty() { untidy = routes }
+  }
+
+  untidy
+}
+
+// A tile never ends up shaped like any part of the figure, as it would if it were pushed into its
+// own mirror image. A single push between two shapes that fit a shelf always has room one way
+// round, but a pair may pass through a shape that has none.
+fn new_shapes(tile: Tile, figure: [Tile], depth: Int) -> List<Route> {
+  finished = figure.map(shapes.shape)
+  shapes.exactly_away(tile, depth).filter(route => {
+    shapes.fits_shelf(route.tile.bounds())
+      and not finished.has(shapes.shape(route.tile))
+      and (has_room(tile, route.pushes) or has_room(tile.turned(:right), route.pushes))
+  })
+}
+
+// A straggling tile would take up the room of two.
+fn is_tidy(tile: Tile) -> Bool {
   box = tile.bounds()
-  max(box.width(), box.height()) <= 9
-    and min(box.width(), box.height()) <= 6
-    and box.width() * box.height() <= min(tile.half_squares() * 5 / 4 + 2, 30)
+  box.width() * box.height() <= min(tile.half_squares() * 5 / 4 + 2, 30)
 }
 
 // A long tile is left standing upright, since that's how it fits on a shelf.

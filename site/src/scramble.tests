@@ -1,6 +1,7 @@
+import random
 import ./figures { Figure }
 import ./puzzle { Level }
-import ./tile { Turn }
+import ./tile { Turn, tile_at }
 
 const turnings: List<List<Turn>> = [[], [:right], [:right, :right], [:left]]
 
@@ -20,4 +21,74 @@ test "every scramble that a tile can be given has room on the bench" {
       }
     }
   }
+}
+
+test "a tile that no push can give a new shape that fits a shelf is only turned, even for a master" {
+  figure = [
+    tile_at([(1, 0), (6, 1), (5, 5), (0, 3)]),
+    tile_at([(5, 6), (14, 6), (14, 12), (5, 12)]),
+    tile_at([(0, 10), (2, 10), (0, 12)]),
+  ]
+
+  expect figure.map(tile => is_dealt_leaned(tile, figure)) == [false, false, true]
+  expect figure.map(tile => plain_routes(tile, figure, 2, 25).is_empty()) == [true, true, false]
+}
+
+test "a tile that has no tidy shape is still dealt leaned" {
+  slab = tile_at([(0, 0), (7, 0), (7, 4), (0, 4)])
+  routes = plain_routes(slab, [slab], each(1, 2), 25)
+  expect not routes.is_empty() and not routes.any(route => is_tidy(route.tile))
+}
+
+test "a lean that's taller than the wide bench is made sideways, on both benches" {
+  spike = tile_at([(0, 0), (1, 0), (1, 1), (0, 9)])
+  var scramble = Scramble(spike, each(Bench.all))
+  scramble.follow([Push { edge: 1, notches: -8 }])
+  expect scramble.push_count() == 1 and scramble.tile.bounds().width() == 9
+}
+
+// Whatever the other parts are, a seed can only choose among these.
+pub fn expect_every_scramble_has_room(home: Tile) {
+  // The ticket's rule is written out here, with no thought of room.
+  fitting = shapes.exactly_away(home, 1).filter(route => {
+    (width, height) = (route.tile.bounds().width(), route.tile.bounds().height())
+    (width <= 9 and height <= 6) or (width <= 6 and height <= 9)
+  })
+
+  expect new_shapes(home, [home], 1) == fitting
+  for route in [Route { tile: home }] + fitting + new_shapes(home, [home], 2) {
+    for bench in Bench.all {
+      var leaned = Scramble(home, bench)
+      leaned.follow(route.pushes)
+      expect leaned.push_count() == route.pushes.size
+      for turns in turnings {
+        var scramble = copy leaned
+        for turn in turns { scramble.make(:turn(turn)) }
+        expect scramble.way_back.all(step => bench.way_back_on(step.from) == Point {})
+      }
+    }
+  }
+}
+
+// Any tile that the cutting board would take, wherever it lies on that board.
+pub fn random_tile(edit rng: Rng) -> Tile {
+  loop {
+    (long, short) = (rng.between(1, 9), rng.between(1, 6))
+    (width, height) = if rng.below(2) == 0 { (long, short) } else { (short, long) }
+    (left, top) = (rng.between(0, 14 - width), rng.between(0, 12 - height))
+    count = rng.between(3, 4)
+    for _ in 0..30 {
+      corners = List.filled_by(count, _ => {
+        Point { x: left + rng.between(0, width), y: top + rng.between(0, height) }
+      })
+
+      if Tile.of(corners) is some(tile) { return tile }
+    }
+  }
+}
+
+test "every scramble of a tile that a player cuts has room on the bench" (luck: u32) {
+  set_time_limit(120s)
+  var rng = random.new(luck)
+  expect_every_scramble_has_room(random_tile(edit rng))
 }

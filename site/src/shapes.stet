@@ -1,5 +1,5 @@
 // What tiles look like, wherever they lie and whichever way they're turned.
-import ./grid { Point }
+import ./grid { Bounds, Point }
 import ./tile { Push, Tile, max_span }
 
 // Two tiles have the same footprint if a slide takes one onto the other.
@@ -17,6 +17,11 @@ pub fn shape(tile: Tile) -> List<Point> {
   }
 
   least
+}
+
+// Within 9 by 6 squares, either way up, which is as much as a shelf can take.
+pub fn fits_shelf(box: Bounds) -> Bool {
+  max(box.width(), box.height()) <= 9 and min(box.width(), box.height()) <= 6
 }
 
 // Some pushes, and the tile that they end with.
