@@ -15,6 +15,8 @@ pub table Clay | label: Str {
   green        | "Green"
 }
 
+pub Clay is Json
+
 pub data Part { clay: Clay, tile: Tile }
 
 // `sky` is the color behind the figure once it's finished.
