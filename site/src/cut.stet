@@ -103,7 +103,12 @@ pub fn Cut.leanable(self) -> List<Bool> {
   tiles.map(tile => scramble.is_dealt_leaned(tile, tiles))
 }
 
-// A tile as it's saved or sent, which is taken on trust by nothing.
+pub fn Cut.has_tile_to_lean(self) -> Bool {
+  tiles = @tiles()
+  tiles.any(tile => scramble.is_dealt_leaned(tile, tiles))
+}
+
+// A tile as it's saved, before the board has checked it.
 pub data Outline is Json { clay: Clay, corners: List<Point> }
 
 pub fn outlines(parts: [Part]) -> List<Outline> {
