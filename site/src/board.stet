@@ -54,7 +54,7 @@ pub view Board() {
 view Workings() {
   <Mold figure={studio.recipe.figure} shows_seams={studio.recipe.level.shows_seams}/>
   <Grid bench={studio.game.puzzle.bench}/>
-  <Tiles key={studio.recipe.figure.name} game={hand.preview}/>
+  <Tiles key={studio.recipe.figure.id()} game={hand.preview}/>
   <Rim figure={studio.recipe.figure}/>
   if not hand.is_dragging {
     <Overlaps tiles={studio.game.tiles()} fits={studio.fits}/>

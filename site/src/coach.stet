@@ -115,5 +115,6 @@ fn describe(game: Game, index: Int) -> Text {
 
 // In grid squares, such as "4½".
 pub fn area(tile: Tile) -> Text {
+  if tile.half_squares() == 1 { return "½" }
   "{tile.half_squares() / 2}{if tile.half_squares() % 2 == 1 { "½" } else { "" }}"
 }

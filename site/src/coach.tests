@@ -7,6 +7,7 @@ import ./tile { Push, tile_at }
 test "half a square is written as a fraction" {
   expect area(tile_at([(0, 0), (3, 0), (0, 3)])) == "4½"
   expect area(tile_at([(0, 0), (3, 0), (0, 2)])) == "3"
+  expect area(tile_at([(0, 0), (1, 0), (0, 1)])) == "½"
 }
 
 test "the coach follows a tile from the shelf into the figure" with test_tabs {

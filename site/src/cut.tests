@@ -64,7 +64,7 @@ test "a tile is the same from any first corner, and either way round" (luck: u32
 }
 
 test "the board takes every tile of the nine" {
-  parts = each(Figure.all).parts()
+  parts = each(figures.nine).parts()
   expect Cut.of(outlines(parts))?.parts.size == parts.size
 }
 
@@ -90,3 +90,10 @@ pub fn random_cut(edit rng: Rng) -> Cut {
 
   cut
 }
+
+pub const bars = cut_of([
+  (:red, [(4, 3), (9, 3), (9, 4), (4, 4)]),
+  (:blue, [(9, 3), (10, 3), (10, 8), (9, 8)]),
+  (:green, [(5, 8), (10, 8), (10, 9), (5, 9)]),
+  (:ochre, [(4, 4), (5, 4), (5, 9), (4, 9)]),
+])

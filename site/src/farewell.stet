@@ -1,12 +1,14 @@
 // What's offered beside a finished picture.
 import icons { Icon }
 import ./commands
+import ./figures
 import ./hand
 import ./puzzle { Level }
 import ./studio
 
 pub view Farewell() {
   live recipe = studio.recipe
+  live next = @recipe.figure.next(figures.nine)
   var is_due = false
 
   // A finger's click comes after the tap that wins, and would press a button that was there by
@@ -19,9 +21,9 @@ pub view Farewell() {
   if not @is_due { return }
   <section class="farewell" aria-label="Finished">
     <p class="eyebrow">"Fresh from the kiln"</p>
-    <h2>{@recipe.figure.title}</h2>
-    <button class="primary" on.click={hand.turn_to(@recipe.figure.next(), @recipe.level)}>
-      "Next: {@recipe.figure.next().title}"<Icon name={icons.arrow_right}/>
+    <h2>{@recipe.figure.title()}</h2>
+    <button class="primary" on.click={hand.turn_to(@next, @recipe.level)}>
+      "Next: {@next.title()}"<Icon name={icons.arrow_right}/>
     </button>
     <div class="others">
       if Level.all.get(Int(@recipe.level) + 1) is some(harder) {

@@ -1,5 +1,6 @@
 // The figures, each cut into the tiles that a puzzle is scrambled from.
 import json { Json }
+import ./design { Design }
 import ./grid { Bounds, Point, points }
 import ./tile { Tile }
 
@@ -19,27 +20,57 @@ pub Clay is Json
 
 pub data Part { clay: Clay, tile: Tile }
 
-// `sky` is the color behind the figure once it's finished.
-pub table Figure | title: Str   | sky: Literal {
-  ram            | "Ram’s head" | "#2f6f73"
-  boat           | "Sailboat"   | "#3a6ea5"
-  tulip          | "Tulip"      | "#5b4a86"
-  fish           | "Fish"       | "#1f6673"
-  swallow        | "Swallow"    | "#8a4b5c"
-  swan           | "Swan"       | "#2d5a4c"
-  rooster        | "Rooster"    | "#4a4f8c"
-  fox            | "Fox"        | "#3f6b45"
-  cat            | "Cat"        | "#34507f"
-}
-
+pub type Figure = ram | boat | tulip | fish | swallow | swan | rooster | fox | cat | kept(Design)
 pub Figure is Json
 
-pub fn Figure.name_in_text(self) -> Text { @title.lower_ascii() }
+// The figures that come with the game, in the gallery's order.
+pub const nine: List<Figure> = [:ram, :boat, :tulip, :fish, :swallow, :swan, :rooster, :fox, :cat]
+
+pub fn Figure.title(self) -> Text {
+  match self {
+    :ram => "Ram’s head"
+    :boat => "Sailboat"
+    :tulip => "Tulip"
+    :fish => "Fish"
+    :swallow => "Swallow"
+    :swan => "Swan"
+    :rooster => "Rooster"
+    :fox => "Fox"
+    :cat => "Cat"
+    :kept(design) => design.name
+  }
+}
+
+// The color behind the figure once it's finished.
+pub table sky(figure: Figure) -> Literal {
+  :ram     => "#2f6f73"
+  :boat    => "#3a6ea5"
+  :tulip   => "#5b4a86"
+  :fish    => "#1f6673"
+  :swallow => "#8a4b5c"
+  :swan    => "#2d5a4c"
+  :rooster => "#4a4f8c"
+  :fox     => "#3f6b45"
+  :cat     => "#34507f"
+  :kept(_) => "#5c4468"
+}
+
+// No two figures have the same id, though they may have the same title.
+pub fn Figure.id(self) -> Text {
+  if self is :kept(design) { design.code() } else { json.encode(self).replace(`"`, "") }
+}
+
+pub fn Figure.name_in_text(self) -> Text {
+  if self is :kept(_) { @title() } else { @title().lower_ascii() }
+}
 
 pub fn Figure.tiles(self) -> List<Tile> { @parts().map(part => part.tile) }
 
 // The figure that comes after this one, going round to the first again.
-pub fn Figure.next(self) -> Figure { Figure.all[(Int(self) + 1) % Figure.all.size] }
+pub fn Figure.next(self, gallery: [Figure]) -> Figure {
+  at = gallery.find(self) else panic("the figure isn't in the gallery")
+  gallery[(at + 1) % gallery.size]
+}
 
 pub fn Figure.parts(self) -> List<Part> {
   match self {
@@ -117,6 +148,7 @@ pub fn Figure.parts(self) -> List<Part> {
       cut(:brown, [(7, 8), (10, 12), (7, 12)]),
       cut(:brown, [(10, 12), (10, 10), (14, 4)]),
     ]
+    :kept(design) => design.parts
   }
 }
 
@@ -131,6 +163,7 @@ pub table markings(figure: Figure) -> Str {
   :rooster => "M3 3.0a.11 .11 0 1 0 .01 0"
   :fox     => "M4.9 6.9q.8 0 1.2 .8M9.1 6.9q-.8 0 -1.2 .8M6.7 11.1h.6l-.3 .4zM7 11.1v.3"
   :cat     => "M2.5 3.1q.4 .4 .8 0M4.7 3.1q.4 .4 .8 0M3.8 4.1h.4l-.2 .2zM4 4.3q0 .6 -.6 .5M4 4.3q0 .6 .6 .5"
+  :kept(_) => ""
 }
 
 fn cut(clay: Clay, corners: [(Int, Int)]) -> Part { part_of(clay, points(corners)) }

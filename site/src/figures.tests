@@ -1,7 +1,9 @@
+import ./cut { house }
+import ./design { named }
 import ./fit
 
 test "a figure's parts are in the frame, and none overlaps another" {
-  tiles = each(Figure.all).tiles()
+  tiles = each(nine).tiles()
   for index, tile in tiles {
     expect tile.corners.all(corner => 0 <= corner.x <= 14 and 0 <= corner.y <= 12)
     expect not tiles[..index].any(other => fit.overlap(other, tile))
@@ -9,6 +11,8 @@ test "a figure's parts are in the frame, and none overlaps another" {
 }
 
 test "the figures go round in a ring" {
-  expect Figure.ram.next() == :boat
-  expect Figure.cat.next() == :ram
+  expect Figure.ram.next(nine) == :boat
+  expect Figure.cat.next(nine) == :ram
+  kept = Figure.kept(named("House", house))
+  expect Figure.cat.next(nine + [kept]) == kept and kept.next(nine + [kept]) == :ram
 }

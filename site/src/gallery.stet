@@ -37,7 +37,7 @@ pub view Gallery(on.close) {
       <p id="level-summary">{summary(studio.recipe.level)}</p>
     </div>
     <div class="figures">
-      for figure in Figure.all {
+      for figure in figures.nine key figure.id() {
         <Card
           figure={figure}
           on.choose={
@@ -61,9 +61,9 @@ view Card(figure: Figure, on.choose) {
   }
 
   <button
-    id="figure-{figure.name}"
+    id="figure-{figure.id()}"
     class="plain figure"
-    aria-label="{figure.title}{@record}"
+    aria-label="{figure.title()}{@record}"
     aria-current={if @is_current { "true" }}
     autofocus={@is_current}
     on.click={on.choose()}
@@ -76,7 +76,7 @@ view Card(figure: Figure, on.choose) {
         <path class="blank-markings" d={figures.markings(figure)}/>
       }
     </svg>
-    <span>{figure.title}</span>
+    <span>{figure.title()}</span>
     <span class="medals">
       for level in Level.all { <span class="medal" class.won={@passed.has(level)}></span> }
     </span>

@@ -1,5 +1,7 @@
-import random
+import random { Rng }
 import ./bench { Bench }
+import ./cut { bars, house, patchwork }
+import ./design { named, random_design }
 import ./figures { Figure }
 import ./grid { Point }
 import ./notebook { Deed, after_deeds }
@@ -52,7 +54,7 @@ test "following the hints finishes any puzzle, from any muddle" (
 
 test "following the hints finishes everyone's first scrambles, with no push to waste" {
   set_time_limit(120s)
-  recipe = Recipe { figure: each(Figure.all), level: each(Level.all), seed: 2 }
+  recipe = Recipe { figure: each(figures.nine), level: each(Level.all), seed: 2 }
   var game = Game(Puzzle.deal(recipe, each(Bench.all)))
   follow_to_the_end(edit game)
   expect game.pushes_left() == recipe.level.spare_pushes
@@ -126,7 +128,7 @@ fn every_shape_of(part: Tile) -> List<Tile> {
 test "there's room for a notch of any lean, whatever shape a tile has been pushed into" {
   set_time_limit(120s)
   bench = each(Bench.all)
-  for tile in each(Figure.all).tiles().flat_map(every_shape_of) {
+  for tile in each(figures.nine).tiles().flat_map(every_shape_of) {
     for route in shapes.extended(shapes.Route { tile }) {
       push = route.pushes[0]
       if push.notches.abs() > 1 { break }
@@ -247,7 +249,7 @@ fn pushes_to(fresh: Game, index: Int, place: Tile) -> Int? {
 
 test "a swap that costs nothing is left alone, whatever other swaps have been made" {
   set_time_limit(300s)
-  recipe = Recipe { figure: each(Figure.all), level: each(Level.all), seed: u32(each(1..3)) }
+  recipe = Recipe { figure: each(figures.nine), level: each(Level.all), seed: u32(each(1..3)) }
   fresh = Game(Puzzle.deal(recipe, :wide))
   (homes, scrambles) = (fresh.puzzle.homes(), fresh.puzzle.scrambles)
   var game = copy fresh, free = List<Int>()
@@ -263,4 +265,47 @@ test "a swap that costs nothing is left alone, whatever other swaps have been ma
   }
 
   expect_hints_leave(edit game, free, free.last() else 0)
+}
+
+test "following the hints finishes the house, the bars and a full board" {
+  set_time_limit(120s)
+  figure = Figure.kept(named("Mine", each(house, bars, patchwork)))
+  recipe = Recipe { figure, level: each(Level.all), seed: 2 }
+  var game = Game(Puzzle.deal(recipe, each(Bench.all)))
+  follow_to_the_end(edit game)
+}
+
+test "any bar may fill any side" {
+  recipe = Recipe { figure: :kept(named("Bars", bars)), level: :potter, seed: 2 }
+  var game = Game(Puzzle.deal(recipe, :wide))
+  (homes, shift) = (game.puzzle.homes(), each(1..4))
+  for index in 0..4 { lead_to(edit game, index, homes[(index + shift) % 4]) }
+  expect game.is_solved()
+}
+
+// Some tiles are pushed at random, and some are put in the place of another with the same area.
+fn muddle(edit game: Game, edit rng: Rng) {
+  for index, scramble in copy game.puzzle.scrambles {
+    for _ in 0..rng.below(3) * rng.below(2) {
+      game.play(index, :lean(Push { edge: rng.below(4), notches: rng.between(-4, 4) }))
+    }
+
+    area = scramble.home.half_squares()
+    places = game.puzzle.homes().filter(home => home.half_squares() == area)
+    if rng.below(2) == 0 { lead_to(edit game, index, places[rng.below(places.size)]) }
+    game.keep_on_bench(index)
+  }
+}
+
+test "following the hints finishes any kept figure, from any muddle" (
+  luck: u32,
+  level: Level,
+  bench: Bench,
+) {
+  set_time_limit(300s)
+  var rng = random.new(luck)
+  recipe = Recipe { figure: :kept(random_design(edit rng)), level, seed: luck }
+  var game = Game(Puzzle.deal(recipe, bench))
+  muddle(edit game, edit rng)
+  follow_to_the_end(edit game)
 }

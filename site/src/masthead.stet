@@ -15,7 +15,7 @@ pub view Masthead() {
     <button id="chooser" aria-haspopup="dialog" on.click={@is_choosing = true}>
       <Icon name={icons.layout_grid}/>
       <span>
-        {studio.recipe.figure.title}<span class="level">" · {studio.recipe.level.title}"</span>
+        {studio.recipe.figure.title()}<span class="level">" · {studio.recipe.level.title}"</span>
       </span>
     </button>
     <button id="help" class="ghost" aria-label="How to play" on.click={@is_helping = true}>

@@ -15,7 +15,7 @@ pub view Mold(figure: Figure, shows_seams: Bool) {
     <path
       class="hollow"
       role="img"
-      aria-label="The outline to fill: {figure.title}"
+      aria-label="The outline to fill: {figure.title()}"
       d={drawing.polygons(@tiles)}
     />
     if shows_seams {

@@ -94,8 +94,8 @@ test "in every figure, each number is in its own part and clear of the paint" {
   set_time_limit(120s)
   tab = open_studio(each(390, 1280), 800)
   var misplaced = List<Text>()
-  for figure in Figure.all {
-    choose(tab, "Apprentice", figure.name)
+  for figure in figures.nine {
+    choose(tab, "Apprentice", figure.id())
     paint = points_along(tab.attribute(css(".markings"), "d") else panic("there's no paint"))
     (parts, numbers) = (figure.tiles(), labels(tab))
     expect not paint.is_empty() and tab.texts(css(".part-area")) == parts.map(coach.area)
@@ -106,7 +106,7 @@ test "in every figure, each number is in its own part and clear of the paint" {
       })
 
       if not is_inside or paint.any(spot => label.touches(spot)) {
-        misplaced.push("{figure.name} {index}")
+        misplaced.push("{figure.id()} {index}")
       }
     }
   }

@@ -9,7 +9,7 @@ pub view Picture(game: Game) {
 
   <g class="picture" role="img" aria-label="The finished {@figure.name_in_text()}">
     <g class="sky">
-      <circle cx="7" cy="6" r="8.3" fill={@figure.sky}/>
+      <circle cx="7" cy="6" r="8.3" fill={figures.sky(@figure)}/>
       <circle class="ring" cx="7" cy="6" r="7.85"/>
     </g>
     <g class="fired">

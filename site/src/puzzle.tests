@@ -1,15 +1,18 @@
+import random
 import ./bench { Bench }
+import ./cut { Cut, bars, house, patchwork }
+import ./design { named, random_design, stiff_pair }
 import ./figures { Figure }
 import ./fit
-import ./grid { Point }
+import ./grid { Point, points }
 import ./shapes
-import ./tile { tile_at }
+import ./tile { Push, tile_at }
 
 fn dealt_tiles(puzzle: Puzzle) -> List<Tile> { puzzle.scrambles.map(scramble => scramble.tile) }
 
 test "the tiles are dealt onto the bench, clear of the figure and of each other" {
   set_time_limit(120s)
-  recipe = Recipe { figure: each(Figure.all), level: each(Level.all), seed: u32(each(0..8)) }
+  recipe = Recipe { figure: each(figures.nine), level: each(Level.all), seed: u32(each(0..8)) }
   bench = each(Bench.all)
   puzzle = Puzzle.deal(recipe, bench)
   expect puzzle.homes() == recipe.figure.tiles()
@@ -21,7 +24,7 @@ test "the tiles are dealt onto the bench, clear of the figure and of each other"
 }
 
 test "every tile needs a push, and the allowance has the level's spare ones on top" {
-  recipe = Recipe { figure: each(Figure.all), level: each(Level.apprentice, :potter), seed: 5 }
+  recipe = Recipe { figure: each(figures.nine), level: each(Level.apprentice, :potter), seed: 5 }
   puzzle = Puzzle.deal(recipe, :wide)
   finished = puzzle.homes().map(shapes.shape)
   expect not dealt_tiles(puzzle).any(tile => finished.has(shapes.shape(tile)))
@@ -29,7 +32,7 @@ test "every tile needs a push, and the allowance has the level's spare ones on t
 }
 
 test "a master's tile that was pushed twice can't get home in one push" {
-  puzzle = Puzzle.deal(Recipe { figure: each(Figure.all), level: :master, seed: 5 }, :wide)
+  puzzle = Puzzle.deal(Recipe { figure: each(figures.nine), level: :master, seed: 5 }, :wide)
   twice = puzzle.scrambles.filter(scramble => scramble.push_count() == 2)
   expect twice.size * 2 > puzzle.scrambles.size
   expect puzzle.allowance == puzzle.scrambles.size + twice.size
@@ -76,6 +79,65 @@ fn fingerprint(figure: Figure) -> Int {
 // Saved work is replayed from its seed, so a seed that dealt other tiles would garble it.
 test "a seed deals what it always has" {
   set_time_limit(120s)
-  expect Figure.all.map(fingerprint)
+  expect figures.nine.map(fingerprint)
     == [321391, 28250, 537736, 680727, 627884, 493033, 741605, 358365, 779201]
+}
+
+fn deal_cut(cut: Cut, level: Level, bench: Bench = :wide, seed: u32 = 2) -> Puzzle {
+  Puzzle.deal(Recipe { figure: :kept(named("Mine", cut)), level, seed }, bench)
+}
+
+fn push_counts(puzzle: Puzzle) -> List<Int> { puzzle.scrambles.map(it => it.push_count()) }
+
+test "a kept figure has the same spare pushes as the nine" (seed: u32) {
+  set_time_limit(120s)
+  expect push_counts(deal_cut(house, :apprentice, seed: seed)) == [1, 1, 1]
+  expect deal_cut(house, :apprentice, seed: seed).allowance == 6
+  expect deal_cut(house, :potter, seed: seed).allowance == 5
+  expect 3 <= deal_cut(house, :master, seed: seed).allowance <= 6
+  expect deal_cut(bars, :potter, seed: seed).allowance == 6
+  expect deal_cut(patchwork, :apprentice, seed: seed).allowance == 15
+}
+
+test "a tile that's only turned adds nothing to the allowance" {
+  var cut = stiff_pair
+  cut.add(:green, points([(0, 10), (2, 10), (0, 12)]))
+  expect deal_cut(cut, :apprentice).allowance == 4 and deal_cut(cut, :potter).allowance == 3
+  expect push_counts(deal_cut(cut, :potter)) == [0, 0, 1]
+  expect push_counts(deal_cut(cut, :master))[..2] == [0, 0]
+}
+
+// Tries every push there is, without the scramble's own search.
+fn has_new_shape(tile: Tile, finished: [List<Point>]) -> Bool {
+  tile.corners.size.any_below(edge => 49.any_below(i => {
+    leaned = tile.leaned(Push { edge, notches: i - 24 }) else return false
+    is_nine_by_six(leaned) and not finished.has(shapes.shape(leaned))
+  }))
+}
+
+fn is_nine_by_six(tile: Tile) -> Bool {
+  (width, height) = (tile.bounds().width(), tile.bounds().height())
+  (width <= 9 and height <= 6) or (width <= 6 and height <= 9)
+}
+
+test "a kept figure's tile is dealt leaned just when one push can give it a new shape" (
+  luck: u32,
+  level: Level,
+  seed: u32,
+) {
+  set_time_limit(120s)
+  var rng = random.new(luck)
+  recipe = Recipe { figure: :kept(random_design(edit rng)), level, seed }
+  (wide, tall) = (Puzzle.deal(recipe, :wide), Puzzle.deal(recipe, :tall))
+  expect dealt_tiles(wide).map(shapes.footprint) == dealt_tiles(tall).map(shapes.footprint)
+  finished = wide.homes().map(shapes.shape)
+  for puzzle in [wide, tall] {
+    for scramble in puzzle.scrambles {
+      is_leaned = has_new_shape(scramble.home, finished)
+      expect (scramble.push_count() > 0) == is_leaned and scramble.push_count() <= level.depth
+      expect finished.has(shapes.shape(scramble.tile)) != is_leaned
+      expect is_nine_by_six(scramble.tile) and puzzle.bench.holds(scramble.tile)
+      expect not puzzle.homes().any(home => fit.overlap(home, scramble.tile))
+    }
+  }
 }

@@ -8,7 +8,7 @@ const turnings: List<List<Turn>> = [[], [:right], [:right, :right], [:left]]
 // A seed only chooses among these, so no deal can find that it has no room.
 test "every scramble that a tile can be given has room on the bench" {
   set_time_limit(120s)
-  (homes, level) = (each(Figure.all).tiles(), each(Level.all))
+  (homes, level) = (each(figures.nine).tiles(), each(Level.all))
   bench = each(Bench.all)
   for home in homes {
     for route in plain_routes(home, homes, level.depth, level.slack) {

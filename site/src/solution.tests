@@ -1,5 +1,7 @@
+import random
 import ./bench { Bench }
-import ./puzzle { Recipe }
+import ./design { random_design }
+import ./puzzle { Level, Recipe }
 
 test "the reversed scramble fills the figure at its last move" (recipe: Recipe, bench: Bench) {
   set_time_limit(120s)
@@ -27,4 +29,12 @@ fn expect_player_can_copy(puzzle: Puzzle) {
 test "a player can copy every move of the solution" (recipe: Recipe, bench: Bench) {
   set_time_limit(120s)
   expect_player_can_copy(Puzzle.deal(recipe, bench))
+}
+
+test "a player can copy the solution of any kept figure" (luck: u32, level: Level, bench: Bench) {
+  set_time_limit(120s)
+  var rng = random.new(luck)
+  puzzle = Puzzle.deal(Recipe { figure: :kept(random_design(edit rng)), level, seed: luck }, bench)
+  expect_player_can_copy(puzzle)
+  expect solve(puzzle).end.is_solved() and not Game(puzzle).is_solved()
 }
