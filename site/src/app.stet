@@ -1,5 +1,6 @@
 // Lean the Clay: a puzzle in which tiles are sheared on a grid until they fill a figure.
 import widgets/shortcuts
+import widgets/toasts
 import widgets/tooltips
 import ./board
 import ./commands
@@ -27,5 +28,6 @@ view Page() {
     </main>
     <toolbar.Toolbar/>
     <tooltips.Tooltips/>
+    <toasts.ToastList/>
   </div>
 }

@@ -1,14 +1,13 @@
 // What's offered beside a finished picture.
 import icons { Icon }
 import ./commands
-import ./figures
 import ./hand
 import ./puzzle { Level }
 import ./studio
 
 pub view Farewell() {
   live recipe = studio.recipe
-  live next = @recipe.figure.next(figures.nine)
+  live next = @recipe.figure.next(studio.gallery)
   var is_due = false
 
   // A finger's click comes after the tap that wins, and would press a button that was there by

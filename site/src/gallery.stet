@@ -37,7 +37,7 @@ pub view Gallery(on.close) {
       <p id="level-summary">{summary(studio.recipe.level)}</p>
     </div>
     <div class="figures">
-      for figure in figures.nine key figure.id() {
+      for figure in studio.gallery key figure.id() {
         <Card
           figure={figure}
           on.choose={
@@ -51,8 +51,9 @@ pub view Gallery(on.close) {
 }
 
 view Card(figure: Figure, on.choose) {
-  live best = studio.notes.best(figure)
-  live passed = Level.all.filter(level => studio.notes.has_finished(figure, level))
+  live notes = studio.notes_on(figure)
+  live best = @notes.best(figure)
+  live passed = Level.all.filter(level => @notes.has_finished(figure, level))
   live is_current = figure == studio.recipe.figure
   live record = if @passed.is_empty() {
     ""
@@ -76,7 +77,7 @@ view Card(figure: Figure, on.choose) {
         <path class="blank-markings" d={figures.markings(figure)}/>
       }
     </svg>
-    <span>{figure.title()}</span>
+    <span class="title">{figure.title()}</span>
     <span class="medals">
       for level in Level.all { <span class="medal" class.won={@passed.has(level)}></span> }
     </span>

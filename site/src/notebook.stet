@@ -140,12 +140,21 @@ fn put_back(edit game: Game, index: Int, placement: Placement) {
   game.keep_on_bench(index)
 }
 
-// Each list has at most one work for each figure at each level.
+// Each list has at most one work for each figure at each level. The nine share a notebook, which
+// an older version of the page can still read, and each kept figure has its own.
 pub data Notebook is Json {
   figure: Figure = :ram,
   level: Level = :apprentice,
   latest: List<Work> = [],
   finished: List<Work> = [],
+  // If a kept figure was played last, this is its id, and it counts in place of `figure`.
+  last_kept: Text? = none,
+}
+
+// The ram's head stands in for a figure that has been deleted.
+pub fn Notebook.last_played(self, gallery: [Figure]) -> Figure {
+  id = @last_kept else return @figure
+  gallery.first_where(figure => figure.id() == id) else :ram
 }
 
 pub fn Notebook.work_on(self, figure: Figure, level: Level) -> Work {
@@ -180,7 +189,7 @@ pub fn Notebook.keep(edit self, work: Work, seen: Work, is_solved: Bool) {
     @finished.has(other) or (is_current and is_solved and other.is_for(figure, level))
   }
 
-  (@figure, @level) = (work.recipe.figure, work.recipe.level)
+  (@figure, @level, @last_kept) = (work.recipe.figure, work.recipe.level, none)
   if @work_on(@figure, @level) != seen { return }
   put(edit @latest, work)
   if is_solved { put(edit @finished, work) }

@@ -19,6 +19,14 @@ pub fn choose(tab: BrowserTab, level: Str, figure: Str) {
   tab.click(css("#figure-{figure}"))
 }
 
+// The names in the gallery, in order.
+pub fn titles(tab: BrowserTab) -> List<Text> {
+  tab.click(css("#chooser"))
+  found = tab.texts(css(".figure .title"))
+  tab.click("Close")
+  found
+}
+
 // A tile's corners as they're drawn, such as "M0,0 2,0 2,2Z".
 pub fn drawn(tab: BrowserTab, index: Int) -> Text {
   tab.attribute(css("#tile-{index} .body"), "d") else panic("the tile isn't drawn")

@@ -2,22 +2,27 @@
 import storage
 import extra/undo
 import ./bench { Bench }
+import ./cabinet
+import ./design { Design }
 import ./figures { Figure }
 import ./fit
 import ./game { Game }
+import ./hand
 import ./notebook { Notebook, Work }
 import ./puzzle { Level, Puzzle, Recipe }
 import ./settled { Settled }
 import ./tile { Move }
 
 live saved = storage.slot("lean-the-clay", Notebook {}, on.outside_change: catch_up())
-pub live notes = @saved.value
+live other_tabs = storage.watch(cabinet.prefix, on.outside_change: catch_up())
+
+pub live gallery = figures.nine + cabinet.kept
 
 var bench = bench_for_window()
 
 // Each of these games stays on the bench that it was played on, so turning the screen loses
 // nothing.
-var latest = Settled(@notes.work_on(@notes.figure, @notes.level).resume(@bench))
+var latest = Settled(work_on(@saved.value.last_played(@gallery), @saved.value.level).resume(@bench))
 var history = undo.History<Settled>.new(max_steps: 200)
 
 live settled = @latest.laid_on(@bench)
@@ -27,6 +32,12 @@ pub live is_solved = @game.is_solved()
 pub live fits = fit.fits_of(@game.tiles(), @game.puzzle.homes())
 pub live can_undo = @history.can_undo()
 pub live can_redo = @history.can_redo()
+
+pub fn notes_on(figure: Figure) -> Notebook {
+  if figure is :kept(design) { cabinet.notes_on(design) } else { @saved.value }
+}
+
+fn work_on(figure: Figure, level: Level) -> Work { notes_on(figure).work_on(figure, level) }
 
 // Returns false if the move was refused, or came to nothing.
 pub fn play(index: Int, move: Move) -> ignorable Bool { advance_to(@settled.played(index, move)) }
@@ -51,8 +62,16 @@ pub fn redo_move() {
 
 pub fn open(figure: Figure, level: Level) {
   if (figure, level) == (@recipe.figure, @recipe.level) { return }
-  load(@notes.work_on(figure, level))
+  load(work_on(figure, level))
   save()
+}
+
+// Adds a figure to the gallery unless it's there, and opens it. Returns false if there's no room.
+pub fn keep(design: Design) -> Bool {
+  is_kept = cabinet.add(design)
+  catch_up()
+  if is_kept { hand.turn_to(:kept(design), @recipe.level) }
+  is_kept
 }
 
 fn advance_to(take next: Settled) -> ignorable Bool {
@@ -70,14 +89,26 @@ fn load(work: Work) {
 // A tab that was frozen may have missed another's work. Then this isn't saved, and the tab catches
 // up.
 fn save() {
-  seen = @notes.work_on(@recipe.figure, @recipe.level)
+  seen = work_on(@recipe.figure, @recipe.level)
   (work, is_finished) = (Work.of(@latest.game), @is_solved)
-  @saved.change(notebook => notebook.keep(work, seen, is_finished))
+  :kept(design) =
+    work.recipe.figure else return @saved.change(notebook => notebook.keep(work, seen, is_finished))
+
+  if not cabinet.save(design, work, seen, is_finished) { catch_up() }
+  (id, level) = (design.code(), work.recipe.level)
+  @saved.change(notebook => (notebook.last_kept, notebook.level) = (id, level))
 }
 
-// Another tab may have worked on this same puzzle, and the next move here mustn't erase that.
+// Another tab may have worked on this same puzzle, and the next move here mustn't erase that. Or it
+// may have deleted the figure.
 fn catch_up() {
-  work = @notes.work_on(@recipe.figure, @recipe.level)
+  cabinet.read_again()
+  if not @gallery.has(@recipe.figure) {
+    hand.put_down()
+    return load(work_on(:ram, @recipe.level))
+  }
+
+  work = work_on(@recipe.figure, @recipe.level)
   if work.resume(@latest.game.puzzle.bench) != @latest.game { load(work) }
 }
 

@@ -1,0 +1,134 @@
+import test_tabs { BrowserTab, css, open_tab, wait }
+import ./cut { bars, house }
+import ./design { house_code, named }
+import ./player { choose, drawn, headline, press_all, pushes, solve_by_keys, titles }
+import ./puzzle { Level, Recipe }
+
+with test_tabs
+
+pub const house_design = named("House", house)
+pub const bars_design = named("Bars", bars)
+
+// Puts figures at the end of the gallery, as another tab would.
+pub fn stock(tab: BrowserTab, designs: [Design]) {
+  for rank, design in designs {
+    tab.store(:local, key_of(design), json.encode(Folder { design, rank }))
+  }
+}
+
+pub fn open_house(level: Str = "Apprentice") -> BrowserTab {
+  tab = open_tab("/")
+  tab.set_frame_rate(4)
+  stock(tab, [house_design, bars_design])
+  choose(tab, level, house_code)
+  tab
+}
+
+test "kept figures follow the nine, and the page comes back to the last one with its work" {
+  tab = open_house()
+  expect titles(tab)[8..] == ["Cat", "House", "Bars"]
+  expect tab.texts(css(".part-area")) == ["24", "16", "2½"] and pushes(tab) == "6 of 6 pushes left"
+  choose(tab, "Potter", house_code)
+  press_all(tab, "n e left up")
+  tab.reload()
+  expect tab.texts(css("#chooser")) == ["House · Potter"] and pushes(tab) == "4 of 5 pushes left"
+  choose(tab, "Potter", "fox")
+  tab.reload()
+  expect tab.texts(css("#chooser")) == ["Fox · Potter"]
+}
+
+test "a kept figure wins its own medals and picture, and Next follows the gallery" {
+  set_time_limit(120s)
+  tab = open_tab("/")
+  tab.set_frame_rate(4)
+  stock(tab, [house_design])
+  choose(tab, "Apprentice", "cat")
+  solve_by_keys(tab, Recipe { figure: :cat, level: :apprentice, seed: 2 })
+  wait(2s)
+  tab.click("Next: House")
+  for level in Level.all {
+    solve_by_keys(tab, Recipe { figure: :kept(house_design), level, seed: 2 })
+    expect headline(tab).starts_with("You made the House in ")
+    wait(2s)
+    tab.click(css(if level == :master { ".farewell .primary" } else { ".others :first-child" }))
+  }
+
+  expect tab.texts(css("#chooser")) == ["Ram’s head · Master"]
+  tab.reload()
+  tab.click(css("#chooser"))
+  card = "#figure-{house_code}"
+  expect tab.count(css("{card} .won")) == 3 and tab.count(css("{card} .picture .slab")) == 3
+  expect tab.count(css(".won")) == 4
+}
+
+test "a potter sees the outlines of a square and its hole, and no seams" {
+  tab = open_house()
+  choose(tab, "Potter", bars_design.code())
+  expect pushes(tab) == "6 of 6 pushes left" and tab.count(css(".seams, .part-area")) == 0
+  rim = player.corners_in(tab.attribute(css(".mold .rim"), "d") else panic("there's no rim"))
+
+  // Twice a step's distance from the middle is the side of the square that it's on.
+  sides = rim.chunks(2).list().map(step => {
+    max((step[0].x + step[1].x - 14).abs(), (step[0].y + step[1].y - 12).abs())
+  })
+
+  expect sides.sorted() == List.filled(16, 4) + List.filled(24, 6)
+}
+
+test "a second tab takes up the moves on a kept figure" {
+  first = open_house()
+  second = open_tab("/")
+  press_all(first, "n e left up")
+  wait(1s)
+  expect pushes(second) == "5 of 6 pushes left" and drawn(second, 0) == drawn(first, 0)
+}
+
+test "a frozen tab doesn't save over the moves that it missed on a kept figure" {
+  tab = open_house()
+  key = key_of(house_design)
+  other = open_tab("/", browser: "other")
+  stock(other, [house_design])
+  choose(other, "Apprentice", house_code)
+  press_all(other, "n e left up")
+  tab.store(:local, key, other.stored(:local, key), is_heard: false)
+  press_all(tab, "n n up")
+  expect pushes(tab) == "5 of 6 pushes left" and tab.is_disabled("Undo")
+  expect tab.stored(:local, key) == other.stored(:local, key)
+}
+
+test "a tab whose figure has gone goes to the ram's head, even if it was frozen" {
+  tab = open_house("Potter")
+  press_all(tab, "n e")
+  tab.store(:local, key_of(house_design), none, is_heard: each(true, false))
+  press_all(tab, "left up")
+  expect tab.texts(css("#chooser")) == ["Ram’s head · Potter"] and tab.is_disabled("Turn left")
+  expect pushes(tab) == "12 of 12 pushes left"
+  tab.reload()
+  expect tab.texts(css("#chooser")) == ["Ram’s head · Potter"] and titles(tab)[9..] == ["Bars"]
+}
+
+test "the nine's notebook holds no kept figure, so an older version of the page can read it" {
+  tab = open_house()
+  press_all(tab, "n left")
+  expect tab.stored(:local, "lean-the-clay") is some(text) and not text.contains(`"kept"`)
+  expect tab.stored(:local, key_of(house_design)) is some(folder) and folder.contains(`"kept"`)
+}
+
+test "a folder that can't be read costs no other figure" {
+  tab = open_house()
+  tab.store(:local, key_of(house_design), "dodo", is_heard: false)
+  tab.reload()
+  expect titles(tab)[9..] == ["Bars"] and tab.texts(css("#chooser")) == ["Ram’s head · Apprentice"]
+}
+
+test "a kept figure's game goes on when the browser is full, and is saved once there's room" {
+  tab = open_house()
+  tab.set_storage_full(true)
+  press_all(tab, "n e left up")
+  expect tab.count(css(".toast", showing: "no room to save your work")) == 1
+  choose(tab, "Apprentice", bars_design.code())
+  tab.set_storage_full(false)
+  choose(tab, "Apprentice", house_code)
+  tab.reload()
+  expect pushes(tab) == "5 of 6 pushes left"
+}
