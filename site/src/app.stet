@@ -5,10 +5,13 @@ import widgets/tooltips
 import ./board
 import ./commands
 import ./farewell
+import ./links { Copier }
 import ./masthead
 import ./replay
 import ./studio
 import ./toolbar
+
+with Copier = links.BrowserCopier {}
 
 view Page() {
   var listener = shortcuts.Listener()

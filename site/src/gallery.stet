@@ -1,9 +1,13 @@
 // The shelf of figures, where finished pictures are shown and the next one is chosen.
 import icons { Icon }
 import widgets/dialog
+import widgets/menus
+import widgets/toasts
+import ./design { Design }
 import ./drawing
 import ./figures { Figure }
 import ./hand
+import ./links { Copier }
 import ./notebook { Work }
 import ./picture
 import ./puzzle { Level }
@@ -38,16 +42,50 @@ pub view Gallery(on.close) {
     </div>
     <div class="figures">
       for figure in studio.gallery key figure.id() {
-        <Card
-          figure={figure}
-          on.choose={
-            hand.turn_to(figure, studio.recipe.level)
-            on.close()
-          }
-        />
+        <div class="nook">
+          <Card
+            figure={figure}
+            on.choose={
+              hand.turn_to(figure, studio.recipe.level)
+              on.close()
+            }
+          />
+          <Options figure={figure}/>
+        </div>
       }
     </div>
   </dialog.Dialog>
+}
+
+view Options(figure: Figure) {
+  var uncopied: Text? = none
+
+  action copy_link(design: Design) {
+    skip if running
+
+    address = links.address_of(design)
+    if await Copier.copy_text(address) is :copied {
+      toasts.show("The link is copied.", kind: :success)
+    } else {
+      @uncopied = address
+    }
+  }
+
+  <menus.Menu class="ghost icon options" aria-label="More for {figure.title()}">
+    view label() { <Icon name={icons.ellipsis}/> }
+    if figure is :kept(design) {
+      <menus.MenuItem on.click={copy_link(design)}><Icon name={icons.link}/>"Copy link"</menus.MenuItem>
+    }
+  </menus.Menu>
+  if @uncopied is some(address) {
+    <dialog.Dialog class="uncopied" aria-label="Link" on.close={@uncopied = none}>
+      <label>
+        "This browser wouldn’t copy the link, so here it is."
+        <textarea readonly autofocus value={address}></textarea>
+      </label>
+      <button on.click={@uncopied = none}>"Done"</button>
+    </dialog.Dialog>
+  }
 }
 
 view Card(figure: Figure, on.choose) {

@@ -1,14 +1,23 @@
 // The bar above the bench.
 import icons { Icon }
+import router
 import widgets/menus
 import ./commands { Command }
 import ./gallery
 import ./help
+import ./links
 import ./studio
 
 pub view Masthead() {
   var is_choosing = false
   var is_helping = false
+
+  // A link may be pasted into a tab that's already open, and nothing should then hide its figure.
+  task open_link {
+    restart on router.fragment()
+
+    if links.open_from_address() { (@is_choosing, @is_helping) = (false, false) }
+  }
 
   <header>
     <h1><img src="/icon.svg" alt=""/><span>"Lean the Clay"</span></h1>
