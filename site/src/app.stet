@@ -4,6 +4,8 @@ import widgets/toasts
 import widgets/tooltips
 import ./board
 import ./commands
+import ./cutter
+import ./cutting_board
 import ./farewell
 import ./links { Copier }
 import ./masthead
@@ -25,11 +27,15 @@ view Page() {
     }
   >
     <masthead.Masthead/>
-    <main class="stage">
-      <board.Board/>
-      if studio.is_solved and not replay.is_on { <farewell.Farewell/> }
-    </main>
-    <toolbar.Toolbar/>
+    if cutter.is_open {
+      <cutting_board.CuttingBoard/>
+    } else {
+      <main class="stage">
+        <board.Board/>
+        if studio.is_solved and not replay.is_on { <farewell.Farewell/> }
+      </main>
+      <toolbar.Toolbar/>
+    }
     <tooltips.Tooltips/>
     <toasts.ToastList/>
   </div>

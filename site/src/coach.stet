@@ -1,7 +1,9 @@
-// The two lines below the bench, which say how things stand and what to do next.
+// The two lines by the bench or the cutting board, which say how things stand and what to do next.
+import ./cut { max_tiles }
 import ./fit { Fit }
 import ./game { Game }
 import ./hints { Hint }
+import ./sketch { Sketch }
 import ./tile { Tile }
 
 pub data Remark { headline: Text, detail: Text }
@@ -49,6 +51,37 @@ pub fn on_replay(game: Game) -> Remark {
       "Here’s the scramble, played backward"
     },
     detail: "Your own tiles are just as you left them.",
+  }
+}
+
+// `leanable` says which of the sketch's tiles would be dealt leaned.
+pub fn on_cutting(sketch: Sketch, leanable: [Bool], is_removing: Bool) -> Remark {
+  if is_removing { return Remark { headline: "Tap a tile to remove it", detail: "Undo puts it back." } }
+  if not sketch.corners.is_empty() {
+    return Remark {
+      headline: "{sketch.corners.size.with_noun("corner", "corners")} so far",
+      detail: match sketch.corners.size {
+        1 | 2 => "Tap the next corner."
+        3 => "Tap the first again to finish, or add a fourth."
+        else => "Tap the first again to finish."
+      },
+    }
+  }
+
+  if leanable.size >= 2 and not leanable.has(true) {
+    return Remark {
+      headline: "This figure can’t be kept yet",
+      detail: "No push gives any of its tiles a new shape within 9 by 6. Add a smaller tile.",
+    }
+  }
+
+  Remark {
+    headline: if leanable.is_empty() { "Cut a figure" } else { "{leanable.size} of {max_tiles} tiles" },
+    detail: if leanable.has(false) {
+      "A tile with a round arrow is only turned and slid, and won’t be dealt leaned."
+    } else {
+      "Pick a clay, tap a tile’s three or four corners in order, and tap the first again."
+    },
   }
 }
 

@@ -1,5 +1,6 @@
 // Everything that a button or a key can do. The toolbar, the shortcuts and the help all read this.
 import widgets/shortcuts
+import ./cutter
 import ./gesture
 import ./grid { Point }
 import ./hand
@@ -34,6 +35,7 @@ pub fn shortcut(command: Command) -> shortcuts.Command<Command> {
 pub live available = Command.all.filter(is_available)
 
 fn is_available(command: Command) -> Bool {
+  if cutter.is_open { return false }
   if replay.is_on { return command == :release }
   match command {
     :next_tile | :previous_tile | :hint => not studio.is_solved

@@ -6,6 +6,8 @@ h2 { margin: 0; font-size: 1.4rem }
 .levels { display: flex; flex-wrap: wrap; align-items: center; gap: 8px 16px }
 .levels p { margin: 0; color: #cdbfae }
 
+.cut { margin-inline-start: auto }
+
 .figures { display: flex; flex-wrap: wrap; justify-content: center; gap: 10px }
 
 .nook { position: relative; display: grid; grid-template-columns: 100%; width: calc((100% - 40px) / 5) }

@@ -3,6 +3,7 @@ import icons { Icon }
 import widgets/dialog
 import widgets/menus
 import widgets/toasts
+import ./cutter
 import ./design { Design }
 import ./drawing
 import ./figures { Figure }
@@ -39,6 +40,15 @@ pub view Gallery(on.close) {
         }
       </div>
       <p id="level-summary">{summary(studio.recipe.level)}</p>
+      <button
+        class="cut"
+        on.click={
+          on.close()
+          cutter.open()
+        }
+      >
+        <Icon name={icons.scissors}/>"Cut a figure"
+      </button>
     </div>
     <div class="figures">
       for figure in studio.gallery key figure.id() {
@@ -47,6 +57,7 @@ pub view Gallery(on.close) {
             figure={figure}
             on.choose={
               hand.turn_to(figure, studio.recipe.level)
+              cutter.close()
               on.close()
             }
           />

@@ -1,7 +1,7 @@
 // Reads a drag or a key as a move. `reach` is how far the pointer has gone, in grid squares.
 import ./bench { Bench }
 import ./drawing { Vec }
-import ./grid { Point }
+import ./grid { Bounds, Point }
 import ./tile { Move, Push, Tile }
 
 // The tile follows the pointer from one grid point to the next, and stops at the edge of the bench.
@@ -25,6 +25,17 @@ pub fn lean(tile: Tile, edge: Int, reach: Vec) -> Move {
 pub fn nudge(tile: Tile, held: Int?, arrow: Point) -> Move {
   edge = held else return :slide(arrow)
   :lean(Push { edge, notches: tile.edge(edge).stride().dot(arrow).sign() })
+}
+
+// The grid point that's nearest a pointer, in a drawing of `bounds` and a margin that's centered in
+// an element. `pointer` and `size` are in pixels. It's none if the pointer is beyond the margin.
+pub fn point_on(bounds: Bounds, margin: F64, pointer: Vec, size: Vec) -> Point? {
+  (low, high) = (drawing.at(bounds.low), drawing.at(bounds.high))
+  drawn = high - low + 2.0 * margin
+  reach = (pointer - size / 2.0) * max(drawn.x / size.x, drawn.y / size.y)
+  if 2.0 * reach.x.abs() > drawn.x or 2.0 * reach.y.abs() > drawn.y { return none }
+  spot = low.mix(high, 0.5) + reach
+  bounds.nearest(Point { x: nearest(spot.x), y: nearest(spot.y) })
 }
 
 fn nearest(value: F64) -> Int { value.round().to_int_clamped(-99, 99) }

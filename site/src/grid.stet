@@ -73,5 +73,9 @@ pub fn Bounds.has(self, point: Point) -> Bool {
   @low.x <= point.x <= @high.x and @low.y <= point.y <= @high.y
 }
 
+pub fn Bounds.nearest(self, point: Point) -> Point {
+  Point { x: point.x.clamp(@low.x, @high.x), y: point.y.clamp(@low.y, @high.y) }
+}
+
 pub fn Bounds.width(self) -> Int { @high.x - @low.x }
 pub fn Bounds.height(self) -> Int { @high.y - @low.y }

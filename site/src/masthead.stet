@@ -3,6 +3,7 @@ import icons { Icon }
 import router
 import widgets/menus
 import ./commands { Command }
+import ./cutter
 import ./gallery
 import ./help
 import ./links
@@ -16,16 +17,22 @@ pub view Masthead() {
   task open_link {
     restart on router.fragment()
 
-    if links.open_from_address() { (@is_choosing, @is_helping) = (false, false) }
+    if not links.open_from_address() { return }
+    (@is_choosing, @is_helping) = (false, false)
+    cutter.close()
   }
 
   <header>
     <h1><img src="/icon.svg" alt=""/><span>"Lean the Clay"</span></h1>
     <button id="chooser" aria-haspopup="dialog" on.click={@is_choosing = true}>
       <Icon name={icons.layout_grid}/>
-      <span>
-        {studio.recipe.figure.title()}<span class="level">" · {studio.recipe.level.title}"</span>
-      </span>
+      if cutter.is_open {
+        <span>"Figures"</span>
+      } else {
+        <span>
+          {studio.recipe.figure.title()}<span class="level">" · {studio.recipe.level.title}"</span>
+        </span>
+      }
     </button>
     <button id="help" class="ghost" aria-label="How to play" on.click={@is_helping = true}>
       <Icon name={icons.circle_question_mark}/><span>"How to play"</span>

@@ -1,0 +1,118 @@
+// The cutting board's state. Every tab shares the one sketch, but has its own Undo.
+import storage
+import extra/undo
+import ./cut { Cut }
+import ./figures { Clay }
+import ./grid { Point }
+import ./hand
+import ./replay
+import ./sketch { Sketch }
+
+live saved = storage.slot("lean-the-clay-sketch", Sketch {}, on.outside_change: forget())
+live opened = storage.slot("lean-the-clay-is-cutting", false, area: :tab)
+
+pub live sketch = @saved.value
+pub live is_open = @opened.value
+live cut = @sketch.cut
+pub live leanable = @cut.leanable()
+
+// Undo takes back a tile's corners one by one until it's finished, and then the whole tile.
+var history = undo.History<Cut>.new(max_steps: 200)
+var undone_corners: List<Point> = []
+
+pub live can_undo = not @sketch.corners.is_empty() or @history.can_undo()
+pub live can_redo = not @undone_corners.is_empty()
+  or (@sketch.corners.is_empty() and @history.can_redo())
+
+// Where the next corner would go.
+pub var cursor = Point { x: 7, y: 6 }
+
+// While this is true, a tap removes a tile.
+pub var is_removing = false
+
+// Why the last thing that was tried couldn't be done.
+pub var complaint: Text? = none
+
+pub fn open() {
+  replay.stop()
+  hand.put_down()
+  calm()
+  @opened.set(true)
+}
+
+pub fn close() {
+  if @is_open { @opened.set(false) }
+}
+
+pub fn aim(point: Point) { @cursor = point }
+
+pub fn tap() {
+  var next = copy @sketch
+  refusal = next.tap(@cursor)
+  if advance_to(next) { @complaint = refusal.map(it => it.reason.text()) }
+}
+
+pub fn choose_clay(clay: Clay) {
+  calm()
+  @saved.change(sketch => sketch.clay = clay)
+}
+
+pub fn toggle_removing() {
+  was_removing = @is_removing
+  calm()
+  @is_removing = not was_removing
+}
+
+pub fn remove(index: Int) {
+  var next = Sketch { ..@sketch, corners: [] }
+  next.cut.remove(index)
+  advance_to(next)
+}
+
+pub fn undo_step() {
+  var next = copy @sketch
+  if next.corners.pop() is some(corner) {
+    @undone_corners.push(corner)
+  } else if @history.undo(edit next.cut) {
+    @undone_corners.clear()
+  }
+
+  save(next)
+}
+
+pub fn redo_step() {
+  var next = copy @sketch
+  if @undone_corners.pop() is some(corner) {
+    next.corners.push(corner)
+  } else {
+    @history.redo(edit next.cut)
+  }
+
+  save(next)
+}
+
+fn advance_to(next: Sketch) -> ignorable Bool {
+  if next.cut != @cut { @history.record(@cut) }
+  @undone_corners.clear()
+  save(next)
+}
+
+// A tab that was frozen may have missed another's tiles. Then this isn't saved, and the tab catches
+// up.
+fn save(next: Sketch) -> ignorable Bool {
+  calm()
+  seen = copy @sketch
+  @saved.change(sketch => {
+    is_current = sketch == seen
+    if is_current { sketch = copy next }
+    is_current
+  })
+}
+
+fn calm() { (@is_removing, @complaint) = (false, none) }
+
+fn forget() {
+  calm()
+  @history.clear()
+  @undone_corners.clear()
+}
