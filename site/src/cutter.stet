@@ -2,11 +2,13 @@
 import storage
 import extra/undo
 import ./cut { Cut }
+import ./design { Design }
 import ./figures { Clay }
 import ./grid { Point }
 import ./hand
 import ./replay
 import ./sketch { Sketch }
+import ./studio
 
 live saved = storage.slot("lean-the-clay-sketch", Sketch {}, on.outside_change: forget())
 live opened = storage.slot("lean-the-clay-is-cutting", false, area: :tab)
@@ -21,8 +23,9 @@ var history = undo.History<Cut>.new(max_steps: 200)
 var undone_corners: List<Point> = []
 
 pub live can_undo = not @sketch.corners.is_empty() or @history.can_undo()
-pub live can_redo = not @undone_corners.is_empty()
-  or (@sketch.corners.is_empty() and @history.can_redo())
+
+pub live can_redo =
+  not @undone_corners.is_empty() or (@sketch.corners.is_empty() and @history.can_redo())
 
 // Where the next corner would go.
 pub var cursor = Point { x: 7, y: 6 }
@@ -49,7 +52,7 @@ pub fn aim(point: Point) { @cursor = point }
 pub fn tap() {
   var next = copy @sketch
   refusal = next.tap(@cursor)
-  if advance_to(next) { @complaint = refusal.map(it => it.reason.text()) }
+  if advance_to(next) and refusal is some(it) { complain(it.reason) }
 }
 
 pub fn choose_clay(clay: Clay) {
@@ -89,6 +92,28 @@ pub fn redo_step() {
   }
 
   save(next)
+}
+
+pub fn set_name(name: Str) {
+  calm()
+  @saved.change(sketch => sketch.name = name)
+}
+
+// The board is cleared only once the figure is safely in the gallery.
+pub fn keep() {
+  design = Design.of(@sketch.name, @cut) catch lack { return complain(lack.reason) }
+  if not studio.keep(design) {
+    return complain("This browser has no room to keep the figure")
+  }
+
+  save(Sketch { clay: @sketch.clay })
+  forget()
+  close()
+}
+
+fn complain(reason: Str) {
+  calm()
+  @complaint = reason
 }
 
 fn advance_to(next: Sketch) -> ignorable Bool {

@@ -53,6 +53,8 @@ path { stroke-linecap: round; stroke-linejoin: round }
 .tools button:disabled { opacity: 0.35 }
 .tools button[aria-pressed="true"] { color: var(--gold); box-shadow: inset 0 0 0 2px var(--gold) }
 
+form { display: grid; grid-template-columns: minmax(0, 1fr) auto; align-items: center; gap: 6px }
+
 @media (orientation: portrait) {
   .cutting { grid-template: minmax(0, 1fr) auto / minmax(0, 1fr) }
   .panel { width: min(100%, 480px); margin-inline: auto; text-align: center }

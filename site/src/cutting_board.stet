@@ -29,6 +29,16 @@ pub view CuttingBoard() {
       </div>
       <Clays/>
       <Tools/>
+      <form on.submit={cutter.keep()}>
+        <input
+          aria-label="Name"
+          placeholder="Name"
+          autocomplete="off"
+          value={cutter.sketch.name}
+          on.input={cutter.set_name(value)}
+        />
+        <button class="primary">"Keep it"</button>
+      </form>
     </div>
   </main>
 }
