@@ -10,6 +10,7 @@ import ./farewell
 import ./links { Copier }
 import ./masthead
 import ./replay
+import ./strokes
 import ./studio
 import ./toolbar
 
@@ -21,7 +22,9 @@ view Page() {
   <div
     class="studio dark"
     on.keydown={
-      if @listener.press(event, commands.available.map(commands.shortcut)) is some(command) {
+      if cutter.is_open {
+        if @listener.press(event, strokes.available) is some(stroke) { strokes.run(stroke) }
+      } else if @listener.press(event, commands.available.map(commands.shortcut)) is some(command) {
         commands.run(command)
       }
     }

@@ -1,5 +1,6 @@
 // The two lines by the bench or the cutting board, which say how things stand and what to do next.
 import ./cut { max_tiles }
+import ./figures { Part }
 import ./fit { Fit }
 import ./game { Game }
 import ./hints { Hint }
@@ -15,7 +16,10 @@ pub fn remark(game: Game, fits: [Fit], selected: Int?, held: Int?) -> Remark {
 
   how_to_change = "Tap a pin to hold that edge still, or tap the tile to turn it."
   match fits[index] {
-    :loose => Remark { headline: describe(game, index), detail: how_to_change }
+    :loose => Remark {
+      headline: describe(game.puzzle.recipe.figure.parts()[index]),
+      detail: how_to_change,
+    }
     :sticks_out => Remark { headline: "This tile sticks out of the figure", detail: how_to_change }
     :overlaps => Remark { headline: "This tile overlaps another", detail: how_to_change }
     :fits => Remark { headline: "That fits. {tally(fits)}", detail: "Pick up another tile." }
@@ -56,7 +60,13 @@ pub fn on_replay(game: Game) -> Remark {
 
 // `leanable` says which of the sketch's tiles would be dealt leaned.
 pub fn on_cutting(sketch: Sketch, leanable: [Bool], is_removing: Bool) -> Remark {
-  if is_removing { return Remark { headline: "Tap a tile to remove it", detail: "Undo puts it back." } }
+  if is_removing {
+    return Remark {
+      headline: "Tap a tile to remove it",
+      detail: "Or pick one with N, and press Delete. Undo puts it back.",
+    }
+  }
+
   if not sketch.corners.is_empty() {
     return Remark {
       headline: "{sketch.corners.size.with_noun("corner", "corners")} so far",
@@ -76,7 +86,11 @@ pub fn on_cutting(sketch: Sketch, leanable: [Bool], is_removing: Bool) -> Remark
   }
 
   Remark {
-    headline: if leanable.is_empty() { "Cut a figure" } else { "{leanable.size} of {max_tiles} tiles" },
+    headline: if leanable.is_empty() {
+      "Cut a figure"
+    } else {
+      "{leanable.size} of {max_tiles} tiles"
+    },
     detail: if leanable.has(false) {
       "A tile with a round arrow is only turned and slid, and won’t be dealt leaned."
     } else {
@@ -140,9 +154,8 @@ fn tally(fits: [Fit]) -> Text {
   "{count} of {fits.size} tiles {if count == 1 { "is" } else { "are" }} in"
 }
 
-fn describe(game: Game, index: Int) -> Text {
-  tile = game.pieces[index].tile
-  clay = game.puzzle.recipe.figure.parts()[index].clay
+pub fn describe(part: Part) -> Text {
+  Part { clay, tile } = part
   "{clay.label} {if tile.corners.size == 3 { "triangle" } else { "tile" }}, area {area(tile)}"
 }
 

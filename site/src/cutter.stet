@@ -3,7 +3,7 @@ import storage
 import extra/undo
 import ./cut { Cut }
 import ./design { Design }
-import ./figures { Clay }
+import ./figures { Clay, frame }
 import ./grid { Point }
 import ./hand
 import ./replay
@@ -30,8 +30,9 @@ pub live can_redo =
 // Where the next corner would go.
 pub var cursor = Point { x: 7, y: 6 }
 
-// While this is true, a tap removes a tile.
+// While this is true, a tap removes a tile, and keys can pick one to remove.
 pub var is_removing = false
+pub var picked: Int? = none
 
 // Why the last thing that was tried couldn't be done.
 pub var complaint: Text? = none
@@ -41,6 +42,7 @@ pub fn open() {
   hand.put_down()
   calm()
   @opened.set(true)
+  Window.focus("squares")
 }
 
 pub fn close() {
@@ -48,6 +50,11 @@ pub fn close() {
 }
 
 pub fn aim(point: Point) { @cursor = point }
+
+pub fn nudge(way: Point) {
+  calm()
+  aim(frame.nearest(@cursor.plus(way)))
+}
 
 pub fn tap() {
   var next = copy @sketch
@@ -64,6 +71,16 @@ pub fn toggle_removing() {
   was_removing = @is_removing
   calm()
   @is_removing = not was_removing
+}
+
+pub fn pick_next() {
+  next = ((@picked else -1) + 1) % @cut.parts.size
+  calm()
+  (@is_removing, @picked) = (true, next)
+}
+
+pub fn cancel() {
+  if @is_removing { calm() } else { advance_to(Sketch { ..@sketch, corners: [] }) }
 }
 
 pub fn remove(index: Int) {
@@ -134,7 +151,7 @@ fn save(next: Sketch) -> ignorable Bool {
   })
 }
 
-fn calm() { (@is_removing, @complaint) = (false, none) }
+fn calm() { (@is_removing, @picked, @complaint) = (false, none, none) }
 
 fn forget() {
   calm()

@@ -30,6 +30,8 @@ path { stroke-linecap: round; stroke-linejoin: round }
 .only-turned circle { fill: #24150c }
 .only-turned path { fill: none; stroke: var(--chalk); stroke-width: 0.07 }
 
+.picked { fill: none; stroke: var(--gold); stroke-width: 0.16; pointer-events: none }
+
 .thread { fill: none; stroke: var(--gold); stroke-width: 0.09 }
 .slack { stroke-width: 0.05; stroke-dasharray: 0.12 0.16 }
 .corner { fill: var(--gold); stroke: #1b1410; stroke-width: 0.05 }

@@ -8,6 +8,7 @@ import ./drawing
 import ./figures { Clay, frame }
 import ./gesture
 import ./grid { Point }
+import ./strokes
 import ./tile { Tile }
 
 const margin = 0.6
@@ -18,7 +19,13 @@ pub view CuttingBoard() {
   <main class="cutting">
     <div class="stage">
       <Squares/>
-      <p id="cursor" aria-live="polite">"{cutter.cursor.x} across, {cutter.cursor.y} down"</p>
+      <p id="cursor" aria-live="polite">
+        if cutter.picked is some(index) {
+          {coach.describe(cutter.sketch.cut.parts[index])}
+        } else {
+          "{cutter.cursor.x} across, {cutter.cursor.y} down"
+        }
+      </p>
     </div>
     <div class="panel">
       <div class="coach" role="status">
@@ -77,7 +84,10 @@ view Squares() {
     viewBox={drawing.view_box(frame, margin)}
     role="application"
     tabindex="0"
-    aria-label="The cutting board"
+    autofocus
+    aria-label="The cutting board. The arrow keys move a ring, and Enter puts a corner there."
+    on.keydown.enter.prevent={if not event.repeat { strokes.run(:corner) }}
+    on.keydown.space.prevent={if not event.repeat { strokes.run(:corner) }}
     on.pointerdown={press(event)}
     on.pointermove={follow(event)}
     on.pointerup={release(event)}
@@ -112,6 +122,7 @@ view Tiles() {
 
   for index, part in @parts key index {
     if not cutter.leanable[index] { <OnlyTurned tile={part.tile}/> }
+    if cutter.picked == index { <path class="picked" d={drawing.polygons([part.tile])}/> }
   }
 }
 
