@@ -1,8 +1,10 @@
 // Lean the Clay: a puzzle in which tiles are sheared on a grid until they fill a figure.
+import widgets/dialog
 import widgets/shortcuts
 import widgets/toasts
 import widgets/tooltips
 import ./board
+import ./cabinet
 import ./commands
 import ./cutter
 import ./cutting_board
@@ -13,6 +15,9 @@ import ./replay
 import ./strokes
 import ./studio
 import ./toolbar
+
+// Nothing deletes a figure without asking.
+claim before cabinet.remove(_) { dialog.confirm returned true }
 
 with Copier = links.BrowserCopier {}
 
@@ -41,5 +46,6 @@ view Page() {
     }
     <tooltips.Tooltips/>
     <toasts.ToastList/>
+    <dialog.ConfirmDialog/>
   </div>
 }

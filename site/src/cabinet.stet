@@ -70,6 +70,11 @@ pub fn save(design: Design, work: Work, seen: Work, is_solved: Bool) -> Bool {
   true
 }
 
+pub fn remove(design: Design) {
+  _ = Storage.set(:local, key_of(design), none)
+  read_again()
+}
+
 fn write(take folder: Folder) -> Bool {
   (key, text) = (key_of(folder.design), json.encode(folder))
   if not Storage.set(:local, key, text) { return false }

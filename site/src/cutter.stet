@@ -1,9 +1,9 @@
 // The cutting board's state. Every tab shares the one sketch, but has its own Undo.
 import storage
 import extra/undo
-import ./cut { Cut }
+import ./cut { Cut, outlines }
 import ./design { Design }
-import ./figures { Clay, frame }
+import ./figures { Clay, Figure, frame }
 import ./grid { Point }
 import ./hand
 import ./replay
@@ -43,6 +43,18 @@ pub fn open() {
   calm()
   @opened.set(true)
   Window.focus("squares")
+}
+
+// A frozen tab may have missed the start of a cut.
+pub fn has_unfinished_cut() -> Bool {
+  @saved.read_again()
+  not @sketch.is_blank()
+}
+
+pub fn open_with_copy(figure: Figure) {
+  copied = Cut.of(outlines(figure.parts())) else panic("the board refused a figure's own tile")
+  advance_to(Sketch { cut: copied, clay: @sketch.clay })
+  open()
 }
 
 pub fn close() {

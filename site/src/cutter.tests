@@ -3,9 +3,10 @@ import test_tabs { BrowserTab, css, open_tab }
 import ./cabinet { open_house }
 import ./cut { bars, house, outlines }
 import ./cutting_board { board_with_house, house_shown, open_board, parts_shown }
-import ./design { awkward_name, stiff_pair }
+import ./design { awkward_name, named, stiff_pair }
 import ./grid { points }
-import ./player { choose, headline, press_all, pushes, titles }
+import ./puzzle { Recipe }
+import ./player { choose, headline, press_all, pushes, solve_by_keys, titles }
 
 with test_tabs
 
@@ -72,6 +73,63 @@ test "a cut stays on the board, with its name, if the browser has no room to kee
   expect headline(tab) == "This browser has no room to keep the figure"
   tab.reload()
   expect parts_shown(tab) == house_shown and tab.value("Name") == "House" and titles(tab).size == 9
+}
+
+pub fn pick(tab: BrowserTab, title: Str, option: Str) {
+  tab.click(css("#chooser"))
+  tab.click("More for {title}")
+  tab.click(option)
+}
+
+test "a copy asks before it replaces an unfinished cut, even one that this tab missed" {
+  tab = open_house()
+  pick(tab, "House", "Cut a copy")
+  expect parts_shown(tab) == house_shown and tab.count(css("dialog")) == 0
+  tab.click("Undo")
+  tab.store(
+    :local,
+    "lean-the-clay-sketch",
+    json.encode(Sketch { cut: bars }),
+    is_heard: each(true, false),
+  )
+  pick(tab, "Sailboat", "Cut a copy")
+  expect tab.is_visible("Replace your unfinished cut?")
+  tab.click("Cancel")
+  tab.click("Close")
+  expect tab.count(css(".part")) == 4 and tab.is_disabled("Redo")
+  pick(tab, "Sailboat", "Cut a copy")
+  tab.click("Replace")
+  expect tab.count(css(".part")) == 5 and parts_shown(tab)[0] == "blue M7,0 10,0 7,2Z"
+  expect tab.count(css("dialog")) == 0
+  tab.click("Undo")
+  expect tab.count(css(".part")) == 4
+}
+
+test "two tabs each keep a figure, and one deletes what the other is playing" {
+  set_time_limit(120s)
+  (first, second) = (open_tab("/"), open_tab("/"))
+  for tab in [first, second] { tab.set_frame_rate(4) }
+  pick(first, "Ram’s head", "Cut a copy")
+  expect first.count(css(".part")) == 10 and first.count(css(".markings, .paint")) == 0
+  keep_as(first, "Ram")
+  lay_out(second, house)
+  keep_as(second, "House")
+  for tab in [first, second] { expect titles(tab)[9..] == ["Ram", "House"] }
+
+  ram = named("Ram", Cut.of(outlines(Figure.ram.parts())) else panic("it was refused"))
+  solve_by_keys(first, Recipe { figure: :kept(ram), level: :apprentice, seed: 2 })
+  expect headline(first) == "You made the Ram in 10 pushes"
+    and first.attribute(css(".paint"), "d") == ""
+
+  press_all(second, "n e left up")
+  pick(first, "House", "Delete")
+  first.click("Delete")
+  expect first.texts(css(".figure .title"))[9..] == ["Ram"]
+  expect first.count(css(".won")) == 1 and first.count(css("#figure-{ram.code()} .won")) == 1
+  expect second.texts(css("#chooser")) == ["Ram’s head · Apprentice"]
+  press_all(second, "n left")
+  first.reload()
+  for tab in [first, second] { expect titles(tab)[9..] == ["Ram"] }
 }
 
 test "a frozen tab that keeps its figure doesn't clear another tab's newer cut" {

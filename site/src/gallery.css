@@ -8,7 +8,7 @@ h2 { margin: 0; font-size: 1.4rem }
 
 .cut { margin-inline-start: auto }
 
-.figures { display: flex; flex-wrap: wrap; justify-content: center; gap: 10px }
+.figures { display: flex; flex-wrap: wrap; justify-content: center; gap: 10px; outline: none }
 
 .nook { position: relative; display: grid; grid-template-columns: 100%; width: calc((100% - 40px) / 5) }
 .options { position: absolute; top: 0; right: 0; border-radius: 14px }

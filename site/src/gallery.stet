@@ -50,7 +50,7 @@ pub view Gallery(on.close) {
         <Icon name={icons.scissors}/>"Cut a figure"
       </button>
     </div>
-    <div class="figures">
+    <div class="figures" tabindex="-1">
       for figure in studio.gallery key figure.id() {
         <div class="nook">
           <Card
@@ -61,15 +61,36 @@ pub view Gallery(on.close) {
               on.close()
             }
           />
-          <Options figure={figure}/>
+          <Options figure={figure} on.leave={on.close()}/>
         </div>
       }
     </div>
   </dialog.Dialog>
 }
 
-view Options(figure: Figure) {
+view Options(figure: Figure, on.leave) {
   var uncopied: Text? = none
+
+  action cut_copy() {
+    skip if running
+
+    if cutter.has_unfinished_cut() {
+      question = "Replace your unfinished cut?"
+      if not await dialog.confirm(question, accept: "Replace", is_destructive: true) { return }
+    }
+
+    cutter.open_with_copy(figure)
+    await on.leave()
+  }
+
+  action delete(design: Design) {
+    skip if running
+
+    (question, detail) = ("Delete “{design.name}”?", "Your work on it and its pictures go too.")
+    if await dialog.confirm(question, detail: detail, accept: "Delete", is_destructive: true) {
+      studio.delete(design)
+    }
+  }
 
   action copy_link(design: Design) {
     skip if running
@@ -84,8 +105,10 @@ view Options(figure: Figure) {
 
   <menus.Menu class="ghost icon options" aria-label="More for {figure.title()}">
     view label() { <Icon name={icons.ellipsis}/> }
+    <menus.MenuItem on.click={cut_copy()}><Icon name={icons.scissors}/>"Cut a copy"</menus.MenuItem>
     if figure is :kept(design) {
       <menus.MenuItem on.click={copy_link(design)}><Icon name={icons.link}/>"Copy link"</menus.MenuItem>
+      <menus.MenuItem on.click={delete(design)}><Icon name={icons.trash}/>"Delete"</menus.MenuItem>
     }
   </menus.Menu>
   if @uncopied is some(address) {

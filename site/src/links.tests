@@ -1,6 +1,7 @@
-import test_tabs { BrowserTab, css, open_blank_tab, open_tab, wait }
+import test_tabs { BrowserTab, css, open_blank_tab, open_tab, role, wait }
 import ./cabinet { bars_design, house_design, open_house, stock }
 import ./cut { house }
+import ./cutter { pick }
 import ./design { awkward_name, forged, house_code, named }
 import ./player { choose, drawn, headline, press_all, pushes, solve_by_keys, titles }
 import ./puzzle { Recipe }
@@ -42,6 +43,26 @@ test "a friend gets the figure at their own level, with the same shapes, and los
   expect pushes(friend) == "10 of 12 pushes left"
   again = open_tab(link, browser: "friend")
   expect titles(again)[9..] == ["House"] and pushes(again) == "4 of 5 pushes left"
+}
+
+test "deleting asks first, and takes a figure's work with it, and a reload doesn't bring it back" {
+  tab = open_tab(house_link)
+  press_all(tab, "n e left up")
+  tab.click(css("#chooser"))
+  tab.click("More for Cat")
+  expect tab.texts(role(:menuitem)) == ["Cut a copy"]
+  press_all(tab, "escape escape")
+  pick(tab, "House", "Delete")
+  expect tab.is_visible("Delete “House”?")
+  tab.click("Cancel")
+  tab.click("Close")
+  expect pushes(tab) == "5 of 6 pushes left"
+  pick(tab, "House", "Delete")
+  tab.click("Delete")
+  tab.reload()
+  expect tab.texts(css("#chooser")) == ["Ram’s head · Apprentice"] and titles(tab).size == 9
+  tab.visit(house_link)
+  expect pushes(tab) == "6 of 6 pushes left"
 }
 
 test "a link acts once" {

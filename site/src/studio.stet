@@ -74,6 +74,11 @@ pub fn keep(design: Design) -> Bool {
   is_kept
 }
 
+pub fn delete(design: Design) {
+  cabinet.remove(design)
+  catch_up()
+}
+
 fn advance_to(take next: Settled) -> ignorable Bool {
   if next == @settled { return false }
   @history.record(replace(edit @latest, next))
