@@ -9,6 +9,7 @@ import ./figures { Clay }
 import ./game { Piece }
 import ./grid { Bounds, Point, points }
 import ./handles
+import ./strokes { Stroke }
 import ./tile { Push, Tile }
 
 const square = Tile.of(points([(1, 1), (4, 1), (4, 4), (1, 4)])) else panic("it isn't a tile")
@@ -44,7 +45,34 @@ pub view Help(on.close) {
       <summary>"Keys"</summary>
       <shortcuts.Sheet commands={Command.all.map(commands.shortcut)}/>
     </details>
+    <OwnFigures/>
   </dialog.Dialog>
+}
+
+view OwnFigures() {
+  <h3>"Figures of your own"</h3>
+  <dl class="moves">
+    <dt>"Cut"</dt>
+    <dd>
+      "Open the gallery, and choose “Cut a figure”. Pick a clay, tap a tile’s three or four corners in order, and tap the first again. You can cut twelve tiles, each within 9 by 6 squares either way up. None may have a dent, cross itself, have three corners in a line or overlap another. Remove, Undo and Redo mend mistakes, and an unfinished cut waits for you."
+    </dd>
+    <dt>"Keep"</dt>
+    <dd>
+      "Name it, and “Keep it” puts it at the end of the gallery, to play at any level. It needs two tiles or more, and one that can be leaned. A tile that’s marked with a round arrow is only turned and slid."
+    </dd>
+    <dt>"Send"</dt>
+    <dd>
+      "In the gallery, each figure has a menu in its corner. “Copy link” gives an address that holds the whole of a kept figure, and a friend who opens it gets the same first scramble."
+    </dd>
+    <dt>"Change"</dt>
+    <dd>
+      "A kept figure never changes, but “Cut a copy” starts the board from any figure’s tiles. “Delete” removes a kept one, with its work and pictures."
+    </dd>
+  </dl>
+  <details>
+    <summary>"Keys for cutting"</summary>
+    <shortcuts.Sheet commands={Stroke.all.map(strokes.shortcut)}/>
+  </details>
 }
 
 view Demonstration() {

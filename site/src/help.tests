@@ -11,6 +11,12 @@ test "the help leans a square and a triangle, and lists the keys" {
   expect tab.attribute(css("dialog .clay-red .body"), "d") == "M16,1 13,4 9,4Z"
   tab.click("Keys")
   expect tab.is_visible("Hold the next edge") and not tab.is_visible("New scramble")
+  for words in ["Cut a figure", "Keep it", "Copy link", "Cut a copy", "Delete"] {
+    expect tab.has_text(css("dialog"), "“{words}”")
+  }
+
+  tab.click("Keys for cutting")
+  expect tab.is_visible("Put a corner at the ring")
   tab.click("Close")
   expect tab.count(css("dialog")) == 0
 }
