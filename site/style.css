@@ -18,6 +18,9 @@ body { background: var(--wood) }
 
 .studio h2 { font-family: var(--font-heading) }
 
+/* A question may quote a figure's name. */
+dialog.confirm { white-space: pre-wrap; overflow-wrap: anywhere }
+
 .studio {
   display: grid;
   grid-template: auto minmax(0, 1fr) auto / minmax(0, 1fr);

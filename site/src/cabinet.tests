@@ -10,9 +10,9 @@ pub const house_design = named("House", house)
 pub const bars_design = named("Bars", bars)
 
 // Puts figures at the end of the gallery, as another tab would.
-pub fn stock(tab: BrowserTab, designs: [Design]) {
+pub fn stock(tab: BrowserTab, designs: [Design], notes: Notebook = Notebook {}) {
   for rank, design in designs {
-    tab.store(:local, key_of(design), json.encode(Folder { design, rank }))
+    tab.store(:local, key_of(design), json.encode(Folder { design, rank, notes }))
   }
 }
 
@@ -48,7 +48,7 @@ test "a kept figure wins its own medals and picture, and Next follows the galler
   tab.click("Next: House")
   for level in Level.all {
     solve_by_keys(tab, Recipe { figure: :kept(house_design), level, seed: 2 })
-    expect headline(tab).starts_with("You made the House in ")
+    expect headline(tab).starts_with("You made House in ")
     wait(2s)
     tab.click(css(if level == :master { ".farewell .primary" } else { ".others :first-child" }))
   }

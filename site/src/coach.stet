@@ -102,8 +102,10 @@ pub fn on_cutting(sketch: Sketch, leanable: [Bool], is_removing: Bool) -> Remark
 fn pushes_made(game: Game) -> Text { game.pushes_used().with_noun("push", "pushes") }
 
 fn praise(game: Game) -> Remark {
+  figure = game.puzzle.recipe.figure
+  made = if figure is :kept(_) { figure.title() } else { "the {figure.name_in_text()}" }
   Remark {
-    headline: "You made the {game.puzzle.recipe.figure.name_in_text()} in {pushes_made(game)}",
+    headline: "You made {made} in {pushes_made(game)}",
     detail: "The stripes show how each tile was leaned.",
   }
 }
@@ -113,8 +115,11 @@ fn overview(game: Game, fits: [Fit]) -> Remark {
     return Remark { headline: tally(fits), detail: "Fill the figure, with no gap and no overlap." }
   }
 
+  // A player's own name for a figure might not fit here, or follow "the".
+  figure = game.puzzle.recipe.figure
+  goal: Text = if figure is :kept(_) { "figure" } else { figure.name_in_text() }
   Remark {
-    headline: "Lean the tiles until they fill the {game.puzzle.recipe.figure.name_in_text()}",
+    headline: "Lean the tiles until they fill the {goal}",
     detail: if game.puzzle.recipe.level.shows_seams {
       "Tap a tile to begin. The numbers are areas, which a lean never changes."
     } else {

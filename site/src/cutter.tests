@@ -118,7 +118,7 @@ test "two tabs each keep a figure, and one deletes what the other is playing" {
 
   ram = named("Ram", Cut.of(outlines(Figure.ram.parts())) else panic("it was refused"))
   solve_by_keys(first, Recipe { figure: :kept(ram), level: :apprentice, seed: 2 })
-  expect headline(first) == "You made the Ram in 10 pushes"
+  expect headline(first) == "You made Ram in 10 pushes"
     and first.attribute(css(".paint"), "d") == ""
 
   press_all(second, "n e left up")

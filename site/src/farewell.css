@@ -15,6 +15,8 @@
 
 .eyebrow { margin: 0; color: var(--gold); font-size: 0.75rem; letter-spacing: 0.12em; text-transform: uppercase }
 h2 { margin: 0 0 10px; font-size: clamp(1.5rem, 3vw, 2.6rem); line-height: 1 }
+h2 { --long-name-size: 0.7em }
+.primary { height: auto; padding-block: 4px; line-height: 1.1; --long-name-size: 0.8em }
 .others { display: grid; gap: 8px }
 
 @media (orientation: portrait) {
@@ -26,6 +28,7 @@ h2 { margin: 0 0 10px; font-size: clamp(1.5rem, 3vw, 2.6rem); line-height: 1 }
 @media (max-width: 370px), (max-height: 380px), (orientation: portrait) and (max-height: 680px) {
   .farewell, .others { gap: 6px }
   .eyebrow { display: none }
-  h2 { margin: 0; font-size: 1.4rem }
+  h2 { margin: 0; font-size: 1.4rem; --long-name-size: 0.75rem }
+  h2:has(:global(.long)) { line-height: 0.6 }
   button { padding-inline: 8px; font-size: 0.875rem }
 }

@@ -2,6 +2,7 @@
 import icons { Icon }
 import ./commands
 import ./hand
+import ./naming { Name }
 import ./puzzle { Level }
 import ./studio
 
@@ -20,9 +21,9 @@ pub view Farewell() {
   if not @is_due { return }
   <section class="farewell" aria-label="Finished">
     <p class="eyebrow">"Fresh from the kiln"</p>
-    <h2>{@recipe.figure.title()}</h2>
+    <h2><Name figure={@recipe.figure}/></h2>
     <button class="primary" on.click={hand.turn_to(@next, @recipe.level)}>
-      "Next: {@next.title()}"<Icon name={icons.arrow_right}/>
+      <span>"Next: "<Name figure={@next}/></span><Icon name={icons.arrow_right}/>
     </button>
     <div class="others">
       if Level.all.get(Int(@recipe.level) + 1) is some(harder) {

@@ -71,7 +71,7 @@ test "on a small phone, no button for a finished figure is cut off" {
   expect button.y + button.height <= bench.y + bench.height
 }
 
-fn is_within(inner: BoundingBox, outer: BoundingBox) -> Bool {
+pub fn is_within(inner: BoundingBox, outer: BoundingBox) -> Bool {
   outer.x <= inner.x <= inner.x + inner.width <= outer.x + outer.width
     and outer.y <= inner.y <= inner.y + inner.height <= outer.y + outer.height
 }

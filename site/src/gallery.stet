@@ -9,6 +9,7 @@ import ./drawing
 import ./figures { Figure }
 import ./hand
 import ./links { Copier }
+import ./naming { Name }
 import ./notebook { Work }
 import ./picture
 import ./puzzle { Level }
@@ -149,7 +150,7 @@ view Card(figure: Figure, on.choose) {
         <path class="blank-markings" d={figures.markings(figure)}/>
       }
     </svg>
-    <span class="title">{figure.title()}</span>
+    <span class="title"><Name figure={figure}/></span>
     <span class="medals">
       for level in Level.all { <span class="medal" class.won={@passed.has(level)}></span> }
     </span>

@@ -91,7 +91,7 @@ test "a name is shown as it was typed, even after going through a link" {
   expect tab.texts(css("#chooser")) == ["{awkward_name} · Apprentice"]
   solve_by_keys(tab, Recipe { figure: :kept(design), level: :apprentice, seed: 2 })
   wait(2s)
-  expect headline(tab) == "You made the {awkward_name} in 3 pushes"
+  expect headline(tab) == "You made {awkward_name} in 3 pushes"
   expect tab.texts(css(".farewell h2")) == [awkward_name] and tab.count(css("b")) == 0
 }
 

@@ -4,6 +4,7 @@ h1 {
   display: flex;
   align-items: center;
   gap: 10px;
+  flex: none;
   margin: 0 auto 0 0;
   font-size: 1.6rem;
   font-weight: 600;
@@ -12,7 +13,7 @@ h1 {
 
 h1 img { width: 1.2em; height: 1.2em }
 
-#chooser { white-space: nowrap }
+#chooser { flex: 0 1 auto; min-width: 0; height: auto; white-space: nowrap }
 .level { color: #cdbfae }
 
 @media (max-width: 560px), (max-height: 480px) {
@@ -20,7 +21,8 @@ h1 img { width: 1.2em; height: 1.2em }
 }
 
 @media (max-width: 680px) {
-  header { gap: 2px }
+  header { gap: 2px; --long-name-size: 0.72rem }
+  #chooser { margin-inline-start: 4px; line-height: 1 }
   .level, #help span { display: none }
   #help { padding-inline: 8px }
 }

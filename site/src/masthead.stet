@@ -7,6 +7,7 @@ import ./cutter
 import ./gallery
 import ./help
 import ./links
+import ./naming { Name }
 import ./studio
 
 pub view Masthead() {
@@ -30,7 +31,7 @@ pub view Masthead() {
         <span>"Figures"</span>
       } else {
         <span>
-          {studio.recipe.figure.title()}<span class="level">" · {studio.recipe.level.title}"</span>
+          <Name figure={studio.recipe.figure}/><span class="level">" · {studio.recipe.level.title}"</span>
         </span>
       }
     </button>

@@ -18,7 +18,8 @@ p { margin: 0 }
 .push.spent { background: #ffffff26; transform: skewX(-24deg) }
 
 .coach { grid-area: coach; text-align: center; line-height: 1.3 }
-#headline { font: 600 1.2rem / 1.25 var(--font-heading) }
+#headline { font: 600 1.2rem / 1.25 var(--font-heading); white-space: pre-wrap; overflow-wrap: anywhere }
+#headline.crowded { font-size: 1rem; line-height: 1.1 }
 #detail { color: #cdbfae }
 
 .tools { grid-area: tools; display: flex; gap: 10px }
@@ -43,6 +44,7 @@ p { margin: 0 }
 @media (max-width: 1150px) {
   footer { column-gap: 14px }
   #headline { font-size: 1.05rem }
+  #headline.crowded { font-size: 0.8rem; line-height: 1.1 }
   #detail { font-size: 0.8rem; line-height: 1.2 }
   .tool { min-width: 58px; padding: 0 2px }
 }
@@ -67,4 +69,8 @@ p { margin: 0 }
   .tools { gap: 6px }
   .tools > div { flex: 1 }
   .tool { min-width: 0; font-size: 0.68rem }
+}
+
+@media (max-width: 960px) and (orientation: landscape), (max-width: 380px) {
+  .crowded + #detail { display: none }
 }
