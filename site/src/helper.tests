@@ -1,5 +1,6 @@
-import test_tabs { BrowserTab, css }
+import test_tabs { BrowserTab, css, open_tab, wait }
 import vectors { vec2 }
+import ./cabinet { full_board, house_design, stock }
 import ./drawing
 import ./grid { Point, points }
 import ./player {
@@ -192,4 +193,53 @@ test "the hints get a tile home with no push wasted, whichever edge is held as t
   follow_hints(tab, 4, 1280, held: each(0..4))
   expect_tile_at(tab, 4, [(4, 2), (7, 2), (7, 11), (6, 11)])
   expect pushes(tab) == "18 of 20 pushes left"
+}
+
+// Presses the arrows that take the first of some corners to the first of some others.
+fn key_onto(tab: BrowserTab, from: [Point], to: [Point]) {
+  way = to.sorted()[0].minus(from.sorted()[0])
+  press_all(tab, (if way.x < 0 { "left " } else { "right " }).repeat(way.x.abs()))
+  press_all(tab, (if way.y < 0 { "up " } else { "down " }).repeat(way.y.abs()))
+}
+
+fn key_to_dashes(tab: BrowserTab, before: [Point]) {
+  dashes = corners_in(mark(tab, ".hint-shape"))
+  while tab.count(css(".hinted.held")) == 0 { tab.press("e") }
+  way = List.filled_by(before.size, i => dashes[i].minus(before[i])).max_by(it => it.dot(it))
+  tab.press(player.arrow_for(way else panic("the tile has no corners")))
+  tab.press("escape")
+}
+
+// Keys reach a tile that's at the bottom of a pile.
+fn follow_hints_by_keys(tab: BrowserTab) {
+  for _ in 0..200 {
+    if tab.count(css(".picture")) == 1 { return }
+    if tab.count(css(".hint-place")) == 0 { press_all(tab, "h h") }
+    wait(500ms)
+    tile = corners_in(mark(tab, ".selected .body"))
+    match detail(tab) {
+      "Tap the blue pin, and lean the tile to meet the dashes." => key_to_dashes(tab, tile)
+      "It needs room to lean, so drag it along the arrow." =>
+        key_onto(tab, tile, corners_in(mark(tab, ".hint-room")))
+      "It has the right shape, so drag it there." =>
+        key_onto(tab, tile, corners_in(mark(tab, ".hint-place")))
+      "Turn it left." => tab.press("shift+r")
+      "Turn it right." | "It needs room to lean, so turn it right." => tab.press("r")
+      else => panic("can't follow “{detail(tab)}”")
+    }
+  }
+}
+
+test "the house and a full board are dealt on the bench, and the hints finish them" {
+  set_time_limit(300s)
+  (design, width) = each((house_design, 1280), (full_board, 1280), (full_board, 390))
+  tab = open_tab("/")
+  tab.set_frame_rate(4)
+  tab.resize(width, 800)
+  stock(tab, [design])
+  choose(tab, each("Apprentice", "Potter", "Master"), design.code())
+  wait(1s)
+  for index in 0..design.parts.size { expect is_on_bench(drawn(tab, index), width) }
+  follow_hints_by_keys(tab)
+  expect headline(tab).starts_with("You made {design.name} in ")
 }

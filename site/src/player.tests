@@ -114,7 +114,7 @@ pub fn key_home(tab: BrowserTab, scramble: Scramble) {
   }
 }
 
-fn arrow_for(way: Point) -> Str {
+pub fn arrow_for(way: Point) -> Str {
   if way.x != 0 {
     return if way.x < 0 { "left" } else { "right" }
   }

@@ -1,4 +1,5 @@
 import test_tabs { BrowserTab, becomes_true, css, open_tab, wait }
+import ./cabinet { full_board, stock }
 import ./player { choose, corners_in, drawn, headline, is_on_bench, open_studio, press_all, pushes }
 import ./puzzle { Puzzle, Recipe }
 import ./grid { Point }
@@ -101,4 +102,23 @@ test "the replay draws the tiles as they were dealt, and then every frame in its
   puzzle = Puzzle.deal(Recipe { figure: :boat, level: :apprentice, seed: 2 }, :wide)
   games = [Game(puzzle)] + solution.solve(puzzle).frames.map(frame => frame.game)
   expect seen == games.map(game => game.tiles().map(tile => tile.corners))
+}
+
+test "the solution of a full board stays on either bench, at each level" {
+  set_time_limit(300s)
+  width = each(1280, 390)
+  tab = open_tab("/")
+  tab.set_frame_rate(4)
+  tab.resize(width, 800)
+  stock(tab, [full_board])
+  choose(tab, each("Apprentice", "Potter", "Master"), full_board.code())
+  tab.click("More")
+  tab.click("Watch the solution")
+  for _ in 0..300 {
+    if tab.count(css(".tile.watched")) == 0 { break }
+    for index in 0..12 { expect is_on_bench(drawn(tab, index), width) }
+    wait(move_time)
+  }
+
+  expect headline(tab).starts_with("Solved in ")
 }
