@@ -4,7 +4,6 @@ import widgets/shortcuts
 import widgets/toasts
 import widgets/tooltips
 import ./board
-import ./cabinet
 import ./commands
 import ./cutter
 import ./cutting_board
@@ -15,9 +14,6 @@ import ./replay
 import ./strokes
 import ./studio
 import ./toolbar
-
-// Nothing deletes a figure without asking.
-claim before cabinet.remove(_) { dialog.confirm returned true }
 
 with Copier = links.BrowserCopier {}
 

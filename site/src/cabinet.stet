@@ -49,20 +49,24 @@ fn read_drawers(take known: Map<Text, Drawer>) -> Map<Text, Drawer> {
 
 // A figure that's already here is left as it is. Returns false if the browser has no room for it.
 pub fn add(design: Design) -> Bool {
+  claim before Storage.set(_, key, _) { key == key_of(design) }
+
   read_again()
   if @drawers.has(key_of(design)) { return true }
   rank = (@drawers.map((_, drawer) => drawer.folder.rank).max() else 0) + 1
-  write(Folder { design, rank })
+  write(key_of(design), Folder { design, rank })
 }
 
 // Returns false, and saves nothing, if the figure has been deleted or has newer work than `seen`.
 pub fn save(design: Design, work: Work, seen: Work, is_solved: Bool) -> Bool {
+  claim before Storage.set(_, key, _) { key == key_of(design) }
+
   read_again()
   edit drawer = @drawers.get(key_of(design)) else return false
   if drawer.folder.notes.work_on(:kept(design), work.recipe.level) != seen { return false }
   drawer.folder.notes.keep(work, seen, is_solved)
   was_full = @is_full
-  @is_full = not write(copy drawer.folder)
+  @is_full = not write(key_of(design), copy drawer.folder)
   if @is_full and not was_full {
     toasts.show("This browser has no room to save your work.", kind: :error)
   }
@@ -71,12 +75,14 @@ pub fn save(design: Design, work: Work, seen: Work, is_solved: Bool) -> Bool {
 }
 
 pub fn remove(design: Design) {
+  claim before Storage.set(_, key, _) { key == key_of(design) }
+
   _ = Storage.set(:local, key_of(design), none)
   read_again()
 }
 
-fn write(take folder: Folder) -> Bool {
-  (key, text) = (key_of(folder.design), json.encode(folder))
+fn write(key: Str, take folder: Folder) -> Bool {
+  text = json.encode(folder)
   if not Storage.set(:local, key, text) { return false }
   @drawers[key] = Drawer { text, folder }
   true

@@ -24,12 +24,12 @@ pub spec fn are_sound(parts: [Part]) -> Bool {
 
 spec fn is_small_and_on_board(tile: Tile) -> Bool {
   every corner in tile.corners { 0 <= corner.x <= 14 and 0 <= corner.y <= 12 }
-    and (is_within(tile, 9, 6) or is_within(tile, 6, 9))
+    and (are_within(tile.corners, 9, 6) or are_within(tile.corners, 6, 9))
 }
 
-spec fn is_within(tile: Tile, width: Int, height: Int) -> Bool {
-  every a in tile.corners {
-    every b in tile.corners { a.x - b.x <= width and a.y - b.y <= height }
+spec fn are_within(corners: [Point], width: Int, height: Int) -> Bool {
+  every a in corners {
+    every b in corners { a.x - b.x <= width and a.y - b.y <= height }
   }
 }
 
@@ -83,11 +83,26 @@ fn tile_through(corners: [Point]) -> Tile fails Refusal {
     fail if rights == 2 { Refusal.crossed } else { Refusal.dented }
   }
 
-  if not shapes.fits_shelf(Bounds.around(corners)) { fail Refusal.too_large }
+  if not is_small(corners) { fail Refusal.too_large }
   clockwise = if rights == 0 { corners.reversed() } else { corners.list() }
-  least = clockwise.find_where(corner => corners.all(other => corner <= other))
+  tile = Tile.of(from_least(clockwise)) else panic("sound corners made no tile")
+  prove every corner in tile.corners { corners.has(corner) }
+  tile
+}
+
+fn is_small(corners: [Point]) -> Bool {
+  require not corners.is_empty()
+  claim result == (are_within(corners, 9, 6) or are_within(corners, 6, 9))
+
+  shapes.fits_shelf(Bounds.around(corners))
+}
+
+fn from_least(corners: [Point]) -> List<Point> {
+  claim is_permutation(result, corners) and every corner in result { corners.has(corner) }
+
+  least = corners.find_where(corner => corners.all(other => corner <= other))
     else panic("no corner is the least")
-  Tile.of(clockwise[least..] + clockwise[..least]) else panic("sound corners made no tile")
+  corners[least..] + corners[..least]
 }
 
 pub fn Cut.remove(edit self, index: Int) {

@@ -108,7 +108,9 @@ view Options(figure: Figure, on.leave) {
     view label() { <Icon name={icons.ellipsis}/> }
     <menus.MenuItem on.click={cut_copy()}><Icon name={icons.scissors}/>"Cut a copy"</menus.MenuItem>
     if figure is :kept(design) {
-      <menus.MenuItem on.click={copy_link(design)}><Icon name={icons.link}/>"Copy link"</menus.MenuItem>
+      <menus.MenuItem on.click={copy_link(design)}>
+        <Icon name={icons.link}/>"Copy link"
+      </menus.MenuItem>
       <menus.MenuItem on.click={delete(design)}><Icon name={icons.trash}/>"Delete"</menus.MenuItem>
     }
   </menus.Menu>

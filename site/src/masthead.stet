@@ -31,7 +31,8 @@ pub view Masthead() {
         <span>"Figures"</span>
       } else {
         <span>
-          <Name figure={studio.recipe.figure}/><span class="level">" · {studio.recipe.level.title}"</span>
+          <Name figure={studio.recipe.figure}/>
+          <span class="level">" · {studio.recipe.level.title}"</span>
         </span>
       }
     </button>

@@ -22,7 +22,9 @@ pub view Toolbar() {
   <footer>
     <Allowance game={replay.scene?.game else hand.preview}/>
     <div class="coach" role="status">
-      <p id="headline" class.crowded={studio.is_solved and naming.is_long(studio.recipe.figure)}>{@remark.headline}</p>
+      <p id="headline" class.crowded={studio.is_solved and naming.is_long(studio.recipe.figure)}>
+        {@remark.headline}
+      </p>
       <p id="detail">{@remark.detail}</p>
     </div>
     <div class="tools">
@@ -64,7 +66,8 @@ view Tool(command: Command, icon: icons.Drawing, tip: Str? = none) {
 view Allowance(game: Game) {
   <div class="allowance" class.none-left={game.pushes_left() == 0}>
     <p id="pushes">
-      <strong>"{game.pushes_left()}"</strong>" of {game.puzzle.allowance.with_noun("push", "pushes")} left"
+      <strong>"{game.pushes_left()}"</strong>
+      " of {game.puzzle.allowance.with_noun("push", "pushes")} left"
     </p>
     <div class="chips" aria-hidden="true">
       for chip in 0..game.puzzle.allowance {
