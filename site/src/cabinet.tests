@@ -1,6 +1,7 @@
 import test_tabs { BrowserTab, css, open_tab, wait }
 import ./cut { bars, house, patchwork }
 import ./design { house_code, named }
+import ./notebook { finished_work }
 import ./player { choose, drawn, headline, press_all, pushes, solve_by_keys, titles }
 import ./puzzle { Level, Recipe }
 
@@ -132,4 +133,16 @@ test "a kept figure's game goes on when the browser is full, and is saved once t
   choose(tab, "Apprentice", house_code)
   tab.reload()
   expect pushes(tab) == "5 of 6 pushes left"
+}
+
+test "a long gallery opens at once, and then draws all of its pictures" {
+  set_time_limit(120s)
+  designs = List.filled_by(8, number => named("House {number}", house))
+  works = designs.map(design => finished_work(:kept(design), :apprentice))
+  tab = open_tab("/")
+  stock(tab, designs, notes: Notebook { finished: works })
+  tab.click(css("#chooser"))
+  expect tab.count(css(".won")) == 8 and tab.count(css(".picture")) < 8
+  wait(1s)
+  expect tab.count(css(".picture")) == 8
 }

@@ -22,6 +22,18 @@ table summary(level: Level) -> Str {
 }
 
 pub view Gallery(on.close) {
+  // A picture has to be dealt again to be drawn, so a long gallery gets one more at each frame.
+  var pictures_due = 12
+
+  task draw_pictures {
+    run while @pictures_due < studio.gallery.size
+
+    loop {
+      _ = await Window.next_frame()
+      @pictures_due += 1
+    }
+  }
+
   <dialog.Dialog class="gallery" aria-label="Figures" on.close={on.close()}>
     <header>
       <h2>"Choose a figure"</h2>
@@ -52,10 +64,11 @@ pub view Gallery(on.close) {
       </button>
     </div>
     <div class="figures" tabindex="-1">
-      for figure in studio.gallery key figure.id() {
+      for place, figure in studio.gallery key figure.id() {
         <div class="nook">
           <Card
             figure={figure}
+            shows_picture={place < @pictures_due}
             on.choose={
               hand.turn_to(figure, studio.recipe.level)
               cutter.close()
@@ -125,9 +138,9 @@ view Options(figure: Figure, on.leave) {
   }
 }
 
-view Card(figure: Figure, on.choose) {
+view Card(figure: Figure, shows_picture: Bool, on.choose) {
   live notes = studio.notes_on(figure)
-  live best = @notes.best(figure)
+  live best = if shows_picture { @notes.best(figure) } else { none }
   live passed = Level.all.filter(level => @notes.has_finished(figure, level))
   live is_current = figure == studio.recipe.figure
   live record = if @passed.is_empty() {

@@ -41,11 +41,19 @@ pub fn exactly_away(tile: Tile, depth: Int) -> List<Route> {
 // square, so no push is longer than from one extreme of the span to the other.
 pub fn extended(route: Route) -> List<Route> {
   var longer = List<Route>()
+
+  // Once a push stretches the tile too far, so does any longer one in that direction.
+  var is_spent = [false; 8]
   for distance in 1..=2 * max_span {
     for edge in 0..route.tile.corners.size {
-      for notches in [distance, -distance] {
+      for side, notches in [distance, -distance] {
+        if is_spent[2 * edge + side] { continue }
         push = Push { edge, notches }
-        tile = route.tile.leaned(push) else continue
+        tile = route.tile.leaned(push) else {
+          is_spent[2 * edge + side] = true
+          continue
+        }
+
         longer.push(Route { pushes: route.pushes + [push], tile })
       }
     }
