@@ -41,7 +41,7 @@ fn read_drawers(take known: Map<Text, Drawer>) -> Map<Text, Drawer> {
     if not key.starts_with(prefix) or known.has(key) { continue }
     text = Storage.get(:local, key) else continue
     folder = json.try_decode<Folder>(text) else continue
-    known[key] = Drawer { text, folder }
+    if key == key_of(folder.design) { known[key] = Drawer { text, folder } }
   }
 
   known

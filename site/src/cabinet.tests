@@ -116,9 +116,10 @@ test "the nine's notebook holds no kept figure, so an older version of the page 
   expect tab.stored(:local, key_of(house_design)) is some(folder) and folder.contains(`"kept"`)
 }
 
-test "a folder that can't be read costs no other figure" {
+test "a folder that's damaged or misfiled costs no other figure" {
   tab = open_house()
-  tab.store(:local, key_of(house_design), "dodo", is_heard: false)
+  damaged = each(some("dodo".text()), tab.stored(:local, key_of(bars_design)))
+  tab.store(:local, key_of(house_design), damaged, is_heard: false)
   tab.reload()
   expect titles(tab)[9..] == ["Bars"] and tab.texts(css("#chooser")) == ["Ram’s head · Apprentice"]
 }

@@ -142,3 +142,31 @@ test "a frozen tab that keeps its figure doesn't clear another tab's newer cut" 
   open_board(tab)
   expect tab.count(css(".part")) == 4
 }
+
+test "cutting goes on when the browser has no room to save it" {
+  tab = open_tab("/")
+  tab.set_storage_full(true)
+  open_board(tab)
+  press_all(tab, "enter right enter down enter left up enter")
+  expect parts_shown(tab) == ["red M7,6 8,6 8,7Z"]
+}
+
+test "clicking about at random on the board never breaks the page" {
+  set_time_limit(120s)
+  tab = open_house()
+  lay_out(tab, house)
+  expect tab.run_random_steps(100) succeeds
+}
+
+test "the board and its controls fit the window, and stay still as the coach talks" {
+  set_time_limit(120s)
+  (width, height) = each((320, 568), (390, 800), (568, 340), (820, 1180), (1280, 800))
+  tab = player.open_studio(width, height)
+  lay_out(tab, stiff_pair)
+  boxes = tab.bounding_boxes(css("#squares, .panel button, .panel input"))
+  expect boxes.all(box => box.x + box.width <= F64(width) and box.y + box.height <= F64(height))
+  tab.click("Keep it")
+  expect tab.bounding_boxes(css("#squares, .panel button, .panel input")) == boxes
+  words = tab.bounding_boxes(css("#headline, #detail"))
+  expect not words.any(line => boxes.any(box => box.overlaps(line)))
+}
