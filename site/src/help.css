@@ -2,7 +2,7 @@
 
 header { display: flex; align-items: center; justify-content: space-between }
 h2 { margin: 0; font-size: 1.4rem }
-h3 { margin: 8px 0 0; font-family: var(--font-heading) }
+h3 { margin: 8px 0 10px; font: 600 1.2rem var(--font-heading) }
 p { margin: 0 0 14px }
 
 svg { display: block; flex: none; width: 100%; border-radius: 12px; background: #2f3b39 }
