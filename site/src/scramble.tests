@@ -48,7 +48,7 @@ test "a lean that's taller than the wide bench is made sideways, on both benches
 }
 
 // Whatever the other parts are, a seed can only choose among these.
-pub fn expect_every_scramble_has_room(home: Tile) {
+fn expect_every_scramble_has_room(home: Tile) {
   // The ticket's rule is written out here, with no thought of room.
   fitting = shapes.exactly_away(home, 1).filter(route => {
     (width, height) = (route.tile.bounds().width(), route.tile.bounds().height())
@@ -87,8 +87,24 @@ pub fn random_tile(edit rng: Rng) -> Tile {
   }
 }
 
-test "every scramble of a tile that a player cuts has room on the bench" (luck: u32) {
-  set_time_limit(120s)
-  var rng = random.new(luck)
-  expect_every_scramble_has_room(random_tile(edit rng))
+// Where a tile lies makes no difference, so each of these touches the top and the left. Its least
+// corner comes first.
+test "every scramble of every tile that the board takes has room on both benches" {
+  set_time_limit(10m)
+  (width, height) = each((9, 6), (6, 9))
+  first = Point { y: each(0..=9) }
+  later = List
+    .filled_by((width + 1) * (height + 1), i => Point { x: i % (width + 1), y: i / (width + 1) })
+    .filter(spot => first.y <= height and first < spot)
+
+  for second in later {
+    for third in later {
+      for fourth in [first] + later {
+        var corners: List<Point> = [first, second, third]
+        if fourth != first { corners.push(fourth) }
+        if not corners.any(corner => corner.y == 0) { continue }
+        expect_every_scramble_has_room(Tile.of(corners) else continue)
+      }
+    }
+  }
 }
