@@ -109,11 +109,13 @@ test "a tab whose figure has gone goes to the ram's head, even if it was frozen"
   expect tab.texts(css("#chooser")) == ["Ram’s head · Potter"] and titles(tab)[9..] == ["Bars"]
 }
 
-test "the nine's notebook holds no kept figure, so an older version of the page can read it" {
+test "a kept figure leaves the nine's notebook alone, so an older version can still read that" {
   tab = open_house()
+  choose(tab, "Apprentice", "fox")
+  before = tab.stored(:local, "lean-the-clay")
+  choose(tab, "Apprentice", house_code)
   press_all(tab, "n left")
-  expect tab.stored(:local, "lean-the-clay") is some(text) and not text.contains(`"kept"`)
-  expect tab.stored(:local, key_of(house_design)) is some(folder) and folder.contains(`"kept"`)
+  expect before is not none and tab.stored(:local, "lean-the-clay") == before
 }
 
 test "a folder that's damaged or misfiled costs no other figure" {

@@ -147,14 +147,6 @@ pub data Notebook is Json {
   level: Level = :apprentice,
   latest: List<Work> = [],
   finished: List<Work> = [],
-  // If a kept figure was played last, this is its id, and it counts in place of `figure`.
-  last_kept: Text? = none,
-}
-
-// The ram's head stands in for a figure that has been deleted.
-pub fn Notebook.last_played(self, gallery: [Figure]) -> Figure {
-  id = @last_kept else return @figure
-  gallery.first_where(figure => figure.id() == id) else :ram
 }
 
 pub fn Notebook.work_on(self, figure: Figure, level: Level) -> Work {
@@ -189,7 +181,7 @@ pub fn Notebook.keep(edit self, work: Work, seen: Work, is_solved: Bool) {
     @finished.has(other) or (is_current and is_solved and other.is_for(figure, level))
   }
 
-  (@figure, @level, @last_kept) = (work.recipe.figure, work.recipe.level, none)
+  (@figure, @level) = (work.recipe.figure, work.recipe.level)
   if @work_on(@figure, @level) != seen { return }
   put(edit @latest, work)
   if is_solved { put(edit @finished, work) }

@@ -1,4 +1,5 @@
 // The game that's on the bench, its history, and the notebook that it's saved in.
+import json { Json }
 import storage
 import extra/undo
 import ./bench { Bench }
@@ -16,13 +17,19 @@ import ./tile { Move }
 live saved = storage.slot("lean-the-clay", Notebook {}, on.outside_change: catch_up())
 live other_tabs = storage.watch(cabinet.prefix, on.outside_change: catch_up())
 
+// This is set while a kept figure is the last that was played. It's apart from the nine's notebook,
+// so that a kept figure never writes there.
+data Bookmark is Json { id: Text? = none, level: Level = :apprentice }
+
+live bookmark = storage.slot("lean-the-clay-bookmark", Bookmark {})
+
 pub live gallery = figures.nine + cabinet.kept
 
 var bench = bench_for_window()
 
 // Each of these games stays on the bench that it was played on, so turning the screen loses
 // nothing.
-var latest = Settled(work_on(@saved.value.last_played(@gallery), @saved.value.level).resume(@bench))
+var latest = Settled(last_work().resume(@bench))
 var history = undo.History<Settled>.new(max_steps: 200)
 
 live settled = @latest.laid_on(@bench)
@@ -38,6 +45,12 @@ pub fn notes_on(figure: Figure) -> Notebook {
 }
 
 fn work_on(figure: Figure, level: Level) -> Work { notes_on(figure).work_on(figure, level) }
+
+// The ram's head stands in for a figure that has been deleted.
+fn last_work() -> Work {
+  id = @bookmark.value.id else return work_on(@saved.value.figure, @saved.value.level)
+  work_on(@gallery.first_where(figure => figure.id() == id) else :ram, @bookmark.value.level)
+}
 
 // Returns false if the move was refused, or came to nothing.
 pub fn play(index: Int, move: Move) -> ignorable Bool { advance_to(@settled.played(index, move)) }
@@ -96,12 +109,13 @@ fn load(work: Work) {
 fn save() {
   seen = work_on(@recipe.figure, @recipe.level)
   (work, is_finished) = (Work.of(@latest.game), @is_solved)
-  :kept(design) =
-    work.recipe.figure else return @saved.change(notebook => notebook.keep(work, seen, is_finished))
-
-  if not cabinet.save(design, work, seen, is_finished) { catch_up() }
-  (id, level) = (design.code(), work.recipe.level)
-  @saved.change(notebook => (notebook.last_kept, notebook.level) = (id, level))
+  if work.recipe.figure is :kept(design) {
+    @bookmark.set(Bookmark { id: design.code(), level: work.recipe.level })
+    if not cabinet.save(design, work, seen, is_finished) { catch_up() }
+  } else {
+    if @bookmark.value.id is not none { @bookmark.set(Bookmark {}) }
+    @saved.change(notebook => notebook.keep(work, seen, is_finished))
+  }
 }
 
 // Another tab may have worked on this same puzzle, and the next move here mustn't erase that. Or it
