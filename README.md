@@ -1,6 +1,6 @@
 # Lean the Clay
 
-A puzzle of clay tiles that lean like a deck of cards. Hold one edge of a tile still and slide the rest along it, and a square becomes a long diamond, or a blunt triangle a horn. Lean, turn and slide the tiles until they fill a ram's head, or one of eight other figures. The finished picture goes into your gallery, with its stripes showing how each tile was pushed.
+A puzzle of clay tiles that lean like a deck of cards. Hold one edge of a tile still and slide the rest along it, and a square becomes a long diamond, or a blunt triangle a horn. Lean, turn and slide the tiles until they fill a ram's head, one of eight other figures, or one that you or a friend have cut. The finished picture goes into your gallery, with its stripes showing how each tile was pushed.
 
 It's a page of HTML and SVG, written in Stet. Stet's pages are experimental, and this one has only been tried in Chromium.
 
@@ -39,7 +39,14 @@ The brief left these open:
 
 ## Cutting a figure of your own
 
-"Cut a figure", in the gallery, opens a board of 14 by 12 squares. Pick a clay, tap a tile's three or four corners in order, either way round, and tap the first again.
+"Cut a figure", in the gallery, opens a board of 14 by 12 squares. Each card in the gallery has a menu, with "Cut a copy", and for a kept figure "Copy link" and "Delete".
+
+| To | With a pointer | With keys |
+|-|-|-|
+| Pick a clay | Tap it | C |
+| Cut a tile | Tap its three or four corners in order, either way round, and the first again | The arrows move a ring, and Enter or Space taps there |
+| Drop an unfinished tile | Undo | Escape |
+| Remove a tile | Remove, and tap it | N, and Delete |
 
 - A tile is refused, with the reason, if it has a dent, crosses itself, has three corners in a line, doesn't fit within 9 by 6 squares or 6 by 9, overlaps another, or would be the thirteenth. Tiles may touch, lie apart or enclose a hole.
 - An unfinished cut survives leaving the board, and a reload.
@@ -49,6 +56,17 @@ The brief left these open:
 - Deleting a kept figure asks first, and removes its work and pictures. Any tab that was playing it goes to the ram's head. The nine can't be deleted.
 - A kept figure is played just as the nine are. A tile is dealt leaned, to a shape that no part has, whenever one push can give it such a shape within 9 by 6 squares, either way up. Any other is only turned and slid, and the board marks it so.
 - "Copy link" copies an address that holds the whole figure, or shows it if the browser won't copy. Opening it keeps the figure and opens it at the player's present level, with the same first scramble for everyone. It acts once, and leaves an unfinished cut alone. One that's damaged, or whose figure the board would refuse, changes nothing, and the page says so.
+
+The ticket left these open:
+
+- A corner goes to the grid point that's nearest where the pointer is lifted. A refused tile's corners are rubbed out, but a fifth corner is refused alone.
+- Undo takes back an unfinished tile's corners one by one, and then whole tiles, removals and copies. A reload, "Keep it" or a change in another tab empties it.
+- All tabs share the one unfinished cut, which includes its loose corners and its name. A tab that's reloaded stays on the board.
+- A character is what a reader would count as one, such as a whole emoji. A name can't have a line break, or take over 1,024 bytes, which only a heap of accents does.
+- Figures whose names differ only in case are different, and so are tiles in another place on the board.
+- Tiles are piled on the shelves when the deal finds no free spot for the upright box round each, placing the tallest first. The shelves are two of 8 by 16 squares, or one of 18 by 14 in an upright window. So it happens to a figure that covers much of the board, and can happen with just three tiles that are each 9 squares long. N picks up a tile that's underneath. The nine are never piled, in the deals that are tested.
+- If the browser's storage is full, a figure isn't kept and a link isn't opened. The page says so, and the cut stays on the board.
+- A long gallery opens at once, and draws the pictures after its twelfth one at a time.
 
 These always hold:
 
@@ -66,17 +84,21 @@ The rules are in files that have no vars or views, and use only whole numbers. T
 
 **Each move puts every corner where it should.** It's proved that a slide moves all the corners alike, and that a turn is a quarter turn about a grid point that's nearest the middle. It's proved that a lean leaves the held edge still and slides the rest by just so many notches, that no lean which lands on the grid falls between two notches, and that a tile refuses one only if it lacks that edge or would stretch past 12. It's proved that a move leaves every other tile as it was. Reading a drag or a key as a move is only tested.
 
-**The figure is covered with no gap or overlap.** It's proved that a game counts as solved just when every rational point that isn't on an edge lies under as many tiles as it does parts of the figure. So any cut that fills the figure wins, and nothing else does. It's also proved that those parts are the ones of the figure that was asked for. That they don't overlap each other is tested for all nine figures, by a check that's proved to miss no overlap. That the page shows the picture when a game is solved is only tested.
+**The figure is covered with no gap or overlap.** It's proved that a game counts as solved just when every rational point that isn't on an edge lies under as many tiles as it does parts of the figure. So any cut that fills the figure wins, and nothing else does. It's also proved that those parts are the ones of the figure that was asked for. That they don't overlap each other is proved for every kept figure, and tested for the nine by a check that's proved to miss no overlap. That the page shows the picture when a game is solved is only tested.
 
 **Every push is counted.** It's proved that in any game, each tile has the shape that its listed pushes and turns give the tile that was dealt. A lean on a new edge costs one push, and more leaning on the last edge is free. A push is returned just when a lean takes a tile's last one right back, and Unlean always does that if the tile has a push. No game has more pushes spent than its allowance. All of that is proved too, and how many spare pushes a level has is only tested.
 
 **The allowance covers the reversed scramble.** It's proved, for every puzzle, that playing its scramble backward under the game's own rules fills the figure within the allowance. The solution's frames are proved to start from the deal, to follow one from another by their moves alone, and to finish with that filled figure. That the page draws them in order is only tested.
 
-**Tiles stay on the bench.** It's proved that every tile is on the bench in each game that the page keeps, whether it was dealt, played, undone or resumed. One that a move leaves over the edge is slid back by the shortest way, and isn't otherwise changed. During a drag, a leaning tile may be drawn over the edge until it's let go. It's also proved that every tile is on the bench after each move of the solution. All this rests on each move of the scramble having room, which is checked on every deal, and tested for every scramble that a seed can choose.
+**Tiles stay on the bench.** It's proved that every tile is on the bench in each game that the page keeps, whether it was dealt, played, undone or resumed. One that a move leaves over the edge is slid back by the shortest way, and isn't otherwise changed. During a drag, a leaning tile may be drawn over the edge until it's let go. It's also proved that every tile is on the bench after each move of the solution. All this rests on each move of the scramble having room, which is checked on every deal, and tested for every scramble that a seed can choose, of the nine and of every tile that the board takes.
 
-**An unfinished game always has a hint.** That's proved, and so is that the blue patch is one of the figure's parts, has the tile's area and lies on the bench. It's also proved that a hint's dashes lie wholly on the bench, as does the outline that makes room for them, and that the allowance never stops a lean that's hinted. That room can always be made is tested, for every shape that a tile can be pushed into. It's only tested that the advice is good: that the tile can be given the patch's shape, that a tile which is to be unleaned has a push, that following the hints finishes a muddled game, that they leave finished tiles and free swaps alone where the allowance lets them, and that their words suit the edge that's held.
+**An unfinished game always has a hint.** That's proved, and so is that the blue patch is one of the figure's parts, has the tile's area and lies on the bench. It's also proved that a hint's dashes lie wholly on the bench, as does the outline that makes room for them, and that the allowance never stops a lean that's hinted. That room can always be made is tested, for every shape that the nine's tiles can be pushed into, and in muddled games of kept figures. It's only tested that the advice is good: that the tile can be given the patch's shape, that a tile which is to be unleaned has a push, that following the hints finishes a muddled game, that they leave finished tiles and free swaps alone where the allowance lets them, and that their words suit the edge that's held.
 
 **Saved work comes back.** It's proved that a game's saved work, resumed on the same bench, has every corner, push and turn as it was. It's proved that a save replaces only the work that it's told the tab last saw, for that figure and level, and removes a picture only for a newer one of the same. It's only tested that the page tells it truly, that the work gets to the browser's storage and back, that tiles keep their shapes on the other bench, that turning the screen and back changes nothing, and that a seed deals the same tiles as it did in earlier versions.
+
+**A kept figure is sound.** It's proved that every kept figure, whether it came from the board, a link or the browser's storage, has 2 to 12 parts, each on the board and within 9 by 6 squares, and that no two overlap. It's proved that a tile which is added has the corners and the clay that it was given, that one which is refused changes no other, and that keeping a cut keeps just its tiles, under the trimmed name. It's only tested that every good tile is taken, that a refusal has the right reason, that a name has the right length, that a figure has a tile to lean, which tiles are dealt leaned, that the order of cutting makes no difference, and that a link brings back the same figure or is refused.
+
+**One figure can't erase another.** Each kept figure is saved with its work and pictures under a key of its own, apart from the nine. It's proved that adding, saving or deleting one writes only to the key that's made from it. The note of which figure was played last has another key. It's only tested that different figures get different keys, that keeping one again leaves its work alone, that deleting asks first, and that other tabs follow.
 
 Everything else is only tested, including which tiles are marked as fitting, and all that the page draws and does. The page tests read corners, stripes and counts back from the drawing.
 
@@ -88,10 +110,12 @@ It's all in site/src.
 |-|-|
 | grid, tile, cover | The geometry: the three moves, and the check for a filled figure |
 | exact, form, proofs/ | Only for proofs: what the moves should do to a shape, and the lemmas |
+| cut, sketch, design | Cutting a figure, and its code for links and saves |
 | figures, shapes, scramble, bench, puzzle | Dealing a puzzle |
 | game, settled, solution, fit, hints, notebook | Playing, solving and saving one |
 | gesture, pose, drawing, coach | From drags to moves, and from tiles to paths and words |
 | studio, hand, helper, replay, commands | The page's state |
+| cutter, strokes, cabinet, links | The state of the cutting board and the kept figures |
 | app, and the files with a .css beside them | The views |
 
-The page uses Stet's look, icons, dialog, menus, tooltips, shortcuts and extra/undo. It leaves out extra/zoomable and extra/gestures, which pan and zoom a whole picture, since here the bench always fits the window and a drag moves one tile. It leaves out toasts too, since a notice would cover tiles and the line below the bench already says what happened.
+The page uses Stet's look, icons, dialog, menus, toasts, tooltips, shortcuts and extra/undo. It leaves out extra/zoomable and extra/gestures, which pan and zoom a whole picture, since here the bench always fits the window and a drag moves one tile. Toasts are only for links and failed saves, since the line below the bench says what a move did. Kept figures don't use storage.records, which can't check for another tab's newer work as it saves.
