@@ -1,3 +1,5 @@
+import random
+import ./design { random_design }
 import ./shapes
 import ./solution
 import ./tile { Move, Turn }
@@ -61,4 +63,18 @@ test "starting a figure again doesn't take its picture out of the gallery" {
   expect notebook.work_on(:fox, :potter) == restarted and notebook.latest.size == 2
   expect notebook.best(:fox) == finished_work(:fox, :potter) and notebook.best(:cat) is none
   expect Level.all.map(level => notebook.has_finished(:fox, level)) == [true, true, false]
+}
+
+// A generated Figure is always one of the nine, since generated corners never make a design.
+test "a kept figure's game comes back as it was, and keeps its shapes on the other bench" (
+  luck: u32,
+  level: Level,
+  deeds: List<(u8, Deed)>,
+) {
+  set_time_limit(120s)
+  var rng = random.new(luck)
+  game = after_deeds(Recipe { figure: :kept(random_design(edit rng)), level, seed: luck }, deeds)
+  work = json.decode<Work>(json.encode(Work.of(game)))
+  expect work.resume(:wide) == game
+  expect work.resume(:tall).tiles().map(shapes.footprint) == game.tiles().map(shapes.footprint)
 }
