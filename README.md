@@ -9,6 +9,10 @@ It's a page of HTML and SVG, written in Stet. Stet's pages are experimental, and
     stet prove          # proves the claims
     stet release        # writes the site to site/dist
 
+## A question for the owner
+
+**What should a match allow when the win took fewer pushes than a scramble does?** It can happen: swapping two tiles finishes the master's first rooster in 13 pushes, and every scramble of it takes 14 to reverse. The ticket would give the match 13, but SPEC.md says that the allowance always covers the reversed scramble. So for now that match has 14, and the page says why. The other way would be to deal it a gentler scramble than its level has.
+
 ## Playing
 
 | To | With a pointer | With keys |
@@ -36,6 +40,16 @@ The brief left these open:
 - The gallery keeps the latest finished picture for each figure and level, and shows the one at the highest level.
 - A window that's wider than it's tall has the shelves beside the figure, and any other has them below. When the screen turns, a tile whose place is off the new bench goes to its shelf, and comes back if the screen turns again before the next move.
 - The buttons beside a finished picture appear after a second and a half, so that the winning tap can't press one.
+
+## Matching your score
+
+"Match your score", beside a finished picture, deals a new scramble of the same figure at the same level. That puzzle is a match, and its allowance is the number of pushes that the win took. In all else it's an ordinary puzzle.
+
+- If the win took fewer pushes than it takes to reverse the new scramble, the match allows just enough to reverse it.
+- The line below the bench says "Match your score" where it would say "Lean the tiles until they fill" the figure.
+- A match is your saved work for that figure and level. It keeps its tiles and its allowance after a reload, a visit to another figure or level, or a turn of the screen, and in every tab.
+- Start over keeps its allowance. "New scramble" and "Scramble again" go back to the level's usual one. Undo takes the button back, and Redo returns to the same match.
+- Winning a match is like any other win, and the button is offered again for the new score.
 
 ## Cutting a figure of your own
 
