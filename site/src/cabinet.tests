@@ -118,6 +118,19 @@ test "a kept figure leaves the nine's notebook alone, so an older version can st
   expect before is not none and tab.stored(:local, "lean-the-clay") == before
 }
 
+test "a folder that was saved before there were matches still opens, with its usual allowance" {
+  old_folder = `{"design":"CODE","rank":0,"notes":{"figure":{"kept":"CODE"},"level":"apprentice",`
+    + `"latest":[{"recipe":{"figure":{"kept":"CODE"},"level":"apprentice","seed":2},"placements":[`
+    + `{"pushes":[{"edge":0,"notches":1}],"turns":0,"corner":{"x":17,"y":9}},`
+    + `{"pushes":[],"turns":0,"corner":{"x":-3,"y":12}},`
+    + `{"pushes":[],"turns":0,"corner":{"x":-6,"y":1}}]}],"finished":[]}}`
+
+  tab = open_tab("/")
+  tab.store(:local, key_of(house_design), old_folder.replace("CODE", house_code))
+  choose(tab, "Apprentice", house_code)
+  expect drawn(tab, 0) == "M17,9 17,3 21,1 21,7Z" and pushes(tab) == "5 of 6 pushes left"
+}
+
 test "a folder that's damaged or misfiled costs no other figure" {
   tab = open_house()
   damaged = each(some("dodo".text()), tab.stored(:local, key_of(bars_design)))

@@ -267,6 +267,20 @@ test "a swap that costs nothing is left alone, whatever other swaps have been ma
   expect_hints_leave(edit game, free, free.last() else 0)
 }
 
+test "a swap can win in fewer pushes than a scramble takes, and the hints still finish its match" {
+  (figure, index, twin, score) = each((Figure.rooster, 0, 1, 13), (Figure.cat, 3, 6, 15))
+  var won = Game(Puzzle.deal(Recipe { figure, level: :master, seed: 2 }, :wide))
+  var places = won.puzzle.homes()
+  places.swap(index, twin)
+  for at, place in places { force_to(edit won, at, place) }
+  expect won.is_solved() and won.pushes_used() == score
+
+  var game =
+    Game(Puzzle.deal(Recipe { figure, level: :master, seed: u32(each(0..3)), score }, :wide))
+  expect game.pushes_left() == score + 1
+  follow_to_the_end(edit game)
+}
+
 test "following the hints finishes the house, the bars and a full board" {
   set_time_limit(120s)
   figure = Figure.kept(named("Mine", each(house, bars, patchwork)))
@@ -308,4 +322,18 @@ test "following the hints finishes any kept figure, from any muddle" (
   var game = Game(Puzzle.deal(recipe, bench))
   muddle(edit game, edit rng)
   follow_to_the_end(edit game)
+}
+
+test "following the hints finishes a match with no push to spare, from any muddle" (
+  luck: u32,
+  level: Level,
+  bench: Bench,
+) {
+  set_time_limit(300s)
+  var rng = random.new(luck)
+  for figure in [figures.nine[rng.below(9)], Figure.kept(random_design(edit rng))] {
+    var game = Game(Puzzle.deal(Recipe { figure, level, seed: luck, score: 0 }, bench))
+    muddle(edit game, edit rng)
+    follow_to_the_end(edit game)
+  }
 }

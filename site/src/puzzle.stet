@@ -16,8 +16,9 @@ pub table Level | title: Str   | depth: Size | slack: Size | spare_pushes: Size 
 
 pub Level is Json
 
-// All that it takes to make the same puzzle again.
-pub data Recipe is Json { figure: Figure, level: Level, seed: u32 }
+// All that it takes to make the same puzzle again. Only a match has a `score`, which is the number
+// of pushes in the win that it has to live up to.
+pub data Recipe is Json { figure: Figure, level: Level, seed: u32, score: Int? = none }
 
 pub type Puzzle {
   pub readonly recipe: Recipe,
@@ -35,6 +36,15 @@ pub fn Puzzle.deal(recipe: Recipe, bench: Bench) -> Puzzle {
   claim result.recipe == recipe and result.bench == bench
   claim result.homes() == recipe.figure.tiles()
 
+  // A match allows just its score, unless that wouldn't cover the reversed scramble.
+  spec least = result.scrambles.sum(scramble => scramble.push_count())
+  spec most = least + recipe.level.spare_pushes
+  claim if recipe.score is some(score) and score <= most {
+    result.allowance == max(score, least)
+  } else {
+    result.allowance == most
+  }
+
   var rng = random.new(recipe.seed)
   homes = recipe.figure.tiles()
   var scrambles = homes.map(home => Scramble(home, bench))
@@ -49,7 +59,11 @@ pub fn Puzzle.deal(recipe: Recipe, bench: Bench) -> Puzzle {
     scrambles[order[at]].make(:slide(slide))
   }
 
-  allowance = scrambles.sum(scramble => scramble.push_count()) + recipe.level.spare_pushes
+  // A win can take fewer pushes than a scramble does, by swapping tiles or filling the figure
+  // another way. Only a score that was saved by hand can be over the usual allowance.
+  needed = scrambles.sum(scramble => scramble.push_count())
+  usual = needed + recipe.level.spare_pushes
+  allowance = if recipe.score is some(score) { score.clamp(needed, usual) } else { usual }
   Puzzle { recipe, bench, scrambles, allowance }
 }
 

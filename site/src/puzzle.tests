@@ -56,6 +56,33 @@ test "the seed changes the tiles, and the bench only changes where they lie" {
   expect dealt_tiles(other).map(shapes.footprint) != footprints
 }
 
+test "a match has its seed's tiles, and allows its score as long as that covers the scramble" {
+  recipe = Recipe { figure: :ram, level: :apprentice, seed: 5 }
+  (score, allowance) = each((10, 10), (11, 11), (12, 12), (13, 13), (9, 10), (0, 10))
+  puzzle = Puzzle.deal(Recipe { ..recipe, score }, :wide)
+  expect puzzle.allowance == allowance and puzzle.scrambles == Puzzle.deal(recipe, :wide).scrambles
+}
+
+test "a score that no win could have doesn't get round the level's allowance" {
+  (score, allowance) = each((14, 13), (Int.max_value(), 13), (-1, 10))
+  recipe = Recipe { figure: :ram, level: :apprentice, seed: 5, score }
+  expect Puzzle.deal(recipe, :wide).allowance == allowance
+}
+
+// If it did, a win's score could be more than its match is allowed.
+test "neither the seed nor the bench changes how many pushes a scramble takes" (
+  luck: u32,
+  level: Level,
+  seed: u32,
+) {
+  set_time_limit(120s)
+  var rng = random.new(luck)
+  for figure in [figures.nine[rng.below(9)], Figure.kept(random_design(edit rng))] {
+    expect push_counts(Puzzle.deal(Recipe { figure, level, seed }, :wide))
+      == push_counts(Puzzle.deal(Recipe { figure, level, seed: luck }, :tall))
+  }
+}
+
 // Every corner of every tile, and the allowance, boiled down to one number.
 fn fingerprint(figure: Figure) -> Int {
   var numbers = List<Int>()

@@ -8,7 +8,13 @@ test "the reversed scramble fills the figure at its last move" (recipe: Recipe, 
   puzzle = Puzzle.deal(recipe, bench)
   solution = solve(puzzle)
   expect solution.end.is_solved() and not Game(puzzle).is_solved()
-  expect solution.end.pushes_left() == recipe.level.spare_pushes
+  (used, spare) = (solution.end.pushes_used(), recipe.level.spare_pushes)
+  expect solution.end.pushes_left() == match recipe.score {
+    some(score) if score <= used => 0
+    some(score) if score <= used + spare => score - used
+    else => spare
+  }
+
   expect solution.frames.last()?.game == solution.end
 }
 
