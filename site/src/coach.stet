@@ -116,11 +116,13 @@ fn overview(game: Game, fits: [Fit]) -> Remark {
   }
 
   // A player's own name for a figure might not fit here, or follow "the".
-  figure = game.puzzle.recipe.figure
-  goal: Text = if figure is :kept(_) { "figure" } else { figure.name_in_text() }
+  (recipe, allowance) = (game.puzzle.recipe, game.puzzle.allowance)
+  goal: Text = if recipe.figure is :kept(_) { "figure" } else { recipe.figure.name_in_text() }
   Remark {
-    headline: "Lean the tiles until they fill the {goal}",
-    detail: if game.puzzle.recipe.level.shows_seams {
+    headline: if recipe.score is none { "Lean the tiles until they fill the {goal}" } else { "Match your score" },
+    detail: if recipe.score is some(score) and score < allowance {
+      "You won in {score.with_noun("push", "pushes")}, but this scramble takes {allowance} to reverse, so you have {allowance}."
+    } else if recipe.level.shows_seams {
       "Tap a tile to begin. The numbers are areas, which a lean never changes."
     } else {
       "Tap a tile to begin. However it leans, its area stays the same."

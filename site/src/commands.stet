@@ -26,6 +26,7 @@ pub table Command | label: Str                | keys: shortcuts.Keys {
   watch           | "Watch the solution"      | ""
   start_over      | "Start over"              | ""
   scramble_again  | "New scramble"            | ""
+  match_score     | "Match your score"        | ""
 }
 
 pub fn shortcut(command: Command) -> shortcuts.Command<Command> {
@@ -42,6 +43,7 @@ fn is_available(command: Command) -> Bool {
     :unlean => hand.selected is some(index) and not studio.game.pieces[index].pushes.is_empty()
     :undo => studio.can_undo
     :redo => studio.can_redo
+    :match_score => studio.is_solved
     :watch | :start_over | :scramble_again => true
     else => hand.selected is not none
   }
@@ -70,6 +72,7 @@ pub fn run(command: Command) {
       hand.put_down()
       studio.scramble_again()
     }
+    :match_score => studio.match_score()
     else => if hand.selected is some(index) { run_on_tile(command, index) }
   }
 }

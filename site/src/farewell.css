@@ -21,8 +21,20 @@ h2 { --long-name-size: 0.7em }
 
 @media (orientation: portrait) {
   .farewell { top: 80%; left: 50%; width: min(86%, 320px); translate: -50% -50%; text-align: center }
-  .others { grid-auto-flow: column }
+  .others { grid-auto-flow: column; grid-auto-columns: 1fr }
   h2 { margin-bottom: 2px; font-size: 1.8rem }
+}
+
+/* A low window has room for three rows of buttons, so the last two share one. */
+@media (orientation: landscape) and (max-height: 560px) {
+  .farewell { left: min(66%, 100% - 184px); min-width: 176px }
+  .others { grid-template-columns: 1fr 1fr }
+  .others > :nth-last-child(3) { grid-column: span 2 }
+}
+
+/* Buttons that share a row may take two lines. */
+@media (orientation: portrait), (max-height: 560px) {
+  .others button { padding-inline: 4px; font-size: 0.875rem; line-height: 1.1; white-space: normal }
 }
 
 @media (max-width: 370px), (max-height: 380px), (orientation: portrait) and (max-height: 680px) {

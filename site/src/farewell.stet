@@ -29,6 +29,7 @@ pub view Farewell() {
       if Level.all.get(Int(@recipe.level) + 1) is some(harder) {
         <button on.click={hand.turn_to(@recipe.figure, harder)}>"Try it as a {harder.name}"</button>
       }
+      <button on.click={commands.run(:match_score)}>"Match your score"</button>
       <button on.click={commands.run(:scramble_again)}>"Scramble again"</button>
     </div>
   </section>

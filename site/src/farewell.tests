@@ -1,7 +1,7 @@
 import json
-import test_tabs { BoundingBox, BrowserTab, css, open_blank_tab, wait }
+import test_tabs { BoundingBox, BrowserTab, css, open_blank_tab, open_tab, wait }
 import ./notebook { Notebook, Work }
-import ./player { headline, middle_of, press_all }
+import ./player { choose, headline, middle_of, press_all, solve_by_keys }
 import ./puzzle { Puzzle, Recipe }
 import ./solution
 
@@ -52,7 +52,7 @@ test "the bench has nothing to press for a second after a win, and then has the 
   }
 
   wait(1s)
-  expect buttons_on_bench(tab) == 3
+  expect buttons_on_bench(tab) == 4
 }
 
 test "in a square window, the words and buttons are clear of the finished figure" {
@@ -95,4 +95,36 @@ test "in a window of any shape, the words and buttons are on the bench and clear
   }
 
   expect cramped == []
+}
+
+test "as soon as they appear, all four buttons are clear of the picture and of each other" {
+  set_time_limit(120s)
+  tab = open_tab("/")
+  tab.set_frame_rate(4)
+  choose(tab, "Apprentice", "boat")
+  solve_by_keys(tab, Recipe { figure: :boat, level: :apprentice, seed: 2 }, spare_pushes: 1)
+  for (width, height) in [(320, 568), (390, 800), (800, 360), (1280, 800)] {
+    tab.resize(width, height)
+
+    // The winning move is made again in this window.
+    press_all(tab, "ctrl+z ctrl+shift+z")
+    expect headline(tab) == "You made the sailboat in 6 pushes" and tab.count(css(".farewell")) == 0
+    for pause in [1.5s, 1s] {
+      wait(pause)
+      (bench, picture) = (tab.bounding_box(css("#board")), tab.bounding_box(css(".picture")))
+      buttons = tab.bounding_boxes(css(".farewell button"))
+      expect buttons.size == 4 and not tab.overflows_horizontally(css(".farewell button"))
+      expect is_within(bench, BoundingBox {
+        x: 0.0,
+        y: 0.0,
+        width: F64(width),
+        height: F64(height),
+      })
+
+      for index, button in buttons {
+        expect is_within(button, bench) and not button.overlaps(picture)
+        expect not buttons[..index].any(other => other.overlaps(button))
+      }
+    }
+  }
 }

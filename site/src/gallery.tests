@@ -41,7 +41,7 @@ test "a finished figure goes into the gallery, and leads on to the next" {
   solve_by_keys(tab, Recipe { figure: :boat, level: :master, seed: 2 })
   expect headline(tab) == "You made the sailboat in 10 pushes"
   wait(2s)
-  expect tab.texts(css(".farewell button")) == ["Next: Tulip", "Scramble again"]
+  expect tab.texts(css(".farewell button")) == ["Next: Tulip", "Match your score", "Scramble again"]
   tab.click("Next: Tulip")
   expect tab.texts(css("#chooser")) == ["Tulip · Master"] and tab.count(css(".farewell")) == 0
   tab.click(css("#chooser"))

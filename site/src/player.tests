@@ -3,6 +3,7 @@ import test_tabs { BrowserTab, css, open_blank_tab }
 import ./grid { Point }
 import ./puzzle { Puzzle, Recipe }
 import ./scramble { Scramble }
+import ./tile { Move, Push, Tile }
 
 // Without motion, each tile is drawn in its place as soon as it has been moved.
 pub fn open_studio(width: Int = 1280, height: Int = 800) -> BrowserTab {
@@ -90,28 +91,46 @@ pub fn press_all(tab: BrowserTab, keys: Str) {
   for key in keys.words() { tab.press(key) }
 }
 
-// Makes the moves that reverse one tile's scramble, with the keyboard.
-pub fn key_home(tab: BrowserTab, scramble: Scramble) {
-  for step in scramble.way_back {
-    match step.move {
-      :slide(way) => {
-        for _ in 0..way.x.abs() {
-          tab.press(if way.x < 0 { "left" } else { "right" })
-        }
-
-        for _ in 0..way.y.abs() {
-          tab.press(if way.y < 0 { "up" } else { "down" })
-        }
+// Makes a move with the keyboard, on the tile that's selected.
+fn key_move(tab: BrowserTab, tile: Tile, move: Move) {
+  match move {
+    :slide(way) => {
+      for _ in 0..way.x.abs() {
+        tab.press(if way.x < 0 { "left" } else { "right" })
       }
-      :turn(turn) => tab.press(if turn == :right { "r" } else { "shift+r" })
-      :lean(push) => {
-        way = step.from.edge(push.edge).stride().times(push.notches)
-        for _ in 0..=push.edge { tab.press("e") }
-        for _ in 0..push.notches.abs() { tab.press(arrow_for(way)) }
-        tab.press("escape")
+
+      for _ in 0..way.y.abs() {
+        tab.press(if way.y < 0 { "up" } else { "down" })
       }
     }
+    :turn(turn) => tab.press(if turn == :right { "r" } else { "shift+r" })
+    :lean(push) => {
+      way = tile.edge(push.edge).stride().times(push.notches)
+      for _ in 0..=push.edge { tab.press("e") }
+      for _ in 0..push.notches.abs() { tab.press(arrow_for(way)) }
+      tab.press("escape")
+    }
   }
+}
+
+// Makes the moves that reverse one tile's scramble.
+pub fn key_home(tab: BrowserTab, scramble: Scramble) {
+  for step in scramble.way_back { key_move(tab, step.from, step.move) }
+}
+
+// Leans a parallelogram that's just come home one notch too far, and takes that notch back from the
+// opposite edge. Returns false for any other tile.
+fn spend_spare_push(tab: BrowserTab, scramble: Scramble) -> Bool {
+  home = scramble.home
+  [a, b, c, d] = home.corners else return false
+  if b.minus(a) != c.minus(d) { return false }
+  :lean(last) = scramble.way_back.last()?.move else return false
+  (further, back) = (Push { ..last, notches: 1 }, Push { edge: (last.edge + 2) % 4, notches: -1 })
+  leaned = home.leaned(further) else return false
+  key_move(tab, home, :lean(further))
+  key_move(tab, leaned, :lean(back))
+  key_move(tab, leaned, :slide(home.corners[back.edge].minus(leaned.corners[back.edge])))
+  true
 }
 
 pub fn arrow_for(way: Point) -> Str {
@@ -123,9 +142,11 @@ pub fn arrow_for(way: Point) -> Str {
 }
 
 // Solves the puzzle that's on the bench, which has to be this one, untouched.
-pub fn solve_by_keys(tab: BrowserTab, recipe: Recipe) {
+pub fn solve_by_keys(tab: BrowserTab, recipe: Recipe, spare_pushes: Int = 0) {
+  var spent = 0
   for scramble in Puzzle.deal(recipe, :wide).scrambles {
     tab.press("n")
     key_home(tab, scramble)
+    if spent < spare_pushes and spend_spare_push(tab, scramble) { spent += 1 }
   }
 }

@@ -57,12 +57,16 @@ pub fn play(index: Int, move: Move) -> ignorable Bool { advance_to(@settled.play
 
 pub fn unlean(index: Int) { advance_to(@settled.unleaned(index)) }
 
-// These two can be undone, so neither has to ask first.
+// These three can be undone, so none has to ask first.
 pub fn start_over() { advance_to(Settled(Game(@game.puzzle))) }
 
-pub fn scramble_again() {
+pub fn scramble_again() { deal_again(none) }
+
+pub fn match_score() { deal_again(@game.pushes_used()) }
+
+fn deal_again(score: Int?) {
   seed = u32(Random.below(1 << 32))
-  advance_to(Settled(Game(Puzzle.deal(Recipe { ..@recipe, seed }, @bench))))
+  advance_to(Settled(Game(Puzzle.deal(Recipe { ..@recipe, seed, score }, @bench))))
 }
 
 pub fn undo_move() {
