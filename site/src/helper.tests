@@ -211,7 +211,7 @@ fn key_to_dashes(tab: BrowserTab, before: [Point]) {
 }
 
 // Keys reach a tile that's at the bottom of a pile.
-fn follow_hints_by_keys(tab: BrowserTab) {
+pub fn follow_hints_by_keys(tab: BrowserTab) {
   for _ in 0..200 {
     if tab.count(css(".picture")) == 1 { return }
     if tab.count(css(".hint-place")) == 0 { press_all(tab, "h h") }
@@ -223,6 +223,7 @@ fn follow_hints_by_keys(tab: BrowserTab) {
         key_onto(tab, tile, corners_in(mark(tab, ".hint-room")))
       "It has the right shape, so drag it there." =>
         key_onto(tab, tile, corners_in(mark(tab, ".hint-place")))
+      "Its last push is one that you can’t spare, so unlean it." => tab.press("u")
       "Turn it left." => tab.press("shift+r")
       "Turn it right." | "It needs room to lean, so turn it right." => tab.press("r")
       else => panic("can't follow “{detail(tab)}”")

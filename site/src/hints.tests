@@ -267,12 +267,18 @@ test "a swap that costs nothing is left alone, whatever other swaps have been ma
   expect_hints_leave(edit game, free, free.last() else 0)
 }
 
+// The master's first scramble, finished with two tiles in each other's places.
+pub fn won_by_swap(figure: Figure, index: Int, twin: Int) -> Game {
+  var game = Game(Puzzle.deal(Recipe { figure, level: :master, seed: 2 }, :wide))
+  var places = game.puzzle.homes()
+  places.swap(index, twin)
+  for at, place in places { force_to(edit game, at, place) }
+  game
+}
+
 test "a swap can win in fewer pushes than a scramble takes, and the hints still finish its match" {
   (figure, index, twin, score) = each((Figure.rooster, 0, 1, 13), (Figure.cat, 3, 6, 15))
-  var won = Game(Puzzle.deal(Recipe { figure, level: :master, seed: 2 }, :wide))
-  var places = won.puzzle.homes()
-  places.swap(index, twin)
-  for at, place in places { force_to(edit won, at, place) }
+  won = won_by_swap(figure, index, twin)
   expect won.is_solved() and won.pushes_used() == score
 
   var game =

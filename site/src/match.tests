@@ -1,10 +1,16 @@
 // Matching a score, from the button beside a finished picture.
 import json
 import test_tabs { BrowserTab, css, open_tab, wait }
+import ./cabinet { house_design, open_house }
 import ./figures { Figure }
-import ./notebook { Notebook }
-import ./player { choose, corners_in, detail, drawn, headline, pushes, solve_by_keys }
+import ./grid { Point }
+import ./helper { follow_hints_by_keys }
+import ./hints { won_by_swap }
+import ./notebook { Notebook, Work }
+import ./player { choose, corners_in, detail, drawn, headline, press_all, pushes, solve_by_keys }
 import ./puzzle { Level, Recipe }
+import ./shapes
+import ./tile { Tile }
 
 with test_tabs
 
@@ -87,4 +93,125 @@ test "a win that took the whole allowance is matched too" {
   tab.click("Match your score")
   expect pushes(tab) == "10 of 10 pushes left" and headline(tab) == "Match your score"
   expect detail(tab) == "Tap a tile to begin. However it leans, its area stays the same."
+}
+
+// The potter's sailboat is finished in 6 pushes, and two of its match's have been made.
+fn open_boat_match() -> BrowserTab {
+  tab = open_tab("/")
+  finish(tab, :boat, :potter, 1)
+  expect pushes(tab) == "1 of 7 pushes left"
+  tab.click("Match your score")
+  press_all(tab, "n e left up up n e left up up escape escape")
+  tab
+}
+
+fn footprints(paths: [Text]) -> List<List<Point>> {
+  paths.map(path => shapes.footprint(Tile.of(corners_in(path)) else panic("it isn't a tile")))
+}
+
+test "a match outlasts a reload, a visit, a second tab and a turn of the screen" {
+  set_time_limit(120s)
+  tab = open_boat_match()
+  tiles = tiles_shown(tab)
+  expect tiles.size == 5 and pushes(tab) == "4 of 6 pushes left"
+  tab.reload()
+  expect tiles_shown(tab) == tiles and pushes(tab) == "4 of 6 pushes left"
+  choose(tab, "Potter", "fox")
+  expect pushes(tab) == "10 of 10 pushes left"
+  choose(tab, "Potter", "boat")
+  expect tiles_shown(tab) == tiles and pushes(tab) == "4 of 6 pushes left"
+  second = open_tab("/")
+  expect tiles_shown(second) == tiles and pushes(second) == "4 of 6 pushes left"
+
+  tab.resize(390, 800)
+  expect tiles_shown(tab) != tiles and footprints(tiles_shown(tab)) == footprints(tiles)
+  expect pushes(tab) == "4 of 6 pushes left" and headline(tab) == "Match your score"
+  choose(tab, "Apprentice", "boat")
+  expect pushes(tab) == "8 of 8 pushes left"
+}
+
+test "Start over keeps a match's allowance, and New scramble goes back to the usual one" {
+  set_time_limit(120s)
+  tab = open_boat_match()
+  tab.click("More")
+  tab.click("Start over")
+  tiles = tiles_shown(tab)
+  expect pushes(tab) == "6 of 6 pushes left"
+  tab.click("More")
+  tab.click("New scramble")
+  expect pushes(tab) == "7 of 7 pushes left"
+  expect headline(tab) == "Lean the tiles until they fill the sailboat"
+  tab.click("Undo")
+  expect pushes(tab) == "6 of 6 pushes left" and headline(tab) == "Match your score"
+  expect tiles_shown(tab) == tiles
+}
+
+test "a kept figure's match runs out of pushes, and the hints then finish it" {
+  set_time_limit(120s)
+  tab = open_house()
+  finish(tab, :kept(house_design), :apprentice, 1)
+  expect pushes(tab) == "2 of 6 pushes left"
+  tab.click("Match your score")
+  tab.reload()
+  expect pushes(tab) == "4 of 4 pushes left" and headline(tab) == "Match your score"
+
+  // Either arrow may be across the held edge. One is pressed twice, so that they can't cancel.
+  press_all(tab, "n e left up up n e left up up n e left up up n e e e left up up")
+  expect pushes(tab) == "0 of 4 pushes left"
+  tiles = tiles_shown(tab)
+  press_all(tab, "escape e left up up")
+  expect tiles_shown(tab) == tiles and headline(tab) == "You have no pushes left"
+
+  press_all(tab, "escape")
+  follow_hints_by_keys(tab)
+  expect headline(tab).starts_with("You made House in ")
+  wait(2s)
+  tab.click("Scramble again")
+  expect pushes(tab) == "6 of 6 pushes left"
+}
+
+test "a second tab that shows the same win takes up the match" {
+  set_time_limit(120s)
+  first = open_house()
+  finish(first, each(Figure.boat, Figure.kept(house_design)), :potter, 1)
+  second = open_tab("/")
+  wait(2s)
+  first.click("Match your score")
+  expect tiles_shown(second) == tiles_shown(first) and pushes(second) == pushes(first)
+  expect headline(second) == "Match your score"
+}
+
+test "a tab that was frozen at a win doesn't save its own match over another tab's" {
+  set_time_limit(120s)
+  (tab, other) = (open_tab("/"), open_tab("/", browser: "other"))
+  finish(tab, :boat, :potter, 0)
+  finish(other, :boat, :potter, 1)
+  other.click("Match your score")
+  tab.store(:local, "lean-the-clay", other.stored(:local, "lean-the-clay"), is_heard: false)
+  tab.click("Match your score")
+  expect tiles_shown(tab) == tiles_shown(other) and pushes(tab) == "6 of 6 pushes left"
+}
+
+test "a score that's under the scramble's gets enough pushes for the solution, and is told why" {
+  set_time_limit(120s)
+  tab = open_tab("/")
+  tab.set_frame_rate(4)
+  won = Notebook {
+    figure: :rooster,
+    level: :master,
+    latest: [Work.of(won_by_swap(:rooster, 0, 1))],
+  }
+
+  tab.store(:local, "lean-the-clay", json.encode(won), is_heard: false)
+  tab.reload()
+  expect headline(tab) == "You made the rooster in 13 pushes"
+  wait(2s)
+  tab.click("Match your score")
+  expect pushes(tab) == "14 of 14 pushes left" and headline(tab) == "Match your score"
+  expect detail(tab)
+    == "You won in 13 pushes, but this scramble takes 14 to reverse, so you have 14."
+  tab.click("More")
+  tab.click("Watch the solution")
+  wait(60s)
+  expect headline(tab) == "Solved in 14 pushes" and pushes(tab) == "0 of 14 pushes left"
 }

@@ -125,7 +125,8 @@ fn spend_spare_push(tab: BrowserTab, scramble: Scramble) -> Bool {
   [a, b, c, d] = home.corners else return false
   if b.minus(a) != c.minus(d) { return false }
   :lean(last) = scramble.way_back.last()?.move else return false
-  (further, back) = (Push { ..last, notches: 1 }, Push { edge: (last.edge + 2) % 4, notches: -1 })
+  further = Push { ..last, notches: last.notches.sign() }
+  back = Push { edge: (last.edge + 2) % 4, notches: -further.notches }
   leaned = home.leaned(further) else return false
   key_move(tab, home, :lean(further))
   key_move(tab, leaned, :lean(back))
