@@ -41,6 +41,9 @@ pub view Help(on.close) {
     <p>
       "Every puzzle can be done within its pushes. If you’re stuck, ask for a hint, or watch the solution from the menu."
     </p>
+    <p>
+      "After a win, “Match your score” deals a new scramble, and allows only the pushes that the win took, or as many as the scramble takes if that’s more."
+    </p>
     <details>
       <summary>"Keys"</summary>
       <shortcuts.Sheet commands={Command.all.map(commands.shortcut)}/>

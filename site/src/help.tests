@@ -11,7 +11,9 @@ test "the help leans a square and a triangle, and lists the keys" {
   expect tab.attribute(css("dialog .clay-red .body"), "d") == "M16,1 13,4 9,4Z"
   tab.click("Keys")
   expect tab.is_visible("Hold the next edge") and not tab.is_visible("New scramble")
-  for words in ["Cut a figure", "Keep it", "Copy link", "Cut a copy", "Delete"] {
+  for words in [
+    "Match your score", "Cut a figure", "Keep it", "Copy link", "Cut a copy", "Delete",
+  ] {
     expect tab.has_text(css("dialog"), "“{words}”")
   }
 
