@@ -34,7 +34,7 @@ h2 { --long-name-size: 0.7em }
 
 /* Buttons that share a row may take two lines. */
 @media (orientation: portrait), (max-height: 560px) {
-  .others button { padding-inline: 4px; font-size: 0.875rem; line-height: 1.1; white-space: normal }
+  .others button { height: auto; padding: 4px; font-size: 0.875rem; line-height: 1.1; white-space: normal }
 }
 
 @media (max-width: 370px), (max-height: 380px), (orientation: portrait) and (max-height: 680px) {
