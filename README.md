@@ -50,6 +50,7 @@ The brief left these open:
 - A match is your saved work for that figure and level. It keeps its tiles and its allowance after a reload, a visit to another figure or level, or a turn of the screen, and in every tab.
 - Start over keeps its allowance. "New scramble" and "Scramble again" go back to the level's usual one. Undo takes the button back, and Redo returns to the same match.
 - Winning a match is like any other win, and the button is offered again for the new score.
+- A tab that's still running a version of the page from before matches gives one the usual allowance. If that tab saves, the match keeps its tiles but becomes an ordinary puzzle.
 
 ## Cutting a figure of your own
 
@@ -104,11 +105,13 @@ The rules are in files that have no vars or views, and use only whole numbers. T
 
 **The allowance covers the reversed scramble.** It's proved, for every puzzle, that playing its scramble backward under the game's own rules fills the figure within the allowance. The solution's frames are proved to start from the deal, to follow one from another by their moves alone, and to finish with that filled figure. That the page draws them in order is only tested.
 
+**A match allows its score.** It's proved that a puzzle which is dealt for a score allows just that many pushes, but never fewer than its reversed scramble takes, and never more than that and the level's spare ones. It's proved that any other puzzle has the level's spare pushes on top of its scramble's. It's only tested that the button passes on the win's count, that "New scramble" and "Scramble again" drop it, and that all of a figure's scrambles at one level take the same number of pushes, so that no real score is cut down.
+
 **Tiles stay on the bench.** It's proved that every tile is on the bench in each game that the page keeps, whether it was dealt, played, undone or resumed. One that a move leaves over the edge is slid back by the shortest way, and isn't otherwise changed. During a drag, a leaning tile may be drawn over the edge until it's let go. It's also proved that every tile is on the bench after each move of the solution. All this rests on each move of the scramble having room, which is checked on every deal, and tested for every scramble that a seed can choose, of the nine and of every tile that the board takes.
 
 **An unfinished game always has a hint.** That's proved, and so is that the blue patch is one of the figure's parts, has the tile's area and lies on the bench. It's also proved that a hint's dashes lie wholly on the bench, as does the outline that makes room for them, and that the allowance never stops a lean that's hinted. That room can always be made is tested, for every shape that the nine's tiles can be pushed into, and in muddled games of kept figures. It's only tested that the advice is good: that the tile can be given the patch's shape, that a tile which is to be unleaned has a push, that following the hints finishes a muddled game, that they leave finished tiles and free swaps alone where the allowance lets them, and that their words suit the edge that's held.
 
-**Saved work comes back.** It's proved that a game's saved work, resumed on the same bench, has every corner, push and turn as it was. It's proved that a save replaces only the work that it's told the tab last saw, for that figure and level, and removes a picture only for a newer one of the same. It's only tested that the page tells it truly, that the work gets to the browser's storage and back, that tiles keep their shapes on the other bench, that turning the screen and back changes nothing, and that a seed deals the same tiles as it did in earlier versions.
+**Saved work comes back.** It's proved that a game's saved work, resumed on the same bench, has its allowance and every corner, push and turn as it was. It's proved that a save replaces only the work that it's told the tab last saw, for that figure and level, and removes a picture only for a newer one of the same. It's only tested that the page tells it truly, that the work gets to the browser's storage and back, that tiles keep their shapes on the other bench, that turning the screen and back changes nothing, and that a seed deals the same tiles as it did in earlier versions.
 
 **A kept figure is sound.** It's proved that every kept figure, whether it came from the board, a link or the browser's storage, has 2 to 12 parts, each on the board and within 9 by 6 squares, and that no two overlap. It's proved that a tile which is added has the corners and the clay that it was given, that one which is refused changes no other, and that keeping a cut keeps just its tiles, under the trimmed name. It's only tested that every good tile is taken, that a refusal has the right reason, that a name has the right length, that a figure has a tile to lean, which tiles are dealt leaned, that the order of cutting makes no difference, and that a link brings back the same figure or is refused.
 
