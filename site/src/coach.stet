@@ -119,7 +119,11 @@ fn overview(game: Game, fits: [Fit]) -> Remark {
   (recipe, allowance) = (game.puzzle.recipe, game.puzzle.allowance)
   goal: Text = if recipe.figure is :kept(_) { "figure" } else { recipe.figure.name_in_text() }
   Remark {
-    headline: if recipe.score is none { "Lean the tiles until they fill the {goal}" } else { "Match your score" },
+    headline: if recipe.score is none {
+      "Lean the tiles until they fill the {goal}"
+    } else {
+      "Match your score"
+    },
     detail: if recipe.score is some(score) and score < allowance {
       "You won in {score.with_noun("push", "pushes")}, but this scramble takes {allowance} to reverse, so you have {allowance}."
     } else if recipe.level.shows_seams {
