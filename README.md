@@ -91,33 +91,77 @@ These always hold:
 
 ## The rules, and what's proved
 
-The rules are in files that have no vars or views, and use only whole numbers. The proofs are about calls that return, so they don't rule out a panic.
+Under each rule is the part that's proved for every case, and the part that's only tested. Two limits apply to all of them:
+
+- The proofs cover the rules, and not the page around them. Reading a drag or a key as a move, passing it to the rules, and drawing the answer are only tested. Those tests read corners, stripes and counts back from the drawing.
+- A proof says that an answer is right, and doesn't rule out a panic in place of an answer.
+
+REVIEWS.md lists the bugs that are known.
 
 **Every corner stays on a grid point.** A corner is a pair of whole numbers, so it can't be anywhere else. A tile is drawn between grid points only while it glides from one place to the next.
 
-**Each tile keeps exactly its area.** It's proved that no lean, turn or slide changes a tile's area, and that in any game each tile has the area that it was dealt with.
+**Each tile keeps exactly its area.**
 
-**Each move puts every corner where it should.** It's proved that a slide moves all the corners alike, and that a turn is a quarter turn about a grid point that's nearest the middle. It's proved that a lean leaves the held edge still and slides the rest by just so many notches, that no lean which lands on the grid falls between two notches, and that a tile refuses one only if it lacks that edge or would stretch past 12. It's proved that a move leaves every other tile as it was. Reading a drag or a key as a move is only tested.
+- Proved: no lean, turn or slide changes a tile's area, so it always has the area that it was dealt with.
 
-**The figure is covered with no gap or overlap.** It's proved that a game counts as solved just when every rational point that isn't on an edge lies under as many tiles as it does parts of the figure. So any cut that fills the figure wins, and nothing else does. It's also proved that those parts are the ones of the figure that was asked for. That they don't overlap each other is proved for every kept figure, and tested for the nine by a check that's proved to miss no overlap. That the page shows the picture when a game is solved is only tested.
+**Each move puts every corner where it should.**
 
-**Every push is counted.** It's proved that in any game, each tile has the shape that its listed pushes and turns give the tile that was dealt. A lean on a new edge costs one push, and more leaning on the last edge is free. A push is returned just when a lean takes a tile's last one right back, and Unlean always does that if the tile has a push. No game has more pushes spent than its allowance. All of that is proved too, and how many spare pushes a level has is only tested.
+- Proved: a slide moves all the corners alike, and a turn is a quarter turn about a grid point that's nearest the tile's middle. No move disturbs another tile.
+- Proved: a lean leaves the held edge still, and slides the rest by just the notches that were asked for. Every lean that would land on the grid is a whole number of notches. A lean that the allowance covers is refused only if the tile lacks that edge, or would stretch past 12 squares.
 
-**The allowance covers the reversed scramble.** It's proved, for every puzzle, that playing its scramble backward under the game's own rules fills the figure within the allowance. The solution's frames are proved to start from the deal, to follow one from another by their moves alone, and to finish with that filled figure. That the page draws them in order is only tested.
+**The figure is covered with no gap or overlap.**
 
-**A match allows its score.** It's proved that a puzzle which is dealt for a score allows just that many pushes, but never fewer than its reversed scramble takes, and never more than that and the level's spare ones. It's proved that any other puzzle has the level's spare pushes on top of its scramble's. It's only tested that the button passes on the win's count, that "New scramble" and "Scramble again" drop it, and that all of a figure's scrambles at one level take the same number of pushes, so that no real score is cut down.
+- Proved: a game is won just when one tile covers each spot of the chosen figure, and no clay lies outside it. Tiles may share an edge. So any arrangement that fills the figure wins, and nothing else does.
+- That relies on the figure's own parts not overlapping, which is proved for kept figures and tested for the nine.
 
-**Tiles stay on the bench.** It's proved that every tile is on the bench in each game that the page keeps, whether it was dealt, played, undone or resumed. One that a move leaves over the edge is slid back by the shortest way, and isn't otherwise changed. During a drag, a leaning tile may be drawn over the edge until it's let go. It's also proved that every tile is on the bench after each move of the solution. All this rests on each move of the scramble having room, which is checked on every deal, and tested for every scramble that a seed can choose, of the nine and of every tile that the board takes.
+**Every push is counted.**
 
-**An unfinished game always has a hint.** That's proved, and so is that the blue patch is one of the figure's parts, has the tile's area and lies on the bench. It's also proved that a hint's dashes lie wholly on the bench, as does the outline that makes room for them, and that the allowance never stops a lean that's hinted. That room can always be made is tested, for every shape that the nine's tiles can be pushed into, and in muddled games of kept figures. It's only tested that the advice is good: that the tile can be given the patch's shape, that a tile which is to be unleaned has a push, that following the hints finishes a muddled game, that they leave finished tiles and free swaps alone where the allowance lets them, and that their words suit the edge that's held.
+- Proved: a tile's shape is always the one that its counted pushes and its turns give it, and no game spends more than its allowance.
+- Proved: a lean on a new edge costs one push, and more leaning on the last edge is free. A push is returned just when a tile's last one is leaned right back. Unlean always does that, if the tile has a push.
+- Only tested: how many spare pushes each level has.
 
-**Saved work comes back.** It's proved that a game's saved work, resumed on the same bench, has its allowance and every corner, push and turn as it was. It's proved that a save replaces only the work that it's told the tab last saw, for that figure and level, and removes a picture only for a newer one of the same. It's only tested that the page tells it truly, that the work gets to the browser's storage and back, that tiles keep their shapes on the other bench, that turning the screen and back changes nothing, and that a seed deals the same tiles as it did in earlier versions.
+**The allowance covers the reversed scramble.**
 
-**A kept figure is sound.** It's proved that every kept figure, whether it came from the board, a link or the browser's storage, has 2 to 12 parts, each on the board and within 9 by 6 squares, and that no two overlap. It's proved that a tile which is added has the corners and the clay that it was given, that one which is refused changes no other, and that keeping a cut keeps just its tiles, under the trimmed name. It's only tested that every good tile is taken, that a refusal has the right reason, that a name has the right length, that a figure has a tile to lean, which tiles are dealt leaned, that the order of cutting makes no difference, and that a link brings back the same figure or is refused.
+- Proved: in every puzzle, playing the scramble backward under the game's own rules fills the figure within the allowance. "Watch the solution" is given just those moves, from the deal to the filled figure.
 
-**One figure can't erase another.** Each kept figure is saved with its work and pictures under a key of its own, apart from the nine. It's proved that adding, saving or deleting one writes only to the key that's made from it. The note of which figure was played last has another key. It's only tested that different figures get different keys, that keeping one again leaves its work alone, that deleting asks first, and that other tabs follow.
+**A match allows its score.**
 
-Everything else is only tested, including which tiles are marked as fitting, and all that the page draws and does. The page tests read corners, stripes and counts back from the drawing.
+- Proved: a match allows just its score, but never less than its reversed scramble takes, and never more than the usual allowance. Every other puzzle has the usual allowance, which is its scramble's pushes and the level's spare ones.
+- Only tested: that the button passes on the win's count, and that "New scramble" and "Scramble again" drop it.
+- Only tested: that a real score is never cut down to the usual allowance. That relies on all of a figure's scrambles at one level taking the same number of pushes.
+
+**Tiles stay on the bench.** During a drag, a leaning tile may be drawn over the edge until it's let go.
+
+- Proved: every tile is on the bench after a deal, a move, an Undo or a reload, and after each move of the solution. One that a move leaves over the edge is slid back by the shortest way, and isn't otherwise changed.
+- Checked on every deal: that each move of the scramble has room. The deal would panic if one didn't. That none does is tested, for every scramble of the nine and of every tile that the cutting board takes.
+
+**An unfinished game always has a hint.**
+
+- Proved: there's a hint until the figure is filled. Its blue patch is one of the figure's parts, and has the tile's area. The patch, the dashes and the outline that makes room all lie on the bench, and the allowance never stops a lean that's hinted.
+- Only tested: that room can always be made for a hinted lean.
+- Only tested: that the advice is good. That means that the tile can take the patch's shape, that a tile which is to be unleaned has a push, that the words suit the edge that's held, and that following the hints finishes the game.
+- Only tested, and known to fail: that hints leave finished tiles alone where the allowance lets them. When three tiles have each taken the next one's place, a hint may take them apart.
+
+**Saved work comes back.**
+
+- Proved: work that's opened on the bench it was saved on has the same allowance, corners, pushes and turns.
+- Proved: a save replaces only the work for its own figure and level, and only if that's still what the tab last saw. It replaces only that figure and level's picture, and only with a win. That may be an earlier win, if Undo has gone back to one.
+- Only tested: telling which figure and level a work is for, keeping track of what the tab last saw, and getting the work to the browser's storage and back.
+- Only tested: that tiles keep their shapes when the screen turns, that turning it back restores their places, and that work from earlier versions is dealt the same tiles.
+
+**A kept figure is sound.**
+
+- Proved: every kept figure has 2 to 12 parts, each on the board and within 9 by 6 squares either way up, and no two overlap. That holds whether it came from the board, a link or the browser's storage.
+- Proved: a tile that's added has the corners and the clay that it was given, and one that's refused changes no other. "Keep it" makes a figure of just the board's tiles, under the trimmed name.
+- Only tested: that the same figure comes back from a link or from storage, and that a damaged link is refused.
+- Only tested: that every good tile is taken, that a refusal gives the right reason, that a name has the right length, that a figure has a tile to lean, which tiles are dealt leaned, and that the order of cutting makes no difference.
+
+**One figure can't erase another.** Each kept figure is saved with its work and pictures under a key of its own. The nine share another key, and the note of which kept figure was played last has a third.
+
+- Proved: the code that adds, saves or deletes a kept figure writes only to that figure's key.
+- Only tested: that different figures get different keys, that keeping one again leaves its work alone, that deleting asks first, and that other tabs follow.
+
+Everything else is only tested, including which tiles are marked as fitting.
 
 ## The code
 
