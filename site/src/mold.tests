@@ -2,34 +2,19 @@ import test_tabs { BrowserTab, css }
 import vectors { vec2 }
 import ./coach
 import ./drawing { Vec }
-import ./player { choose, numbers_in, open_studio }
+import ./player { Patch, choose, numbers_in, open_studio, patches }
 
 with test_tabs
 
-// The room that a number takes up, in grid squares.
-data Label { middle: Vec, reach: Vec }
-
-fn labels(tab: BrowserTab) -> List<Label> {
-  board = tab.bounding_box(css("#board"))
-  frame = numbers_in(tab.attribute(css("#board"), "viewBox") else panic("there's no viewBox"))
-  scale = min(board.width / frame[2], board.height / frame[3])
-  board_middle = vec2(board.x + board.width / 2.0, board.y + board.height / 2.0)
-  frame_middle = vec2(frame[0] + frame[2] / 2.0, frame[1] + frame[3] / 2.0)
-  tab.bounding_boxes(css(".part-area")).map(box => {
-    half = vec2(box.width, box.height) / 2.0
-    Label {
-      middle: frame_middle + (vec2(box.x, box.y) + half - board_middle) / scale,
-      reach: half / scale,
-    }
-  })
-}
+fn labels(tab: BrowserTab) -> List<Patch> { patches(tab, ".part-area") }
 
 // Half the width of a painted line, and as much again for a font that's wider than this machine's.
 const clearance = 0.2
 
-fn Label.touches(self, spot: Vec) -> Bool {
-  gap = spot - @middle
-  vec2(max(gap.x.abs() - @reach.x, 0.0), max(gap.y.abs() - @reach.y, 0.0)).length() < clearance
+fn touches(label: Patch, spot: Vec) -> Bool {
+  gap = spot - label.middle
+  vec2(max(gap.x.abs() - label.reach.x, 0.0), max(gap.y.abs() - label.reach.y, 0.0)).length()
+    < clearance
 }
 
 test "the fox's eyes, the cat's mouth and the sailboat's portholes have no number on them" {
@@ -42,7 +27,7 @@ test "the fox's eyes, the cat's mouth and the sailboat's portholes have no numbe
   tab = open_studio(each(390, 1280), 800)
   choose(tab, "Apprentice", figure)
   expect tab.texts(css(".part-area")).join(" ") == areas
-  for label in labels(tab) { expect not spots.any(spot => label.touches(spot)) }
+  for label in labels(tab) { expect not spots.any(spot => touches(label, spot)) }
 }
 
 // Points close together along a path. It knows just the commands that the markings use.
@@ -105,7 +90,7 @@ test "in every figure, each number is in its own part and clear of the paint" {
         (to - from).cross(label.middle - from) > 0.0
       })
 
-      if not is_inside or paint.any(spot => label.touches(spot)) {
+      if not is_inside or paint.any(spot => touches(label, spot)) {
         misplaced.push("{figure.id()} {index}")
       }
     }

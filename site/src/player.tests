@@ -1,5 +1,7 @@
 // Helpers for page tests, which use the page as a player does and read back what it draws.
 import test_tabs { BrowserTab, css, open_blank_tab }
+import vectors { vec2 }
+import ./drawing { Vec }
 import ./grid { Point }
 import ./puzzle { Puzzle, Recipe }
 import ./scramble { Scramble }
@@ -11,6 +13,15 @@ pub fn open_studio(width: Int = 1280, height: Int = 800) -> BrowserTab {
   tab.set_reduced_motion(true)
   tab.resize(width, height)
   tab.visit("/")
+  tab
+}
+
+pub fn open_phone(width: Int, height: Int, address: Str = "/") -> BrowserTab {
+  tab = open_blank_tab()
+  tab.add_touch_screen()
+  tab.set_reduced_motion(true)
+  tab.resize(width, height)
+  tab.visit(address)
   tab
 }
 
@@ -44,6 +55,10 @@ pub fn corners_in(path: Str) -> List<Point> {
   whole.chunks(2).list().map(pair => Point { x: pair[0], y: pair[1] })
 }
 
+pub fn tile_drawn(tab: BrowserTab, index: Int) -> Tile {
+  Tile.of(corners_in(drawn(tab, index))) else panic("what's drawn isn't a tile")
+}
+
 // The bench's size is written out, so that this doesn't rely on the page's own geometry.
 pub fn is_on_bench(path: Str, window_width: Int) -> Bool {
   corners_in(path).all(corner => if window_width < 800 {
@@ -74,6 +89,33 @@ pub fn drag(tab: BrowserTab, index: Int, right: F64, down: F64) {
 }
 
 pub fn tap(tab: BrowserTab, index: Int) { drag(tab, index, 0.0, 0.0) }
+
+// Puts a finger on a spot of the bench, moves it by some grid squares, and lifts it.
+pub fn swipe(tab: BrowserTab, spot: Vec, way: Vec) {
+  tab.finger_down(css("#board"), spot.x, spot.y)
+  tab.finger_move(css("#board"), spot.x + way.x, spot.y + way.y)
+  tab.finger_up()
+}
+
+pub fn touch(tab: BrowserTab, spot: Vec) { swipe(tab, spot, Vec.zero()) }
+
+// A box on the screen, in grid squares. `reach` is the way from its middle to a corner.
+pub data Patch { middle: Vec, reach: Vec }
+
+pub fn patches(tab: BrowserTab, selector: Str) -> List<Patch> {
+  board = tab.bounding_box(css("#board"))
+  frame = numbers_in(tab.attribute(css("#board"), "viewBox") else panic("there's no viewBox"))
+  scale = min(board.width / frame[2], board.height / frame[3])
+  board_middle = vec2(board.x + board.width / 2.0, board.y + board.height / 2.0)
+  frame_middle = vec2(frame[0] + frame[2] / 2.0, frame[1] + frame[3] / 2.0)
+  tab.bounding_boxes(css(selector)).map(box => {
+    half = vec2(box.width, box.height) / 2.0
+    Patch {
+      middle: frame_middle + (vec2(box.x, box.y) + half - board_middle) / scale,
+      reach: half / scale,
+    }
+  })
+}
 
 pub fn pushes(tab: BrowserTab) -> Text { tab.texts(css("#pushes")).join("") }
 
