@@ -13,6 +13,26 @@ pub fn random_design(edit rng: Rng) -> Design {
   }
 }
 
+// Up to `count` tiles, which are small or thin, and crowded into one corner of the board.
+pub fn fiddly_design(edit rng: Rng, count: Int) -> Design {
+  var cut = Cut()
+  while cut.parts.size < 2 or not cut.has_tile_to_lean() {
+    cut = Cut()
+    for _ in 0..300 {
+      if cut.parts.size == count { break }
+      (width, height) = [(1, 1), (2, 2), (3, 2), (1, 8), (8, 1)][rng.below(5)]
+      low = Point { x: rng.below(4), y: rng.below(4) }
+      corners = List.filled_by(rng.between(3, 4), _ => {
+        low.plus(Point { x: rng.between(0, width), y: rng.between(0, height) })
+      })
+
+      cut.add(:red, corners) catch _ { continue }
+    }
+  }
+
+  named("Fiddly", cut)
+}
+
 pub const awkward_name = "<b>Zoë & 猫</b> #1?"
 
 test "a name is trimmed, and has 1 to 24 characters as a reader would count them" {

@@ -1,8 +1,14 @@
 // A browser gives a finger's press to whatever small thing is near it, so these run in Chromium.
+import random
 import test_tabs { BrowserTab, css }
 import vectors { vec2 }
+import ./design { fiddly_design }
 import ./drawing { Vec }
-import ./player { drawn, open_phone, patches, pushes, swipe, tile_drawn, touch }
+import ./grid { Point }
+import ./helper { mark }
+import ./player {
+  corners_in, detail, drawn, headline, open_phone, patches, pushes, swipe, tile_drawn, touch,
+}
 
 with test_tabs
 
@@ -43,4 +49,92 @@ test "on the smallest phone, a second tap turns each of the ram's triangles" {
   before = tile_drawn(tab, index)
   for _ in 0..2 { touch(tab, middle_of(tab, index)) }
   expect tile_drawn(tab, index) == before.turned(:right) and tab.count(css(".held")) == 0
+}
+
+// Each size of screen gets a different figure.
+fn open_fiddly_figure(width: Int, height: Int) -> BrowserTab {
+  var rng = random.new(u32(width))
+  open_phone(width, height, address: "/#figure={fiddly_design(edit rng, 5).code()}")
+}
+
+const screens: List<(Int, Int)> = [(320, 568), (640, 360), (390, 800), (1280, 800)]
+
+test "wherever a finger starts inside the picked-up tile, it only slides that tile" {
+  set_time_limit(180s)
+  (width, height) = each(screens)
+  tab = open_fiddly_figure(width, height)
+  allowance = pushes(tab)
+  for index in 0..tab.count(css(".tile")) {
+    tab.press("n")
+    tile = tile_drawn(tab, index)
+    middle = drawing.middle_of(tile)
+    way = Point { x: if middle.x < 7.0 { 2 } else { -2 } }
+
+    // These are just inside each corner, and just inside the foot of each pin.
+    rim = tile.edges().flat_map(edge => {
+      [drawing.at(edge.from), drawing.at(edge.from).mix(drawing.at(edge.to), 0.5)]
+    })
+
+    for spot in [middle] + rim.map(it => it.mix(middle, 0.1)) {
+      swipe(tab, spot, drawing.at(way))
+      expect tile_drawn(tab, index) == tile.slid(way) and pushes(tab) == allowance
+      tab.press("ctrl+z")
+    }
+  }
+}
+
+test "a finger on the head of any pin holds its edge, whatever is near it" {
+  set_time_limit(180s)
+  (width, height) = each(screens)
+  tab = open_fiddly_figure(width, height)
+  for index in 0..tab.count(css(".tile")) {
+    tab.press("n")
+    for edge, head in patches(tab, ".pin .head") {
+      touch(tab, head.middle)
+      expect tab.count(css("#tile-{index}.selected")) == 1
+      expect tab.count(css("#pin-{edge}.held")) == 1
+      tab.press("escape")
+    }
+  }
+}
+
+// Does what the hint says. Every drag starts in the middle of the tile.
+fn follow_hint(tab: BrowserTab) {
+  tile = corners_in(mark(tab, ".selected .body"))
+  middle = drawing.middle(tile.map(drawing.at))
+  match detail(tab) {
+    "Tap the blue pin, and lean the tile to meet the dashes." =>
+      touch(tab, patches(tab, ".hinted .head")[0].middle)
+    "Drag along the gold edge until the tile meets the dashes." => {
+      dashes = corners_in(mark(tab, ".hint-shape"))
+      way = List.filled_by(tile.size, i => dashes[i].minus(tile[i])).max_by(it => it.dot(it))
+      swipe(tab, middle, drawing.at(way else panic("the tile has no corners")))
+    }
+    "It needs room to lean, so drag it along the arrow."
+        | "It has the right shape, so drag it there." => {
+      goal = corners_in(
+        mark(tab, if tab.count(css(".hint-room")) == 1 { ".hint-room" } else { ".hint-place" })
+      )
+      swipe(tab, middle, drawing.at(goal.sorted()[0].minus(tile.sorted()[0])))
+    }
+    "Turn it left." => tab.tap("Turn left")
+    "Turn it right." | "It needs room to lean, so turn it right." => touch(tab, middle)
+    else => panic("can't follow “{detail(tab)}”")
+  }
+}
+
+test "following the hints by finger finishes a figure of small and thin tiles" {
+  set_time_limit(180s)
+  (width, height) = each(screens)
+  tab = open_fiddly_figure(width, height)
+  for _ in 0..40 {
+    if tab.count(css(".picture")) == 1 { break }
+    if tab.count(css(".hint-place")) == 0 {
+      for _ in 0..2 { tab.tap("Hint") }
+    }
+
+    follow_hint(tab)
+  }
+
+  expect headline(tab).starts_with("You made Fiddly in ")
 }

@@ -46,7 +46,7 @@ test "a tile that has room is told to lean where it lies" {
   expect tab.attribute(css(".hint-shape"), "d") == "M18,11 15,11 13,9 16,9Z"
 }
 
-fn mark(tab: BrowserTab, selector: Str) -> Text {
+pub fn mark(tab: BrowserTab, selector: Str) -> Text {
   tab.attribute(css(selector), "d") else panic("{selector} isn't drawn")
 }
 
