@@ -28,6 +28,7 @@ An apprentice sees the figure's seams and each part's area, and has three spare 
 The brief left these open:
 
 - A lean costs one push however far it goes. More leaning on the edge that a tile last leaned on is the same push, and leaning it right back returns that push. Slides, turns and hints are free.
+- A press whose middle is inside the picked-up tile takes that tile, however wide the finger, and pins are taken from outside it. A finger that lands between the tile and a pin's head, within a fifth of a square, takes the tile too.
 - Turns are quarter turns, and a tile can't be flipped over.
 - No tile stretches past 12 squares in width or height. A lean doesn't stop at the edge of the bench, so the tile may go partly out of sight, and is slid back on when it's let go. If even one notch on an edge would stretch it too far, that pin is dimmed, and the coach says why.
 - A hint's dashes always lie on the bench. If a tile has no room for its lean, the hint first marks the shortest slide that makes room, or a turn if no slide would. A lean that's too long for the bench either way round is hinted in parts, which count as one push.
@@ -174,8 +175,8 @@ It's all in site/src.
 | cut, sketch, design | Cutting a figure, and its code for links and saves |
 | figures, shapes, scramble, bench, puzzle | Dealing a puzzle |
 | game, settled, solution, fit, hints, notebook | Playing, solving and saving one |
-| gesture, pose, drawing, coach | From drags to moves, and from tiles to paths and words |
-| studio, hand, helper, replay, commands | The page's state |
+| gesture, pose, drawing, coach | From presses and drags to moves, and from tiles to paths and words |
+| screen, studio, hand, helper, replay, commands | The page's state |
 | cutter, strokes, cabinet, links | The state of the cutting board and the kept figures |
 | app, and the files with a .css beside them | The views |
 

@@ -9,9 +9,6 @@
   --gold: #ffd274;
   --hint: #6fd3ff;
   --wood: #211915;
-
-  /* The pins and numbers on the bench grow when its squares are small. */
-  --mark-scale: 1;
 }
 
 body { background: var(--wood) }
@@ -42,10 +39,6 @@ dialog.confirm { white-space: pre-wrap; overflow-wrap: anywhere }
 
 @media (max-width: 560px), (max-height: 480px) {
   .studio { gap: 6px; padding: 6px 8px 8px }
-}
-
-@media (max-width: 900px), (max-height: 560px) {
-  :root { --mark-scale: 1.5 }
 }
 
 @media (prefers-reduced-motion: reduce) {

@@ -1,7 +1,10 @@
 // The bench, with the figure and the tiles on it.
+import page
+import vectors { vec2 }
 import ./clay
 import ./drawing
 import ./game { Game }
+import ./gesture { Target }
 import ./hand
 import ./handles
 import ./helper
@@ -9,9 +12,21 @@ import ./marks { Area, HintMarks, Overlaps }
 import ./mold { Grid, Mold, Rim }
 import ./picture
 import ./replay
+import ./screen
 import ./studio
 
 const margin = 0.9
+
+pub fn press(touched: Target, event: PointerEvent) {
+  box = page.rect("#board") else panic("the bench isn't drawn")
+  (pointer, size) =
+    (vec2(event.client_x - box.x, event.client_y - box.y), vec2(box.width, box.height))
+  hand.press(
+    touched,
+    gesture.spot_on(studio.game.puzzle.bench.bounds(), margin, pointer, size),
+    event,
+  )
+}
 
 pub view Board() {
   live puzzle = studio.game.puzzle
@@ -28,11 +43,12 @@ pub view Board() {
   <svg
     id="board"
     class.dragging={hand.is_dragging}
+    style.--mark-scale={screen.mark_scale}
     viewBox={drawing.view_box(@bounds, margin)}
     role="application"
     tabindex="0"
     aria-label="The bench. N picks up a tile, E holds an edge, and the arrow keys slide or lean."
-    on.pointerdown={if event.target_is_self { hand.press_bench(event) }}
+    on.pointerdown={if event.target_is_self { press(:bench, event) }}
     on.pointermove={hand.follow(event, squares_per_pixel(event))}
     on.pointerup={hand.release(event)}
     on.pointercancel={hand.cancel_drag()}
@@ -95,7 +111,7 @@ view Tiles(game: Game) {
 
   // A thin tile is hard to get a finger on, so a press just beside it picks it up too.
   for index, tile in game.tiles() key index {
-    <path class="halo" d={drawing.polygons([tile])} on.pointerdown={hand.press_tile(index, event)}/>
+    <path class="halo" d={drawing.polygons([tile])} on.pointerdown={press(:tile(index), event)}/>
   }
 
   for index in hand.pile {
@@ -104,7 +120,7 @@ view Tiles(game: Game) {
       class="tile"
       class.settled={studio.fits[index] == :fits}
       class.selected={hand.selected == index}
-      on.pointerdown={hand.press_tile(index, event)}
+      on.pointerdown={press(:tile(index), event)}
     >
       <clay.GlidingSlab
         clay={@parts[index].clay}

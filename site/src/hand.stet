@@ -3,8 +3,9 @@ import vectors { vec2 }
 import ./drawing { Vec }
 import ./figures { Figure }
 import ./game { Game }
-import ./gesture
+import ./gesture { Target }
 import ./puzzle { Level }
+import ./screen
 import ./studio
 import ./tile { Move }
 
@@ -70,24 +71,44 @@ pub fn let_go() {
   @held = none
 }
 
-pub fn press_tile(index: Int, event: PointerEvent) {
+// `touched` is what the browser gave the press to, and `spot` is where its middle is on the bench.
+pub fn press(touched: Target, spot: Vec, event: PointerEvent) {
   if not can_press(event) { return }
+  target = if @selected is some(index) {
+    gesture.aim(
+      touched,
+      spot,
+      event.touch,
+      index,
+      studio.game.pieces[index].tile,
+      screen.mark_scale,
+    )
+  } else {
+    touched
+  }
+
+  match target {
+    :tile(index) => press_tile(index, event)
+    :pin(edge) => press_pin(edge, event)
+    :bench => press_bench(event)
+  }
+}
+
+fn press_tile(index: Int, event: PointerEvent) {
   tap: Tap = if @selected != index { :nothing } else if @held is none { :turn } else { :let_go }
   select(index)
   begin_drag(event, tap)
 }
 
 // A pin can be tapped to hold its edge, or dragged to hold it and lean in one go.
-pub fn press_pin(edge: Int, event: PointerEvent) {
-  if not can_press(event) { return }
+fn press_pin(edge: Int, event: PointerEvent) {
   tap: Tap = if @held == edge { :let_go } else { :nothing }
   hold(edge)
   begin_drag(event, tap)
 }
 
 // A small tile is hard to get a finger on, so once an edge is held, a drag anywhere leans it.
-pub fn press_bench(event: PointerEvent) {
-  if not can_press(event) { return }
+fn press_bench(event: PointerEvent) {
   if @held is none { put_down() } else { begin_drag(event, :let_go) }
 }
 

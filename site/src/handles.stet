@@ -1,6 +1,8 @@
 // What's drawn round the selected tile: a pin for each edge, or else the edge that's held and the
 // rails that the other corners slide on.
+import ./board
 import ./drawing
+import ./gesture { pin_reach }
 import ./grid { Edge }
 import ./hand
 import ./helper
@@ -38,9 +40,9 @@ view Pin(index: Int, number: Int, edge: Edge) {
       not studio.game.can_lean(index, number) or studio.game.pieces[index].tile.is_stiff_on(number)
     }
     transform="translate({drawing.pair(from.mix(to, 0.5))}) rotate({degrees})"
-    on.pointerdown={hand.press_pin(number, event)}
+    on.pointerdown={board.press(:pin(number), event)}
   >
-    <circle class="reach" cy="-0.56" r="0.56"/>
+    <circle class="reach" cy={-pin_reach} r={pin_reach}/>
     <path class="needle" d="M0,0V-0.3"/>
     <circle class="head" cy="-0.5" r="0.27"/>
     <circle class="dimple" cy="-0.5" r="0.09"/>

@@ -2,7 +2,6 @@
 import json { Json }
 import storage
 import extra/undo
-import ./bench { Bench }
 import ./cabinet
 import ./design { Design }
 import ./figures { Figure }
@@ -11,6 +10,7 @@ import ./game { Game }
 import ./hand
 import ./notebook { Notebook, Work }
 import ./puzzle { Level, Puzzle, Recipe }
+import ./screen
 import ./settled { Settled }
 import ./tile { Move }
 
@@ -25,14 +25,12 @@ live bookmark = storage.slot("lean-the-clay-bookmark", Bookmark {})
 
 pub live gallery = figures.nine + cabinet.kept
 
-var bench = bench_for_window()
-
 // Each of these games stays on the bench that it was played on, so turning the screen loses
 // nothing.
-var latest = Settled(last_work().resume(@bench))
+var latest = Settled(last_work().resume(screen.bench))
 var history = undo.History<Settled>.new(max_steps: 200)
 
-live settled = @latest.laid_on(@bench)
+live settled = @latest.laid_on(screen.bench)
 pub live game = @settled.game
 pub live recipe = @game.puzzle.recipe
 pub live is_solved = @game.is_solved()
@@ -66,7 +64,7 @@ pub fn match_score() { deal_again(@game.pushes_used()) }
 
 fn deal_again(score: Int?) {
   seed = u32(Random.below(1 << 32))
-  advance_to(Settled(Game(Puzzle.deal(Recipe { ..@recipe, seed, score }, @bench))))
+  advance_to(Settled(Game(Puzzle.deal(Recipe { ..@recipe, seed, score }, screen.bench))))
 }
 
 pub fn undo_move() {
@@ -104,7 +102,7 @@ fn advance_to(take next: Settled) -> ignorable Bool {
 }
 
 fn load(work: Work) {
-  @latest = Settled(work.resume(@bench))
+  @latest = Settled(work.resume(screen.bench))
   @history.clear()
 }
 
@@ -133,17 +131,4 @@ fn catch_up() {
 
   work = work_on(@recipe.figure, @recipe.level)
   if work.resume(@latest.game.puzzle.bench) != @latest.game { load(work) }
-}
-
-// A square window counts as upright, as it does in the style sheets.
-fn bench_for_window() -> Bench {
-  (width, height) = Window.size()
-  if width <= height { :tall } else { :wide }
-}
-
-task follow_window {
-  loop {
-    await Window.wait_for(["resize"])
-    @bench = bench_for_window()
-  }
 }
