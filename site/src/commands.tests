@@ -1,4 +1,4 @@
-import test_tabs { css }
+import test_tabs { BrowserTab, css, role }
 import ./player { drag, drawn, lean, open_studio, point_to, press_all, pull, pushes, tap }
 
 with test_tabs
@@ -90,4 +90,41 @@ test "once the pushes are spent, no other edge will lean" {
   expect drawn(tab, 3) == before and tab.count(css("#tile-3.selected")) == 1
   expect tab.count(css(".pin.spent")) == 2
   expect player.headline(tab) == "You have no pushes left"
+}
+
+fn pick_from_menu(tab: BrowserTab, command: Command, by_keys: Bool) {
+  if not by_keys {
+    tab.click("More")
+    return tab.click(command.label)
+  }
+
+  // Tab goes round the page, so it comes to the menu from anywhere.
+  for _ in 0..20 {
+    if not tab.is_focused("More") { tab.press("tab") }
+  }
+
+  tab.press("enter")
+  for _ in 0..3 {
+    if not tab.is_focused(command.label) { tab.press("down") }
+  }
+
+  tab.press("enter")
+}
+
+test "after Start over, Down slides the tile and doesn't open the menu" {
+  tab = open_studio()
+  pick_from_menu(tab, :start_over, each(false, true))
+  press_all(tab, "n left down")
+  expect drawn(tab, 0) == "M17,12 14,12 14,10 17,10Z" and tab.count(role(:menu)) == 0
+}
+
+test "after New scramble, neither Up nor Down opens the menu, with an edge held or without" {
+  tab = open_studio()
+  pick_from_menu(tab, :scramble_again, each(false, true))
+  for key in ["n", "up", "down", "e", "up", "down"] {
+    tab.press(key)
+    expect tab.count(role(:menu)) == 0
+  }
+
+  expect tab.count(css("#pin-0.held")) == 1
 }
