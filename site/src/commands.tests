@@ -1,5 +1,9 @@
 import test_tabs { BrowserTab, css, role }
-import ./player { drag, drawn, lean, open_studio, point_to, press_all, pull, pushes, tap }
+import ./bench { Bench }
+import ./player {
+  drag, drawn, lean, open_studio, point_to, press_all, pull, pushes, tap, tile_drawn,
+}
+import ./shapes
 
 with test_tabs
 
@@ -92,10 +96,10 @@ test "once the pushes are spent, no other edge will lean" {
   expect player.headline(tab) == "You have no pushes left"
 }
 
-fn pick_from_menu(tab: BrowserTab, command: Command, by_keys: Bool) {
+fn pick_from_menu(tab: BrowserTab, label: Str, by_keys: Bool) {
   if not by_keys {
     tab.click("More")
-    return tab.click(command.label)
+    return tab.click(label)
   }
 
   // Tab goes round the page, so it comes to the menu from anywhere.
@@ -105,7 +109,7 @@ fn pick_from_menu(tab: BrowserTab, command: Command, by_keys: Bool) {
 
   tab.press("enter")
   for _ in 0..3 {
-    if not tab.is_focused(command.label) { tab.press("down") }
+    if not tab.is_focused(label) { tab.press("down") }
   }
 
   tab.press("enter")
@@ -113,18 +117,51 @@ fn pick_from_menu(tab: BrowserTab, command: Command, by_keys: Bool) {
 
 test "after Start over, Down slides the tile and doesn't open the menu" {
   tab = open_studio()
-  pick_from_menu(tab, :start_over, each(false, true))
+  pick_from_menu(tab, "Start over", each(false, true))
   press_all(tab, "n left down")
   expect drawn(tab, 0) == "M17,12 14,12 14,10 17,10Z" and tab.count(role(:menu)) == 0
 }
 
 test "after New scramble, neither Up nor Down opens the menu, with an edge held or without" {
   tab = open_studio()
-  pick_from_menu(tab, :scramble_again, each(false, true))
+  pick_from_menu(tab, "New scramble", each(false, true))
   for key in ["n", "up", "down", "e", "up", "down"] {
     tab.press(key)
     expect tab.count(role(:menu)) == 0
   }
 
   expect tab.count(css("#pin-0.held")) == 1
+}
+
+// Every key that the help lists has to do its job, and none may open anything.
+fn expect_keys_work(tab: BrowserTab) {
+  press_all(tab, "n n shift+n")
+  start = tile_drawn(tab, 0)
+  for (key, way) in [("up", (0, -1)), ("down", (0, 1)), ("left", (-1, 0)), ("right", (1, 0))] {
+    before = tile_drawn(tab, 0)
+    tab.press(key)
+    moved = before.slid(Point { x: way.0, y: way.1 })
+    expect tile_drawn(tab, 0) == moved.slid(Bench.wide.way_back_on(moved))
+    if tile_drawn(tab, 0) != before { press_all(tab, "ctrl+z ctrl+shift+z ctrl+z") }
+  }
+
+  press_all(tab, "r shift+r e left up u escape")
+  expect shapes.footprint(tile_drawn(tab, 0)) == shapes.footprint(start)
+  press_all(tab, "h enter space")
+  expect tab.count(css(".hint-place")) == 1 and tab.count(role(:menu)) == 0
+}
+
+test "whatever is picked from the menu, and however, all the keys then work on the bench" {
+  set_time_limit(120s)
+  tab = open_studio()
+  tab.click("More")
+  labels = tab.texts(role(:menuitem))
+  expect labels.size >= 3
+  by_keys = each(false, true)
+  for label in labels {
+    tab.reload()
+    pick_from_menu(tab, label, by_keys)
+    if tab.is_visible("Back to my tiles") { tab.press(each("escape", "enter")) }
+    expect_keys_work(tab)
+  }
 }

@@ -170,3 +170,13 @@ test "the board and its controls fit the window, and stay still as the coach tal
   words = tab.bounding_boxes(css("#headline, #detail"))
   expect not words.any(line => boxes.any(box => box.overlaps(line)))
 }
+
+test "after Cut a copy, the keys work on the board" {
+  tab = open_house()
+  for title in ["House", "Sailboat"] {
+    pick(tab, title, "Cut a copy")
+    if title == "Sailboat" { tab.click("Replace") }
+    press_all(tab, "up enter down down space")
+    expect headline(tab) == "2 corners so far" and tab.count(css("dialog")) == 0
+  }
+}
