@@ -23,7 +23,7 @@ It's a page of HTML and SVG, written in Stet. Stet's pages are experimental, and
 | Lean it | Tap a pin to hold that edge, and then drag | E, the arrows, and Escape to let go |
 | Take back its last push | Unlean | U |
 
-An apprentice sees the figure's seams and each part's area, and has three spare pushes. A potter sees only the outline, and has two. A master's tiles need up to two pushes each, with none to spare. A hint shows where a tile belongs, and a second one shows how to get it there. The menu can play the whole solution.
+An apprentice sees the figure's seams and each part's area, and has three spare pushes. A potter sees only the outline, and has two. A master's tiles need up to two pushes each, with none to spare. A hint shows where a tile belongs, and a second one shows how to get it there. The menu can play the whole solution. Tab reaches the menu, and once its command is done, the keys work on the bench again.
 
 The brief left these open:
 

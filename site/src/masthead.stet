@@ -8,6 +8,7 @@ import ./gallery
 import ./help
 import ./links
 import ./naming { Name }
+import ./replay
 import ./studio
 
 pub view Masthead() {
@@ -51,7 +52,14 @@ pub view Masthead() {
 }
 
 view Item(command: Command, children: view()) {
-  <menus.MenuItem disabled={not commands.available.has(command)} on.click={commands.run(command)}>
+  // The focus would go back to the menu's button, which keeps Up and Down for itself. A replay has
+  // a button of its own to take it.
+  fn pick() {
+    commands.run(command)
+    if not replay.is_on { Window.focus("board") }
+  }
+
+  <menus.MenuItem disabled={not commands.available.has(command)} on.click={pick()}>
     children()
     {command.label}
   </menus.MenuItem>
