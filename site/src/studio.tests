@@ -153,3 +153,34 @@ test "whatever a frozen tab does first, the newer work is what it then shows and
   tab.reload()
   expect work_shown(tab) == shown
 }
+
+test "a tile stays where it was set aside, after a look at its puzzle on the other bench" {
+  tab = open_studio(390, 800)
+  press_all(tab, "n up up")
+  tab.resize(800, 390)
+  match each("potter", "reload", "fox") {
+    "potter" => {
+      tab.click(css("#chooser"))
+      for label in ["Potter", "Apprentice", "Close"] { tab.click(label) }
+    }
+    "reload" => tab.reload()
+    else => for figure in ["fox", "ram"] { choose(tab, "Apprentice", figure) }
+  }
+
+  tab.resize(390, 800)
+  expect drawn(tab, 0) == "M15,19 12,19 12,17 15,17Z"
+}
+
+test "a look from a window of the other shape leaves this one's tiles and its Undo" {
+  first = open_studio()
+  press_all(first, "n e right escape")
+  first.click("More")
+  first.click("Start over")
+  drag(first, 0, 4.0, 2.0)
+  second = open_studio(600, 800)
+  for figure in ["fox", "ram"] { choose(second, "Apprentice", figure) }
+  wait(1s)
+  expect drawn(first, 0) == "M22,13 19,13 19,11 22,11Z"
+  for _ in 0..2 { first.click("Undo") }
+  expect pushes(first) == "12 of 13 pushes left"
+}
