@@ -10,12 +10,19 @@ import ./cutting_board
 import ./farewell
 import ./links { Copier }
 import ./masthead
+import ./notebook { Notebook }
 import ./replay
 import ./strokes
 import ./studio
 import ./toolbar
 
 with Copier = links.BrowserCopier {}
+
+// Only a player's move changes saved work.
+claim never uses Notebook.keep except [
+  studio.play, studio.unlean, studio.start_over, studio.scramble_again, studio.match_score,
+  studio.undo_move, studio.redo_move,
+]
 
 view Page() {
   var listener = shortcuts.Listener()

@@ -1,5 +1,7 @@
 import random
 import test_tabs { BrowserTab, css, open_blank_tab, open_tab, wait }
+import ./design { house_code }
+import ./links { house_link }
 import ./player { choose, drag, drawn, lean, open_studio, press_all, pushes }
 
 with test_tabs
@@ -99,7 +101,7 @@ table Act | keys: Str {
 // All that a player has made, as the page shows it.
 fn work_shown(tab: BrowserTab) -> List<Text> {
   wait(1s)
-  List.filled_by(10, index => drawn(tab, index)) + [pushes(tab)]
+  List.filled_by(tab.count(css(".tile")), index => drawn(tab, index)) + [pushes(tab)]
 }
 
 test "turning the screen and turning it back changes nothing, whenever it's done" {
@@ -183,4 +185,47 @@ test "a look from a window of the other shape leaves this one's tiles and its Un
   expect drawn(first, 0) == "M22,13 19,13 19,11 22,11Z"
   for _ in 0..2 { first.click("Undo") }
   expect pushes(first) == "12 of 13 pushes left"
+}
+
+// What the browser holds, apart from its note of which puzzle was opened last.
+fn work_stored(tab: BrowserTab) -> List<(Text, Text?)> {
+  keys = tab.stored_keys(:local).filter(key => key != "lean-the-clay-bookmark")
+  keys.sorted().map(key => (key, tab.stored(:local, key)))
+}
+
+type Look = reload | other_level | other_figure | link
+
+fn look(tab: BrowserTab, figure: Str, how: Look) {
+  match how {
+    :reload => tab.reload()
+    :other_level => choose(tab, "Potter", figure)
+    :other_figure => choose(tab, "Apprentice", "boat")
+    :link => tab.visit(house_link)
+  }
+
+  choose(tab, "Apprentice", figure)
+}
+
+test "no way of looking at a puzzle, on either bench, changes its work or another tab's Undo" {
+  set_time_limit(180s)
+  figure = each("ram", house_code)
+  (size, turned) = each(((1280, 800), (600, 800)), ((600, 800), (1280, 800)))
+  var rng = random.new(u32(size.0))
+  worker = open_studio(size.0, size.1)
+  worker.visit(house_link)
+  choose(worker, "Apprentice", figure)
+  for _ in 0..4 { press_all(worker, "n {Act.all[rng.below(4)].keys} left up") }
+  press_all(worker, "ctrl+z")
+  (shown, stored) = (work_shown(worker), work_stored(worker))
+
+  // The onlooker's screen is turned while it looks, and then turned back.
+  onlooker = open_studio(size.0, size.1)
+  for how in Look.all {
+    onlooker.resize(turned.0, turned.1)
+    look(onlooker, figure, how)
+    onlooker.resize(size.0, size.1)
+    expect work_shown(onlooker) == shown and work_shown(worker) == shown
+    expect work_stored(worker) == stored
+    expect worker.is_enabled("Undo") and worker.is_enabled("Redo")
+  }
 }
