@@ -37,7 +37,9 @@ The brief left these open:
 - The solution makes only moves that a player can. It slides a tile aside where a lean or a turn needs the room.
 - An apprentice's numbers are each inside their own part, and clear of the eyes and other painted marks.
 - Any arrangement that fills the figure wins, and not just the one that was scrambled.
-- The browser keeps your work on each figure at each level. Start over and New scramble don't ask first, since Undo covers them. But it doesn't go back past a reload, a change of figure or level, or a move in another tab, and the work that they cleared is then gone. A tab that missed another's work on its puzzle drops its own next move, and shows the newer work.
+- The browser keeps your work on each figure at each level. Start over and New scramble don't ask first, since Undo covers them. But it goes back 200 steps at most, and not past a reload, a change of figure or level, or a move in another tab, and the work that they cleared is then gone. A tab that missed another's work on its puzzle drops its own next move, and shows the newer work.
+- Opening, choosing or reloading a puzzle isn't a move. On either bench and in any tab, it leaves that puzzle's saved work as it was, and every other tab's Undo.
+- Work that a full browser couldn't save is lost on leaving its puzzle. It may still show if you come back before a reload, but only another move saves it.
 - The gallery keeps the latest finished picture for each figure and level, and shows the one at the highest level.
 - A window that's wider than it's tall has the shelves beside the figure, and any other has them below. When the screen turns, a tile whose place is off the new bench goes to its shelf, and comes back if the screen turns again before the next move.
 - The buttons beside a finished picture appear after a second and a half, so that the winning tap can't press one.
@@ -146,9 +148,10 @@ REVIEWS.md lists the bugs that are known.
 **Saved work comes back.**
 
 - Proved: work that's opened on the bench it was saved on has the same allowance, corners, pushes and turns.
+- Proved: work is saved only by a move, Unlean, Start over, a new scramble or match, Undo or Redo. Showing it on either bench doesn't change what's kept for saving.
 - Proved: a save replaces only the work for its own figure and level, and only if that's still what the tab last saw. It replaces only that figure and level's picture, and only with a win. That may be an earlier win, if Undo has gone back to one.
 - Only tested: telling which figure and level a work is for, keeping track of what the tab last saw, and getting the work to the browser's storage and back.
-- Only tested: that tiles keep their shapes when the screen turns, that turning it back restores their places, and that work from earlier versions is dealt the same tiles.
+- Only tested: that tiles keep their shapes when the screen turns, that turning it back restores their places, that a look from another tab leaves Undo alone, and that work from earlier versions is dealt the same tiles.
 
 **A kept figure is sound.**
 
@@ -157,7 +160,7 @@ REVIEWS.md lists the bugs that are known.
 - Only tested: that the same figure comes back from a link or from storage, and that a damaged link is refused.
 - Only tested: that every good tile is taken, that a refusal gives the right reason, that a name has the right length, that a figure has a tile to lean, which tiles are dealt leaned, and that the order of cutting makes no difference.
 
-**One figure can't erase another.** Each kept figure is saved with its work and pictures under a key of its own. The nine share another key, and the note of which kept figure was played last has a third.
+**One figure can't erase another.** Each kept figure is saved with its work and pictures under a key of its own. The nine share another key, and the note of which puzzle was opened last has a third.
 
 - Proved: the code that adds, saves or deletes a kept figure writes only to that figure's key.
 - Only tested: that different figures get different keys, that keeping one again leaves its work alone, that deleting asks first, and that other tabs follow.

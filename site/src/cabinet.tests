@@ -112,6 +112,7 @@ test "a tab whose figure has gone goes to the ram's head, even if it was frozen"
 test "a kept figure leaves the nine's notebook alone, so an older version can still read that" {
   tab = open_house()
   choose(tab, "Apprentice", "fox")
+  press_all(tab, "n r")
   before = tab.stored(:local, "lean-the-clay")
   choose(tab, "Apprentice", house_code)
   press_all(tab, "n left")
@@ -139,7 +140,7 @@ test "a folder that's damaged or misfiled costs no other figure" {
   expect titles(tab)[9..] == ["Bars"] and tab.texts(css("#chooser")) == ["Ram’s head · Apprentice"]
 }
 
-test "a kept figure's game goes on when the browser is full, and is saved once there's room" {
+test "a kept figure's game goes on when the browser is full, and a move saves it once there's room" {
   tab = open_house()
   tab.set_storage_full(true)
   press_all(tab, "n e left up")
@@ -147,6 +148,7 @@ test "a kept figure's game goes on when the browser is full, and is saved once t
   choose(tab, "Apprentice", bars_design.code())
   tab.set_storage_full(false)
   choose(tab, "Apprentice", house_code)
+  press_all(tab, "n r")
   tab.reload()
   expect pushes(tab) == "5 of 6 pushes left"
 }

@@ -5,21 +5,30 @@ import ./game { Game, is_recorded }
 import ./notebook { Work }
 import ./tile { Move }
 
-pub type Settled { pub readonly game: Game }
+// `work` is what the last move left. The game may be showing that on another bench, which has no
+// room for some of its places.
+pub type Settled { pub readonly game: Game, pub readonly work: Work }
   claim @game.is_on_bench()
 
 pub fn Settled.new(take game: Game) -> Settled {
   proved require game.is_on_bench()
   claim identical(result.game, game)
 
-  Settled { game }
+  Settled { work: Work.of(game), game }
+}
+
+pub fn Settled.resumed(work: Work, bench: Bench) -> Settled {
+  claim result.work == work
+
+  Settled { game: work.resume(bench), work }
 }
 
 // The same game as it lies on either bench.
 pub fn Settled.laid_on(self, bench: Bench) -> Settled {
   claim if bench == @game.puzzle.bench { identical(result, self) }
+  claim result.work == @work
 
-  if bench == @game.puzzle.bench { self } else { Settled { game: Work.of(@game).resume(bench) } }
+  if bench == @game.puzzle.bench { self } else { Settled.resumed(@work, bench) }
 }
 
 pub fn Settled.played(self, index: Int, move: Move) -> Settled {
@@ -40,7 +49,7 @@ pub fn Settled.played(self, index: Int, move: Move) -> Settled {
   var game = @game
   game.play(index, move)
   game.keep_on_bench(index)
-  Settled { game }
+  Settled(game)
 }
 
 pub fn Settled.unleaned(self, index: Int) -> Settled {
@@ -53,5 +62,5 @@ pub fn Settled.unleaned(self, index: Int) -> Settled {
   var game = @game
   game.unlean(index)
   game.keep_on_bench(index)
-  Settled { game }
+  Settled(game)
 }

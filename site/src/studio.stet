@@ -17,17 +17,16 @@ import ./tile { Move }
 live saved = storage.slot("lean-the-clay", Notebook {}, on.outside_change: catch_up())
 live other_tabs = storage.watch(cabinet.prefix, on.outside_change: catch_up())
 
-// This is set while a kept figure is the last that was played. It's apart from the nine's notebook,
-// so that a kept figure never writes there.
+// The puzzle that was opened or played last. It's apart from the notebooks, so that only a move
+// writes to those. If it has no id, the nine's notebook says which puzzle that was.
 data Bookmark is Json { id: Text? = none, level: Level = :apprentice }
 
 live bookmark = storage.slot("lean-the-clay-bookmark", Bookmark {})
 
 pub live gallery = figures.nine + cabinet.kept
 
-// Each of these games stays on the bench that it was played on, so turning the screen loses
-// nothing.
-var latest = Settled(last_work().resume(screen.bench))
+// Each of these keeps its work as the player left it, so turning the screen loses nothing.
+var latest = Settled.resumed(last_work(), screen.bench)
 var history = undo.History<Settled>.new(max_steps: 200)
 
 live settled = @latest.laid_on(screen.bench)
@@ -78,7 +77,11 @@ pub fn redo_move() {
 pub fn open(figure: Figure, level: Level) {
   if (figure, level) == (@recipe.figure, @recipe.level) { return }
   load(work_on(figure, level))
-  save()
+  mark_place()
+
+  // A tab that was frozen may have missed another's work on this puzzle.
+  @saved.read_again()
+  catch_up()
 }
 
 // Adds a figure to the gallery unless it's there, and opens it. Returns false if there's no room.
@@ -95,27 +98,30 @@ pub fn delete(design: Design) {
 }
 
 fn advance_to(take next: Settled) -> ignorable Bool {
-  if next == @settled { return false }
+  if next.game == @game { return false }
   @history.record(replace(edit @latest, next))
   save()
   true
 }
 
 fn load(work: Work) {
-  @latest = Settled(work.resume(screen.bench))
+  @latest = Settled.resumed(work, screen.bench)
   @history.clear()
+}
+
+fn mark_place() {
+  @bookmark.set(Bookmark { id: @recipe.figure.id(), level: @recipe.level })
 }
 
 // A tab that was frozen may have missed another's work. Then this isn't saved, and the tab catches
 // up.
 fn save() {
   seen = work_on(@recipe.figure, @recipe.level)
-  (work, is_finished) = (Work.of(@latest.game), @is_solved)
+  (work, is_finished) = (copy @latest.work, @is_solved)
+  mark_place()
   if work.recipe.figure is :kept(design) {
-    @bookmark.set(Bookmark { id: design.code(), level: work.recipe.level })
     if not cabinet.save(design, work, seen, is_finished) { catch_up() }
   } else {
-    if @bookmark.value.id is not none { @bookmark.set(Bookmark {}) }
     @saved.change(notebook => notebook.keep(work, seen, is_finished))
   }
 }
@@ -130,5 +136,5 @@ fn catch_up() {
   }
 
   work = work_on(@recipe.figure, @recipe.level)
-  if work.resume(@latest.game.puzzle.bench) != @latest.game { load(work) }
+  if work != @latest.work { load(work) }
 }

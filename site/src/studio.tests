@@ -181,6 +181,9 @@ test "a look from a window of the other shape leaves this one's tiles and its Un
   drag(first, 0, 4.0, 2.0)
   second = open_studio(600, 800)
   for figure in ["fox", "ram"] { choose(second, "Apprentice", figure) }
+
+  // A test's tabs share one window, so the first has to get its own size back.
+  first.resize(1280, 800)
   wait(1s)
   expect drawn(first, 0) == "M22,13 19,13 19,11 22,11Z"
   for _ in 0..2 { first.click("Undo") }
