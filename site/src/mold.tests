@@ -1,8 +1,10 @@
 import test_tabs { BrowserTab, css }
 import vectors { vec2 }
 import ./coach
+import ./design { Design }
 import ./drawing { Vec }
 import ./player { Patch, choose, numbers_in, open_studio, patches }
+import ./tile { Tile }
 
 with test_tabs
 
@@ -85,16 +87,67 @@ test "in every figure, each number is in its own part and clear of the paint" {
     (parts, numbers) = (figure.tiles(), labels(tab))
     expect not paint.is_empty() and tab.texts(css(".part-area")) == parts.map(coach.area)
     for index, label in numbers {
-      is_inside = parts[index].edges().all(edge => {
-        (from, to) = (drawing.at(edge.from), drawing.at(edge.to))
-        (to - from).cross(label.middle - from) > 0.0
-      })
-
-      if not is_inside or paint.any(spot => touches(label, spot)) {
+      if not is_in(parts[index], label.middle) or paint.any(spot => touches(label, spot)) {
         misplaced.push("{figure.id()} {index}")
       }
     }
   }
 
   expect misplaced == []
+}
+
+fn is_in(part: Tile, spot: Vec) -> Bool {
+  part.edges().all(edge => {
+    (from, to) = (drawing.at(edge.from), drawing.at(edge.to))
+    (to - from).cross(spot - from) > 0.0
+  })
+}
+
+// Points close together along the seams, the outline, and the outline that shows through the tiles.
+fn points_on_lines(tab: BrowserTab) -> List<Vec> {
+  ends = [".seams", ".mold .rim", ".rim.faint"].flat_map(selector => {
+    numbers_in(tab.attribute(css(selector), "d") else panic("{selector} isn't drawn"))
+  })
+
+  ends.chunks(4).list().flat_map(n => {
+    List.filled_by(201, step => vec2(n[0], n[1]).mix(vec2(n[2], n[3]), F64(step) / 200.0))
+  })
+}
+
+fn comes_within(label: Patch, spot: Vec, reach: Vec) -> Bool {
+  room = label.reach + reach - (spot - label.middle).abs()
+  room.x > 0.0 and room.y > 0.0
+}
+
+// Gives the part that each number is in.
+fn expect_legible(tab: BrowserTab, parts: [Tile]) -> List<Int> {
+  (numbers, texts, lines) = (labels(tab), tab.texts(css(".part-area")), points_on_lines(tab))
+  var owners = List<Int>()
+  for index, label in numbers {
+    owner = parts.find_where(part => is_in(part, label.middle)) else panic("it's in no part")
+    expect texts[index] == coach.area(parts[owner]) and not owners.has(owner)
+    expect not numbers[..index].any(other => comes_within(label, other.middle, other.reach))
+    expect not lines.any(spot => comes_within(label, spot, vec2(0.03, 0.03)))
+    owners.push(owner)
+  }
+
+  owners
+}
+
+fn open_figure(design: Design, width: Int) -> BrowserTab {
+  tab = open_studio(width, 800)
+  tab.visit("/#figure={design.code()}")
+  tab
+}
+
+test "a fan of thin triangles and a sliver have numbers that can be read" {
+  (code, areas) = each(
+    ("040352627b1362727b2372827b3382927b46616ecd871b2a", "4½ 4½ 4½ 4½"),
+    ("020303190414558588585468696ef60bfe89", "9 ½"),
+  )
+
+  design = Design.from_code(code) else panic("the code is damaged")
+  tab = open_figure(design, each(390, 1280))
+  expect tab.texts(css(".part-area")).join(" ") == areas
+  _ = expect_legible(tab, Figure.kept(design).tiles())
 }
