@@ -1,7 +1,8 @@
+import random
 import test_tabs { BrowserTab, css }
 import vectors { vec2 }
 import ./coach
-import ./design { Design }
+import ./design { Design, fiddly_design, random_design }
 import ./drawing { Vec }
 import ./player { Patch, choose, numbers_in, open_studio, patches }
 import ./tile { Tile }
@@ -150,4 +151,41 @@ test "a fan of thin triangles and a sliver have numbers that can be read" {
   tab = open_figure(design, each(390, 1280))
   expect tab.texts(css(".part-area")).join(" ") == areas
   _ = expect_legible(tab, Figure.kept(design).tiles())
+}
+
+test "any kept figure's numbers can be read, and one is left out only for lack of room" {
+  set_time_limit(120s)
+  width = each(390, 1280)
+  var rng = random.new(u32(width))
+  tab = open_studio(width, 800)
+  usual = labels(tab)[0].reach.y
+  for count in [3, 6, 12, 12] {
+    for design in [fiddly_design(edit rng, count), random_design(edit rng)] {
+      tab.visit("/#figure={design.code()}")
+      (parts, numbers) = (Figure.kept(design).tiles(), labels(tab))
+      owners = expect_legible(tab, parts)
+      expect numbers.all(label => usual * 2.0 / 3.0 <= label.reach.y <= usual * 1.001)
+      for index, part in parts {
+        if owners.has(index) { continue }
+        expect numbers.any(
+          label => comes_within(label, drawing.middle_of(part), vec2(usual, usual))
+        )
+      }
+    }
+  }
+}
+
+test "the nine's numbers can all be read, and are at their usual size" {
+  set_time_limit(120s)
+  tab = open_studio(each(390, 1280), 800)
+  usual = labels(tab)[0].reach.y
+  for figure in figures.nine {
+    choose(tab, "Apprentice", figure.id())
+    parts = figure.tiles()
+    expect expect_legible(tab, parts) == List.filled_by(parts.size, index => index)
+    for index, label in labels(tab) {
+      place = clear_spot(figure, index) else drawing.middle_of(parts[index])
+      expect (label.middle - place).length() < 0.03 and (label.reach.y - usual).abs() < 0.001
+    }
+  }
 }
