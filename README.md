@@ -35,7 +35,7 @@ The brief left these open:
 - A hint leaves a tile in another's place if the allowance covers that swap. When pushes have to be taken back, it starts with the worst waste, and comes to finished tiles last.
 - Hints lead to the figure's own parts, and look two pushes ahead for each tile. So they take apart any other way of filling it, and a swap of two tiles in which one needs three pushes, though either might have won.
 - The solution makes only moves that a player can. It slides a tile aside where a lean or a turn needs the room.
-- An apprentice's numbers are each inside their own part, and clear of the eyes and other painted marks.
+- Each of an apprentice's numbers has its middle in its own part, and is clear of the other numbers, the eyes and the other painted marks. A seam or the outline breaks off where it would pass through one. On a kept figure a number may be moved, or made smaller, down to two thirds of its usual height. If there's still no room found for it, it's left out, though no figure that's been tested has come to that.
 - Any arrangement that fills the figure wins, and not just the one that was scrambled.
 - The browser keeps your work on each figure at each level. Start over and New scramble don't ask first, since Undo covers them. But it goes back 200 steps at most, and not past a reload, a change of figure or level, or a move in another tab, and the work that they cleared is then gone. A tab that missed another's work on its puzzle drops its own next move, and shows the newer work.
 - Opening, choosing or reloading a puzzle isn't a move. On either bench and in any tab, it leaves that puzzle's saved work as it was, and every other tab's Undo.
@@ -165,7 +165,7 @@ REVIEWS.md lists the bugs that are known.
 - Proved: the code that adds, saves or deletes a kept figure writes only to that figure's key.
 - Only tested: that different figures get different keys, that keeping one again leaves its work alone, that deleting asks first, and that other tabs follow.
 
-Everything else is only tested, including which tiles are marked as fitting.
+Everything else is only tested, including which tiles are marked as fitting, what a finger takes, and where an apprentice's numbers go.
 
 ## The code
 
@@ -178,7 +178,7 @@ It's all in site/src.
 | cut, sketch, design | Cutting a figure, and its code for links and saves |
 | figures, shapes, scramble, bench, puzzle | Dealing a puzzle |
 | game, settled, solution, fit, hints, notebook | Playing, solving and saving one |
-| gesture, pose, drawing, coach | From presses and drags to moves, and from tiles to paths and words |
+| gesture, pose, drawing, numbering, coach | From presses and drags to moves, and from tiles to paths, numbers and words |
 | screen, studio, hand, helper, replay, commands | The page's state |
 | cutter, strokes, cabinet, links | The state of the cutting board and the kept figures |
 | app, and the files with a .css beside them | The views |

@@ -20,7 +20,7 @@ svg:focus-visible { outline: 2px solid #f3ead866; outline-offset: -2px }
 .dragging, .dragging .tile { cursor: grabbing }
 .halo { fill: none; stroke-linejoin: round; stroke: transparent; stroke-width: 0.6; cursor: grab }
 
-.badge-area { fill: #fff; stroke: #24150c; stroke-width: 4; stroke-linejoin: round; paint-order: stroke }
+.badge-area { fill: #fff; stroke: #24150c; stroke-width: calc(4px / var(--mark-scale)); stroke-linejoin: round; paint-order: stroke }
 
 /* The finished picture moves over, to share the bench with the words beside it. */
 .on-show-wide { translate: -4.5px 0; animation: move-over 0.9s 0.9s both }

@@ -10,6 +10,7 @@ import ./handles
 import ./helper
 import ./marks { Area, HintMarks, Overlaps }
 import ./mold { Grid, Mold, Rim }
+import ./numbering { Number }
 import ./picture
 import ./replay
 import ./screen
@@ -68,10 +69,14 @@ pub view Board() {
 }
 
 view Workings() {
-  <Mold figure={studio.recipe.figure} shows_seams={studio.recipe.level.shows_seams}/>
+  live figure = studio.recipe.figure
+  live shows_seams = studio.recipe.level.shows_seams
+  live numbers: List<Number> = if @shows_seams { numbering.numbers_on(@figure, screen.mark_scale) } else { [] }
+
+  <Mold figure={@figure} shows_seams={@shows_seams} numbers={@numbers}/>
   <Grid bench={studio.game.puzzle.bench}/>
-  <Tiles key={studio.recipe.figure.id()} game={hand.preview}/>
-  <Rim figure={studio.recipe.figure}/>
+  <Tiles key={@figure.id()} game={hand.preview}/>
+  <Rim figure={@figure} numbers={@numbers}/>
   if not hand.is_dragging {
     <Overlaps tiles={studio.game.tiles()} fits={studio.fits}/>
   }
@@ -79,7 +84,7 @@ view Workings() {
     <HintMarks hint={hint} tile={studio.game.pieces[hint.index].tile} shows_how={helper.shows_how}/>
   }
   if hand.selected is some(index) {
-    <Area tile={hand.preview.pieces[index].tile} class="badge-area"/>
+    <Area number={Number.on(hand.preview.pieces[index].tile, screen.mark_scale)} class="badge-area"/>
     <handles.Handles index={index}/>
   }
 }

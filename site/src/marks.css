@@ -13,7 +13,8 @@ path { stroke-linecap: round; stroke-linejoin: round }
 .hint-arrow { stroke-width: 0.14 }
 
 text {
-  font: 600 calc(16px * var(--mark-scale)) var(--font-sans);
+  font-family: var(--font-sans);
+  font-weight: 600;
   text-anchor: middle;
   dominant-baseline: central;
   text-rendering: geometricPrecision;

@@ -1,17 +1,23 @@
 // What's drawn over the tiles to inform the player: areas, hints and overlaps.
-import ./coach
 import ./drawing
 import ./fit { Fit }
 import ./hints { Hint }
+import ./numbering { Number }
 import ./tile { Tile }
 
-// The number is in the middle of the tile, unless it's given another spot.
-pub view Area(tile: Tile, spot: drawing.Vec? = none, ...text) {
-  middle = spot else drawing.middle_of(tile)
+// Browsers lay out very small text badly, so a number is set at an ordinary size and scaled down.
+const set_size = 16.0
 
-  // Browsers lay out very small text badly, so this is set at an ordinary size and scaled down.
-  <text transform="translate({drawing.pair(middle)}) scale(0.035)" aria-hidden="true" ...>
-    {coach.area(tile)}
+pub view Area(number: Number, ...text) {
+  <text
+    transform="translate({drawing.pair(number.middle)}) scale({number.em / set_size})"
+    font-size={set_size}
+    textLength={numbering.width_of(number.text) * set_size}
+    lengthAdjust="spacingAndGlyphs"
+    aria-hidden="true"
+    ...
+  >
+    {number.text}
   </text>
 }
 

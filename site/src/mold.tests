@@ -4,6 +4,7 @@ import vectors { vec2 }
 import ./coach
 import ./design { Design, fiddly_design, random_design }
 import ./drawing { Vec }
+import ./numbering
 import ./player { Patch, choose, numbers_in, open_studio, patches }
 import ./tile { Tile }
 
@@ -153,7 +154,7 @@ test "a fan of thin triangles and a sliver have numbers that can be read" {
   _ = expect_legible(tab, Figure.kept(design).tiles())
 }
 
-test "any kept figure's numbers can be read, and one is left out only for lack of room" {
+test "any kept figure's numbers are all there, and can be read" {
   set_time_limit(120s)
   width = each(390, 1280)
   var rng = random.new(u32(width))
@@ -165,12 +166,7 @@ test "any kept figure's numbers can be read, and one is left out only for lack o
       (parts, numbers) = (Figure.kept(design).tiles(), labels(tab))
       owners = expect_legible(tab, parts)
       expect numbers.all(label => usual * 2.0 / 3.0 <= label.reach.y <= usual * 1.001)
-      for index, part in parts {
-        if owners.has(index) { continue }
-        expect numbers.any(
-          label => comes_within(label, drawing.middle_of(part), vec2(usual, usual))
-        )
-      }
+      expect owners.size == parts.size
     }
   }
 }
@@ -184,7 +180,7 @@ test "the nine's numbers can all be read, and are at their usual size" {
     parts = figure.tiles()
     expect expect_legible(tab, parts) == List.filled_by(parts.size, index => index)
     for index, label in labels(tab) {
-      place = clear_spot(figure, index) else drawing.middle_of(parts[index])
+      place = numbering.clear_spot(figure, index) else drawing.middle_of(parts[index])
       expect (label.middle - place).length() < 0.03 and (label.reach.y - usual).abs() < 0.001
     }
   }
