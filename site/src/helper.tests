@@ -244,3 +244,48 @@ test "the house and a full board are dealt on the bench, and the hints finish th
   follow_hints_by_keys(tab)
   expect headline(tab).starts_with("You made {design.name} in ")
 }
+
+fn repeated(key: Str, times: Int) -> Text { "{key} ".repeat(times) }
+
+fn expect_hint_to_drag(tab: BrowserTab, patch: [(Int, Int)]) {
+  press_all(tab, "h h")
+  expect detail(tab) == "It has the right shape, so drag it there."
+  expect corners_in(mark(tab, ".hint-place")).sorted() == points(patch).sorted()
+}
+
+test "a master's ear that has the other ear's shape is hinted there, and on to a win" {
+  set_time_limit(180s)
+  tab = open_tab("/")
+  tab.set_frame_rate(4)
+  choose(tab, "Master", "fox")
+  press_all(tab, "n e e e right escape e left left escape")
+  expect_hint_to_drag(tab, [(11, 4), (8, 4), (12, 0)])
+  always(() => not detail(tab).contains("unlean"), () => follow_hints_by_keys(tab))
+  expect headline(tab) == "You made the fox in 16 pushes"
+}
+
+test "a master's horn that has the other horn's shape is hinted there" {
+  tab = open_tab("/")
+  choose(tab, "Master", "ram")
+  press_all(tab, "n n n n e e left escape e e e right escape")
+  expect_hint_to_drag(tab, [(12, 9), (10, 5), (12, 7)])
+}
+
+test "a master's push that's wasted for either ear is still taken back" {
+  tab = open_tab("/")
+  choose(tab, "Master", "fox")
+  press_all(tab, "n e left escape h")
+  expect detail(tab) == "Its last push is one that you can’t spare, so unlean it."
+}
+
+test "three tiles that have each taken the next one's place are left there" {
+  set_time_limit(120s)
+  tab = open_tab("/#figure=03230a494b2319375923b0d4b454e1f7660d")
+  press_all(tab, "n e right right escape {repeated("left", 16)} down down")
+  press_all(tab, "n e left escape e e e left left escape r r r")
+  press_all(tab, repeated("right", 19) + repeated("up", 6))
+  press_all(tab, "n e e e up escape e right escape r {repeated("right", 8)} {repeated("down", 8)}")
+  expect_hint_to_drag(tab, [(0, 10), (4, 9), (4, 11)])
+  tab.press("down")
+  expect headline(tab) == "You made T in 5 pushes"
+}
