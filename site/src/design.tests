@@ -1,6 +1,7 @@
 import random { Rng }
 import ./cut { Outline, cut_of, house, outlines, random_cut }
 import ./grid { points }
+import ./tile { Tile }
 
 pub fn named(name: Str, cut: Cut) -> Design {
   Design.of(name, cut) catch lack { panic("{lack.reason}") }
@@ -31,6 +32,24 @@ pub fn fiddly_design(edit rng: Rng, count: Int) -> Design {
   }
 
   named("Fiddly", cut)
+}
+
+// Up to `count` tiles of one area, any of which may be able to take another's place.
+pub fn design_of_twins(edit rng: Rng, count: Int, half_squares: Int) -> Design {
+  var cut = Cut()
+  while cut.parts.size < 2 or not cut.has_tile_to_lean() {
+    cut = Cut()
+    corner_count = if half_squares == 1 { 3 } else { rng.between(3, 4) }
+    for _ in 0..5000 {
+      if cut.parts.size == count { break }
+      low = Point { x: rng.below(11), y: rng.below(9) }
+      corners = List.filled_by(corner_count, _ => low.plus(Point { x: rng.below(5), y: rng.below(5) }))
+      if Tile.of(corners)?.half_squares() != half_squares { continue }
+      cut.add(:red, corners) catch _ { continue }
+    }
+  }
+
+  named("Twins", cut)
 }
 
 pub const awkward_name = "<b>Zoë & 猫</b> #1?"

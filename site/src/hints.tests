@@ -1,7 +1,7 @@
 import random { Rng }
 import ./bench { Bench }
 import ./cut { bars, house, patchwork }
-import ./design { named, random_design }
+import ./design { design_of_twins, named, random_design }
 import ./figures { Figure }
 import ./grid { Point }
 import ./notebook { Deed, after_deeds }
@@ -342,4 +342,131 @@ test "following the hints finishes a match with no push to spare, from any muddl
     muddle(edit game, edit rng)
     follow_to_the_end(edit game)
   }
+}
+
+// A slow model of the ways to finish. For each shape that a piece can be given with two more pushes
+// at most, this has the fewest that it takes. More leaning on its last edge is free. A lean that
+// goes back past where that push began is only free if `may_go_back`.
+fn pushes_for_shapes(piece: Piece, may_go_back: Bool) -> Map<List<Point>, Int> {
+  last = piece.pushes.last()
+  var pushes = Map<List<Point>, Int>()
+  lean_on(edit pushes, piece.tile, last?.edge, 0, 2)
+  for route in shapes.extended(shapes.Route { tile: piece.tile }) {
+    (before, push) = (last else break, route.pushes[0])
+    if push.edge != before.edge or push == before.reversed() { continue }
+    goes_back = (before.notches + push.notches).sign() != before.notches.sign()
+    lean_on(
+      edit pushes,
+      route.tile,
+      push.edge,
+      0,
+      if goes_back and not may_go_back { 1 } else { 2 },
+    )
+  }
+
+  pushes
+}
+
+fn lean_on(edit pushes: Map<List<Point>, Int>, tile: Tile, last_edge: Int?, spent: Int, most: Int) {
+  shape = shapes.shape(tile)
+  pushes[shape] = min(pushes.get(shape) else spent, spent)
+  if spent == most { return }
+  for route in shapes.extended(shapes.Route { tile }) {
+    edge: Int = route.pushes[0].edge
+    if edge != last_edge { lean_on(edit pushes, route.tile, edge, spent + 1, most) }
+  }
+}
+
+// How many finished tiles stay, and how many tiles go to their own parts.
+fn merit(game: Game, places: [Tile]) -> (Int, Int) {
+  (tiles, homes) = (game.tiles(), game.puzzle.homes())
+  indexes = List.filled_by(places.size, index => index)
+  (
+    indexes.count(it => tiles[it].corners.sorted() == places[it].corners.sorted()),
+    indexes.count(it => places[it] == homes[it]),
+  )
+}
+
+// Every way to share out the parts that the pushes left cover.
+fn ways_to_finish(game: Game, may_go_back: Bool) -> List<List<Tile>> {
+  var ways: List<(List<Tile>, Int)> = [([], 0)]
+  for piece in game.pieces {
+    costs = pushes_for_shapes(piece, may_go_back)
+    ways = ways.flat_map(((places, spent)) => game.puzzle.homes().filter_map(home => {
+      total = spent + (try costs.get(shapes.shape(home)))
+      if places.has(home) or total > game.pushes_left() { none } else { (places + [home], total) }
+    }))
+  }
+
+  ways.map(it => it.0)
+}
+
+fn is_spoiled(game: Game, index: Int) -> Bool {
+  (piece, parts) = (game.pieces[index], game.puzzle.homes().map(shapes.shape))
+  last = piece.pushes.last() else return false
+  piece.tile.leaned(last.reversed()) is some(before)
+    and parts.has(shapes.shape(before))
+    and not parts.has(shapes.shape(piece.tile))
+}
+
+// The tiles set off for parts of their areas, no two for the same one. Some get there, some stop on
+// the way, and some are pushed astray.
+fn mix_up(edit game: Game, edit rng: Rng) {
+  var free = game.puzzle.homes()
+  rng.shuffle(edit free)
+  for index, tile in game.tiles() {
+    at = free.find_where(it => it.half_squares() == tile.half_squares()) else panic("it has a part")
+    place = free.remove(at)
+    if rng.below(4) > 0 { force_to(edit game, index, place) }
+    match rng.below(8) {
+      0 => game.unlean(index)
+      1 | 2 => game.play(index, :slide(Point { y: 1 }))
+      3 => for _ in 0..rng.between(1, 2) {
+        game.play(index, :lean(Push { edge: rng.below(4), notches: rng.between(-2, 2) }))
+      }
+      else => {}
+    }
+
+    game.keep_on_bench(index)
+  }
+}
+
+fn mixed_up_game(luck: u32) -> Game {
+  var rng = random.new(luck)
+  figure = if rng.below(3) == 0 {
+    figures.nine[rng.below(9)]
+  } else {
+    Figure.kept(design_of_twins(edit rng, rng.between(2, 5), rng.between(4, 12)))
+  }
+
+  recipe = Recipe { figure, level: Level.all[rng.below(3)], seed: luck }
+  var game = Game(Puzzle.deal(recipe, Bench.all[rng.below(2)]))
+  mix_up(edit game, edit rng)
+  game
+}
+
+test "while the pushes left can finish the parts, a hint only takes back one that spoiled a tile" (
+  luck: u32,
+) {
+  set_time_limit(300s)
+  var game = mixed_up_game(luck)
+  if ways_to_finish(game, true).is_empty() { return }
+  for _ in 0..100 {
+    hint = next(game, Int(luck) % game.pieces.size) else break
+    expect hint.advice != :unlean or is_spoiled(game, hint.index)
+    follow(edit game, hint)
+  }
+
+  expect game.is_solved()
+}
+
+test "a hint keeps as many finished tiles as any way to finish does, and then as many own parts" (
+  luck: u32,
+) {
+  set_time_limit(300s)
+  game = mixed_up_game(luck)
+  (ways, chosen) = (ways_to_finish(game, false), choose_places(game))
+  best = ways.map(places => merit(game, places)).max() else return
+  expect merit(game, chosen) >= best
+  expect ways.has(chosen) or game.pieces.size.any_below(index => is_spoiled(game, index))
 }
