@@ -71,7 +71,11 @@ pub view Board() {
 view Workings() {
   live figure = studio.recipe.figure
   live shows_seams = studio.recipe.level.shows_seams
-  live numbers: List<Number> = if @shows_seams { numbering.numbers_on(@figure, screen.mark_scale) } else { [] }
+  live numbers: List<Number> = if @shows_seams {
+    numbering.numbers_on(@figure, screen.mark_scale)
+  } else {
+    []
+  }
 
   <Mold figure={@figure} shows_seams={@shows_seams} numbers={@numbers}/>
   <Grid bench={studio.game.puzzle.bench}/>
@@ -84,7 +88,10 @@ view Workings() {
     <HintMarks hint={hint} tile={studio.game.pieces[hint.index].tile} shows_how={helper.shows_how}/>
   }
   if hand.selected is some(index) {
-    <Area number={Number.on(hand.preview.pieces[index].tile, screen.mark_scale)} class="badge-area"/>
+    <Area
+      number={Number.on(hand.preview.pieces[index].tile, screen.mark_scale)}
+      class="badge-area"
+    />
     <handles.Handles index={index}/>
   }
 }

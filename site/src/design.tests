@@ -43,7 +43,8 @@ pub fn design_of_twins(edit rng: Rng, count: Int, half_squares: Int) -> Design {
     for _ in 0..5000 {
       if cut.parts.size == count { break }
       low = Point { x: rng.below(11), y: rng.below(9) }
-      corners = List.filled_by(corner_count, _ => low.plus(Point { x: rng.below(5), y: rng.below(5) }))
+      corners =
+        List.filled_by(corner_count, _ => low.plus(Point { x: rng.below(5), y: rng.below(5) }))
       if Tile.of(corners)?.half_squares() != half_squares { continue }
       cut.add(:red, corners) catch _ { continue }
     }
