@@ -32,8 +32,10 @@ The brief left these open:
 - Turns are quarter turns, and a tile can't be flipped over.
 - No tile stretches past 12 squares in width or height. A lean doesn't stop at the edge of the bench, so the tile may go partly out of sight, and is slid back on when it's let go. If even one notch on an edge would stretch it too far, that pin is dimmed, and the coach says why.
 - A hint's dashes always lie on the bench. If a tile has no room for its lean, the hint first marks the shortest slide that makes room, or a turn if no slide would. A lean that's too long for the bench either way round is hinted in parts, which count as one push.
-- A hint leaves a tile in another's place if the allowance covers that swap. When pushes have to be taken back, it starts with the worst waste, and comes to finished tiles last.
-- Hints lead to the figure's own parts, and look two pushes ahead for each tile. So they take apart any other way of filling it, and a swap of two tiles in which one needs three pushes, though either might have won.
+- A hint allows for any tile going to any of the figure's own parts. It takes back no push while the pushes left can finish those parts, with two more at most for each tile as it now is. The one exception is a push that left a tile with no part's shape, when it had one before. Among such ways, it keeps as many finished tiles in place as it can, and otherwise prefers each tile's own part.
+- More leaning on a tile's last edge isn't one of those two pushes. But a way that leans back past where that push began, and then needs two more, is only hinted if there's no other. With keys that lean stops halfway, where the hint could otherwise lead the tile back again.
+- When pushes have to be taken back, a hint starts with the worst waste, and comes to finished tiles last.
+- Hints look no further than that. So they take apart any other way of filling the figure, and a way in which a tile needs three more pushes, though either might have won.
 - The solution makes only moves that a player can. It slides a tile aside where a lean or a turn needs the room.
 - Each of an apprentice's numbers has its middle in its own part, and is clear of the other numbers, the eyes and the other painted marks. A seam or the outline breaks off where it would pass through one. On a kept figure a number may be moved, or made smaller, down to two thirds of its usual height. If there's still no room found for it, it's left out, though no figure that's been tested has come to that.
 - Any arrangement that fills the figure wins, and not just the one that was scrambled.
@@ -142,8 +144,9 @@ REVIEWS.md lists the bugs that are known.
 
 - Proved: there's a hint until the figure is filled. Its blue patch is one of the figure's parts, and has the tile's area. The patch, the dashes and the outline that makes room all lie on the bench, and the allowance never stops a lean that's hinted.
 - Only tested: that room can always be made for a hinted lean.
-- Only tested: that the advice is good. That means that the tile can take the patch's shape, that a tile which is to be unleaned has a push, that the words suit the edge that's held, and that following the hints finishes the game.
-- Only tested, and known to fail: that hints leave finished tiles alone where the allowance lets them. When three tiles have each taken the next one's place, a hint may take them apart.
+- Only tested: that the advice is good. That means that the tile can take the patch's shape, that a tile which is to be unleaned has a push, that the words suit the edge that's held, and that following the hints finishes the game, by mouse, finger or keys.
+- Only tested, against a slow search of every way to finish: that a hint takes back no push that it needn't, keeps as many finished tiles as it can, and then prefers their own parts.
+- Measured by hand: a hint for twelve tiles of one area takes under a fifth of a second in Chromium.
 
 **Saved work comes back.**
 
@@ -177,7 +180,8 @@ It's all in site/src.
 | exact, form, proofs/ | Only for proofs: what the moves should do to a shape, and the lemmas |
 | cut, sketch, design | Cutting a figure, and its code for links and saves |
 | figures, shapes, scramble, bench, puzzle | Dealing a puzzle |
-| game, settled, solution, fit, hints, notebook | Playing, solving and saving one |
+| game, settled, solution, fit, notebook | Playing, solving and saving one |
+| ways, plan, hints | The pushes to each part's shape, a part for each tile, and the next step |
 | gesture, pose, drawing, numbering, coach | From presses and drags to moves, and from tiles to paths, numbers and words |
 | screen, studio, hand, helper, replay, commands | The page's state |
 | cutter, strokes, cabinet, links | The state of the cutting board and the kept figures |

@@ -2,8 +2,10 @@
 import ./bench { Bench }
 import ./cover { Spot }
 import ./game { Game, Piece }
+import ./plan { Course, is_place_for, least_pushes, lies_on, plan_for }
 import ./shapes
 import ./tile { Push, Tile, Turn, exact_area }
+import ./ways { Way }
 
 part proofs/hints
 
@@ -39,20 +41,26 @@ pub fn next(game: Game, preferred: Int?) -> Hint? {
   // Nobody is left without a hint before the figure is filled.
   claim if result is none { game.is_filled() }
 
-  places = choose_places(game)
-  ways = List.filled_by(places.size, index => way(game.pieces[index], places[index]))
+  courses = plan_for(game)
+  (places, ways) = (courses.map(course => course.place), courses.map(course => course.way))
   order = List.filled_by(places.size, index => index).sorted_by(index => index != preferred)
+
+  // If a tile's last push is all that's wrong with it, no way forward is as good as taking that
+  // back.
+  if order.first_where(it => courses[it].is_spoiled) is some(index) {
+    return Hint { index, place: places[index], advice: :unlean }
+  }
 
   if ways.sum(it => it.pushes) > game.puzzle.allowance {
     // The worst waste is taken back first, since that may be enough, and a tile in its place last.
-    waste = List.filled_by(places.size, it => ways[it].pushes - fewest_pushes(game, it, places[it]))
+    waste = courses.map(course => course.way.pushes - course.afresh)
     wasteful = order
       .filter(it => waste[it] > 0)
       .min_by(it => (lies_on(game.pieces[it].tile, places[it]), -waste[it]))
 
     proof if wasteful is none {
       prove every i in 0..places.size { order.has(i) }
-      thrifty_ways_are_affordable(game, places, ways)
+      thrifty_ways_are_affordable(courses, ways)
     }
 
     index = try wasteful
@@ -74,13 +82,6 @@ pub fn next(game: Game, preferred: Int?) -> Hint? {
   Hint { index, place: places[index], advice }
 }
 
-// The blue patch is one of the figure's own parts, and has the tile's area.
-spec fn is_place_for(game: Game, index: Int, place: Tile) -> Bool {
-  0 <= index < game.pieces.size
-    and exact_area(place) == exact_area(game.pieces[index].tile)
-    and any scramble in game.puzzle.scrambles { scramble.home == place }
-}
-
 // The dashes that show a lean lie wholly on the bench, and so does the outline that makes room.
 spec fn stays_on_bench(advice: Advice, tile: Tile, bench: Bench) -> Bool {
   match advice {
@@ -88,86 +89,6 @@ spec fn stays_on_bench(advice: Advice, tile: Tile, bench: Bench) -> Bool {
     :slide_aside(spot) | :turn_aside(spot) => bench.holds(spot)
     :unlean | :turn(_) | :slide => true
   }
-}
-
-// A tile that the player has put in another's place, such as the other horn's, can stay there, as
-// long as the allowance covers that swap as well as the earlier ones.
-fn choose_places(game: Game) -> List<Tile> {
-  claim is_permutation(result, game.puzzle.homes())
-  claim every i, place in result { is_place_for(game, i, place) }
-  claim result == game.puzzle.homes() or is_affordable(game, result)
-
-  (tiles, homes) = (game.tiles(), game.puzzle.homes())
-  var places = copy homes
-  for index, tile in tiles {
-    invariant is_permutation(places, homes)
-    invariant every i, place in places { is_place_for(game, i, place) }
-    invariant places == homes or is_affordable(game, places)
-
-    other = places.find_where(place => lies_on(tile, place)) else continue
-    proof same_corners_cover_alike(tile, places[other])
-    if lies_on(tiles[other], places[other]) { continue }
-    var swapped = places
-    swapped.swap(index, other)
-    if is_affordable(game, swapped) { places = swapped }
-  }
-
-  places
-}
-
-fn is_affordable(game: Game, places: [Tile]) -> Bool {
-  List.filled_by(places.size, index => fewest_pushes(game, index, places[index])).sum()
-    <= game.puzzle.allowance
-}
-
-fn lies_on(tile: Tile, place: Tile) -> Bool {
-  claim result == is_permutation(tile.corners, place.corners)
-
-  tile.corners.sorted() == place.corners.sorted()
-}
-
-// `pushes` is what the tile will have cost in all, and `first` is the next one to make, if any.
-data Way { pushes: Int, first: Push? = none }
-
-// A thousand more pushes are more than any allowance has.
-fn no_way(piece: Piece) -> Way { Way { pushes: piece.pushes.size + 1000 } }
-
-// The cheapest way to give a piece the shape of a place, with two more pushes at most.
-fn way(piece: Piece, place: Tile) -> Way {
-  claim result.pushes >= piece.pushes.size
-  claim if result.first is some(push) and piece.pushes.last()?.edge != push.edge {
-    result.pushes > piece.pushes.size
-  }
-
-  goal = shapes.shape(place)
-  if shapes.shape(piece.tile) == goal { return Way { pushes: piece.pushes.size } }
-
-  // If its last push is all that's wrong, no way forward is as good as taking that back.
-  if piece.pushes.last() is some(last) and piece.tile.leaned(last.reversed()) is some(before) {
-    if shapes.shape(before) == goal { return no_way(piece) }
-  }
-
-  near_goal = shapes.exactly_away(place, 1).map(route => shapes.shape(route.tile))
-  ways = shapes.extended(shapes.Route { tile: piece.tile }).filter_map(route => {
-    (push, shape) = (route.pushes[0], shapes.shape(route.tile))
-    if push.reversed() == piece.pushes.last() or not (shape == goal or near_goal.has(shape)) {
-      return none
-    }
-
-    cost = if piece.pushes.last()?.edge == push.edge { 0 } else { 1 }
-    still_to_come = if shape == goal { 0 } else { 1 }
-    some((piece.pushes.size + cost + still_to_come, still_to_come, push))
-  })
-
-  (pushes, _, first) = ways.min_by(it => (it.0, it.1)) else return no_way(piece)
-  Way { pushes, first }
-}
-
-// What a tile would cost if it were started again. Its scramble's way back is one way home.
-fn fewest_pushes(game: Game, index: Int, place: Tile) -> Int {
-  scramble = game.puzzle.scrambles[index]
-  found = way(Piece { tile: scramble.tile }, place).pushes
-  if place == scramble.home { min(found, scramble.push_count()) } else { found }
 }
 
 // A lean that's too long for the bench either way round is made in parts, which count as one push.

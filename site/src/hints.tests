@@ -1,11 +1,12 @@
 import random { Rng }
 import ./bench { Bench }
 import ./cut { bars, house, patchwork }
-import ./design { design_of_twins, named, random_design }
+import ./design { Design, design_of_twins, named, random_design }
 import ./figures { Figure }
 import ./grid { Point }
-import ./notebook { Deed, after_deeds }
+import ./notebook { Deed, Placement, Work, after_deeds }
 import ./puzzle { Level, Puzzle, Recipe }
+import ./ways { Goal, Outlook }
 
 // Makes the move as the studio would. What a hint marks has to be where the tile ends up, so only a
 // move that has no mark may be slid back on.
@@ -59,6 +60,8 @@ test "following the hints finishes everyone's first scrambles, with no push to w
   follow_to_the_end(edit game)
   expect game.pushes_left() == recipe.level.spare_pushes
 }
+
+fn way(piece: Piece, place: Tile) -> Way { Outlook(piece).way_to(Goal(place)) }
 
 fn ram(level: Level) -> Game {
   Game(Puzzle.deal(Recipe { figure: :ram, level, seed: 2 }, :wide))
@@ -198,7 +201,14 @@ fn force_to(edit game: Game, index: Int, place: Tile) {
 fn expect_hints_leave(edit game: Game, finished: [Int], preferred: Int) {
   for _ in 0..100 {
     hint = next(game, preferred) else break
-    expect not finished.has(hint.index)
+    if finished.has(hint.index) {
+      // One only moves if that saves taking back a push, and no other way would.
+      ways = ways_to_finish(game, false)
+      expect hint.advice != :unlean and not ways_to_finish(game, true).is_empty()
+      expect not ways.any(places => finished.all(it => lies_on(game.pieces[it].tile, places[it])))
+      return follow_to_the_end(edit game)
+    }
+
     follow(edit game, hint)
   }
 
@@ -344,6 +354,22 @@ test "following the hints finishes a match with no push to spare, from any muddl
   }
 }
 
+test "a tile that has its twin's shape isn't unleaned for another tile's waste" {
+  var game = Game(Puzzle.deal(Recipe { figure: :fox, level: :master, seed: 2 }, :wide))
+  lead_to(edit game, 0, game.puzzle.homes()[4])
+  game.play(0, :slide(Point { y: 1 }))
+  for edge in 0..3 { game.play(1, :lean(Push { edge, notches: 1 })) }
+  expect next(game, 0) is some(Hint { index: 1, advice: :unlean, .. })
+}
+
+test "a push that spoiled a part's shape is taken back, though there are pushes to spare" {
+  var game = ram(:apprentice)
+  lead_to(edit game, 0, game.puzzle.homes()[0])
+  game.play(0, :lean(Push { edge: 1, notches: 1 }))
+  expect game.pushes_used() == 2
+  expect next(game, none) is some(Hint { index: 0, advice: :unlean, .. })
+}
+
 // A slow model of the ways to finish. For each shape that a piece can be given with two more pushes
 // at most, this has the fewest that it takes. More leaning on its last edge is free. A lean that
 // goes back past where that push began is only free if `may_go_back`.
@@ -465,8 +491,60 @@ test "a hint keeps as many finished tiles as any way to finish does, and then as
 ) {
   set_time_limit(300s)
   game = mixed_up_game(luck)
-  (ways, chosen) = (ways_to_finish(game, false), choose_places(game))
+  (ways, chosen) = (ways_to_finish(game, false), plan_for(game).map(course => course.place))
   best = ways.map(places => merit(game, places)).max() else return
   expect merit(game, chosen) >= best
   expect ways.has(chosen) or game.pieces.size.any_below(index => is_spoiled(game, index))
+}
+
+// With keys a lean goes a notch at a time, and the hint is worked out again after each.
+fn follow_by_notches(edit game: Game) {
+  var followed: Int? = none
+  for _ in 0..300 {
+    var hint = next(game, followed) else break
+    if hint.advice is :lean(push) {
+      hint.advice = :lean(Push { ..push, notches: push.notches.sign() })
+    }
+
+    follow(edit game, hint)
+    followed = hint.index
+  }
+
+  expect game.is_solved()
+}
+
+test "following the hints a notch at a time finishes any game" (luck: u32) {
+  set_time_limit(300s)
+  var game = mixed_up_game(luck)
+  follow_by_notches(edit game)
+}
+
+test "hints don't go round in circles for a lean that goes back past where its push began" {
+  design = Design.from_code("042308253723467558235a896c23a8e5b95477696e73d11695a9")
+    else panic("the code is damaged")
+  placements: List<Placement> = [
+    Placement { pushes: [], turns: 0, corner: Point { x: -5, y: 7 } },
+    Placement { pushes: [Push { edge: 0, notches: -1 }], turns: 0, corner: Point { x: 5, y: 10 } },
+    Placement { pushes: [Push { edge: 0, notches: -1 }], turns: 2, corner: Point { x: 3, y: 7 } },
+    Placement {
+      pushes: [Push { edge: 1, notches: -1 }, Push { edge: 2, notches: -2 }],
+      turns: 0,
+      corner: Point { x: 4, y: 6 },
+    },
+  ]
+
+  recipe = Recipe { figure: :kept(design), level: :apprentice, seed: 3489381573 }
+  var game = Work { recipe, placements }.resume(:wide)
+  follow_by_notches(edit game)
+}
+
+test "following the hints finishes twelve tiles of one area, however they've been mixed up" {
+  set_time_limit(300s)
+  half_squares = each(1, 2, 4, 6)
+  var rng = random.new(half_squares)
+  design = design_of_twins(edit rng, 12, half_squares)
+  var game = Game(Puzzle.deal(Recipe { figure: :kept(design), level: :master, seed: 2 }, :wide))
+  mix_up(edit game, edit rng)
+  follow_to_the_end(edit game)
+  expect design.parts.size == 12
 }

@@ -1,33 +1,10 @@
 part of hints
 
-// If no tile costs more than it would from the start, the allowance covers them all.
-proof fn thrifty_ways_are_affordable(game: Game, places: [Tile], ways: [Way]) {
-  spec scrambles = game.puzzle.scrambles
-
-  require ways.size == places.size and places.size == scrambles.size
-  require every i, place in places {
-    fewest_pushes(game, i, place) returns _ and ways[i].pushes <= fewest_pushes(game, i, place)
-  }
-
-  require places == scrambles.map(scramble => scramble.home)
-    or (is_affordable(game, places) returns _ and is_affordable(game, places))
-
-  claim ways.sum(it => it.pushes) <= game.puzzle.allowance
-
-  // The allowance covers the way home, and other places are only chosen if it covers those.
-  if places == scrambles.map(scramble => scramble.home) {
-    sum_is_bounded(ways, scrambles.map(scramble => scramble.push_count()))
-  } else {
-    sum_is_bounded(
-      ways,
-      List.filled_by(places.size, index => fewest_pushes(game, index, places[index])),
-    )
-  }
-}
-
-proof fn sum_is_bounded(ways: [Way], limits: [Int]) {
-  require ways.size == limits.size and every i, limit in limits { ways[i].pushes <= limit }
-  claim ways.sum(it => it.pushes) <= limits.sum()
+// If no tile has anything to take back, each costs the least that it can.
+proof fn thrifty_ways_are_affordable(courses: [Course], ways: [Way]) {
+  require ways.size == courses.size
+  require every i, course in courses { ways[i].pushes <= least_pushes(course) }
+  claim ways.sum(it => it.pushes) <= courses.sum(least_pushes)
 }
 
 // Both go round clockwise, so their corners are in the same order, from some start.
