@@ -9,10 +9,6 @@ It's a page of HTML and SVG, written in Stet. Stet's pages are experimental, and
     stet prove          # proves the claims
     stet release        # writes the site to site/dist
 
-## A question for the owner
-
-**What should a match allow when the win took fewer pushes than a scramble does?** It can happen: swapping two tiles finishes the master's first rooster in 13 pushes, and every scramble of it takes 14 to reverse. The ticket would give the match 13, but SPEC.md says that the allowance always covers the reversed scramble. So for now that match has 14, and the page says why. The other way would be to deal it a gentler scramble than its level has.
-
 ## Playing
 
 | To | With a pointer | With keys |

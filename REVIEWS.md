@@ -1,5 +1,7 @@
 # Reviews
 
+Bugs 2 and 8 are still open, and the other six have been fixed. The owner has settled all of the questions as the page stands.
+
 ## 2027-01-09, at 2452169
 
 Three bugs, each seen on the built page in Chromium. None loses saved work or breaks a rule of SPEC.md. Phones were emulated.
