@@ -141,8 +141,8 @@ REVIEWS.md lists the bugs that are known.
 - Proved: there's a hint until the figure is filled. Its blue patch is one of the figure's parts, and has the tile's area. The patch, the dashes and the outline that makes room all lie on the bench, and the allowance never stops a lean that's hinted.
 - Only tested: that room can always be made for a hinted lean.
 - Only tested: that the advice is good. That means that the tile can take the patch's shape, that a tile which is to be unleaned has a push, that the words suit the edge that's held, and that following the hints finishes the game, by mouse, finger or keys.
-- Only tested, against a slow search of every way to finish: that a hint takes back no push that it needn't, keeps as many finished tiles as it can, and then prefers their own parts.
-- Measured by hand: a hint for twelve tiles of one area takes under a fifth of a second in Chromium.
+- Only tested, against a slow search of every way to finish: that a hint takes back no push while the pushes left can finish, except one that spoiled a tile's shape, and that it keeps as many finished tiles as it can and then prefers each tile's own part.
+- Measured by hand: hints for twelve tiles of one area took under a fifth of a second in Chromium.
 
 **Saved work comes back.**
 
