@@ -164,3 +164,14 @@ test "a long gallery opens at once, and then draws all of its pictures" {
   wait(1s)
   expect tab.count(css(".picture")) == 8
 }
+
+test "work that a full browser couldn't save still shows after a visit, but not after a reload" {
+  tab = open_tab("/#figure={house_code}")
+  tab.set_storage_full(true)
+  press_all(tab, "n e left up")
+  tab.set_storage_full(false)
+  for figure in ["ram", house_code] { choose(tab, "Apprentice", figure) }
+  expect pushes(tab) == "5 of 6 pushes left"
+  tab.reload()
+  expect pushes(tab) == "6 of 6 pushes left"
+}

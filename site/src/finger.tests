@@ -7,7 +7,8 @@ import ./drawing { Vec }
 import ./grid { Point }
 import ./helper { mark }
 import ./player {
-  corners_in, detail, drawn, headline, open_phone, patches, pushes, swipe, tile_drawn, touch,
+  corners_in, detail, drawn, headline, open_phone, open_studio, patches, point_to, pushes, swipe,
+  tile_drawn, touch,
 }
 
 with test_tabs
@@ -137,4 +138,22 @@ test "following the hints by finger finishes a figure of small and thin tiles" {
   }
 
   expect headline(tab).starts_with("You made Fiddly in ")
+}
+
+test "just below the picked-up tile, a mouse holds its bottom edge" {
+  tab = open_studio()
+  tab.press("n")
+  point_to(tab, 16.5, 11.1)
+  tab.pointer_down()
+  tab.pointer_up()
+  expect tab.count(css("#pin-0.held")) == 1 and drawn(tab, 0) == "M18,11 15,11 15,9 18,9Z"
+}
+
+test "a finger there turns the tile, and has to be a little further off to hold the edge" {
+  (y, corners, held) =
+    each((11.1, "M16,11 16,8 18,8 18,11Z", 0), (11.3, "M18,11 15,11 15,9 18,9Z", 1))
+  tab = open_phone(1280, 800)
+  tab.press("n")
+  touch(tab, vec2(16.5, y))
+  expect drawn(tab, 0) == corners and tab.count(css("#pin-0.held")) == held
 }

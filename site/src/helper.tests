@@ -289,3 +289,30 @@ test "three tiles that have each taken the next one's place are left there" {
   tab.press("down")
   expect headline(tab) == "You made T in 5 pushes"
 }
+
+test "a hint leads away from another way of filling the figure, though one slide would win" {
+  set_time_limit(120s)
+  tab = open_tab("/#figure=020300404313004303426f78e3f92414")
+  choose(tab, "Potter", "020300404313004303426f78e3f92414")
+  press_all(tab, "n e right right right escape {repeated("right", 7)} {repeated("up", 4)}")
+  press_all(tab, "n e e e down down escape r r {repeated("left", 19)} {repeated("up", 4)}")
+  if each(true, false) {
+    tab.press("up")
+    expect headline(tab) == "You made Box in 2 pushes"
+  } else {
+    press_all(tab, "h h")
+    expect corners_in(mark(tab, ".hint-place")) == points([(0, 0), (4, 3), (0, 3)])
+    expect detail(tab) == "Tap the blue pin, and lean the tile to meet the dashes."
+  }
+}
+
+test "a finished tile that took three pushes is left alone" {
+  set_time_limit(120s)
+  tab = open_tab("/#figure=020322540423e2c3805417d197cf")
+  press_all(tab, "n e left escape e e e left left escape e e left left escape r r r")
+  press_all(tab, "{repeated("right", 18)} up up")
+  press_all(tab, "n e e e down down escape r {repeated("left", 17)} up up")
+  expect_hint_to_drag(tab, [(0, 4), (2, 2), (5, 4)])
+  tab.press("up")
+  expect headline(tab) == "You made T in 4 pushes"
+}

@@ -215,3 +215,28 @@ test "a score that's under the scramble's gets enough pushes for the solution, a
   wait(60s)
   expect headline(tab) == "Solved in 14 pushes" and pushes(tab) == "0 of 14 pushes left"
 }
+
+fn stripes_in_gallery(tab: BrowserTab, figure: Str) -> List<Text?> {
+  tab.click(css("#chooser"))
+  stripes = stripes_in(tab, "#figure-{figure}")
+  tab.click("Close")
+  stripes
+}
+
+test "the gallery has a match's stripes, and the first win's again once Undo has gone back to it" {
+  set_time_limit(120s)
+  tab = open_tab("/#figure={house_design.code()}")
+  finish(tab, :kept(house_design), :apprentice, 0)
+  expect tab.name_of(css("#board .picture")) == "The finished House"
+  first = stripes_in(tab, "#board")
+  tab.click("Match your score")
+  follow_hints_by_keys(tab)
+  second = stripes_in(tab, "#board")
+  expect second.size == 3 and second != first
+  expect stripes_in_gallery(tab, house_design.code()) == second
+
+  tab.click("Undo")
+  while tab.count(css(".picture")) == 0 { tab.click("Undo") }
+  expect stripes_in(tab, "#board") == first
+  expect stripes_in_gallery(tab, house_design.code()) == first
+}

@@ -10,6 +10,7 @@ test "reversing the scramble by hand finishes the ram, and Undo opens it up agai
   expect headline(tab) == "You made the ram’s head in 10 pushes"
   expect pushes(tab) == "3 of 13 pushes left"
   expect tab.count(css(".picture .slab")) == 10 and tab.count(css(".pin")) == 0
+  expect tab.name_of(css(".picture")) == "The finished ram’s head"
 
   // The first tile was turned upside down, and leaned by one square for each square of its height.
   first = ".picture .slab:first-child"

@@ -232,3 +232,28 @@ test "no way of looking at a puzzle, on either bench, changes its work or anothe
     expect worker.is_enabled("Undo") and worker.is_enabled("Redo")
   }
 }
+
+test "Undo goes back 200 steps, and no further" {
+  set_time_limit(120s)
+  tab = open_tab("/")
+  tab.set_frame_rate(4)
+  press_all(tab, "n {"left right ".repeat(100)} left")
+  press_all(tab, "ctrl+z ".repeat(199))
+  wait(1s)
+  expect drawn(tab, 0) == "M18,11 15,11 15,9 18,9Z" and tab.is_enabled("Undo")
+  tab.click("Undo")
+  wait(1s)
+  expect drawn(tab, 0) == "M17,11 14,11 14,9 17,9Z" and tab.is_disabled("Undo")
+}
+
+test "a reload opens the last puzzle that was chosen, or with no bookmark the last that was played" {
+  tab = open_tab("/")
+  press_all(tab, "n e left escape")
+  choose(tab, "Potter", "fox")
+  tab.reload()
+  expect tab.texts(css("#chooser")) == ["Fox · Potter"]
+  tab.store(:local, "lean-the-clay-bookmark", none, is_heard: false)
+  tab.reload()
+  expect tab.texts(css("#chooser")) == ["Ram’s head · Apprentice"]
+  expect pushes(tab) == "12 of 13 pushes left"
+}
