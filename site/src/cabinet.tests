@@ -1,15 +1,10 @@
 import test_tabs { BrowserTab, css, open_tab, wait }
-import ./cut { bars, house, patchwork }
-import ./design { house_code, named }
 import ./notebook { finished_work }
 import ./player { choose, drawn, headline, press_all, pushes, solve_by_keys, titles }
 import ./puzzle { Level, Recipe }
+import ./testing/samples { bars_design, house, house_code, house_design, named }
 
 with test_tabs
-
-pub const house_design = named("House", house)
-pub const bars_design = named("Bars", bars)
-pub const full_board = named("Patchwork", patchwork)
 
 // Puts figures at the end of the gallery, as another tab would.
 pub fn stock(tab: BrowserTab, designs: [Design], notes: Notebook = Notebook {}) {

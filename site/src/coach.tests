@@ -1,8 +1,9 @@
 import test_tabs { css }
 import ./notebook { Deed, after_deeds }
-import ./puzzle { Recipe }
 import ./player { detail, drag, headline, lean, open_studio, tap }
-import ./tile { Push, tile_at }
+import ./puzzle { Recipe }
+import ./testing/samples { tile_at }
+import ./tile { Push }
 
 test "half a square is written as a fraction" {
   expect area(tile_at([(0, 0), (3, 0), (0, 3)])) == "4½"

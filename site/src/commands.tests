@@ -4,10 +4,9 @@ import ./player {
   drag, drawn, lean, open_studio, point_to, press_all, pull, pushes, tap, tile_drawn,
 }
 import ./shapes
+import ./testing/samples { brow }
 
 with test_tabs
-
-const brow = "M18,11 15,11 15,9 18,9Z"
 
 test "the keys pick up, slide, lean and turn a tile" {
   tab = open_studio()

@@ -1,6 +1,7 @@
 import ./figures { Figure }
 import ./grid { Point, points }
-import ./tile { Tile, tile_at }
+import ./testing/samples { tile_at }
+import ./tile { Tile }
 
 const whole = [tile_at([(0, 0), (4, 0), (4, 2), (0, 2)])]
 const left = tile_at([(0, 0), (2, 0), (2, 2), (0, 2)])

@@ -1,24 +1,7 @@
-import random { Rng }
-import ./figures { Figure }
+import random
 import ./grid { points }
-import ./scramble { random_tile }
-
-pub fn cut_of(tiles: [(Clay, List<(Int, Int)>)]) -> Cut {
-  Cut.of(tiles.map(((clay, corners)) => Outline { clay, corners: points(corners) }))
-    else panic("the board refused a tile")
-}
-
-pub const house = cut_of([
-  (:red, [(4, 6), (10, 6), (10, 10), (4, 10)]),
-  (:brown, [(3, 6), (11, 6), (7, 2)]),
-  (:ochre, [(9, 2), (10, 2), (10, 5), (9, 4)]),
-])
-
-// Six rectangles fill the board, and each is cut in two.
-pub const patchwork = cut_of([0, 7].flat_map(x => [0, 4, 8].flat_map(y => [
-  (Clay.blue, [(x, y), (x + 7, y), (x + 7, y + 4)].list()),
-  (Clay.cream, [(x, y), (x + 7, y + 4), (x, y + 4)].list()),
-])))
+import ./testing/generators { random_tile }
+import ./testing/samples { house, patchwork }
 
 fn refusal_of(cut: Cut, corners: [(Int, Int)]) -> Refusal? {
   var tried = copy cut
@@ -73,27 +56,3 @@ test "a cut that's saved comes back, unless it has been altered so that two tile
   expect json.try_decode<Cut>(saved) == house
   expect json.try_decode<Cut>(saved.replace(`"x":9,"y":4`, `"x":8,"y":4`)) is none
 }
-
-// Up to twelve tiles. Some are copies of an earlier one's area, so that they can change places.
-pub fn random_cut(edit rng: Rng) -> Cut {
-  var cut = Cut()
-  wanted = rng.between(2, 12)
-  while cut.parts.size < 2 {
-    for _ in 0..200 {
-      if cut.parts.size == wanted { break }
-      tile = random_tile(edit rng)
-      is_twin = cut.parts.any(part => part.tile.half_squares() == tile.half_squares())
-      if not is_twin and cut.parts.size > 2 and rng.below(3) > 0 { continue }
-      cut.add(Clay.all[rng.below(Clay.all.size)], tile.corners) catch _ { continue }
-    }
-  }
-
-  cut
-}
-
-pub const bars = cut_of([
-  (:red, [(4, 3), (9, 3), (9, 4), (4, 4)]),
-  (:blue, [(9, 3), (10, 3), (10, 8), (9, 8)]),
-  (:green, [(5, 8), (10, 8), (10, 9), (5, 9)]),
-  (:ochre, [(4, 4), (5, 4), (5, 9), (4, 9)]),
-])

@@ -1,12 +1,12 @@
 import json
 import test_tabs { BrowserTab, css, open_tab }
 import ./cabinet { open_house }
-import ./cut { bars, house, outlines }
-import ./cutting_board { board_with_house, house_shown, open_board, parts_shown }
-import ./design { awkward_name, named, stiff_pair }
+import ./cut { outlines }
+import ./cutting_board { board_with_house, open_board, parts_shown }
 import ./grid { points }
-import ./puzzle { Recipe }
 import ./player { choose, headline, press_all, pushes, solve_by_keys, titles }
+import ./puzzle { Recipe }
+import ./testing/samples { awkward_name, bars, house, house_shown, named, stiff_pair }
 
 with test_tabs
 

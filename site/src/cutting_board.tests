@@ -1,6 +1,6 @@
-import test_tabs { BrowserTab, css, open_blank_tab, open_tab, wait }
-import ./links { house_link }
+import test_tabs { BrowserTab, css, open_blank_tab, open_tab }
 import ./player { choose, detail, headline, pushes }
+import ./testing/samples { house_link, house_shown }
 
 with test_tabs
 
@@ -35,12 +35,6 @@ pub fn parts_shown(tab: BrowserTab) -> List<Text> {
     "{clay?.name else ""} {tab.attribute(css("#part-{index} .body"), "d") else ""}"
   })
 }
-
-pub const house_shown: List<Text> = [
-  "red M4,6 10,6 10,10 4,10Z",
-  "brown M3,6 7,2 11,6Z",
-  "ochre M9,2 10,2 10,5 9,4Z",
-]
 
 pub fn board_with_house() -> BrowserTab {
   tab = open_tab("/")

@@ -1,4 +1,4 @@
-import ./tile { tile_at }
+import ./testing/samples { tile_at }
 
 const wedge = tile_at([(0, 0), (4, 2), (0, 2)])
 

@@ -1,6 +1,5 @@
-import ./cut { house }
-import ./design { named }
 import ./fit
+import ./testing/samples { house, named }
 
 test "a figure's parts are in the frame, and none overlaps another" {
   tiles = each(nine).tiles()

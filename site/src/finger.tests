@@ -2,7 +2,6 @@
 import random
 import test_tabs { BrowserTab, css }
 import vectors { vec2 }
-import ./design { fiddly_design }
 import ./drawing { Vec }
 import ./grid { Point }
 import ./helper { mark }
@@ -10,6 +9,8 @@ import ./player {
   corners_in, detail, drawn, headline, open_phone, open_studio, patches, point_to, pushes, swipe,
   tile_drawn, touch,
 }
+import ./testing/generators { fiddly_design }
+import ./testing/samples { brow }
 
 with test_tabs
 
@@ -146,12 +147,11 @@ test "just below the picked-up tile, a mouse holds its bottom edge" {
   point_to(tab, 16.5, 11.1)
   tab.pointer_down()
   tab.pointer_up()
-  expect tab.count(css("#pin-0.held")) == 1 and drawn(tab, 0) == "M18,11 15,11 15,9 18,9Z"
+  expect tab.count(css("#pin-0.held")) == 1 and drawn(tab, 0) == brow
 }
 
 test "a finger there turns the tile, and has to be a little further off to hold the edge" {
-  (y, corners, held) =
-    each((11.1, "M16,11 16,8 18,8 18,11Z", 0), (11.3, "M18,11 15,11 15,9 18,9Z", 1))
+  (y, corners, held) = each((11.1, "M16,11 16,8 18,8 18,11Z", 0), (11.3, brow, 1))
   tab = open_phone(1280, 800)
   tab.press("n")
   touch(tab, vec2(16.5, y))

@@ -1,7 +1,8 @@
 import ./cover
 import ./figures { Figure }
 import ./grid { Point }
-import ./tile { Move, Push, Tile, tile_at }
+import ./testing/samples { tile_at }
+import ./tile { Move, Push, Tile }
 
 // A figure like a U, with a notch from x = 2 to 4.
 const cup = [

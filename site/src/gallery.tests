@@ -3,6 +3,7 @@ import test_tabs { css, open_tab, wait }
 import ./notebook { Notebook, finished_work }
 import ./player { choose, drawn, headline, press_all, pushes, solve_by_keys }
 import ./puzzle { Recipe }
+import ./testing/samples { brow }
 
 with test_tabs
 
@@ -70,7 +71,7 @@ test "starting over and scrambling again can both be undone" {
   tab.click(command)
   wait(1s)
   expect pushes(tab) == "13 of 13 pushes left"
-  expect (drawn(tab, 0) == "M18,11 15,11 15,9 18,9Z") == (command == "Start over")
+  expect (drawn(tab, 0) == brow) == (command == "Start over")
   tab.click("Undo")
   wait(1s)
   expect drawn(tab, 0) == worked and pushes(tab) == "12 of 13 pushes left"

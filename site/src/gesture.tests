@@ -1,5 +1,5 @@
 import vectors { vec2 }
-import ./tile { tile_at }
+import ./testing/samples { tile_at }
 
 test "on a slanted edge, a notch takes a drag from one grid point to the next along it" {
   wedge = tile_at([(0, 0), (4, 2), (0, 3)])

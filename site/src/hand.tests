@@ -1,10 +1,8 @@
 import test_tabs { css, wait }
 import ./player { drag, drawn, open_studio, point_to, pull, tap }
+import ./testing/samples { brow }
 
 with test_tabs
-
-// The first tile of the ram, as it's dealt.
-const brow = "M18,11 15,11 15,9 18,9Z"
 
 test "a dragged tile lands on the nearest grid points, at any size of window" {
   (width, height) = each((1280, 800), (1600, 500), (900, 800))

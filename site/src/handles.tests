@@ -1,10 +1,8 @@
 import test_tabs { css }
 import ./player { drag, drawn, lean, open_studio, point_to, pull, pushes, tap }
+import ./testing/samples { brow }
 
 with test_tabs
-
-// The first tile of the ram. Its edges are the bottom, the left, the top and the right.
-const brow = "M18,11 15,11 15,9 18,9Z"
 
 test "the held edge stays still while the rest slides along it, for one push" {
   tab = open_studio()

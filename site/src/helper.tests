@@ -1,12 +1,13 @@
 import test_tabs { BrowserTab, css, open_tab, wait }
 import vectors { vec2 }
-import ./cabinet { full_board, house_design, stock }
+import ./cabinet { stock }
 import ./drawing
 import ./grid { Point, points }
 import ./player {
   choose, corners_in, detail, drag, drawn, headline, is_on_bench, lean, open_studio, point_to,
   press_all, pushes, tap,
 }
+import ./testing/samples { full_board, house_design }
 
 with test_tabs
 

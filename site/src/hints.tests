@@ -1,11 +1,12 @@
 import random { Rng }
 import ./bench { Bench }
-import ./cut { bars, house, patchwork }
-import ./design { Design, design_of_twins, named, random_design }
+import ./design { Design }
 import ./figures { Figure }
 import ./grid { Point }
 import ./notebook { Deed, Placement, Work, after_deeds }
 import ./puzzle { Level, Puzzle, Recipe }
+import ./testing/generators { design_of_twins, random_design }
+import ./testing/samples { bars, house, named, patchwork }
 import ./ways { Goal, Outlook }
 
 // Makes the move as the studio would. What a hint marks has to be where the tile ends up, so only a

@@ -1,14 +1,11 @@
 import test_tabs { BrowserTab, css, open_blank_tab, open_tab, role, wait }
-import ./cabinet { bars_design, house_design, open_house, stock }
-import ./cut { house }
+import ./cabinet { open_house, stock }
 import ./cutter { pick }
-import ./design { awkward_name, forged, house_code, named }
 import ./player { choose, drawn, headline, press_all, pushes, solve_by_keys, titles }
 import ./puzzle { Recipe }
+import ./testing/samples { awkward_name, bars_design, forged, house, house_link, named }
 
 with test_tabs
-
-pub const house_link = "/#figure={house_code}"
 
 // The link's path and fragment.
 fn copy_link(tab: BrowserTab, title: Str) -> Text {

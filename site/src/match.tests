@@ -1,7 +1,7 @@
 // Matching a score, from the button beside a finished picture.
 import json
 import test_tabs { BrowserTab, css, open_tab, wait }
-import ./cabinet { house_design, open_house }
+import ./cabinet { open_house }
 import ./figures { Figure }
 import ./grid { Point }
 import ./helper { follow_hints_by_keys }
@@ -10,6 +10,7 @@ import ./notebook { Notebook, Work }
 import ./player { choose, corners_in, detail, drawn, headline, press_all, pushes, solve_by_keys }
 import ./puzzle { Level, Recipe }
 import ./shapes
+import ./testing/samples { house_design }
 import ./tile { Tile }
 
 with test_tabs

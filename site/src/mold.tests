@@ -2,10 +2,11 @@ import random
 import test_tabs { BrowserTab, css }
 import vectors { vec2 }
 import ./coach
-import ./design { Design, fiddly_design, random_design }
+import ./design { Design }
 import ./drawing { Vec }
 import ./numbering
 import ./player { Patch, choose, numbers_in, open_studio, patches }
+import ./testing/generators { fiddly_design, random_design }
 import ./tile { Tile }
 
 with test_tabs

@@ -1,10 +1,9 @@
 import test_tabs { BrowserTab, css, wait }
 import ./cabinet { stock }
-import ./cut { patchwork }
-import ./design { named }
 import ./farewell { is_within }
 import ./notebook { Notebook, finished_work }
 import ./player { choose, headline, open_studio }
+import ./testing/samples { named, patchwork }
 
 with test_tabs
 

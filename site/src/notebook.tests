@@ -1,8 +1,8 @@
 import random
-import ./design { random_design }
 import ./shapes
 import ./solution
-import ./tile { Move, Turn }
+import ./testing/generators { random_design }
+import ./tile { Turn }
 
 type Small = Int where -6 <= it <= 6
 pub type Deed = slide(Small, Small) | turn(Turn) | lean(u8, Small) | unlean

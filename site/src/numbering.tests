@@ -1,7 +1,7 @@
 import random { Rng }
 import ./cut { Cut }
-import ./design { named }
 import ./grid { Point, points, sweep }
+import ./testing/samples { house, named }
 
 // Triangles of half a square each, as many as will go into a small box.
 fn packed_figure(edit rng: Rng) -> Figure {
@@ -39,7 +39,7 @@ test "numbers that have no room are left out, and the rest stay apart" {
 }
 
 test "a number that fits stays in the middle of its part, at its usual size" {
-  figure = Figure.kept(named("House", cut.house))
+  figure = Figure.kept(named("House", house))
   for index, part in figure.tiles()[..2] {
     expect numbers_on(figure, 1.5)[index] == Number.on(part, 1.5)
   }

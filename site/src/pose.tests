@@ -1,4 +1,5 @@
-import ./tile { Push, tile_at }
+import ./testing/samples { tile_at }
+import ./tile { Push }
 
 const square = tile_at([(0, 0), (2, 0), (2, 2), (0, 2)])
 

@@ -1,12 +1,13 @@
 import random
 import ./bench { Bench }
-import ./cut { Cut, bars, house, patchwork }
-import ./design { named, random_design, stiff_pair }
+import ./cut { Cut }
 import ./figures { Figure }
 import ./fit
 import ./grid { Point, points }
 import ./shapes
-import ./tile { Push, tile_at }
+import ./testing/generators { random_design }
+import ./testing/samples { bars, house, named, patchwork, stiff_pair, tile_at }
+import ./tile { Push }
 
 fn dealt_tiles(puzzle: Puzzle) -> List<Tile> { puzzle.scrambles.map(scramble => scramble.tile) }
 

@@ -1,8 +1,9 @@
 import test_tabs { BrowserTab, becomes_true, css, open_tab, wait }
-import ./cabinet { full_board, stock }
+import ./cabinet { stock }
+import ./grid { Point }
 import ./player { choose, corners_in, drawn, headline, is_on_bench, open_studio, press_all, pushes }
 import ./puzzle { Puzzle, Recipe }
-import ./grid { Point }
+import ./testing/samples { full_board }
 
 with test_tabs
 

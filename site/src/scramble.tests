@@ -1,7 +1,7 @@
-import random
-import ./figures { Figure }
 import ./puzzle { Level }
-import ./tile { Turn, tile_at }
+import ./testing/samples { tile_at }
+import ./tile { Turn }
+import ./figures
 
 const turnings: List<List<Turn>> = [[], [:right], [:right, :right], [:left]]
 
@@ -66,23 +66,6 @@ fn expect_every_scramble_has_room(home: Tile) {
         for turn in turns { scramble.make(:turn(turn)) }
         expect scramble.way_back.all(step => bench.way_back_on(step.from) == Point {})
       }
-    }
-  }
-}
-
-// Any tile that the cutting board would take, wherever it lies on that board.
-pub fn random_tile(edit rng: Rng) -> Tile {
-  loop {
-    (long, short) = (rng.between(1, 9), rng.between(1, 6))
-    (width, height) = if rng.below(2) == 0 { (long, short) } else { (short, long) }
-    (left, top) = (rng.between(0, 14 - width), rng.between(0, 12 - height))
-    count = rng.between(3, 4)
-    for _ in 0..30 {
-      corners = List.filled_by(count, _ => {
-        Point { x: left + rng.between(0, width), y: top + rng.between(0, height) }
-      })
-
-      if Tile.of(corners) is some(tile) { return tile }
     }
   }
 }

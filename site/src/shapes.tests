@@ -1,5 +1,5 @@
 import random
-import ./scramble { random_tile }
+import ./testing/generators { random_tile }
 
 test "a route is extended by every push that its tile can take" (luck: u32) {
   var rng = random.new(luck)

@@ -1,7 +1,7 @@
 import random
 import ./bench { Bench }
-import ./design { random_design }
 import ./puzzle { Level, Recipe }
+import ./testing/generators { random_design }
 
 test "the reversed scramble fills the figure at its last move" (recipe: Recipe, bench: Bench) {
   set_time_limit(120s)

@@ -1,6 +1,7 @@
 import test_tabs { BrowserTab, css, open_tab }
-import ./cutting_board { house_shown, open_board, parts_shown }
+import ./cutting_board { open_board, parts_shown }
 import ./player { headline, press_all, pushes }
+import ./testing/samples { house_shown }
 
 with test_tabs
 

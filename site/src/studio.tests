@@ -1,8 +1,7 @@
 import random
 import test_tabs { BrowserTab, css, open_blank_tab, open_tab, wait }
-import ./design { house_code }
-import ./links { house_link }
 import ./player { choose, drag, drawn, lean, open_studio, press_all, pushes }
+import ./testing/samples { brow, house_code, house_link }
 
 with test_tabs
 
@@ -240,7 +239,7 @@ test "Undo goes back 200 steps, and no further" {
   press_all(tab, "n {"left right ".repeat(100)} left")
   press_all(tab, "ctrl+z ".repeat(199))
   wait(1s)
-  expect drawn(tab, 0) == "M18,11 15,11 15,9 18,9Z" and tab.is_enabled("Undo")
+  expect drawn(tab, 0) == brow and tab.is_enabled("Undo")
   tab.click("Undo")
   wait(1s)
   expect drawn(tab, 0) == "M17,11 14,11 14,9 17,9Z" and tab.is_disabled("Undo")

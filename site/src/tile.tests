@@ -1,8 +1,5 @@
-import ./grid { Point, points, sweep }
-
-pub fn tile_at(pairs: [(Int, Int)]) -> Tile {
-  Tile.of(points(pairs)) else panic("those corners don't make a tile")
-}
+import ./grid { points }
+import ./testing/samples { tile_at }
 
 const square = tile_at([(0, 0), (2, 0), (2, 2), (0, 2)])
 const wedge = tile_at([(0, 3), (1, 0), (2, 3)])
