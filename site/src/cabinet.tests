@@ -1,7 +1,7 @@
 import test_tabs { BrowserTab, css, open_tab, wait }
-import ./notebook { finished_work }
 import ./player { choose, drawn, headline, press_all, pushes, solve_by_keys, titles }
 import ./puzzle { Level, Recipe }
+import ./testing/games { finished_work }
 import ./testing/samples { bars_design, house, house_code, house_design, named }
 
 with test_tabs

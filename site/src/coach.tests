@@ -1,7 +1,7 @@
 import test_tabs { css }
-import ./notebook { Deed, after_deeds }
 import ./player { detail, drag, headline, lean, open_studio, tap }
 import ./puzzle { Recipe }
+import ./testing/muddles { Deed, after_deeds }
 import ./testing/samples { tile_at }
 import ./tile { Push }
 

@@ -1,8 +1,9 @@
 import json
 import test_tabs { css, open_tab, wait }
-import ./notebook { Notebook, finished_work }
+import ./notebook { Notebook }
 import ./player { choose, drawn, headline, press_all, pushes, solve_by_keys }
 import ./puzzle { Recipe }
+import ./testing/games { finished_work }
 import ./testing/samples { brow }
 
 with test_tabs

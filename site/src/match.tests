@@ -5,11 +5,11 @@ import ./cabinet { open_house }
 import ./figures { Figure }
 import ./grid { Point }
 import ./helper { follow_hints_by_keys }
-import ./hints { won_by_swap }
 import ./notebook { Notebook, Work }
 import ./player { choose, corners_in, detail, drawn, headline, press_all, pushes, solve_by_keys }
 import ./puzzle { Level, Recipe }
 import ./shapes
+import ./testing/games { won_by_swap }
 import ./testing/samples { house_design }
 import ./tile { Tile }
 

@@ -1,8 +1,9 @@
 import test_tabs { BrowserTab, css, wait }
 import ./cabinet { stock }
 import ./farewell { is_within }
-import ./notebook { Notebook, finished_work }
+import ./notebook { Notebook }
 import ./player { choose, headline, open_studio }
+import ./testing/games { finished_work }
 import ./testing/samples { named, patchwork }
 
 with test_tabs

@@ -1,29 +1,8 @@
 import random
 import ./shapes
-import ./solution
+import ./testing/games { finished_work }
 import ./testing/generators { random_design }
-import ./tile { Turn }
-
-type Small = Int where -6 <= it <= 6
-pub type Deed = slide(Small, Small) | turn(Turn) | lean(u8, Small) | unlean
-
-// A game in which the player has done these things, each to the tile that its number picks.
-pub fn after_deeds(recipe: Recipe, deeds: [(u8, Deed)], bench: Bench = :wide) -> Game {
-  var game = Game(Puzzle.deal(recipe, bench))
-  for (number, deed) in deeds {
-    index = Int(number) % game.pieces.size
-    match deed {
-      :slide(x, y) => game.play(index, :slide(Point { x, y }))
-      :turn(turn) => game.play(index, :turn(turn))
-      :lean(edge, notches) => game.play(index, :lean(Push { edge: Int(edge) % 4, notches }))
-      :unlean => game.unlean(index)
-    }
-
-    game.keep_on_bench(index)
-  }
-
-  game
-}
+import ./testing/muddles { Deed, after_deeds }
 
 test "a saved game comes back just as it was" (recipe: Recipe, deeds: List<(u8, Deed)>) {
   set_time_limit(120s)
@@ -48,10 +27,6 @@ test "whatever has been saved, it comes back as a game on the bench" (work: Work
   game = work.resume(:wide)
   expect game.pushes_left() >= 0
   expect game.tiles().all(tile => Bench.wide.way_back_on(tile) == Point {})
-}
-
-pub fn finished_work(figure: Figure, level: Level) -> Work {
-  Work.of(solution.solve(Puzzle.deal(Recipe { figure, level, seed: first_seed }, :wide)).end)
 }
 
 test "starting a figure again doesn't take its picture out of the gallery" {
