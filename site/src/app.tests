@@ -1,6 +1,7 @@
 import random
 import test_tabs { BrowserTab, css, open_tab }
-import ./player { drawn, numbers_in, open_studio, point_to, pushes, tap }
+import ./testing/player { open_studio, point_to, tap }
+import ./testing/readings { drawn, middle_of, numbers_in, pushes }
 
 with test_tabs
 
@@ -53,8 +54,8 @@ test "whatever keys are pressed, even in the middle of a drag, the tiles keep th
   var rng = random.new(each(0..3))
   tab = open_studio()
   for _ in 0..8 {
-    (x, y) = player.middle_of(tab, rng.below(10))
-    point_to(tab, x, y)
+    middle = middle_of(tab, rng.below(10))
+    point_to(tab, middle.x, middle.y)
     tab.pointer_down()
     for _ in 0..3 {
       point_to(tab, F64(rng.between(-10, 24)), F64(rng.between(-2, 14)))

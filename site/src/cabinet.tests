@@ -1,25 +1,12 @@
-import test_tabs { BrowserTab, css, open_tab, wait }
-import ./player { choose, drawn, headline, press_all, pushes, solve_by_keys, titles }
+import test_tabs { css, open_tab, wait }
 import ./puzzle { Level, Recipe }
 import ./testing/games { finished_work }
+import ./testing/player { choose, open_house, press_all, solve_by_keys }
+import ./testing/readings { corners_in, drawn, headline, pushes, titles }
 import ./testing/samples { bars_design, house, house_code, house_design, named }
+import ./testing/stored { folder_key, stock }
 
 with test_tabs
-
-// Puts figures at the end of the gallery, as another tab would.
-pub fn stock(tab: BrowserTab, designs: [Design], notes: Notebook = Notebook {}) {
-  for rank, design in designs {
-    tab.store(:local, key_of(design), json.encode(Folder { design, rank, notes }))
-  }
-}
-
-pub fn open_house(level: Str = "Apprentice") -> BrowserTab {
-  tab = open_tab("/")
-  tab.set_frame_rate(4)
-  stock(tab, [house_design, bars_design])
-  choose(tab, level, house_code)
-  tab
-}
 
 test "kept figures follow the nine, and the page comes back to the last one with its work" {
   tab = open_house()
@@ -62,7 +49,7 @@ test "a potter sees the outlines of a square and its hole, and no seams" {
   tab = open_house()
   choose(tab, "Potter", bars_design.code())
   expect pushes(tab) == "6 of 6 pushes left" and tab.count(css(".seams, .part-area")) == 0
-  rim = player.corners_in(tab.attribute(css(".mold .rim"), "d") else panic("there's no rim"))
+  rim = corners_in(tab.attribute(css(".mold .rim"), "d") else panic("there's no rim"))
 
   // Twice a step's distance from the middle is the side of the square that it's on.
   sides = rim.chunks(2).list().map(step => {
@@ -82,7 +69,7 @@ test "a second tab takes up the moves on a kept figure" {
 
 test "a frozen tab doesn't save over the moves that it missed on a kept figure" {
   tab = open_house()
-  key = key_of(house_design)
+  key = folder_key(house_design)
   other = open_tab("/", browser: "other")
   stock(other, [house_design])
   choose(other, "Apprentice", house_code)
@@ -96,7 +83,7 @@ test "a frozen tab doesn't save over the moves that it missed on a kept figure" 
 test "a tab whose figure has gone goes to the ram's head, even if it was frozen" {
   tab = open_house("Potter")
   press_all(tab, "n e")
-  tab.store(:local, key_of(house_design), none, is_heard: each(true, false))
+  tab.store(:local, folder_key(house_design), none, is_heard: each(true, false))
   press_all(tab, "left up")
   expect tab.texts(css("#chooser")) == ["Ram’s head · Potter"] and tab.is_disabled("Turn left")
   expect pushes(tab) == "12 of 12 pushes left"
@@ -122,15 +109,15 @@ test "a folder that was saved before there were matches still opens, with its us
     + `{"pushes":[],"turns":0,"corner":{"x":-6,"y":1}}]}],"finished":[]}}`
 
   tab = open_tab("/")
-  tab.store(:local, key_of(house_design), old_folder.replace("CODE", house_code))
+  tab.store(:local, folder_key(house_design), old_folder.replace("CODE", house_code))
   choose(tab, "Apprentice", house_code)
   expect drawn(tab, 0) == "M17,9 17,3 21,1 21,7Z" and pushes(tab) == "5 of 6 pushes left"
 }
 
 test "a folder that's damaged or misfiled costs no other figure" {
   tab = open_house()
-  damaged = each(some("dodo".text()), tab.stored(:local, key_of(bars_design)))
-  tab.store(:local, key_of(house_design), damaged, is_heard: false)
+  damaged = each(some("dodo".text()), tab.stored(:local, folder_key(bars_design)))
+  tab.store(:local, folder_key(house_design), damaged, is_heard: false)
   tab.reload()
   expect titles(tab)[9..] == ["Bars"] and tab.texts(css("#chooser")) == ["Ram’s head · Apprentice"]
 }

@@ -1,7 +1,8 @@
 import test_tabs { css }
-import ./player { detail, drag, headline, lean, open_studio, tap }
 import ./puzzle { Recipe }
 import ./testing/muddles { Deed, after_deeds }
+import ./testing/player { drag, open_studio, tap }
+import ./testing/readings { detail, headline }
 import ./testing/samples { tile_at }
 import ./tile { Push }
 

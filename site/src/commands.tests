@@ -1,9 +1,8 @@
 import test_tabs { BrowserTab, css, role }
 import ./bench { Bench }
-import ./player {
-  drag, drawn, lean, open_studio, point_to, press_all, pull, pushes, tap, tile_drawn,
-}
 import ./shapes
+import ./testing/player { drag, lean, open_studio, pick_from_menu, point_to, press_all, pull, tap }
+import ./testing/readings { drawn, headline, pushes, tile_drawn }
 import ./testing/samples { brow }
 
 with test_tabs
@@ -92,14 +91,11 @@ test "once the pushes are spent, no other edge will lean" {
   press_all(tab, "n e e left up up")
   expect drawn(tab, 3) == before and tab.count(css("#tile-3.selected")) == 1
   expect tab.count(css(".pin.spent")) == 2
-  expect player.headline(tab) == "You have no pushes left"
+  expect headline(tab) == "You have no pushes left"
 }
 
-fn pick_from_menu(tab: BrowserTab, label: Str, by_keys: Bool) {
-  if not by_keys {
-    tab.click("More")
-    return tab.click(label)
-  }
+fn pick_either_way(tab: BrowserTab, label: Str, by_keys: Bool) {
+  if not by_keys { return pick_from_menu(tab, label) }
 
   // Tab goes round the page, so it comes to the menu from anywhere.
   for _ in 0..20 {
@@ -116,14 +112,14 @@ fn pick_from_menu(tab: BrowserTab, label: Str, by_keys: Bool) {
 
 test "after Start over, Down slides the tile and doesn't open the menu" {
   tab = open_studio()
-  pick_from_menu(tab, "Start over", each(false, true))
+  pick_either_way(tab, "Start over", each(false, true))
   press_all(tab, "n left down")
   expect drawn(tab, 0) == "M17,12 14,12 14,10 17,10Z" and tab.count(role(:menu)) == 0
 }
 
 test "after New scramble, neither Up nor Down opens the menu, with an edge held or without" {
   tab = open_studio()
-  pick_from_menu(tab, "New scramble", each(false, true))
+  pick_either_way(tab, "New scramble", each(false, true))
   for key in ["n", "up", "down", "e", "up", "down"] {
     tab.press(key)
     expect tab.count(role(:menu)) == 0
@@ -159,7 +155,7 @@ test "whatever is picked from the menu, and however, all the keys then work on t
   by_keys = each(false, true)
   for label in labels {
     tab.reload()
-    pick_from_menu(tab, label, by_keys)
+    pick_either_way(tab, label, by_keys)
     if tab.is_visible("Back to my tiles") { tab.press(each("escape", "enter")) }
     expect_keys_work(tab)
   }

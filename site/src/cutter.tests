@@ -1,11 +1,13 @@
 import json
 import test_tabs { BrowserTab, css, open_tab }
-import ./cabinet { open_house }
 import ./cut { outlines }
-import ./cutting_board { board_with_house, open_board, parts_shown }
 import ./grid { points }
-import ./player { choose, headline, press_all, pushes, solve_by_keys, titles }
 import ./puzzle { Recipe }
+import ./testing/cutting { board_with_house }
+import ./testing/player {
+  choose, open_board, open_house, open_studio, pick_from_card, press_all, solve_by_keys,
+}
+import ./testing/readings { headline, parts_shown, pushes, titles }
 import ./testing/samples { awkward_name, bars, house, house_shown, named, stiff_pair }
 
 with test_tabs
@@ -75,15 +77,9 @@ test "a cut stays on the board, with its name, if the browser has no room to kee
   expect parts_shown(tab) == house_shown and tab.value("Name") == "House" and titles(tab).size == 9
 }
 
-pub fn pick(tab: BrowserTab, title: Str, option: Str) {
-  tab.click(css("#chooser"))
-  tab.click("More for {title}")
-  tab.click(option)
-}
-
 test "a copy asks before it replaces an unfinished cut, even one that this tab missed" {
   tab = open_house()
-  pick(tab, "House", "Cut a copy")
+  pick_from_card(tab, "House", "Cut a copy")
   expect parts_shown(tab) == house_shown and tab.count(css("dialog")) == 0
   tab.click("Undo")
   tab.store(
@@ -92,12 +88,12 @@ test "a copy asks before it replaces an unfinished cut, even one that this tab m
     json.encode(Sketch { cut: bars }),
     is_heard: each(true, false),
   )
-  pick(tab, "Sailboat", "Cut a copy")
+  pick_from_card(tab, "Sailboat", "Cut a copy")
   expect tab.is_visible("Replace your unfinished cut?")
   tab.click("Cancel")
   tab.click("Close")
   expect tab.count(css(".part")) == 4 and tab.is_disabled("Redo")
-  pick(tab, "Sailboat", "Cut a copy")
+  pick_from_card(tab, "Sailboat", "Cut a copy")
   tab.click("Replace")
   expect tab.count(css(".part")) == 5 and parts_shown(tab)[0] == "blue M7,0 10,0 7,2Z"
   expect tab.count(css("dialog")) == 0
@@ -109,7 +105,7 @@ test "two tabs each keep a figure, and one deletes what the other is playing" {
   set_time_limit(120s)
   (first, second) = (open_tab("/"), open_tab("/"))
   for tab in [first, second] { tab.set_frame_rate(4) }
-  pick(first, "Ram’s head", "Cut a copy")
+  pick_from_card(first, "Ram’s head", "Cut a copy")
   expect first.count(css(".part")) == 10 and first.count(css(".markings, .paint")) == 0
   keep_as(first, "Ram")
   lay_out(second, house)
@@ -122,7 +118,7 @@ test "two tabs each keep a figure, and one deletes what the other is playing" {
     and first.attribute(css(".paint"), "d") == ""
 
   press_all(second, "n e left up")
-  pick(first, "House", "Delete")
+  pick_from_card(first, "House", "Delete")
   first.click("Delete")
   expect first.texts(css(".figure .title"))[9..] == ["Ram"]
   expect first.count(css(".won")) == 1 and first.count(css("#figure-{ram.code()} .won")) == 1
@@ -161,7 +157,7 @@ test "clicking about at random on the board never breaks the page" {
 test "the board and its controls fit the window, and stay still as the coach talks" {
   set_time_limit(120s)
   (width, height) = each((320, 568), (390, 800), (568, 340), (820, 1180), (1280, 800))
-  tab = player.open_studio(width, height)
+  tab = open_studio(width, height)
   lay_out(tab, stiff_pair)
   boxes = tab.bounding_boxes(css("#squares, .panel button, .panel input"))
   expect boxes.all(box => box.x + box.width <= F64(width) and box.y + box.height <= F64(height))
@@ -174,7 +170,7 @@ test "the board and its controls fit the window, and stay still as the coach tal
 test "after Cut a copy, the keys work on the board" {
   tab = open_house()
   for title in ["House", "Sailboat"] {
-    pick(tab, title, "Cut a copy")
+    pick_from_card(tab, title, "Cut a copy")
     if title == "Sailboat" { tab.click("Replace") }
     press_all(tab, "up enter down down space")
     expect headline(tab) == "2 corners so far" and tab.count(css("dialog")) == 0

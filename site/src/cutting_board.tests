@@ -1,47 +1,10 @@
-import test_tabs { BrowserTab, css, open_blank_tab, open_tab }
-import ./player { choose, detail, headline, pushes }
+import test_tabs { css, open_blank_tab, open_tab }
+import ./testing/cutting { board_with_house, cut_house, cut_tile, tap_at }
+import ./testing/player { choose, open_board }
+import ./testing/readings { detail, headline, parts_shown, pushes }
 import ./testing/samples { house_link, house_shown }
 
 with test_tabs
-
-pub fn open_board(tab: BrowserTab) {
-  tab.click(css("#chooser"))
-  tab.click("Cut a figure")
-}
-
-fn tap_at(tab: BrowserTab, x: Int, y: Int) {
-  // Nobody hits a point exactly.
-  tab.point_at(css("#squares"), F64(x) + 0.3, F64(y) - 0.3)
-  tab.pointer_down()
-  tab.pointer_up()
-}
-
-pub fn cut_tile(tab: BrowserTab, corners: [(Int, Int)]) {
-  for (x, y) in corners + [corners[0]] { tap_at(tab, x, y) }
-}
-
-pub fn cut_house(tab: BrowserTab) {
-  tab.click("Red")
-  cut_tile(tab, [(4, 6), (10, 6), (10, 10), (4, 10)])
-  tab.click("Brown")
-  cut_tile(tab, [(3, 6), (11, 6), (7, 2)])
-  tab.click("Ochre")
-  cut_tile(tab, [(9, 2), (10, 2), (10, 5), (9, 4)])
-}
-
-pub fn parts_shown(tab: BrowserTab) -> List<Text> {
-  List.filled_by(tab.count(css(".part")), index => {
-    clay = Clay.all.first_where(it => tab.count(css("#part-{index} .clay-{it.name}")) == 1)
-    "{clay?.name else ""} {tab.attribute(css("#part-{index} .body"), "d") else ""}"
-  })
-}
-
-pub fn board_with_house() -> BrowserTab {
-  tab = open_tab("/")
-  open_board(tab)
-  cut_house(tab)
-  tab
-}
 
 test "an unfinished cut survives a reload, leaving the board, and a link" {
   set_time_limit(120s)

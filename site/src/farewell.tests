@@ -1,9 +1,10 @@
 import json
 import test_tabs { BoundingBox, BrowserTab, css, open_blank_tab, open_tab, wait }
 import ./notebook { Notebook, Work }
-import ./player { choose, headline, middle_of, press_all, solve_by_keys }
 import ./puzzle { Puzzle, Recipe }
 import ./solution
+import ./testing/player { choose, press_all, solve_by_keys }
+import ./testing/readings { headline, is_within, middle_of }
 
 with test_tabs
 
@@ -25,9 +26,9 @@ fn open_nearly_finished(width: Int, height: Int, is_still: Bool) -> BrowserTab {
 test "the finger that taps the last tile into place doesn't also press Next" {
   set_time_limit(120s)
   tab = open_nearly_finished(1024, 768, each(false, true))
-  (x, y) = middle_of(tab, 7)
+  middle = middle_of(tab, 7)
   for _ in 0..2 {
-    tab.finger_down(css("#board"), x + 0.3, y)
+    tab.finger_down(css("#board"), middle.x + 0.3, middle.y)
     tab.finger_up()
     wait(1s)
   }
@@ -69,11 +70,6 @@ test "on a small phone, no button for a finished figure is cut off" {
   (bench, button) = (tab.bounding_box(css("#board")), tab.bounding_box("Scramble again"))
   expect button.x + button.width <= bench.x + bench.width
   expect button.y + button.height <= bench.y + bench.height
-}
-
-pub fn is_within(inner: BoundingBox, outer: BoundingBox) -> Bool {
-  outer.x <= inner.x <= inner.x + inner.width <= outer.x + outer.width
-    and outer.y <= inner.y <= inner.y + inner.height <= outer.y + outer.height
 }
 
 test "in a window of any shape, the words and buttons are on the bench and clear of the figure" {

@@ -2,19 +2,16 @@
 import random
 import test_tabs { BrowserTab, css }
 import vectors { vec2 }
-import ./drawing { Vec }
 import ./grid { Point }
-import ./helper { mark }
-import ./player {
-  corners_in, detail, drawn, headline, open_phone, open_studio, patches, point_to, pushes, swipe,
-  tile_drawn, touch,
-}
 import ./testing/generators { fiddly_design }
+import ./testing/player { open_phone, open_studio, point_to, swipe, touch }
+import ./testing/readings {
+  corners_in, detail, drawn, headline, mark, middle_of, patches, pushes, tile_drawn,
+}
 import ./testing/samples { brow }
+import ./drawing
 
 with test_tabs
-
-fn middle_of(tab: BrowserTab, index: Int) -> Vec { drawing.middle_of(tile_drawn(tab, index)) }
 
 // The ram's ochre triangle, as it's dealt on the wide bench.
 const triangle = "M20,4 22,2 22,4Z"

@@ -1,9 +1,10 @@
 import json
 import test_tabs { css, open_tab, wait }
 import ./notebook { Notebook }
-import ./player { choose, drawn, headline, press_all, pushes, solve_by_keys }
 import ./puzzle { Recipe }
 import ./testing/games { finished_work }
+import ./testing/player { choose, pick_from_menu, press_all, solve_by_keys }
+import ./testing/readings { drawn, headline, pushes }
 import ./testing/samples { brow }
 
 with test_tabs
@@ -67,9 +68,8 @@ test "starting over and scrambling again can both be undone" {
   press_all(tab, "n e left")
   wait(1s)
   worked = drawn(tab, 0)
-  tab.click("More")
   command = each("Start over", "New scramble")
-  tab.click(command)
+  pick_from_menu(tab, command)
   wait(1s)
   expect pushes(tab) == "13 of 13 pushes left"
   expect (drawn(tab, 0) == brow) == (command == "Start over")

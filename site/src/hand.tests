@@ -1,5 +1,6 @@
 import test_tabs { css, wait }
-import ./player { drag, drawn, open_studio, point_to, pull, tap }
+import ./testing/player { drag, open_studio, point_to, pull, tap }
+import ./testing/readings { drawn }
 import ./testing/samples { brow }
 
 with test_tabs

@@ -1,5 +1,6 @@
 import test_tabs { css }
-import ./player { drag, drawn, lean, open_studio, point_to, pull, pushes, tap }
+import ./testing/player { drag, lean, open_studio, point_to, pull, tap }
+import ./testing/readings { drawn, pushes }
 import ./testing/samples { brow }
 
 with test_tabs

@@ -1,13 +1,14 @@
 import test_tabs { BrowserTab, css, open_tab, wait }
-import vectors { vec2 }
-import ./cabinet { stock }
 import ./drawing
 import ./grid { Point, points }
-import ./player {
-  choose, corners_in, detail, drag, drawn, headline, is_on_bench, lean, open_studio, point_to,
-  press_all, pushes, tap,
+import ./testing/player {
+  arrow_for, choose, drag, lean, open_studio, point_to, press_all, press_arrows, tap,
+}
+import ./testing/readings {
+  corners_in, detail, drawn, headline, is_on_bench, mark, middle_of, pushes,
 }
 import ./testing/samples { full_board, house_design }
+import ./testing/stored { stock }
 
 with test_tabs
 
@@ -47,10 +48,6 @@ test "a tile that has room is told to lean where it lies" {
   expect tab.attribute(css(".hint-shape"), "d") == "M18,11 15,11 13,9 16,9Z"
 }
 
-pub fn mark(tab: BrowserTab, selector: Str) -> Text {
-  tab.attribute(css(selector), "d") else panic("{selector} isn't drawn")
-}
-
 fn drag_onto(tab: BrowserTab, index: Int, path: Str) {
   way = corners_in(path).sorted()[0].minus(corners_in(drawn(tab, index)).sorted()[0])
   drag(tab, index, F64(way.x), F64(way.y))
@@ -67,8 +64,7 @@ fn lean_to_dashes(tab: BrowserTab, index: Int, width: Int) {
 
   // The tile is taken just inside the corner that has furthest to go, and that's led to its dashes.
   far = ways.sorted_indexes((a, b) => a.dot(a) > b.dot(b))[0]
-  (x, y) = player.middle_of(tab, index)
-  grip = drawing.at(before[far]).mix(vec2(x, y), 0.1)
+  grip = drawing.at(before[far]).mix(middle_of(tab, index), 0.1)
   point_to(tab, grip.x, grip.y)
   tab.pointer_down()
   point_to(tab, grip.x + F64(ways[far].x), grip.y + F64(ways[far].y))
@@ -198,16 +194,14 @@ test "the hints get a tile home with no push wasted, whichever edge is held as t
 
 // Presses the arrows that take the first of some corners to the first of some others.
 fn key_onto(tab: BrowserTab, from: [Point], to: [Point]) {
-  way = to.sorted()[0].minus(from.sorted()[0])
-  press_all(tab, (if way.x < 0 { "left " } else { "right " }).repeat(way.x.abs()))
-  press_all(tab, (if way.y < 0 { "up " } else { "down " }).repeat(way.y.abs()))
+  press_arrows(tab, to.sorted()[0].minus(from.sorted()[0]))
 }
 
 fn key_to_dashes(tab: BrowserTab, before: [Point]) {
   dashes = corners_in(mark(tab, ".hint-shape"))
   while tab.count(css(".hinted.held")) == 0 { tab.press("e") }
   way = List.filled_by(before.size, i => dashes[i].minus(before[i])).max_by(it => it.dot(it))
-  tab.press(player.arrow_for(way else panic("the tile has no corners")))
+  press_arrows(tab, arrow_for(way else panic("the tile has no corners")))
   tab.press("escape")
 }
 

@@ -1,26 +1,19 @@
 import test_tabs { BrowserTab, css, open_blank_tab, open_tab, role, wait }
-import ./cabinet { open_house, stock }
-import ./cutter { pick }
-import ./player { choose, drawn, headline, press_all, pushes, solve_by_keys, titles }
 import ./puzzle { Recipe }
+import ./testing/player { choose, open_house, pick_from_card, press_all, solve_by_keys }
+import ./testing/readings { headline, pushes, tiles_shown, titles }
 import ./testing/samples { awkward_name, bars_design, forged, house, house_link, named }
+import ./testing/stored { all_stored, stock }
 
 with test_tabs
 
 // The link's path and fragment.
 fn copy_link(tab: BrowserTab, title: Str) -> Text {
-  tab.click(css("#chooser"))
-  tab.click("More for {title}")
-  tab.click("Copy link")
+  pick_from_card(tab, title, "Copy link")
   copied = tab.copied() else panic("nothing was copied")
   expect copied.starts_with("http") and tab.count(css(".toast", showing: "copied")) == 1
   tab.click("Close")
   "/#{copied.cut('#').1 else panic("the link has no fragment")}"
-}
-
-fn tiles_shown(tab: BrowserTab) -> List<Text> {
-  wait(1s)
-  List.filled_by(tab.count(css(".tile")), index => drawn(tab, index))
 }
 
 test "a friend gets the figure at their own level, with the same shapes, and loses no work" {
@@ -49,12 +42,12 @@ test "deleting asks first, and takes a figure's work with it, and a reload doesn
   tab.click("More for Cat")
   expect tab.texts(role(:menuitem)) == ["Cut a copy"]
   press_all(tab, "escape escape")
-  pick(tab, "House", "Delete")
+  pick_from_card(tab, "House", "Delete")
   expect tab.is_visible("Delete “House”?")
   tab.click("Cancel")
   tab.click("Close")
   expect pushes(tab) == "5 of 6 pushes left"
-  pick(tab, "House", "Delete")
+  pick_from_card(tab, "House", "Delete")
   tab.click("Delete")
   tab.reload()
   expect tab.texts(css("#chooser")) == ["Ram’s head · Apprentice"] and titles(tab).size == 9
@@ -92,10 +85,6 @@ test "a name is shown as it was typed, even after going through a link" {
   expect tab.texts(css(".farewell h2")) == [awkward_name] and tab.count(css("b")) == 0
 }
 
-fn all_saved(tab: BrowserTab) -> List<Text?> {
-  tab.stored_keys(:local).map(key => tab.stored(:local, key))
-}
-
 test "a link that can't be opened says so, and changes nothing" {
   link = each(
     house_link[..house_link.size - 5].text(),
@@ -109,10 +98,10 @@ test "a link that can't be opened says so, and changes nothing" {
   stock(first, [bars_design])
   choose(first, "Potter", "fox")
   press_all(first, "n e left up")
-  (saved, shown) = (all_saved(first), tiles_shown(first))
+  (saved, shown) = (all_stored(first), tiles_shown(first))
   tab = open_tab(link)
   expect tab.count(css(".toast", showing: "That link couldn’t be opened.")) == 1
-  expect all_saved(tab) == saved and tiles_shown(tab) == shown and titles(tab)[9..] == ["Bars"]
+  expect all_stored(tab) == saved and tiles_shown(tab) == shown and titles(tab)[9..] == ["Bars"]
   tab.reload()
   expect tab.count(css(".toast")) == 0
 }
@@ -147,9 +136,7 @@ LockedClipboard is Copier {
 
 test "the address is shown if the browser won't copy it" with Copier = LockedClipboard {} {
   tab = open_house()
-  tab.click(css("#chooser"))
-  tab.click("More for House")
-  tab.click("Copy link")
+  pick_from_card(tab, "House", "Copy link")
   expect tab.value(css(".uncopied textarea")).ends_with(house_link)
     and tab.count(css(".toast")) == 0
   tab.click("Done")

@@ -1,15 +1,15 @@
 // Matching a score, from the button beside a finished picture.
 import json
 import test_tabs { BrowserTab, css, open_tab, wait }
-import ./cabinet { open_house }
 import ./figures { Figure }
 import ./grid { Point }
 import ./helper { follow_hints_by_keys }
 import ./notebook { Notebook, Work }
-import ./player { choose, corners_in, detail, drawn, headline, press_all, pushes, solve_by_keys }
 import ./puzzle { Level, Recipe }
 import ./shapes
 import ./testing/games { won_by_swap }
+import ./testing/player { choose, open_house, pick_from_menu, press_all, solve_by_keys }
+import ./testing/readings { corners_in, detail, headline, pushes, tiles_shown }
 import ./testing/samples { house_design }
 import ./tile { Tile }
 
@@ -27,11 +27,6 @@ fn finish(tab: BrowserTab, figure: Figure, level: Level, spare_pushes: Int) {
 fn saved_recipe(tab: BrowserTab) -> Recipe {
   notebook = json.decode<Notebook>(tab.stored(:local, "lean-the-clay") else panic("it isn't saved"))
   notebook.work_on(notebook.figure, notebook.level).recipe
-}
-
-fn tiles_shown(tab: BrowserTab) -> List<Text> {
-  wait(1s)
-  List.filled_by(tab.count(css(".tile")), index => drawn(tab, index))
 }
 
 fn stripes_in(tab: BrowserTab, picture: Str) -> List<Text?> {
@@ -134,12 +129,10 @@ test "a match outlasts a reload, a visit, a second tab and a turn of the screen"
 test "Start over keeps a match's allowance, and New scramble goes back to the usual one" {
   set_time_limit(120s)
   tab = open_boat_match()
-  tab.click("More")
-  tab.click("Start over")
+  pick_from_menu(tab, "Start over")
   tiles = tiles_shown(tab)
   expect pushes(tab) == "6 of 6 pushes left"
-  tab.click("More")
-  tab.click("New scramble")
+  pick_from_menu(tab, "New scramble")
   expect pushes(tab) == "7 of 7 pushes left"
   expect headline(tab) == "Lean the tiles until they fill the sailboat"
   tab.click("Undo")
@@ -211,8 +204,7 @@ test "a score that's under the scramble's gets enough pushes for the solution, a
   expect pushes(tab) == "14 of 14 pushes left" and headline(tab) == "Match your score"
   expect detail(tab)
     == "You won in 13 pushes, but this scramble takes 14 to reverse, so you have 14."
-  tab.click("More")
-  tab.click("Watch the solution")
+  pick_from_menu(tab, "Watch the solution")
   wait(60s)
   expect headline(tab) == "Solved in 14 pushes" and pushes(tab) == "0 of 14 pushes left"
 }

@@ -5,8 +5,9 @@ import ./coach
 import ./design { Design }
 import ./drawing { Vec }
 import ./numbering
-import ./player { Patch, choose, numbers_in, open_studio, patches }
 import ./testing/generators { fiddly_design, random_design }
+import ./testing/player { choose, open_studio }
+import ./testing/readings { Patch, numbers_in, patches }
 import ./tile { Tile }
 
 with test_tabs

@@ -1,10 +1,10 @@
 import test_tabs { BrowserTab, css, wait }
-import ./cabinet { stock }
-import ./farewell { is_within }
 import ./notebook { Notebook }
-import ./player { choose, headline, open_studio }
 import ./testing/games { finished_work }
+import ./testing/player { choose, open_studio }
+import ./testing/readings { headline, is_within }
 import ./testing/samples { named, patchwork }
+import ./testing/stored { stock }
 
 with test_tabs
 

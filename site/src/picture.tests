@@ -1,6 +1,7 @@
 import test_tabs { css, open_tab }
-import ./player { headline, press_all, pushes, solve_by_keys }
 import ./puzzle { Recipe }
+import ./testing/player { press_all, solve_by_keys }
+import ./testing/readings { headline, pushes }
 
 with test_tabs
 

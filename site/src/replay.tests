@@ -1,9 +1,10 @@
 import test_tabs { BrowserTab, becomes_true, css, open_tab, wait }
-import ./cabinet { stock }
 import ./grid { Point }
-import ./player { choose, corners_in, drawn, headline, is_on_bench, open_studio, press_all, pushes }
 import ./puzzle { Puzzle, Recipe }
+import ./testing/player { choose, open_studio, pick_from_menu, press_all }
+import ./testing/readings { corners_in, drawn, headline, is_on_bench, pushes }
 import ./testing/samples { full_board }
+import ./testing/stored { stock }
 
 with test_tabs
 
@@ -11,8 +12,7 @@ fn watch_after_one_push() -> BrowserTab {
   tab = open_tab("/")
   tab.set_frame_rate(4)
   press_all(tab, "n e left")
-  tab.click("More")
-  tab.click("Watch the solution")
+  pick_from_menu(tab, "Watch the solution")
   tab
 }
 
@@ -64,8 +64,7 @@ test "the replay marks the edge that's held, such as the upright side of a horn"
 fn watch_on_bench(width: Int, figure: Str) -> Text {
   tab = open_studio(width, 800)
   choose(tab, "Master", figure)
-  tab.click("More")
-  tab.click("Watch the solution")
+  pick_from_menu(tab, "Watch the solution")
   for _ in 0..200 {
     count = tab.count(css(".tile.watched"))
     if count == 0 { break }
@@ -90,8 +89,7 @@ test "the replay draws the tiles as they were dealt, and then every frame in its
   set_time_limit(120s)
   tab = open_studio()
   choose(tab, "Apprentice", "boat")
-  tab.click("More")
-  tab.click("Watch the solution")
+  pick_from_menu(tab, "Watch the solution")
   var seen = List<List<List<Point>>>()
   for _ in 0..100 {
     if tab.count(css(".tile.watched")) == 0 { break }
@@ -113,8 +111,7 @@ test "the solution of a full board stays on either bench, at each level" {
   tab.resize(width, 800)
   stock(tab, [full_board])
   choose(tab, each("Apprentice", "Potter", "Master"), full_board.code())
-  tab.click("More")
-  tab.click("Watch the solution")
+  pick_from_menu(tab, "Watch the solution")
   for _ in 0..300 {
     if tab.count(css(".tile.watched")) == 0 { break }
     for index in 0..12 { expect is_on_bench(drawn(tab, index), width) }

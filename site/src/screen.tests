@@ -1,5 +1,6 @@
 import test_tabs
-import ./player { open_studio, patches }
+import ./testing/player { open_studio }
+import ./testing/readings { patches }
 
 with test_tabs
 

@@ -1,6 +1,6 @@
 import test_tabs { BrowserTab, css, open_tab }
-import ./cutting_board { open_board, parts_shown }
-import ./player { headline, press_all, pushes }
+import ./testing/player { open_board, press_all, press_arrows }
+import ./testing/readings { headline, parts_shown, pushes }
 import ./testing/samples { house_shown }
 
 with test_tabs
@@ -11,8 +11,7 @@ fn ring(tab: BrowserTab) -> Text { tab.texts(css("#cursor")).join("") }
 fn key_tile(tab: BrowserTab, from: (Int, Int), corners: [(Int, Int)]) {
   var at = from
   for (x, y) in corners + [corners[0]] {
-    press_all(tab, (if x < at.0 { "left " } else { "right " }).repeat((x - at.0).abs()))
-    press_all(tab, (if y < at.1 { "up " } else { "down " }).repeat((y - at.1).abs()))
+    press_arrows(tab, Point { x: x - at.0, y: y - at.1 })
     tab.press("enter")
     at = (x, y)
   }

@@ -1,7 +1,9 @@
 import random
 import test_tabs { BrowserTab, css, open_blank_tab, open_tab, wait }
-import ./player { choose, drag, drawn, lean, open_studio, press_all, pushes }
+import ./testing/player { choose, drag, lean, open_studio, pick_from_menu, press_all }
+import ./testing/readings { drawn, middle_of, pushes, tiles_shown }
 import ./testing/samples { brow, house_code, house_link }
+import ./testing/stored { all_stored }
 
 with test_tabs
 
@@ -51,7 +53,7 @@ test "when a phone is turned upright, the shelves move below the figure and the 
   lean(tab, 0, 0, -2.0, 0.0)
   tab.resize(390, 844)
   expect drawn(tab, 0) == "M7,2 4,2 2,0 5,0Z" and pushes(tab) == "12 of 13 pushes left"
-  expect player.middle_of(tab, 4).1 > 13.0
+  expect middle_of(tab, 4).y > 13.0
 }
 
 test "work that the first version of the page saved still opens" {
@@ -71,8 +73,7 @@ test "work that the first version of the page saved still opens" {
 test "Start over can still be undone after the screen has turned" {
   tab = open_tab("/")
   press_all(tab, "n e left left")
-  tab.click("More")
-  tab.click("Start over")
+  pick_from_menu(tab, "Start over")
   tab.resize(390, 844)
   expect tab.is_enabled("Undo")
   tab.click("Undo")
@@ -98,10 +99,7 @@ table Act | keys: Str {
 }
 
 // All that a player has made, as the page shows it.
-fn work_shown(tab: BrowserTab) -> List<Text> {
-  wait(1s)
-  List.filled_by(tab.count(css(".tile")), index => drawn(tab, index)) + [pushes(tab)]
-}
+fn work_shown(tab: BrowserTab) -> List<Text> { tiles_shown(tab) + [pushes(tab)] }
 
 test "turning the screen and turning it back changes nothing, whenever it's done" {
   set_time_limit(120s)
@@ -142,10 +140,7 @@ test "whatever a frozen tab does first, the newer work is what it then shows and
   miss_moves(tab)
   match first {
     "ram" => choose(tab, "Apprentice", "ram")
-    "Start over" | "New scramble" => {
-      tab.click("More")
-      tab.click(first)
-    }
+    "Start over" | "New scramble" => pick_from_menu(tab, first)
     else => tab.press(first)
   }
 
@@ -175,8 +170,7 @@ test "a tile stays where it was set aside, after a look at its puzzle on the oth
 test "a look from a window of the other shape leaves this one's tiles and its Undo" {
   first = open_studio()
   press_all(first, "n e right escape")
-  first.click("More")
-  first.click("Start over")
+  pick_from_menu(first, "Start over")
   drag(first, 0, 4.0, 2.0)
   second = open_studio(600, 800)
   for figure in ["fox", "ram"] { choose(second, "Apprentice", figure) }
@@ -191,8 +185,7 @@ test "a look from a window of the other shape leaves this one's tiles and its Un
 
 // What the browser holds, apart from its note of which puzzle was opened last.
 fn work_stored(tab: BrowserTab) -> List<(Text, Text?)> {
-  keys = tab.stored_keys(:local).filter(key => key != "lean-the-clay-bookmark")
-  keys.sorted().map(key => (key, tab.stored(:local, key)))
+  all_stored(tab).filter(((key, _)) => key != "lean-the-clay-bookmark")
 }
 
 type Look = reload | other_level | other_figure | link

@@ -1,11 +1,13 @@
-// Helpers for page tests, which use the page as a player does and read back what it draws.
-import test_tabs { BrowserTab, css, open_blank_tab }
-import vectors { vec2 }
-import ./drawing { Vec }
-import ./grid { Point }
-import ./puzzle { Puzzle, Recipe }
-import ./scramble { Scramble }
-import ./tile { Move, Push, Tile }
+// Uses the page as a player does, with a mouse, a finger or keys.
+import test_tabs { BrowserTab, css, open_blank_tab, open_tab }
+import ../drawing { Vec }
+import ../grid { Point }
+import ../puzzle { Puzzle, Recipe }
+import ../scramble { Scramble }
+import ../tile { Move, Push, Tile }
+import ./readings { middle_of }
+import ./samples { bars_design, house_code, house_design }
+import ./stored { stock }
 
 // Without motion, each tile is drawn in its place as soon as it has been moved.
 pub fn open_studio(width: Int = 1280, height: Int = 800) -> BrowserTab {
@@ -25,62 +27,47 @@ pub fn open_phone(width: Int, height: Int, address: Str = "/") -> BrowserTab {
   tab
 }
 
+// The gallery has the House and the Bars, and the House is on the bench.
+pub fn open_house(level: Str = "Apprentice") -> BrowserTab {
+  tab = open_tab("/")
+  tab.set_frame_rate(4)
+  stock(tab, [house_design, bars_design])
+  choose(tab, level, house_code)
+  tab
+}
+
 pub fn choose(tab: BrowserTab, level: Str, figure: Str) {
   tab.click(css("#chooser"))
   tab.click(level)
   tab.click(css("#figure-{figure}"))
 }
 
-// The names in the gallery, in order.
-pub fn titles(tab: BrowserTab) -> List<Text> {
+pub fn open_board(tab: BrowserTab) {
   tab.click(css("#chooser"))
-  found = tab.texts(css(".figure .title"))
-  tab.click("Close")
-  found
+  tab.click("Cut a figure")
 }
 
-// A tile's corners as they're drawn, such as "M0,0 2,0 2,2Z".
-pub fn drawn(tab: BrowserTab, index: Int) -> Text {
-  tab.attribute(css("#tile-{index} .body"), "d") else panic("the tile isn't drawn")
+// Picks from the menu above the bench.
+pub fn pick_from_menu(tab: BrowserTab, label: Str) {
+  tab.click("More")
+  tab.click(label)
 }
 
-pub fn numbers_in(text: Str) -> List<F64> {
-  spaced = text.replace("M", " ").replace("Z", " ").replace(",", " ")
-  spaced.words().list().map(word => word.to_float() else panic("{word} isn't a number"))
-}
-
-// The corners of a path that's drawn on the grid.
-pub fn corners_in(path: Str) -> List<Point> {
-  whole = numbers_in(path).map(number => number.to_int() else panic("{number} is too large"))
-  whole.chunks(2).list().map(pair => Point { x: pair[0], y: pair[1] })
-}
-
-pub fn tile_drawn(tab: BrowserTab, index: Int) -> Tile {
-  Tile.of(corners_in(drawn(tab, index))) else panic("what's drawn isn't a tile")
-}
-
-// The bench's size is written out, so that this doesn't rely on the page's own geometry.
-pub fn is_on_bench(path: Str, window_width: Int) -> Bool {
-  corners_in(path).all(corner => if window_width < 800 {
-    -2 <= corner.x <= 16 and -1 <= corner.y <= 27
-  } else {
-    -10 <= corner.x <= 24 and -2 <= corner.y <= 14
-  })
+// Opens the gallery, and picks from the menu on one figure's card.
+pub fn pick_from_card(tab: BrowserTab, title: Str, label: Str) {
+  tab.click(css("#chooser"))
+  tab.click("More for {title}")
+  tab.click(label)
 }
 
 pub fn point_to(tab: BrowserTab, x: F64, y: F64) { tab.point_at(css("#board"), x, y) }
 
-pub fn middle_of(tab: BrowserTab, index: Int) -> (F64, F64) {
-  corners = numbers_in(drawn(tab, index)).chunks(2).list()
-  (corners.sum(it => it[0]) / F64(corners.size), corners.sum(it => it[1]) / F64(corners.size))
-}
-
 // Presses the middle of a tile, and moves by some grid squares without letting go.
 pub fn pull(tab: BrowserTab, index: Int, right: F64, down: F64) {
-  (x, y) = middle_of(tab, index)
-  point_to(tab, x, y)
+  middle = middle_of(tab, index)
+  point_to(tab, middle.x, middle.y)
   tab.pointer_down()
-  point_to(tab, x + right, y + down)
+  point_to(tab, middle.x + right, middle.y + down)
 }
 
 pub fn drag(tab: BrowserTab, index: Int, right: F64, down: F64) {
@@ -99,26 +86,6 @@ pub fn swipe(tab: BrowserTab, spot: Vec, way: Vec) {
 
 pub fn touch(tab: BrowserTab, spot: Vec) { swipe(tab, spot, Vec.zero()) }
 
-// A box on the screen, in grid squares. `reach` is the way from its middle to a corner.
-pub data Patch { middle: Vec, reach: Vec }
-
-pub fn patches(tab: BrowserTab, selector: Str) -> List<Patch> {
-  board = tab.bounding_box(css("#board"))
-  frame = numbers_in(tab.attribute(css("#board"), "viewBox") else panic("there's no viewBox"))
-  scale = min(board.width / frame[2], board.height / frame[3])
-  board_middle = vec2(board.x + board.width / 2.0, board.y + board.height / 2.0)
-  frame_middle = vec2(frame[0] + frame[2] / 2.0, frame[1] + frame[3] / 2.0)
-  tab.bounding_boxes(css(selector)).map(box => {
-    half = vec2(box.width, box.height) / 2.0
-    Patch {
-      middle: frame_middle + (vec2(box.x, box.y) + half - board_middle) / scale,
-      reach: half / scale,
-    }
-  })
-}
-
-pub fn pushes(tab: BrowserTab) -> Text { tab.texts(css("#pushes")).join("") }
-
 // Holds an edge of a tile, and drags the rest by some grid squares.
 pub fn lean(tab: BrowserTab, index: Int, edge: Int, right: F64, down: F64) {
   if tab.count(css("#tile-{index}.selected")) == 0 { tap(tab, index) }
@@ -126,37 +93,42 @@ pub fn lean(tab: BrowserTab, index: Int, edge: Int, right: F64, down: F64) {
   drag(tab, index, right, down)
 }
 
-pub fn headline(tab: BrowserTab) -> Text { tab.texts(css("#headline")).join("") }
-pub fn detail(tab: BrowserTab) -> Text { tab.texts(css("#detail")).join("") }
-
 pub fn press_all(tab: BrowserTab, keys: Str) {
   for key in keys.words() { tab.press(key) }
+}
+
+// Presses an arrow for each square of the way, across and then up or down.
+pub fn press_arrows(tab: BrowserTab, way: Point) {
+  for _ in 0..way.x.abs() {
+    tab.press(if way.x < 0 { "left" } else { "right" })
+  }
+
+  for _ in 0..way.y.abs() {
+    tab.press(if way.y < 0 { "up" } else { "down" })
+  }
+}
+
+// The step of the one arrow that leans a tile toward `way`.
+pub fn arrow_for(way: Point) -> Point {
+  if way.x != 0 { Point { x: way.x.sign() } } else { Point { y: way.y.sign() } }
 }
 
 // Makes a move with the keyboard, on the tile that's selected.
 fn key_move(tab: BrowserTab, tile: Tile, move: Move) {
   match move {
-    :slide(way) => {
-      for _ in 0..way.x.abs() {
-        tab.press(if way.x < 0 { "left" } else { "right" })
-      }
-
-      for _ in 0..way.y.abs() {
-        tab.press(if way.y < 0 { "up" } else { "down" })
-      }
-    }
+    :slide(way) => press_arrows(tab, way)
     :turn(turn) => tab.press(if turn == :right { "r" } else { "shift+r" })
     :lean(push) => {
       way = tile.edge(push.edge).stride().times(push.notches)
       for _ in 0..=push.edge { tab.press("e") }
-      for _ in 0..push.notches.abs() { tab.press(arrow_for(way)) }
+      press_arrows(tab, arrow_for(way).times(push.notches.abs()))
       tab.press("escape")
     }
   }
 }
 
 // Makes the moves that reverse one tile's scramble.
-pub fn key_home(tab: BrowserTab, scramble: Scramble) {
+fn key_home(tab: BrowserTab, scramble: Scramble) {
   for step in scramble.way_back { key_move(tab, step.from, step.move) }
 }
 
@@ -174,14 +146,6 @@ fn spend_spare_push(tab: BrowserTab, scramble: Scramble) -> Bool {
   key_move(tab, leaned, :lean(back))
   key_move(tab, leaned, :slide(home.corners[back.edge].minus(leaned.corners[back.edge])))
   true
-}
-
-pub fn arrow_for(way: Point) -> Str {
-  if way.x != 0 {
-    return if way.x < 0 { "left" } else { "right" }
-  }
-
-  if way.y < 0 { "up" } else { "down" }
 }
 
 // Solves the puzzle that's on the bench, which has to be this one, untouched.
