@@ -2,14 +2,13 @@
 import random
 import test_tabs { BrowserTab, css }
 import vectors { vec2 }
+import ./drawing
 import ./grid { Point }
+import ./testing/follower { finish_by_hints }
 import ./testing/generators { fiddly_design }
 import ./testing/player { open_phone, open_studio, point_to, swipe, touch }
-import ./testing/readings {
-  corners_in, detail, drawn, headline, mark, middle_of, patches, pushes, tile_drawn,
-}
+import ./testing/readings { drawn, headline, middle_of, patches, pushes, tile_drawn }
 import ./testing/samples { brow }
-import ./drawing
 
 with test_tabs
 
@@ -97,44 +96,11 @@ test "a finger on the head of any pin holds its edge, whatever is near it" {
   }
 }
 
-// Does what the hint says. Every drag starts in the middle of the tile.
-fn follow_hint(tab: BrowserTab) {
-  tile = corners_in(mark(tab, ".selected .body"))
-  middle = drawing.middle(tile.map(drawing.at))
-  match detail(tab) {
-    "Tap the blue pin, and lean the tile to meet the dashes." =>
-      touch(tab, patches(tab, ".hinted .head")[0].middle)
-    "Drag along the gold edge until the tile meets the dashes." => {
-      dashes = corners_in(mark(tab, ".hint-shape"))
-      way = List.filled_by(tile.size, i => dashes[i].minus(tile[i])).max_by(it => it.dot(it))
-      swipe(tab, middle, drawing.at(way else panic("the tile has no corners")))
-    }
-    "It needs room to lean, so drag it along the arrow."
-        | "It has the right shape, so drag it there." => {
-      goal = corners_in(
-        mark(tab, if tab.count(css(".hint-room")) == 1 { ".hint-room" } else { ".hint-place" })
-      )
-      swipe(tab, middle, drawing.at(goal.sorted()[0].minus(tile.sorted()[0])))
-    }
-    "Turn it left." => tab.tap("Turn left")
-    "Turn it right." | "It needs room to lean, so turn it right." => touch(tab, middle)
-    else => panic("can't follow “{detail(tab)}”")
-  }
-}
-
 test "following the hints by finger finishes a figure of small and thin tiles" {
   set_time_limit(180s)
   (width, height) = each(screens)
   tab = open_fiddly_figure(width, height)
-  for _ in 0..40 {
-    if tab.count(css(".picture")) == 1 { break }
-    if tab.count(css(".hint-place")) == 0 {
-      for _ in 0..2 { tab.tap("Hint") }
-    }
-
-    follow_hint(tab)
-  }
-
+  finish_by_hints(tab, :finger, most_moves: 35)
   expect headline(tab).starts_with("You made Fiddly in ")
 }
 

@@ -1,12 +1,8 @@
 import test_tabs { BrowserTab, css, open_tab, wait }
-import ./drawing
-import ./grid { Point, points }
-import ./testing/player {
-  arrow_for, choose, drag, lean, open_studio, point_to, press_all, press_arrows, tap,
-}
-import ./testing/readings {
-  corners_in, detail, drawn, headline, is_on_bench, mark, middle_of, pushes,
-}
+import ./grid { points }
+import ./testing/follower { finish_by_hints, follow_hint }
+import ./testing/player { choose, drag, lean, open_studio, press_all, tap }
+import ./testing/readings { corners_in, detail, drawn, headline, is_on_bench, mark, pushes }
 import ./testing/samples { full_board, house_design }
 import ./testing/stored { stock }
 
@@ -48,33 +44,9 @@ test "a tile that has room is told to lean where it lies" {
   expect tab.attribute(css(".hint-shape"), "d") == "M18,11 15,11 13,9 16,9Z"
 }
 
-fn drag_onto(tab: BrowserTab, index: Int, path: Str) {
-  way = corners_in(path).sorted()[0].minus(corners_in(drawn(tab, index)).sorted()[0])
-  drag(tab, index, F64(way.x), F64(way.y))
-}
-
-fn lean_to_dashes(tab: BrowserTab, index: Int, width: Int) {
-  (before, dashes) = (corners_in(drawn(tab, index)), mark(tab, ".hint-shape"))
-  expect is_on_bench(dashes, width)
-  after = corners_in(dashes)
-  edge = [0, 1, 2, 3].first_where(it => tab.count(css("#pin-{it}.hinted")) == 1)
-    else panic("no pin is blue")
-  ways = List.filled_by(before.size, i => after[i].minus(before[i]))
-  expect ways[edge] == Point {} and ways[(edge + 1) % ways.size] == Point {}
-
-  // The tile is taken just inside the corner that has furthest to go, and that's led to its dashes.
-  far = ways.sorted_indexes((a, b) => a.dot(a) > b.dot(b))[0]
-  grip = drawing.at(before[far]).mix(middle_of(tab, index), 0.1)
-  point_to(tab, grip.x, grip.y)
-  tab.pointer_down()
-  point_to(tab, grip.x + F64(ways[far].x), grip.y + F64(ways[far].y))
-  tab.pointer_up()
-  expect drawn(tab, index) == dashes
-}
-
-// Asks about a tile twice, and then does just what the words and the marks say. With `held`, that
-// edge is held before each new move.
-fn follow_hints(tab: BrowserTab, index: Int, width: Int, held: Int? = none) {
+// Asks about a tile twice, and follows the hints until it's home. With `held`, that edge is held
+// before each new move.
+fn hint_home(tab: BrowserTab, index: Int, width: Int, held: Int? = none) {
   tap(tab, index)
   press_all(tab, "h h")
   for _ in 0..12 {
@@ -82,25 +54,12 @@ fn follow_hints(tab: BrowserTab, index: Int, width: Int, held: Int? = none) {
       tab.click(css("#pin-{edge} .head"))
     }
 
-    if detail(tab).starts_with("Tap the gold pin to let go") { tab.click(css(".held .head")) }
-    match detail(tab) {
-      "Tap the blue pin, and lean the tile to meet the dashes." => {
-        tab.click(css(".hinted .head"))
-        lean_to_dashes(tab, index, width)
-      }
-      "Drag along the gold edge until the tile meets the dashes." =>
-        lean_to_dashes(tab, index, width)
-      "It needs room to lean, so drag it along the arrow." => {
-        spot = mark(tab, ".hint-room")
-        expect is_on_bench(spot, width) and tab.count(css(".hint-shape, .hinted")) == 0
-        drag_onto(tab, index, spot)
-        expect drawn(tab, index) == spot
-      }
-      "Turn it left." => tab.click("Turn left")
-      "Turn it right." => tab.click("Turn right")
-      "It has the right shape, so drag it there." => drag_onto(tab, index, mark(tab, ".hint-place"))
-      else => break
+    if tab.count(css(".hint-place")) == 0 { return }
+    for selector in [".hint-shape", ".hint-room"] {
+      if tab.count(css(selector)) > 0 { expect is_on_bench(mark(tab, selector), width) }
     }
+
+    follow_hint(tab, :mouse)
   }
 }
 
@@ -112,7 +71,7 @@ test "a master's tile in the corner of the bench is hinted home" {
   tab = open_studio()
   choose(tab, "Master", "ram")
   expect_tile_at(tab, 4, [(-9, 14), (-9, 5), (-6, 9), (-6, 12)])
-  follow_hints(tab, 4, 1280)
+  hint_home(tab, 4, 1280)
   expect_tile_at(tab, 4, [(4, 2), (7, 2), (7, 11), (6, 11)])
   expect pushes(tab) == "18 of 20 pushes left"
 }
@@ -120,7 +79,7 @@ test "a master's tile in the corner of the bench is hinted home" {
 test "a tile at the top of the first puzzle is hinted home" {
   tab = open_studio()
   expect_tile_at(tab, 7, [(-8, -2), (-6, -2), (-6, 3), (-8, 3)])
-  follow_hints(tab, 7, 1280)
+  hint_home(tab, 7, 1280)
   expect_tile_at(tab, 7, [(14, 2), (14, 7), (12, 9), (12, 4)])
   expect pushes(tab) == "12 of 13 pushes left"
 }
@@ -129,7 +88,7 @@ test "a tile at the side of a phone is hinted home" {
   tab = open_studio(390, 800)
   choose(tab, "Apprentice", "fox")
   expect_tile_at(tab, 7, [(-1, 20), (-2, 13), (2, 17)])
-  follow_hints(tab, 7, 390)
+  hint_home(tab, 7, 390)
   expect_tile_at(tab, 7, [(7, 4), (10, 7), (7, 12)])
   expect pushes(tab) == "10 of 11 pushes left"
 }
@@ -165,7 +124,7 @@ test "a tile whose lean is taller than the bench is turned first" {
   tab.click("Turn right")
   expect drawn(tab, 2) == "M18,7 24,11 22,11 13,5Z"
   press_all(tab, "escape")
-  follow_hints(tab, 2, 1280)
+  hint_home(tab, 2, 1280)
   expect_tile_at(tab, 2, [(2, 2), (6, 2), (7, 4), (1, 4)])
 }
 
@@ -187,45 +146,12 @@ test "the hints get a tile home with no push wasted, whichever edge is held as t
   set_time_limit(120s)
   tab = open_studio()
   choose(tab, "Master", "ram")
-  follow_hints(tab, 4, 1280, held: each(0..4))
+  hint_home(tab, 4, 1280, held: each(0..4))
   expect_tile_at(tab, 4, [(4, 2), (7, 2), (7, 11), (6, 11)])
   expect pushes(tab) == "18 of 20 pushes left"
 }
 
-// Presses the arrows that take the first of some corners to the first of some others.
-fn key_onto(tab: BrowserTab, from: [Point], to: [Point]) {
-  press_arrows(tab, to.sorted()[0].minus(from.sorted()[0]))
-}
-
-fn key_to_dashes(tab: BrowserTab, before: [Point]) {
-  dashes = corners_in(mark(tab, ".hint-shape"))
-  while tab.count(css(".hinted.held")) == 0 { tab.press("e") }
-  way = List.filled_by(before.size, i => dashes[i].minus(before[i])).max_by(it => it.dot(it))
-  press_arrows(tab, arrow_for(way else panic("the tile has no corners")))
-  tab.press("escape")
-}
-
 // Keys reach a tile that's at the bottom of a pile.
-pub fn follow_hints_by_keys(tab: BrowserTab) {
-  for _ in 0..200 {
-    if tab.count(css(".picture")) == 1 { return }
-    if tab.count(css(".hint-place")) == 0 { press_all(tab, "h h") }
-    wait(500ms)
-    tile = corners_in(mark(tab, ".selected .body"))
-    match detail(tab) {
-      "Tap the blue pin, and lean the tile to meet the dashes." => key_to_dashes(tab, tile)
-      "It needs room to lean, so drag it along the arrow." =>
-        key_onto(tab, tile, corners_in(mark(tab, ".hint-room")))
-      "It has the right shape, so drag it there." =>
-        key_onto(tab, tile, corners_in(mark(tab, ".hint-place")))
-      "Its last push is one that you can’t spare, so unlean it." => tab.press("u")
-      "Turn it left." => tab.press("shift+r")
-      "Turn it right." | "It needs room to lean, so turn it right." => tab.press("r")
-      else => panic("can't follow “{detail(tab)}”")
-    }
-  }
-}
-
 test "the house and a full board are dealt on the bench, and the hints finish them" {
   set_time_limit(300s)
   (design, width) = each((house_design, 1280), (full_board, 1280), (full_board, 390))
@@ -236,7 +162,7 @@ test "the house and a full board are dealt on the bench, and the hints finish th
   choose(tab, each("Apprentice", "Potter", "Master"), design.code())
   wait(1s)
   for index in 0..design.parts.size { expect is_on_bench(drawn(tab, index), width) }
-  follow_hints_by_keys(tab)
+  finish_by_hints(tab, :keys)
   expect headline(tab).starts_with("You made {design.name} in ")
 }
 
@@ -255,7 +181,7 @@ test "a master's ear that has the other ear's shape is hinted there, and on to a
   choose(tab, "Master", "fox")
   press_all(tab, "n e e e right escape e left left escape")
   expect_hint_to_drag(tab, [(11, 4), (8, 4), (12, 0)])
-  always(() => not detail(tab).contains("unlean"), () => follow_hints_by_keys(tab))
+  always(() => not detail(tab).contains("unlean"), () => finish_by_hints(tab, :keys))
   expect headline(tab) == "You made the fox in 16 pushes"
 }
 

@@ -3,10 +3,10 @@ import json
 import test_tabs { BrowserTab, css, open_tab, wait }
 import ./figures { Figure }
 import ./grid { Point }
-import ./helper { follow_hints_by_keys }
 import ./notebook { Notebook, Work }
 import ./puzzle { Level, Recipe }
 import ./shapes
+import ./testing/follower { finish_by_hints }
 import ./testing/games { won_by_swap }
 import ./testing/player { choose, open_house, pick_from_menu, press_all, solve_by_keys }
 import ./testing/readings { corners_in, detail, headline, pushes, tiles_shown }
@@ -157,7 +157,7 @@ test "a kept figure's match runs out of pushes, and the hints then finish it" {
   expect tiles_shown(tab) == tiles and headline(tab) == "You have no pushes left"
 
   press_all(tab, "escape")
-  follow_hints_by_keys(tab)
+  finish_by_hints(tab, :keys)
   expect headline(tab).starts_with("You made House in ")
   wait(2s)
   tab.click("Scramble again")
@@ -223,7 +223,7 @@ test "the gallery has a match's stripes, and the first win's again once Undo has
   expect tab.name_of(css("#board .picture")) == "The finished House"
   first = stripes_in(tab, "#board")
   tab.click("Match your score")
-  follow_hints_by_keys(tab)
+  finish_by_hints(tab, :keys)
   second = stripes_in(tab, "#board")
   expect second.size == 3 and second != first
   expect stripes_in_gallery(tab, house_design.code()) == second
