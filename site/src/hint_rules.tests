@@ -112,8 +112,8 @@ test "there's room for a notch of any lean, whatever shape a tile has been pushe
 test "the search finds a way home that's no longer than the scramble's" (recipe: Recipe) {
   set_time_limit(120s)
   for scramble in Puzzle.deal(recipe, :wide).scrambles {
-    expect cheapest_way(Piece { tile: scramble.tile }, scramble.home).pushes
-      <= scramble.push_count()
+    expect cheapest_way(Piece { tile: scramble.tile }, scramble.home) is some(way)
+      and way.pushes <= scramble.push_count()
   }
 }
 

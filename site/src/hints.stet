@@ -5,7 +5,6 @@ import ./game { Game, Piece }
 import ./plan { Course, is_place_for, least_pushes, lies_on, plan_for }
 import ./shapes
 import ./tile { Push, Tile, Turn, exact_area }
-import ./ways { Way }
 
 part proofs/hints
 
@@ -42,28 +41,10 @@ pub fn next(game: Game, preferred: Int?) -> Hint? {
   claim if result is none { game.is_filled() }
 
   courses = plan_for(game)
-  (places, ways) = (courses.map(course => course.place), courses.map(course => course.way))
+  places = courses.map(course => course.place)
   order = List.filled_by(places.size, index => index).sorted_by(index => index != preferred)
-
-  // If a tile's last push is all that's wrong with it, no way forward is as good as taking that
-  // back.
-  if order.first_where(it => courses[it].is_spoiled) is some(index) {
-    return Hint { index, place: places[index], advice: :unlean }
-  }
-
-  if ways.sum(it => it.pushes) > game.puzzle.allowance {
-    // The worst waste is taken back first, since that may be enough, and a tile in its place last.
-    waste = courses.map(course => course.way.pushes - course.afresh)
-    wasteful = order
-      .filter(it => waste[it] > 0)
-      .min_by(it => (lies_on(game.pieces[it].tile, places[it]), -waste[it]))
-
-    proof if wasteful is none {
-      prove every i in 0..places.size { order.has(i) }
-      thrifty_ways_are_affordable(courses, ways)
-    }
-
-    index = try wasteful
+  prove every i in 0..places.size { order.has(i) }
+  if tile_to_unlean(game, courses, order) is some(index) {
     return Hint { index, place: places[index], advice: :unlean }
   }
 
@@ -72,14 +53,28 @@ pub fn next(game: Game, preferred: Int?) -> Hint? {
   }
 
   index = try order.first_where(it => not lies_on(game.pieces[it].tile, places[it]))
-  proof ways_cost_more(game.pieces, ways, index)
-  advice: Advice = if ways[index].first is some(push) {
+  proof courses_cost_more(game.pieces, courses, index)
+  advice: Advice = if courses[index].way?.start is some(:lean(push)) {
     lean_or_make_room(game.pieces[index].tile, push, game.puzzle.bench)
   } else {
     turn_or_slide(game.pieces[index].tile, places[index])
   }
 
   Hint { index, place: places[index], advice }
+}
+
+// A push that spoiled a tile is taken back first. Then, of the tiles that may start again, it's the
+// one with the worst waste, since that may be enough. No waste is worse than having no way on, and
+// a tile in its place comes last.
+fn tile_to_unlean(game: Game, courses: [Course], order: [Int]) -> Int? {
+  if order.first_where(it => courses[it].way?.start == :unlean) is some(index) { return index }
+  wasteful = order.filter_map(index => (index, try courses[index].restart))
+  (worst, _) = try wasteful.min_by(((index, restart)) => {
+    is_in_place = lies_on(game.pieces[index].tile, courses[index].place)
+    (is_in_place, courses[index].way is not none, -restart.waste)
+  })
+
+  worst
 }
 
 // The dashes that show a lean lie wholly on the bench, and so does the outline that makes room.

@@ -50,7 +50,8 @@ test "hints don't go round in circles when a tile's last push spoiled its shape"
 test "a lean that's too long for the bench either way round is made in two parts, for no more" {
   recipe = Recipe { figure: :swan, level: :apprentice, seed: 2 }
   var game = after_deeds(recipe, [(1, :lean(0, 1)), (1, :lean(1, 1)), (1, :lean(3, -5))])
-  expect cheapest_way(game.pieces[1], game.puzzle.homes()[1]).first == Push { edge: 3, notches: 9 }
+  expect cheapest_way(game.pieces[1], game.puzzle.homes()[1])?.start
+    == :lean(Push { edge: 3, notches: 9 })
   var notches = List<Int>()
   for _ in 0..8 {
     hint = next(game, 1) else break
@@ -140,4 +141,15 @@ test "hints don't go round in circles for a lean that goes back past where its p
   recipe = Recipe { figure: :kept(design), level: :apprentice, seed: 3489381573 }
   var game = Work { recipe, placements }.resume(:wide)
   follow_by_notches(edit game)
+}
+
+test "of two tiles with the same waste, the one that's asked about is unleaned" {
+  var game = ram(:apprentice)
+  for index in [0, 5] {
+    game.play(index, :lean(Push { edge: 0, notches: 1 }))
+    game.play(index, :lean(Push { edge: 1, notches: 1 }))
+  }
+
+  asked = each(0, 5)
+  expect next(game, asked) is some(hint) and hint.index == asked and hint.advice == :unlean
 }

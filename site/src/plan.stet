@@ -1,17 +1,17 @@
 // Shares out the figure's parts among the tiles, for the hints to lead them to.
 import ./game { Game, Piece }
-import ./grid { Point }
-import ./shapes
 import ./tile { Tile, exact_area }
-import ./ways { Goal, Outlook, Way, is_way_on }
+import ./ways { Goal, Way, is_way_for }
 
 part proofs/plan
 
 // How a tile could get to `place`, which is the figure's part number `part`. `way` goes on from the
-// tile as it is, and `afresh` is what it would cost if it were started again. A tile `is_spoiled`
-// if it had this part's shape before its last push, and now has no part's. Then its way is just
-// to take that back.
-pub data Course { part: Int, place: Tile, way: Way, afresh: Int, is_spoiled: Bool }
+// tile as it is, if there is one. It has a `restart` only if the plan may start it again.
+pub data Course { part: Int, place: Tile, way: Way?, restart: Restart? = none }
+
+// What a tile would cost in all if it were started again. `waste` is how many fewer pushes that is
+// than its way takes, or than it has spent if it has no way.
+pub data Restart { pushes: Int, waste: Int }
 
 // The blue patch is one of the figure's own parts, and has the tile's area.
 pub spec fn is_place_for(game: Game, index: Int, place: Tile) -> Bool {
@@ -20,43 +20,92 @@ pub spec fn is_place_for(game: Game, index: Int, place: Tile) -> Bool {
     and any scramble in game.puzzle.scrambles { scramble.home == place }
 }
 
-spec fn leads_on(piece: Piece, course: Course) -> Bool {
-  course.is_spoiled or is_way_on(piece, course.way)
+// The least that a tile costs, if it takes back what it has to.
+pub spec fn least_pushes(course: Course) -> Int {
+  course.restart?.pushes else course.way?.pushes else 0
 }
 
-// The least that a tile costs, if it takes back what it has to.
-pub spec fn least_pushes(course: Course) -> Int { min(course.way.pushes, course.afresh) }
+spec fn is_sound(piece: Piece, course: Course) -> Bool {
+  if course.way is some(way) {
+    is_way_for(piece, way) and least_pushes(course) <= way.pushes
+  }
+}
+
+spec fn gets_there(game: Game, index: Int, course: Course) -> Bool {
+  is_place_for(game, index, course.place)
+    and is_sound(game.pieces[index], course)
+    and (course.way is not none or course.restart is not none)
+}
 
 // Each tile has a part to itself, and the allowance covers them all.
-spec fn is_plan_for(game: Game, plan: [Course]) -> Bool {
+pub spec fn is_plan_for(game: Game, plan: [Course]) -> Bool {
   is_permutation(plan.map(course => course.place), game.puzzle.scrambles.map(it => it.home))
     and plan.sum(least_pushes) <= game.puzzle.allowance
-    and every i, course in plan {
-      is_place_for(game, i, course.place) and leads_on(game.pieces[i], course)
-    }
+    and every i, course in plan { gets_there(game, i, course) }
 }
 
-// No tile is started again unless the allowance leaves no other way.
+// No course has a restart while the pushes left can finish the figure without one.
 pub fn plan_for(game: Game) -> List<Course> {
   claim is_plan_for(game, result)
 
   goals = game.puzzle.homes().map(home => Goal(home))
-  courses = List.filled_by(game.pieces.size, index => courses_for(game, index, goals))
-  best_plan(game, courses, false) else best_plan(game, courses, true) else plan_home(game, courses)
+  onward = List.filled_by(game.pieces.size, index => courses_for(game, index, goals))
+  if best_plan(game, onward) is some(plan) { return plan }
+
+  all = List.filled_by(onward.size, index => with_restarts(game, index, onward[index], goals))
+  best_plan(game, all) else plan_home(game, all)
 }
 
 spec fn are_courses_for(game: Game, index: Int, courses: [Course]) -> Bool {
-  courses.size == game.puzzle.scrambles.size
-    and courses[index].afresh <= game.puzzle.scrambles[index].push_count()
-    and every part, course in courses {
-      course.place == game.puzzle.scrambles[part].home and leads_on(game.pieces[index], course)
-    }
+  courses.size == game.puzzle.scrambles.size and every part, course in courses {
+    course.place == game.puzzle.scrambles[part].home and is_sound(game.pieces[index], course)
+  }
 }
 
-// The allowance always covers this plan, so the search finds none that's worse.
+// A course to each of the parts.
+fn courses_for(game: Game, index: Int, goals: [Goal]) -> List<Course> {
+  claim are_courses_for(game, index, result)
+
+  (scrambles, found) = (game.puzzle.scrambles, ways.ways_to(game.pieces[index], goals))
+  List.filled_by(scrambles.size, part => {
+    Course { part, place: scrambles[part].home, way: found[part] }
+  })
+}
+
+// The tile can get to its own part for no more pushes than its scramble took.
+spec fn leads_home(game: Game, index: Int, courses: [Course]) -> Bool {
+  gets_there(game, index, courses[index])
+    and least_pushes(courses[index]) <= game.puzzle.scrambles[index].push_count()
+}
+
+// A tile may start again from where it was dealt, if that costs less than going on.
+fn with_restarts(game: Game, index: Int, courses: [Course], goals: [Goal]) -> List<Course> {
+  proved require 0 <= index < game.pieces.size and are_courses_for(game, index, courses)
+  claim are_courses_for(game, index, result) and leads_home(game, index, result)
+
+  scramble = game.puzzle.scrambles[index]
+  afresh = ways.ways_to(Piece { tile: scramble.tile }, goals)
+  List.filled_by(courses.size, part => {
+    (course, found) = (courses[part], afresh[part]?.pushes)
+
+    // The reversed scramble always leads to the tile's own part, whatever the search found.
+    pushes = if part == index {
+      min(found else scramble.push_count(), scramble.push_count())
+    } else {
+      found else return course
+    }
+
+    if course.way is some(way) and way.pushes <= pushes { return course }
+    waste = (course.way?.pushes else game.pieces[index].pushes.size) - pushes
+    Course { ..course, restart: Restart { pushes, waste } }
+  })
+}
+
+// This is only here for the proof that there's always a plan. The search would find this one or a
+// better, so it's never reached, but that isn't proved.
 fn plan_home(game: Game, courses: [List<Course>]) -> List<Course> {
   proved require courses.size == game.pieces.size
-    and every i, own in courses { are_courses_for(game, i, own) }
+    and every i, own in courses { are_courses_for(game, i, own) and leads_home(game, i, own) }
   claim is_plan_for(game, result)
 
   plan = List.filled_by(courses.size, index => courses[index][index])
@@ -65,77 +114,80 @@ fn plan_home(game: Game, courses: [List<Course>]) -> List<Course> {
   plan
 }
 
-fn best_plan(game: Game, courses: [List<Course>], may_start_again: Bool) -> List<Course>? {
+// It's none if the allowance covers no plan of these courses.
+fn best_plan(game: Game, courses: [List<Course>]) -> List<Course>? {
   proved require courses.size == game.pieces.size
     and every i, own in courses { are_courses_for(game, i, own) }
   claim if result is some(plan) { is_plan_for(game, plan) }
 
-  offers = List.filled_by(courses.size, it => offers_for(game, it, courses[it], may_start_again))
+  offers = List.filled_by(courses.size, index => offers_for(game, index, courses[index]))
   chosen = try choose(offers, game.puzzle.homes(), game.puzzle.allowance)
   plan = chosen.map(offer => offer.course)
-  proof sum_is_bounded(plan, chosen.map(offer => offer.pushes))
+  prove plan.map(course => course.place) == chosen.map(offer => offer.course.place)
+  proof sum_is_bounded(plan, chosen.map(offer => offer.cost.pushes))
   plan
 }
 
-// A course to each of the parts.
-fn courses_for(game: Game, index: Int, goals: [Goal]) -> List<Course> {
-  claim are_courses_for(game, index, result)
-
-  (piece, scrambles) = (game.pieces[index], game.puzzle.scrambles)
-  (now, dealt) = (Outlook(piece), Outlook(Piece { tile: scrambles[index].tile }))
-  spoiled = spoiled_shape(piece, goals)
-  List.filled_by(scrambles.size, part => {
-    (found, is_spoiled) = (dealt.way_to(goals[part]).pushes, spoiled == goals[part].shape)
-    Course {
-      part,
-      place: scrambles[part].home,
-      way: if is_spoiled { Way { pushes: piece.pushes.size - 1 } } else { now.way_to(goals[part]) },
-      afresh: if part == index { min(found, scrambles[index].push_count()) } else { found },
-      is_spoiled,
-    }
-  })
+// What counts against a plan, or one tile's share of it. Each field outweighs all that follow it.
+data Cost {
+  // Ways that go back.
+  last_resorts: Int = 0,
+  // Tiles that won't stay where they lie. So as many finished tiles as possible are kept in place.
+  tiles_moved: Int,
+  restarts: Int = 0,
+  // Tiles that go to a part that isn't their own.
+  strays: Int,
+  pushes: Int,
+  leans: Int = 0,
 }
 
-// The shape that a tile had before its last push, if that left it with no part's shape.
-fn spoiled_shape(piece: Piece, goals: [Goal]) -> List<Point>? {
-  shape = shapes.shape(piece.tile)
-  if goals.any(goal => goal.shape == shape) { return none }
-  shapes.shape(try piece.tile.leaned((try piece.pushes.last()).reversed()))
+Cost is Ordered
+
+fn Cost.plus(self, other: Cost) -> Cost {
+  Cost {
+    last_resorts: @last_resorts + other.last_resorts,
+    tiles_moved: @tiles_moved + other.tiles_moved,
+    restarts: @restarts + other.restarts,
+    strays: @strays + other.strays,
+    pushes: @pushes + other.pushes,
+    leans: @leans + other.leans,
+  }
 }
 
-// A course, and what it costs if it's taken one way. The best plan has the least sum of ranks.
-data Offer { course: Course, pushes: Int, rank: Int }
+// A course, and its cost by either its way or its restart.
+data Offer { course: Course, cost: Cost }
 
-fn offers_for(game: Game, index: Int, courses: [Course], may_start_again: Bool) -> List<Offer> {
+// A tile may go to any part that has its area.
+fn offers_for(game: Game, index: Int, courses: [Course]) -> List<Offer> {
   proved require 0 <= index < game.pieces.size and are_courses_for(game, index, courses)
   claim every offer in result {
-    is_place_for(game, index, offer.course.place)
-      and leads_on(game.pieces[index], offer.course)
-      and least_pushes(offer.course) <= offer.pushes
+    gets_there(game, index, offer.course) and least_pushes(offer.course) <= offer.cost.pushes
   }
 
-  piece = game.pieces[index]
+  tile = game.pieces[index].tile
   var offers = List<Offer>()
   for course in courses {
-    if course.place.half_squares() != piece.tile.half_squares() { continue }
-    (way, strays) = (course.way, course.part != index)
-    moves = not lies_on(piece.tile, course.place)
-    offers.push(Offer { course, pushes: way.pushes, rank: rank(way, moves, false, strays) })
-    if may_start_again and course.afresh < way.pushes {
-      again = Way { pushes: course.afresh }
-      offers.push(Offer { course, pushes: again.pushes, rank: rank(again, true, true, strays) })
+    if course.place.half_squares() != tile.half_squares() { continue }
+    strays = Int(course.part != index)
+    if course.way is some(way) {
+      cost = Cost {
+        last_resorts: Int(way.goes_back),
+        tiles_moved: Int(not lies_on(tile, course.place)),
+        strays,
+        pushes: way.pushes,
+        leans: way.leans,
+      }
+
+      offers.push(Offer { course, cost })
+    }
+
+    if course.restart is some(restart) {
+      cost = Cost { tiles_moved: 1, restarts: 1, strays, pushes: restart.pushes }
+      offers.push(Offer { course, cost })
     }
   }
 
   offers
-}
-
-// Each of these outweighs all that follow it, since none comes to a hundred in a whole plan. So
-// finished tiles stay in place if they can, and after that tiles go to their own parts.
-fn rank(way: Way, moves: Bool, starts_again: Bool, strays: Bool) -> Int {
-  var total = 0
-  for fault in [way.goes_back, moves, starts_again, strays] { total = 100 * total + Int(fault) }
-  100 * (100 * total + way.pushes) + way.leans
 }
 
 pub fn lies_on(tile: Tile, place: Tile) -> Bool {
@@ -147,29 +199,35 @@ pub fn lies_on(tile: Tile, place: Tile) -> Bool {
 // The parts that earlier tiles have taken, as a bit for each, and the pushes that they've left.
 data Share { taken: Int, pushes: Int }
 
-fn Share.after(self, offer: Offer) -> Share {
-  Share { taken: @taken | (1 << offer.course.part), pushes: @pushes - offer.pushes }
+fn Share.allows(self, offer: Offer) -> Bool {
+  (@taken & (1 << offer.course.part)) == 0 and offer.cost.pushes <= @pushes
 }
 
-// The best plan that takes one of each tile's offers. It's none if the allowance covers none.
+fn Share.after(self, offer: Offer) -> Share {
+  Share { taken: @taken | (1 << offer.course.part), pushes: @pushes - offer.cost.pushes }
+}
+
+// The cheapest plan that takes one of each tile's offers. It's none if the allowance covers none.
 fn choose(offers: [List<Offer>], homes: [Tile], allowance: Int) -> List<Offer>? {
   require offers.size == homes.size and allowance >= 0
   claim if result is some(plan) {
     is_permutation(plan.map(offer => offer.course.place), homes)
-      and plan.sum(offer => offer.pushes) <= allowance
+      and plan.sum(offer => offer.cost.pushes) <= allowance
       and every i, offer in plan { offers[i].has(offer) }
   }
 
-  var known = Map<Share, Int?>(), share = Share { taken: 0, pushes: allowance }
+  var known = List.filled(allowance + 1, Map<Int, Cost?>())
+  var share = Share { taken: 0, pushes: allowance }
   var plan = List<Offer>(), free = homes.list()
   for index in 0..offers.size {
     invariant plan.size == index and is_permutation(plan.map(it => it.course.place) + free, homes)
-    invariant share.pushes >= 0 and plan.sum(it => it.pushes) + share.pushes == allowance
+    invariant share.pushes >= 0 and plan.sum(it => it.cost.pushes) + share.pushes == allowance
     invariant every i, chosen in plan { offers[i].has(chosen) }
 
-    offer = try offers[index]
-      .filter(it => free.has(it.course.place) and it.pushes <= share.pushes)
-      .min_by(it => best_rank_with(edit known, it, offers[index + 1..], share) else Int.max_value())
+    (offer, _) = try offers[index]
+      .filter(it => free.has(it.course.place) and it.cost.pushes <= share.pushes)
+      .filter_map(it => (it, try least_cost_with(edit known, it, offers[index + 1..], share)))
+      .min_by(((_, cost)) => cost)
 
     share = share.after(offer)
     free.remove(free.find(offer.course.place) else panic("the part isn't free"))
@@ -179,20 +237,20 @@ fn choose(offers: [List<Offer>], homes: [Tile], allowance: Int) -> List<Offer>? 
   plan
 }
 
-// The rank of the best plan that has this offer, and one for each later tile. What's best for those
-// only depends on their share, so it's worked out once for each share, and kept in `known`.
-fn best_rank_with(
-  edit known: Map<Share, Int?>,
+// The cost of the best plan that has this offer, and one for each later tile. What's best for those
+// only depends on their share, so it's worked out once for each share, and kept in `known` by
+// its pushes and then its parts.
+fn least_cost_with(
+  edit known: List<Map<Int, Cost?>>,
   offer: Offer,
   later: [List<Offer>],
   share: Share,
-) -> Int? {
+) -> Cost? {
+  if not share.allows(offer) { return none }
+  if later.is_empty() { return offer.cost }
   rest = share.after(offer)
-  if rest.taken == share.taken or rest.pushes < 0 { return none }
-  if later.is_empty() { return offer.rank }
-  if not known.has(rest) {
-    known[rest] = later[0].filter_map(it => best_rank_with(edit known, it, later[1..], rest)).min()
-  }
-
-  offer.rank + try known[rest]
+  if known[rest.pushes].get(rest.taken) is some(least) { return offer.cost.plus(try least) }
+  least = later[0].filter_map(it => least_cost_with(edit known, it, later[1..], rest)).min()
+  known[rest.pushes][rest.taken] = least
+  offer.cost.plus(try least)
 }

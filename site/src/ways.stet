@@ -4,21 +4,50 @@ import ./grid { Point }
 import ./shapes { Route }
 import ./tile { Push, Tile }
 
-// `pushes` is what the tile will have cost in all. `leans` are still to come, and `first` is the
-// next. A way `goes_back` if that leans back past where the tile's last push began, and two more
-// pushes follow. It's a last resort, since it's out of sight from halfway, where keys would stop.
-pub data Way { pushes: Int, leans: Int = 0, first: Push? = none, goes_back: Bool = false }
+// What a way starts with. It's `nothing` if the tile has the shape already.
+pub type Start = nothing | lean(Push) | unlean
 
-// A way takes nothing back, and counts a first lean that's on a new edge.
-pub spec fn is_way_on(piece: Piece, way: Way) -> Bool {
-  way.pushes >= piece.pushes.size
-    and if way.first is some(push) and piece.pushes.last()?.edge != push.edge {
-      way.pushes > piece.pushes.size
+// `pushes` is what the tile will have cost in all, and `leans` are still to come. A way `goes_back`
+// if it starts by leaning back past where the tile's last push began, and two more pushes follow.
+// It's a last resort, since it's out of sight from halfway, where keys would stop.
+pub data Way { pushes: Int, leans: Int = 0, start: Start = :nothing, goes_back: Bool = false }
+
+// Unless it starts by unleaning, a way takes nothing back, and counts a first lean on a new edge.
+pub spec fn is_way_for(piece: Piece, way: Way) -> Bool {
+  match way.start {
+    :unlean => way.pushes == piece.pushes.size - 1
+    :lean(push) if piece.pushes.last()?.edge != push.edge => way.pushes > piece.pushes.size
+    else => way.pushes >= piece.pushes.size
+  }
+}
+
+// The piece's way to each goal, if it has one. If its last push spoiled a goal's shape, the way
+// there is just to take that back.
+pub fn ways_to(piece: Piece, goals: [Goal]) -> List<Way?> {
+  claim result.size == goals.size
+  claim every found in result {
+    if found is some(way) { is_way_for(piece, way) }
+  }
+
+  (outlook, spoiled) = (Outlook(piece), spoiled_shape(piece, goals))
+  goals.map(goal => {
+    if goal.shape == spoiled {
+      return some(Way { pushes: piece.pushes.size - 1, start: :unlean })
     }
+
+    outlook.way_to(goal)
+  })
+}
+
+// The shape that a tile had before its last push, if that left it with no part's shape.
+fn spoiled_shape(piece: Piece, goals: [Goal]) -> List<Point>? {
+  shape = shapes.shape(piece.tile)
+  if goals.any(goal => goal.shape == shape) { return none }
+  shapes.shape(try piece.tile.leaned((try piece.pushes.last()).reversed()))
 }
 
 // A part's shape, and those that are one push from it.
-pub type Goal { pub readonly shape: List<Point>, near: Set<List<Point>> }
+pub type Goal { shape: List<Point>, near: Set<List<Point>> }
 
 pub fn Goal.new(part: Tile) -> Goal {
   near = shapes.extended(Route { tile: part }).map(route => shapes.shape(route.tile))
@@ -71,9 +100,9 @@ fn goes_back(piece: Piece, push: Push) -> Bool {
     and (last.notches + push.notches).sign() != last.notches.sign()
 }
 
-// The cheapest way. If there's none, it costs a thousand more pushes, which no allowance has.
-pub fn Outlook.way_to(self, goal: Goal) -> Way {
-  claim is_way_on(@piece, result)
+// The cheapest way that takes nothing back, and needs two more pushes at most.
+pub fn Outlook.way_to(self, goal: Goal) -> Way? {
+  claim if result is some(way) { way.start != :unlean and is_way_for(@piece, way) }
 
   spent = @piece.pushes.size
   if @shape == goal.shape { return Way { pushes: spent } }
@@ -81,7 +110,7 @@ pub fn Outlook.way_to(self, goal: Goal) -> Way {
     way = Way {
       pushes: spent + if stop.is_pushed { 1 } else { 0 },
       leans: stop.leans,
-      first: stop.first,
+      start: :lean(stop.first),
     }
 
     if stop.shape == goal.shape { return some(way) }
@@ -94,5 +123,5 @@ pub fn Outlook.way_to(self, goal: Goal) -> Way {
     }
   })
 
-  ways.min_by(way => (way.goes_back, way.pushes, way.leans)) else Way { pushes: spent + 1000 }
+  ways.min_by(way => (way.goes_back, way.pushes, way.leans))
 }

@@ -1,12 +1,5 @@
 part of hints
 
-// If no tile has anything to take back, each costs the least that it can.
-proof fn thrifty_ways_are_affordable(courses: [Course], ways: [Way]) {
-  require ways.size == courses.size
-  require every i, course in courses { ways[i].pushes <= least_pushes(course) }
-  claim ways.sum(it => it.pushes) <= courses.sum(least_pushes)
-}
-
 // Both go round clockwise, so their corners are in the same order, from some start.
 proof fn same_corners_cover_alike(a: Tile, b: Tile) {
   require is_permutation(a.corners, b.corners)
@@ -52,13 +45,17 @@ proof fn depths_match(tiles: [Tile], places: [Tile], spot: Spot) {
 }
 
 // What one tile has yet to spend is no more than they all have.
-proof fn ways_cost_more(pieces: [Piece], ways: [Way], index: Int) {
-  require ways.size == pieces.size
-    and every i, piece in pieces { ways[i].pushes >= piece.pushes.size }
-  claim ways.sum(it => it.pushes) - game.spent(pieces)
-    >= if 0 <= index < ways.size { ways[index].pushes - pieces[index].pushes.size } else { 0 }
+proof fn courses_cost_more(pieces: [Piece], courses: [Course], index: Int) {
+  require courses.size == pieces.size
+    and every i, piece in pieces { least_pushes(courses[i]) >= piece.pushes.size }
+  claim courses.sum(least_pushes) - game.spent(pieces)
+    >= if 0 <= index < courses.size {
+      least_pushes(courses[index]) - pieces[index].pushes.size
+    } else {
+      0
+    }
 
-  if ways.size > 0 {
-    ways_cost_more(pieces[..ways.size - 1], ways[..ways.size - 1], index)
+  if courses.size > 0 {
+    courses_cost_more(pieces[..courses.size - 1], courses[..courses.size - 1], index)
   }
 }

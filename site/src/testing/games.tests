@@ -14,12 +14,13 @@ pub fn finished_work(figure: Figure, level: Level) -> Work {
   Work.of(solution.solve(Puzzle.deal(Recipe { figure, level, seed: 2 }, :wide)).end)
 }
 
-pub fn cheapest_way(piece: Piece, place: Tile) -> Way { Outlook(piece).way_to(Goal(place)) }
+pub fn cheapest_way(piece: Piece, place: Tile) -> Way? { Outlook(piece).way_to(Goal(place)) }
 
 // Pushes, turns and slides a tile onto any place that it can reach.
 pub fn lead_to(edit game: Game, index: Int, place: Tile) {
   for _ in 0..2 {
-    game.play(index, :lean(cheapest_way(game.pieces[index], place).first else break))
+    some(:lean(push)) = cheapest_way(game.pieces[index], place)?.start else break
+    game.play(index, :lean(push))
   }
 
   for _ in 0..3 {
