@@ -63,8 +63,7 @@ pub fn save(design: Design, work: Work, seen: Work, is_solved: Bool) -> Bool {
 
   read_again()
   edit drawer = @drawers.get(key_of(design)) else return false
-  if drawer.folder.notes.work_on(:kept(design), work.recipe.level) != seen { return false }
-  drawer.folder.notes.keep(work, seen, is_solved)
+  if not drawer.folder.notes.keep(work, seen, is_solved) { return false }
   was_full = @is_full
   @is_full = not write(key_of(design), copy drawer.folder)
   if @is_full and not was_full {

@@ -1,6 +1,7 @@
 // The cutting board's state. Every tab shares the one sketch, but has its own Undo.
 import storage
 import extra/undo
+import ./collection
 import ./cut { Cut, outlines }
 import ./design { Design }
 import ./figures { Clay, Figure, frame }
@@ -8,7 +9,6 @@ import ./grid { Point }
 import ./hand
 import ./replay
 import ./sketch { Sketch }
-import ./studio
 
 live saved = storage.slot("lean-the-clay-sketch", Sketch {}, on.outside_change: forget())
 live opened = storage.slot("lean-the-clay-is-cutting", false, area: :tab)
@@ -131,7 +131,7 @@ pub fn set_name(name: Str) {
 // The board is cleared only once the figure is safely in the gallery.
 pub fn keep() {
   design = Design.of(@sketch.name, @cut) catch lack { return complain(lack.reason) }
-  if not studio.keep(design) {
+  if not collection.keep(design) {
     return complain("This browser has no room to keep the figure")
   }
 

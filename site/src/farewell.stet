@@ -1,5 +1,6 @@
 // What's offered beside a finished picture.
 import icons { Icon }
+import ./archive
 import ./commands
 import ./hand
 import ./naming { Name }
@@ -8,7 +9,7 @@ import ./studio
 
 pub view Farewell() {
   live recipe = studio.recipe
-  live next = @recipe.figure.next(studio.gallery)
+  live next = @recipe.figure.next(archive.gallery)
   var is_due = false
 
   // A finger's click comes after the tap that wins, and would press a button that was there by

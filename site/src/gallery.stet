@@ -3,6 +3,8 @@ import icons { Icon }
 import widgets/dialog
 import widgets/menus
 import widgets/toasts
+import ./archive
+import ./collection
 import ./cutter
 import ./design { Design }
 import ./drawing
@@ -26,7 +28,7 @@ pub view Gallery(on.close) {
   var pictures_due = 12
 
   task draw_pictures {
-    run while @pictures_due < studio.gallery.size
+    run while @pictures_due < archive.gallery.size
 
     loop {
       _ = await Window.next_frame()
@@ -64,7 +66,7 @@ pub view Gallery(on.close) {
       </button>
     </div>
     <div class="figures" tabindex="-1">
-      for place, figure in studio.gallery key figure.id() {
+      for place, figure in archive.gallery key figure.id() {
         <div class="nook">
           <Card
             figure={figure}
@@ -102,7 +104,7 @@ view Options(figure: Figure, on.leave) {
 
     (question, detail) = ("Delete “{design.name}”?", "Your work on it and its pictures go too.")
     if await dialog.confirm(question, detail: detail, accept: "Delete", is_destructive: true) {
-      studio.delete(design)
+      collection.delete(design)
     }
   }
 
@@ -139,7 +141,7 @@ view Options(figure: Figure, on.leave) {
 }
 
 view Card(figure: Figure, shows_picture: Bool, on.choose) {
-  live notes = studio.notes_on(figure)
+  live notes = studio.notebooks.notes_on(figure)
   live best = if shows_picture { @notes.best(figure) } else { none }
   live passed = Level.all.filter(level => @notes.has_finished(figure, level))
   live is_current = figure == studio.recipe.figure

@@ -2,8 +2,8 @@
 import browser
 import router
 import widgets/toasts
+import ./collection
 import ./design { Design }
-import ./studio
 
 const marker = "figure="
 
@@ -33,7 +33,7 @@ pub fn open_from_address() -> Bool {
   // Taking it out of the address stops a reload from opening it again.
   router.replace(Href.on_this_site(own_path()) else "./")
   design = design_in(fragment) else return refuse("It’s damaged, or its figure breaks the rules.")
-  studio.keep(design) or refuse("This browser has no room to keep its figure.")
+  collection.keep(design) or refuse("This browser has no room to keep its figure.")
 }
 
 fn design_in(fragment: Str) -> Design? { Design.from_code(try fragment.strip_prefix(marker)) }

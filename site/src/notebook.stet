@@ -143,6 +143,8 @@ fn put_back(edit game: Game, index: Int, placement: Placement) {
 // Each list has at most one work for each figure at each level. The nine share a notebook, which
 // an older version of the page can still read, and each kept figure has its own.
 pub data Notebook is Json {
+  // The last puzzle that a move was made in. The bookmark has taken over from these two, but an
+  // older version of the page opens by them, and so does this one if there's no bookmark.
   figure: Figure = :ram,
   level: Level = :apprentice,
   latest: List<Work> = [],
@@ -163,13 +165,15 @@ pub fn Notebook.best(self, figure: Figure) -> Work? {
   @finished.filter(work => work.recipe.figure == figure).max_by(work => Int(work.recipe.level))
 }
 
-// `seen` is what the caller last knew to be saved for this figure and level. A finished picture
-// stays in the gallery, even if the figure is then started again.
-pub fn Notebook.keep(edit self, work: Work, seen: Work, is_solved: Bool) {
+// `seen` is what the caller last knew to be saved for this figure and level. Returns false if
+// that's out of date. A finished picture stays in the gallery, even if the figure is then started
+// again.
+pub fn Notebook.keep(edit self, work: Work, seen: Work, is_solved: Bool) -> ignorable Bool {
   // Only work that the caller has seen is replaced, so never another tab's or another figure's.
   spec figure = work.recipe.figure
   spec level = work.recipe.level
   spec is_current = old @work_on(figure, level) == seen
+  claim result == is_current
   claim if is_current { @work_on(figure, level) == work }
   claim every other in old @latest {
     @latest.has(other) or (is_current and other.is_for(figure, level))
@@ -182,9 +186,10 @@ pub fn Notebook.keep(edit self, work: Work, seen: Work, is_solved: Bool) {
   }
 
   (@figure, @level) = (work.recipe.figure, work.recipe.level)
-  if @work_on(@figure, @level) != seen { return }
+  if @work_on(@figure, @level) != seen { return false }
   put(edit @latest, work)
   if is_solved { put(edit @finished, work) }
+  true
 }
 
 fn put(edit works: List<Work>, work: Work) {
