@@ -4,7 +4,7 @@ import vectors { vec2 }
 import ./clay
 import ./drawing
 import ./game { Game }
-import ./gesture { Target }
+import ./gesture { Press, Target }
 import ./hand
 import ./handles
 import ./helper
@@ -15,42 +15,36 @@ import ./picture
 import ./replay
 import ./screen
 import ./studio
+import ./viewport { Viewport }
 
-const margin = 0.9
+live viewport = Viewport { bounds: studio.game.puzzle.bench.bounds(), margin: 0.9 }
 
-pub fn press(touched: Target, event: PointerEvent) {
+// Every press on the bench comes here, with the thing that the browser gave it to.
+fn press(touched: Target, event: PointerEvent) {
+  index = hand.selected else return hand.press(touched, event)
   box = page.rect("#board") else panic("the bench isn't drawn")
-  (pointer, size) =
-    (vec2(event.client_x - box.x, event.client_y - box.y), vec2(box.width, box.height))
-  hand.press(
-    touched,
-    gesture.spot_on(studio.game.puzzle.bench.bounds(), margin, pointer, size),
-    event,
-  )
+  pointer = vec2(event.client_x - box.x, event.client_y - box.y)
+  spot = @viewport.spot_under(pointer, vec2(box.width, box.height))
+  pressed = Press { touched, spot, is_finger: event.touch }
+  hand.press(pressed.target(index, studio.game.pieces[index].tile, screen.mark_scale), event)
 }
 
 pub view Board() {
   live puzzle = studio.game.puzzle
-  live bounds = @puzzle.bench.bounds()
-
-  // The drawing keeps its proportions, so it's scaled by whichever way it fits more tightly.
-  fn squares_per_pixel(event: PointerEvent) -> F64 {
-    max(
-      (F64(@bounds.width()) + 2.0 * margin) / event.width,
-      (F64(@bounds.height()) + 2.0 * margin) / event.height,
-    )
-  }
 
   <svg
     id="board"
     class.dragging={hand.is_dragging}
     style.--mark-scale={screen.mark_scale}
-    viewBox={drawing.view_box(@bounds, margin)}
+    viewBox={@viewport.view_box()}
     role="application"
     tabindex="0"
     aria-label="The bench. N picks up a tile, E holds an edge, and the arrow keys slide or lean."
     on.pointerdown={if event.target_is_self { press(:bench, event) }}
-    on.pointermove={hand.follow(event, squares_per_pixel(event))}
+    on.pointermove={hand.follow(
+      event,
+      @viewport.squares_per_pixel(vec2(event.width, event.height)),
+    )}
     on.pointerup={hand.release(event)}
     on.pointercancel={hand.cancel_drag()}
   >
@@ -92,7 +86,7 @@ view Workings() {
       number={Number.on(hand.preview.pieces[index].tile, screen.mark_scale)}
       class="badge-area"
     />
-    <handles.Handles index={index}/>
+    <handles.Handles index={index} on.press_pin={press(:pin(value.edge), value.event)}/>
   }
 }
 

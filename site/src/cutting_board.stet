@@ -10,8 +10,9 @@ import ./gesture
 import ./grid { Point }
 import ./strokes
 import ./tile { Tile }
+import ./viewport { Viewport }
 
-const margin = 0.6
+const squares = Viewport { bounds: frame, margin: 0.6 }
 
 pub view CuttingBoard() {
   live remark = coach.on_cutting(cutter.sketch, cutter.leanable, cutter.is_removing)
@@ -55,7 +56,7 @@ view Squares() {
   var pressed: Int? = none
 
   fn point_under(event: PointerEvent) -> Point? {
-    gesture.point_on(frame, margin, vec2(event.x, event.y), vec2(event.width, event.height))
+    gesture.point_on(squares, vec2(event.x, event.y), vec2(event.width, event.height))
   }
 
   fn follow(event: PointerEvent) {
@@ -81,7 +82,7 @@ view Squares() {
   <svg
     id="squares"
     class.removing={cutter.is_removing}
-    viewBox={drawing.view_box(frame, margin)}
+    viewBox={squares.view_box()}
     role="application"
     tabindex="0"
     autofocus

@@ -33,11 +33,6 @@ pub fn polygons(tiles: [Tile]) -> Text { tiles.map(tile => polygon(corners_of(ti
 
 pub fn lines(edges: [Edge]) -> Text { edges.map(edge => line(at(edge.from), at(edge.to))).join("") }
 
-pub fn view_box(bounds: Bounds, margin: F64) -> Text {
-  size = at(bounds.high.minus(bounds.low)) + 2.0 * margin
-  "{pair(at(bounds.low) - margin)} {pair(size)}"
-}
-
 // A line of no length is a dot, if it's stroked with round caps.
 pub fn dot(spot: Vec) -> Text { "M{pair(spot)}h0" }
 

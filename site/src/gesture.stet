@@ -1,8 +1,9 @@
 // Reads a press, a drag or a key. `reach` is how far the pointer has gone, in grid squares.
 import ./bench { Bench }
 import ./drawing { Vec }
-import ./grid { Bounds, Point }
+import ./grid { Point }
 import ./tile { Move, Push, Tile }
+import ./viewport { Viewport }
 
 pub type Target = tile(Int) | pin(edge: Int) | bench
 
@@ -13,29 +14,40 @@ pub const pin_reach = 0.56
 // stops short of their heads.
 const finger_slack = 0.2
 
-// What a press at `spot` takes, while `tile` is picked up. A browser gives a finger's press to any
-// small thing that's near it, so its choice, `touched`, only counts away from the tile and its
-// pins.
-pub fn aim(
-  touched: Target,
-  spot: Vec,
-  is_finger: Bool,
-  index: Int,
-  tile: Tile,
-  mark_scale: F64,
-) -> Target {
-  radius = pin_reach * mark_scale
-  var gap = -F64.infinity(), target = touched, closest = radius
-  for number, edge in tile.edges() {
-    (from, to) = (drawing.at(edge.from), drawing.at(edge.to))
-    out = drawing.outward(from, to)
-    gap = max(gap, (spot - from).dot(out))
-    distance = (spot - from.mix(to, 0.5) - out * radius).length()
-    if distance < closest { (target, closest) = (:pin(number), distance) }
-  }
+// `touched` is what the browser gave the press to, and `spot` is where its middle is on the bench.
+pub data Press { touched: Target, spot: Vec, is_finger: Bool }
 
-  slack = if is_finger and target is :pin(_) { finger_slack } else { 0.0 }
-  if gap <= slack { :tile(index) } else { target }
+// What a press takes while `tile`, which is number `index`, is picked up. A browser gives a
+// finger's press to any small thing that's near it, so its choice only counts away from the tile
+// and its pins.
+pub fn Press.target(self, index: Int, tile: Tile, mark_scale: F64) -> Target {
+  beside: Target = if pin_at(@spot, tile, mark_scale) is some(edge) { :pin(edge) } else { @touched }
+  slack = if @is_finger and beside is :pin(_) { finger_slack } else { 0.0 }
+  if distance_outside(@spot, tile) <= slack { :tile(index) } else { beside }
+}
+
+// The edge of the nearest pin whose circle the spot is in.
+fn pin_at(spot: Vec, tile: Tile, mark_scale: F64) -> Int? {
+  radius = pin_reach * mark_scale
+  distances = tile.edges().map(edge => {
+    (from, to) = (drawing.at(edge.from), drawing.at(edge.to))
+    (spot - from.mix(to, 0.5) - drawing.outward(from, to) * radius).length()
+  })
+
+  List
+    .filled_by(distances.size, edge => edge)
+    .filter(edge => distances[edge] < radius)
+    .min_by(edge => distances[edge])
+}
+
+// How far the spot is beyond the edge that it's furthest beyond. It's negative inside the tile.
+fn distance_outside(spot: Vec, tile: Tile) -> F64 {
+  distances = tile.edges().map(edge => {
+    (from, to) = (drawing.at(edge.from), drawing.at(edge.to))
+    (spot - from).dot(drawing.outward(from, to))
+  })
+
+  distances.max() else panic("the tile has no edges")
 }
 
 // The tile follows the pointer from one grid point to the next, and stops at the edge of the bench.
@@ -61,20 +73,11 @@ pub fn nudge(tile: Tile, held: Int?, arrow: Point) -> Move {
   :lean(Push { edge, notches: tile.edge(edge).stride().dot(arrow).sign() })
 }
 
-// The grid point that's nearest a pointer, in a drawing of `bounds` and a margin that's centered in
-// an element. `pointer` and `size` are in pixels. It's none if the pointer is beyond the margin.
-pub fn point_on(bounds: Bounds, margin: F64, pointer: Vec, size: Vec) -> Point? {
-  (low, high) = (drawing.at(bounds.low) - margin, drawing.at(bounds.high) + margin)
-  spot = spot_on(bounds, margin, pointer, size)
-  if not (low.x <= spot.x <= high.x and low.y <= spot.y <= high.y) { return none }
-  bounds.nearest(Point { x: nearest(spot.x), y: nearest(spot.y) })
-}
-
-// Just where the pointer is in such a drawing.
-pub fn spot_on(bounds: Bounds, margin: F64, pointer: Vec, size: Vec) -> Vec {
-  (low, high) = (drawing.at(bounds.low), drawing.at(bounds.high))
-  drawn = high - low + 2.0 * margin
-  low.mix(high, 0.5) + (pointer - size / 2.0) * max(drawn.x / size.x, drawn.y / size.y)
+// The grid point that's nearest a pointer. It's none if the pointer is beyond the margin.
+pub fn point_on(viewport: Viewport, pointer: Vec, size: Vec) -> Point? {
+  spot = viewport.spot_under(pointer, size)
+  if not viewport.has(spot) { return none }
+  viewport.bounds.nearest(Point { x: nearest(spot.x), y: nearest(spot.y) })
 }
 
 fn nearest(value: F64) -> Int { value.round().to_int_clamped(-99, 99) }

@@ -12,15 +12,16 @@ test "it's the furthest corner that keeps pace with the pointer" {
   expect lean(tile, 0, vec2(-4.0, 0.0)) == :lean(Push { edge: 0, notches: -2 })
 }
 
+// The sliver is tile 5, and is picked up on a small screen.
+fn taken_by(press: Press) -> Target { press.target(5, tile_at([(0, 0), (8, 0), (0, 1)]), 1.5) }
+
 test "a finger just beside a sliver takes it, though a mouse there takes the pin" {
-  sliver = tile_at([(0, 0), (8, 0), (0, 1)])
-  expect aim(:pin(0), vec2(4.0, -0.1), true, 5, sliver, 1.5) == :tile(5)
-  expect aim(:pin(0), vec2(4.0, -0.1), false, 5, sliver, 1.5) == :pin(0)
+  expect taken_by(Press { touched: :pin(0), spot: vec2(4.0, -0.1), is_finger: true }) == :tile(5)
+  expect taken_by(Press { touched: :pin(0), spot: vec2(4.0, -0.1), is_finger: false }) == :pin(0)
 }
 
 test "a pin is taken from outside the tile, and beyond its reach the browser's choice stands" {
-  sliver = tile_at([(0, 0), (8, 0), (0, 1)])
   touched = each(Target.tile(5), :tile(2), :pin(1), :bench)
-  expect aim(touched, vec2(4.0, -0.75), true, 5, sliver, 1.5) == :pin(0)
-  expect aim(touched, vec2(6.0, -0.75), true, 5, sliver, 1.5) == touched
+  expect taken_by(Press { touched, spot: vec2(4.0, -0.75), is_finger: true }) == :pin(0)
+  expect taken_by(Press { touched, spot: vec2(6.0, -0.75), is_finger: true }) == touched
 }

@@ -5,7 +5,6 @@ import ./figures { Figure }
 import ./game { Game }
 import ./gesture { Target }
 import ./puzzle { Level }
-import ./screen
 import ./studio
 import ./tile { Move }
 
@@ -71,22 +70,8 @@ pub fn let_go() {
   @held = none
 }
 
-// `touched` is what the browser gave the press to, and `spot` is where its middle is on the bench.
-pub fn press(touched: Target, spot: Vec, event: PointerEvent) {
+pub fn press(target: Target, event: PointerEvent) {
   if not can_press(event) { return }
-  target = if @selected is some(index) {
-    gesture.aim(
-      touched,
-      spot,
-      event.touch,
-      index,
-      studio.game.pieces[index].tile,
-      screen.mark_scale,
-    )
-  } else {
-    touched
-  }
-
   match target {
     :tile(index) => press_tile(index, event)
     :pin(edge) => press_pin(edge, event)

@@ -1,6 +1,5 @@
 // What's drawn round the selected tile: a pin for each edge, or else the edge that's held and the
 // rails that the other corners slide on.
-import ./board
 import ./drawing
 import ./gesture { pin_reach }
 import ./grid { Edge }
@@ -9,7 +8,9 @@ import ./helper
 import ./studio
 import ./tile { Push, Tile, max_span }
 
-pub view Handles(index: Int) {
+pub data PinPress { edge: Int, event: PointerEvent }
+
+pub view Handles(index: Int, on.press_pin: PinPress) {
   tile = studio.game.pieces[index].tile
 
   if hand.held is some(edge) {
@@ -20,12 +21,17 @@ pub view Handles(index: Int) {
   // The key lets the pins fade in afresh, once the tile has glided to where they are.
   <g class="pins" class.hidden={hand.is_dragging} key={drawing.polygons([tile])}>
     for number, edge in tile.edges() key number {
-      <Pin index={index} number={number} edge={edge}/>
+      <Pin
+        index={index}
+        number={number}
+        edge={edge}
+        on.pointerdown={on.press_pin(PinPress { edge: number, event })}
+      />
     }
   </g>
 }
 
-view Pin(index: Int, number: Int, edge: Edge) {
+view Pin(index: Int, number: Int, edge: Edge, ...g) {
   (from, to) = (drawing.at(edge.from), drawing.at(edge.to))
   degrees = (to.y - from.y).atan2(to.x - from.x).to_degrees()
 
@@ -40,7 +46,7 @@ view Pin(index: Int, number: Int, edge: Edge) {
       not studio.game.can_lean(index, number) or studio.game.pieces[index].tile.is_stiff_on(number)
     }
     transform="translate({drawing.pair(from.mix(to, 0.5))}) rotate({degrees})"
-    on.pointerdown={board.press(:pin(number), event)}
+    ...
   >
     <circle class="reach" cy={-pin_reach} r={pin_reach}/>
     <path class="needle" d="M0,0V-0.3"/>

@@ -11,6 +11,7 @@ import ./grid { Bounds, Point, points }
 import ./handles
 import ./strokes { Stroke }
 import ./tile { Push, Tile }
+import ./viewport { Viewport }
 
 const square = Tile.of(points([(1, 1), (4, 1), (4, 4), (1, 4)])) else panic("it isn't a tile")
 const wedge = Tile.of(points([(11, 1), (13, 4), (9, 4)])) else panic("it isn't a tile")
@@ -89,7 +90,7 @@ view Demonstration() {
   }
 
   <svg
-    viewBox={drawing.view_box(sampler, 0.4)}
+    viewBox={Viewport { bounds: sampler, margin: 0.4 }.view_box()}
     role="img"
     aria-label="A square leans into a long diamond, and a blunt triangle into a horn."
   >
