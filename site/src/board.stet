@@ -7,13 +7,13 @@ import ./game { Game }
 import ./gesture { Press, Target }
 import ./hand
 import ./handles
-import ./helper
 import ./marks { Area, HintMarks, Overlaps }
 import ./mold { Grid, Mold, Rim }
 import ./numbering { Number }
 import ./picture
 import ./replay
 import ./screen
+import ./shown_hint
 import ./studio
 import ./viewport { Viewport }
 
@@ -29,6 +29,10 @@ fn press(touched: Target, event: PointerEvent) {
   hand.press(pressed.target(index, studio.game.pieces[index].tile, screen.mark_scale), event)
 }
 
+fn follow(event: PointerEvent) {
+  hand.follow(event, @viewport.squares_per_pixel(vec2(event.width, event.height)))
+}
+
 pub view Board() {
   live puzzle = studio.game.puzzle
 
@@ -41,10 +45,7 @@ pub view Board() {
     tabindex="0"
     aria-label="The bench. N picks up a tile, E holds an edge, and the arrow keys slide or lean."
     on.pointerdown={if event.target_is_self { press(:bench, event) }}
-    on.pointermove={hand.follow(
-      event,
-      @viewport.squares_per_pixel(vec2(event.width, event.height)),
-    )}
+    on.pointermove={follow(event)}
     on.pointerup={hand.release(event)}
     on.pointercancel={hand.cancel_drag()}
   >
@@ -78,8 +79,12 @@ view Workings() {
   if not hand.is_dragging {
     <Overlaps tiles={studio.game.tiles()} fits={studio.fits}/>
   }
-  if helper.hint is some(hint) {
-    <HintMarks hint={hint} tile={studio.game.pieces[hint.index].tile} shows_how={helper.shows_how}/>
+  if shown_hint.hint is some(hint) {
+    <HintMarks
+      hint={hint}
+      tile={studio.game.pieces[hint.index].tile}
+      shows_how={shown_hint.shows_how}
+    />
   }
   if hand.selected is some(index) {
     <Area

@@ -103,7 +103,7 @@ fn pushes_made(game: Game) -> Text { game.pushes_used().with_noun("push", "pushe
 
 fn praise(game: Game) -> Remark {
   figure = game.puzzle.recipe.figure
-  made = if figure is :kept(_) { figure.title() } else { "the {figure.name_in_text()}" }
+  made = if figure.noun() is some(noun) { "the {noun}" } else { figure.title() }
   Remark {
     headline: "You made {made} in {pushes_made(game)}",
     detail: "The stripes show how each tile was leaned.",
@@ -115,9 +115,8 @@ fn overview(game: Game, fits: [Fit]) -> Remark {
     return Remark { headline: tally(fits), detail: "Fill the figure, with no gap and no overlap." }
   }
 
-  // A player's own name for a figure might not fit here, or follow "the".
   (recipe, allowance) = (game.puzzle.recipe, game.puzzle.allowance)
-  goal: Text = if recipe.figure is :kept(_) { "figure" } else { recipe.figure.name_in_text() }
+  goal = recipe.figure.noun() else "figure"
   Remark {
     headline: if recipe.score is none {
       "Lean the tiles until they fill the {goal}"

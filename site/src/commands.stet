@@ -4,8 +4,8 @@ import ./cutter
 import ./gesture
 import ./grid { Point }
 import ./hand
-import ./helper
 import ./replay
+import ./shown_hint
 import ./studio
 
 pub table Command | label: Str                | keys: shortcuts.Keys {
@@ -62,7 +62,7 @@ pub fn run(command: Command) {
     :release => if hand.held is none { hand.put_down() } else { hand.let_go() }
     :undo => studio.undo_move()
     :redo => studio.redo_move()
-    :hint => helper.ask()
+    :hint => shown_hint.ask()
     :watch => replay.start()
     :start_over => {
       hand.put_down()

@@ -124,23 +124,23 @@ pub fn Cut.has_tile_to_lean(self) -> Bool {
 }
 
 // A tile as it's saved, before the board has checked it.
-pub data Outline is Json { clay: Clay, corners: List<Point> }
+pub data SavedPart is Json { clay: Clay, corners: List<Point> }
 
-pub fn outlines(parts: [Part]) -> List<Outline> {
-  parts.map(part => Outline { clay: part.clay, corners: part.tile.corners })
+pub fn saved_parts(parts: [Part]) -> List<SavedPart> {
+  parts.map(part => SavedPart { clay: part.clay, corners: part.tile.corners })
 }
 
 // This is none if the board would refuse any of them.
-pub fn Cut.of(drawn: [Outline]) -> Cut? {
+pub fn Cut.of(saved: [SavedPart]) -> Cut? {
   var cut = Cut()
-  for outline in drawn {
-    cut.add(outline.clay, outline.corners) catch _ { return none }
+  for part in saved {
+    cut.add(part.clay, part.corners) catch _ { return none }
   }
 
   cut
 }
 
 pub Cut is StandIn {
-  fn stand_in(self) -> List<Outline> { outlines(@parts) }
-  fn from_stand_in(take value: List<Outline>) -> Cut? { Cut.of(value) }
+  fn stand_in(self) -> List<SavedPart> { saved_parts(@parts) }
+  fn from_stand_in(take value: List<SavedPart>) -> Cut? { Cut.of(value) }
 }

@@ -48,7 +48,7 @@ test "a tile is the same from any first corner, and either way round" (luck: u32
 
 test "the board takes every tile of the nine" {
   parts = each(figures.nine).parts()
-  expect Cut.of(outlines(parts))?.parts.size == parts.size
+  expect Cut.of(saved_parts(parts))?.parts.size == parts.size
 }
 
 test "a cut that's saved comes back, unless it has been altered so that two tiles overlap" {

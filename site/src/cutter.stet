@@ -2,7 +2,7 @@
 import storage
 import extra/undo
 import ./collection
-import ./cut { Cut, outlines }
+import ./cut { Cut, saved_parts }
 import ./design { Design }
 import ./figures { Clay, Figure, frame }
 import ./grid { Point }
@@ -52,7 +52,7 @@ pub fn has_unfinished_cut() -> Bool {
 }
 
 pub fn open_with_copy(figure: Figure) {
-  copied = Cut.of(outlines(figure.parts())) else panic("the board refused a figure's own tile")
+  copied = Cut.of(saved_parts(figure.parts())) else panic("the board refused a figure's own tile")
   advance_to(Sketch { cut: copied, clay: @sketch.clay })
   open()
 }

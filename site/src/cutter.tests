@@ -1,6 +1,6 @@
 import json
 import test_tabs { BrowserTab, css, open_tab }
-import ./cut { outlines }
+import ./cut { saved_parts }
 import ./grid { points }
 import ./puzzle { Recipe }
 import ./testing/cutting { board_with_house }
@@ -37,7 +37,7 @@ test "keeping a figure again opens the one that's there, with its work" {
   tab = open_house()
   press_all(tab, "n e left up")
   choose(tab, "Apprentice", "fox")
-  lay_out(tab, Cut.of(outlines(house.parts).reversed()) else panic("it was refused"))
+  lay_out(tab, Cut.of(saved_parts(house.parts).reversed()) else panic("it was refused"))
   keep_as(tab, "House")
   expect pushes(tab) == "5 of 6 pushes left" and titles(tab)[9..] == ["House", "Bars"]
   lay_out(tab, house)
@@ -112,7 +112,7 @@ test "two tabs each keep a figure, and one deletes what the other is playing" {
   keep_as(second, "House")
   for tab in [first, second] { expect titles(tab)[9..] == ["Ram", "House"] }
 
-  ram = named("Ram", Cut.of(outlines(Figure.ram.parts())) else panic("it was refused"))
+  ram = named("Ram", Cut.of(saved_parts(Figure.ram.parts())) else panic("it was refused"))
   solve_by_keys(first, Recipe { figure: :kept(ram), level: :apprentice, seed: 2 })
   expect headline(first) == "You made Ram in 10 pushes"
     and first.attribute(css(".paint"), "d") == ""
@@ -175,4 +175,14 @@ test "after Cut a copy, the keys work on the board" {
     press_all(tab, "up enter down down space")
     expect headline(tab) == "2 corners so far" and tab.count(css("dialog")) == 0
   }
+}
+
+test "an unfinished cut that an earlier version saved still opens" {
+  tab = open_tab("/")
+  old_sketch = `{"cut":[{"clay":"brown","corners":[{"x":3,"y":6},{"x":7,"y":2},{"x":11,"y":6}]}],`
+    + `"corners":[{"x":0,"y":0}],"clay":"red","name":"House"}`
+  tab.store(:local, "lean-the-clay-sketch", old_sketch)
+  open_board(tab)
+  expect parts_shown(tab) == ["brown M3,6 7,2 11,6Z"] and tab.count(css(".corner")) == 1
+  expect tab.value("Name") == "House"
 }

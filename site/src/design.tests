@@ -1,5 +1,5 @@
 import random
-import ./cut { Outline, outlines }
+import ./cut { SavedPart, saved_parts }
 import ./grid { points }
 import ./testing/generators { random_design }
 import ./testing/samples {
@@ -31,7 +31,8 @@ test "a figure is the same in whatever order it was cut, but not with another na
 ) {
   var rng = random.new(luck)
   design = random_design(edit rng)
-  var drawn = outlines(design.parts).map(it => Outline { ..it, corners: it.corners.reversed() })
+  var drawn =
+    saved_parts(design.parts).map(it => SavedPart { ..it, corners: it.corners.reversed() })
   rng.shuffle(edit drawn)
   again = Cut.of(drawn) else panic("the board refused a tile")
   expect named(" Random ", again) == design and named("random", again).code() != design.code()
@@ -43,7 +44,7 @@ test "a code is what it has always been" { expect named("House", house).code() =
 
 test "a figure comes back from its code" (luck: u32, name: Text) {
   var rng = random.new(luck)
-  cut = Cut.of(outlines(random_design(edit rng).parts)) else panic("the board refused a tile")
+  cut = Cut.of(saved_parts(random_design(edit rng).parts)) else panic("the board refused a tile")
   design = Design.of(name, cut) catch _ { named(awkward_name, cut) }
   expect Design.from_code(design.code()) == design
 }

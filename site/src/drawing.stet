@@ -31,8 +31,6 @@ pub fn arrow(from: Vec, to: Vec) -> Text {
 
 pub fn polygons(tiles: [Tile]) -> Text { tiles.map(tile => polygon(corners_of(tile))).join("") }
 
-pub fn lines(edges: [Edge]) -> Text { edges.map(edge => line(at(edge.from), at(edge.to))).join("") }
-
 // A line of no length is a dot, if it's stroked with round caps.
 pub fn dot(spot: Vec) -> Text { "M{pair(spot)}h0" }
 

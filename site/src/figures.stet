@@ -60,8 +60,10 @@ pub fn Figure.id(self) -> Text {
   if self is :kept(design) { design.code() } else { json.encode(self).replace(`"`, "") }
 }
 
-pub fn Figure.name_in_text(self) -> Text {
-  if self is :kept(_) { @title() } else { @title().lower_ascii() }
+// What one of the nine is called after "the". A player's own name for a figure might not follow
+// that, so a kept figure has none.
+pub fn Figure.noun(self) -> Text? {
+  if self is :kept(_) { none } else { @title().lower_ascii() }
 }
 
 pub fn Figure.tiles(self) -> List<Tile> { @parts().map(part => part.tile) }
@@ -75,78 +77,78 @@ pub fn Figure.next(self, gallery: [Figure]) -> Figure {
 pub fn Figure.parts(self) -> List<Part> {
   match self {
     :ram => with_mirror_image([
-      cut(:cream, [(2, 0), (5, 0), (7, 2), (4, 2)]),
-      cut(:ochre, [(2, 0), (4, 2), (2, 4), (0, 2)]),
-      cut(:cream, [(0, 2), (2, 4), (2, 9), (0, 7)]),
-      cut(:ochre, [(2, 7), (4, 5), (2, 9)]),
-      cut(:red, [(4, 2), (7, 2), (7, 11), (6, 11)]),
+      part_at(:cream, [(2, 0), (5, 0), (7, 2), (4, 2)]),
+      part_at(:ochre, [(2, 0), (4, 2), (2, 4), (0, 2)]),
+      part_at(:cream, [(0, 2), (2, 4), (2, 9), (0, 7)]),
+      part_at(:ochre, [(2, 7), (4, 5), (2, 9)]),
+      part_at(:red, [(4, 2), (7, 2), (7, 11), (6, 11)]),
     ])
     :boat => [
-      cut(:blue, [(7, 0), (10, 0), (7, 2)]),
-      cut(:cream, [(7, 2), (7, 9), (3, 7)]),
-      cut(:ochre, [(7, 3), (12, 9), (7, 8)]),
-      cut(:red, [(1, 9), (7, 9), (9, 12), (3, 12)]),
-      cut(:brown, [(7, 9), (13, 9), (9, 12)]),
+      part_at(:blue, [(7, 0), (10, 0), (7, 2)]),
+      part_at(:cream, [(7, 2), (7, 9), (3, 7)]),
+      part_at(:ochre, [(7, 3), (12, 9), (7, 8)]),
+      part_at(:red, [(1, 9), (7, 9), (9, 12), (3, 12)]),
+      part_at(:brown, [(7, 9), (13, 9), (9, 12)]),
     ]
     :tulip => [
-      cut(:red, [(4, 1), (7, 4), (7, 8), (4, 5)]),
-      cut(:red, [(10, 1), (10, 5), (7, 8), (7, 4)]),
-      cut(:ochre, [(7, 0), (9, 2), (7, 4), (5, 2)]),
-      cut(:green, [(7, 12), (1, 7), (7, 9)]),
-      cut(:green, [(7, 12), (7, 8), (13, 6)]),
+      part_at(:red, [(4, 1), (7, 4), (7, 8), (4, 5)]),
+      part_at(:red, [(10, 1), (10, 5), (7, 8), (7, 4)]),
+      part_at(:ochre, [(7, 0), (9, 2), (7, 4), (5, 2)]),
+      part_at(:green, [(7, 12), (1, 7), (7, 9)]),
+      part_at(:green, [(7, 12), (7, 8), (13, 6)]),
     ]
     :fish => [
-      cut(:blue, [(0, 6), (4, 3), (9, 3), (5, 6)]),
-      cut(:cream, [(0, 6), (5, 6), (9, 9), (4, 9)]),
-      cut(:ochre, [(5, 6), (9, 3), (11, 6)]),
-      cut(:ochre, [(5, 6), (11, 6), (9, 9)]),
-      cut(:red, [(11, 6), (14, 2), (13, 6)]),
-      cut(:red, [(11, 6), (13, 6), (14, 10)]),
-      cut(:red, [(5, 3), (10, 0), (8, 3)]),
-      cut(:red, [(5, 9), (7, 9), (9, 11)]),
+      part_at(:blue, [(0, 6), (4, 3), (9, 3), (5, 6)]),
+      part_at(:cream, [(0, 6), (5, 6), (9, 9), (4, 9)]),
+      part_at(:ochre, [(5, 6), (9, 3), (11, 6)]),
+      part_at(:ochre, [(5, 6), (11, 6), (9, 9)]),
+      part_at(:red, [(11, 6), (14, 2), (13, 6)]),
+      part_at(:red, [(11, 6), (13, 6), (14, 10)]),
+      part_at(:red, [(5, 3), (10, 0), (8, 3)]),
+      part_at(:red, [(5, 9), (7, 9), (9, 11)]),
     ]
     :swallow => [
-      cut(:blue, [(0, 0), (7, 3), (3, 3)]),
-      cut(:blue, [(3, 3), (7, 3), (10, 6), (6, 6)]),
-      cut(:ochre, [(7, 3), (10, 0), (10, 6)]),
-      cut(:cream, [(6, 6), (12, 6), (9, 9), (3, 9)]),
-      cut(:red, [(12, 4), (14, 4), (12, 6), (10, 6)]),
-      cut(:blue, [(5, 7), (3, 9), (0, 8)]),
-      cut(:blue, [(3, 9), (6, 9), (0, 12)]),
+      part_at(:blue, [(0, 0), (7, 3), (3, 3)]),
+      part_at(:blue, [(3, 3), (7, 3), (10, 6), (6, 6)]),
+      part_at(:ochre, [(7, 3), (10, 0), (10, 6)]),
+      part_at(:cream, [(6, 6), (12, 6), (9, 9), (3, 9)]),
+      part_at(:red, [(12, 4), (14, 4), (12, 6), (10, 6)]),
+      part_at(:blue, [(5, 7), (3, 9), (0, 8)]),
+      part_at(:blue, [(3, 9), (6, 9), (0, 12)]),
     ]
     :swan => [
-      cut(:red, [(0, 3), (3, 1), (2, 3)]),
-      cut(:cream, [(3, 1), (5, 1), (6, 3), (2, 3)]),
-      cut(:cream, [(4, 3), (6, 3), (3, 8), (1, 8)]),
-      cut(:cream, [(1, 8), (7, 8), (9, 11), (3, 11)]),
-      cut(:blue, [(4, 8), (11, 3), (9, 8)]),
-      cut(:ochre, [(7, 8), (12, 8), (9, 11)]),
-      cut(:ochre, [(9, 8), (14, 4), (12, 8)]),
+      part_at(:red, [(0, 3), (3, 1), (2, 3)]),
+      part_at(:cream, [(3, 1), (5, 1), (6, 3), (2, 3)]),
+      part_at(:cream, [(4, 3), (6, 3), (3, 8), (1, 8)]),
+      part_at(:cream, [(1, 8), (7, 8), (9, 11), (3, 11)]),
+      part_at(:blue, [(4, 8), (11, 3), (9, 8)]),
+      part_at(:ochre, [(7, 8), (12, 8), (9, 11)]),
+      part_at(:ochre, [(9, 8), (14, 4), (12, 8)]),
     ]
     :rooster => [
-      cut(:red, [(2, 2), (5, 0), (4, 2)]),
-      cut(:ochre, [(0, 4), (2, 2), (2, 4)]),
-      cut(:cream, [(2, 2), (4, 2), (6, 6), (2, 6)]),
-      cut(:red, [(2, 6), (8, 6), (11, 9), (5, 9)]),
-      cut(:green, [(6, 6), (11, 0), (8, 6)]),
-      cut(:blue, [(8, 6), (14, 2), (10, 8)]),
-      cut(:ochre, [(6, 9), (9, 9), (6, 12)]),
+      part_at(:red, [(2, 2), (5, 0), (4, 2)]),
+      part_at(:ochre, [(0, 4), (2, 2), (2, 4)]),
+      part_at(:cream, [(2, 2), (4, 2), (6, 6), (2, 6)]),
+      part_at(:red, [(2, 6), (8, 6), (11, 9), (5, 9)]),
+      part_at(:green, [(6, 6), (11, 0), (8, 6)]),
+      part_at(:blue, [(8, 6), (14, 2), (10, 8)]),
+      part_at(:ochre, [(6, 9), (9, 9), (6, 12)]),
     ]
     :fox => with_mirror_image([
-      cut(:brown, [(2, 0), (6, 4), (3, 4)]),
-      cut(:red, [(3, 4), (7, 4), (4, 7), (0, 7)]),
-      cut(:cream, [(0, 7), (4, 7), (7, 12)]),
-      cut(:ochre, [(7, 4), (7, 12), (4, 7)]),
+      part_at(:brown, [(2, 0), (6, 4), (3, 4)]),
+      part_at(:red, [(3, 4), (7, 4), (4, 7), (0, 7)]),
+      part_at(:cream, [(0, 7), (4, 7), (7, 12)]),
+      part_at(:ochre, [(7, 4), (7, 12), (4, 7)]),
     ])
     :cat => [
-      cut(:brown, [(1, 0), (4, 2), (2, 2)]),
-      cut(:brown, [(7, 0), (6, 2), (4, 2)]),
-      cut(:ochre, [(2, 2), (6, 2), (7, 4), (1, 4)]),
-      cut(:cream, [(1, 4), (7, 4), (4, 6)]),
-      cut(:ochre, [(4, 6), (7, 4), (7, 10), (4, 12)]),
-      cut(:red, [(7, 4), (10, 8), (10, 12), (7, 8)]),
-      cut(:brown, [(7, 8), (10, 12), (7, 12)]),
-      cut(:brown, [(10, 12), (10, 10), (14, 4)]),
+      part_at(:brown, [(1, 0), (4, 2), (2, 2)]),
+      part_at(:brown, [(7, 0), (6, 2), (4, 2)]),
+      part_at(:ochre, [(2, 2), (6, 2), (7, 4), (1, 4)]),
+      part_at(:cream, [(1, 4), (7, 4), (4, 6)]),
+      part_at(:ochre, [(4, 6), (7, 4), (7, 10), (4, 12)]),
+      part_at(:red, [(7, 4), (10, 8), (10, 12), (7, 8)]),
+      part_at(:brown, [(7, 8), (10, 12), (7, 12)]),
+      part_at(:brown, [(10, 12), (10, 10), (14, 4)]),
     ]
     :kept(design) => design.parts
   }
@@ -166,7 +168,7 @@ pub table markings(figure: Figure) -> Str {
   :kept(_) => ""
 }
 
-fn cut(clay: Clay, corners: [(Int, Int)]) -> Part { part_of(clay, points(corners)) }
+fn part_at(clay: Clay, corners: [(Int, Int)]) -> Part { part_of(clay, points(corners)) }
 
 fn part_of(clay: Clay, take corners: List<Point>) -> Part {
   Part { clay, tile: Tile.of(corners) else panic("a part of a figure isn't a tile") }

@@ -1,4 +1,4 @@
-// Reads a press, a drag or a key. `reach` is how far the pointer has gone, in grid squares.
+// Reads a press, a drag or a key. `travel` is how far the pointer has gone, in grid squares.
 import ./bench { Bench }
 import ./drawing { Vec }
 import ./grid { Point }
@@ -8,7 +8,7 @@ import ./viewport { Viewport }
 pub type Target = tile(Int) | pin(edge: Int) | bench
 
 // The radius of the circle in which a pin can be pressed, which touches the middle of its edge.
-pub const pin_reach = 0.56
+pub const pin_radius = 0.56
 
 // A sliver is too thin for a finger to land in, so this much beside it isn't left to the pins. It
 // stops short of their heads.
@@ -28,7 +28,7 @@ pub fn Press.target(self, index: Int, tile: Tile, mark_scale: F64) -> Target {
 
 // The edge of the nearest pin whose circle the spot is in.
 fn pin_at(spot: Vec, tile: Tile, mark_scale: F64) -> Int? {
-  radius = pin_reach * mark_scale
+  radius = pin_radius * mark_scale
   distances = tile.edges().map(edge => {
     (from, to) = (drawing.at(edge.from), drawing.at(edge.to))
     (spot - from.mix(to, 0.5) - drawing.outward(from, to) * radius).length()
@@ -51,18 +51,18 @@ fn distance_outside(spot: Vec, tile: Tile) -> F64 {
 }
 
 // The tile follows the pointer from one grid point to the next, and stops at the edge of the bench.
-pub fn slide(tile: Tile, bench: Bench, reach: Vec) -> Move {
-  wanted = Point { x: nearest(reach.x), y: nearest(reach.y) }
+pub fn slide(tile: Tile, bench: Bench, travel: Vec) -> Move {
+  wanted = Point { x: nearest(travel.x), y: nearest(travel.y) }
   :slide(wanted.plus(bench.way_back_on(tile.slid(wanted))))
 }
 
 // The corner that's furthest from the held edge keeps pace with the pointer, as far as the clay
 // will stretch. Only the part of the drag that's along that edge counts.
-pub fn lean(tile: Tile, edge: Int, reach: Vec) -> Move {
+pub fn lean(tile: Tile, edge: Int, travel: Vec) -> Move {
   held = tile.edge(edge)
   top_layer = tile.layers(held).max() else panic("the tile has no corners")
   notch = drawing.at(held.stride().times(top_layer))
-  var notches = nearest(reach.dot(notch) / notch.length_squared())
+  var notches = nearest(travel.dot(notch) / notch.length_squared())
   while tile.leaned(Push { edge, notches }) is none { notches -= notches.sign() }
   :lean(Push { edge, notches })
 }

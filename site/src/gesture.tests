@@ -20,7 +20,7 @@ test "a finger just beside a sliver takes it, though a mouse there takes the pin
   expect taken_by(Press { touched: :pin(0), spot: vec2(4.0, -0.1), is_finger: false }) == :pin(0)
 }
 
-test "a pin is taken from outside the tile, and beyond its reach the browser's choice stands" {
+test "a pin is taken from outside the tile, and beyond its circle the browser's choice stands" {
   touched = each(Target.tile(5), :tile(2), :pin(1), :bench)
   expect taken_by(Press { touched, spot: vec2(4.0, -0.75), is_finger: true }) == :pin(0)
   expect taken_by(Press { touched, spot: vec2(6.0, -0.75), is_finger: true }) == touched

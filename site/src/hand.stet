@@ -113,11 +113,11 @@ pub fn follow(event: PointerEvent, squares_per_pixel: F64) {
   current = @drag else return
   way = position(event) - current.start
   if event.id != current.pointer or (current.move is none and way.length() < tap_radius) { return }
-  (tile, reach) = (studio.game.pieces[index].tile, way * squares_per_pixel)
+  (tile, travel) = (studio.game.pieces[index].tile, way * squares_per_pixel)
   move = if @held is some(edge) {
-    gesture.lean(tile, edge, reach)
+    gesture.lean(tile, edge, travel)
   } else {
-    gesture.slide(tile, studio.game.puzzle.bench, reach)
+    gesture.slide(tile, studio.game.puzzle.bench, travel)
   }
 
   @drag = Drag { ..current, move }

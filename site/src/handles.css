@@ -6,7 +6,7 @@ path { fill: none; stroke-linecap: round }
 
 .pin { cursor: pointer }
 .pin > * { scale: var(--mark-scale) }
-.reach { fill: transparent }
+.touch-area { fill: transparent }
 .needle { stroke: var(--chalk); stroke-width: 0.07 }
 .head { fill: var(--chalk); stroke: #1b1410; stroke-width: 0.05; transition: r 0.12s, fill 0.12s }
 .dimple { fill: #1b1410; opacity: 0.7; pointer-events: none }

@@ -1,10 +1,10 @@
 // What's drawn round the selected tile: a pin for each edge, or else the edge that's held and the
 // rails that the other corners slide on.
 import ./drawing
-import ./gesture { pin_reach }
+import ./gesture { pin_radius }
 import ./grid { Edge }
 import ./hand
-import ./helper
+import ./shown_hint
 import ./studio
 import ./tile { Push, Tile, max_span }
 
@@ -40,7 +40,7 @@ view Pin(index: Int, number: Int, edge: Edge, ...g) {
     class="pin"
     class.held={hand.held == number}
     class.hinted={
-      helper.shows_how and helper.hint?.advice is some(:lean(push)) and push.edge == number
+      shown_hint.shows_how and shown_hint.hint?.advice is some(:lean(push)) and push.edge == number
     }
     class.spent={
       not studio.game.can_lean(index, number) or studio.game.pieces[index].tile.is_stiff_on(number)
@@ -48,7 +48,7 @@ view Pin(index: Int, number: Int, edge: Edge, ...g) {
     transform="translate({drawing.pair(from.mix(to, 0.5))}) rotate({degrees})"
     ...
   >
-    <circle class="reach" cy={-pin_reach} r={pin_reach}/>
+    <circle class="touch-area" cy={-pin_radius} r={pin_radius}/>
     <path class="needle" d="M0,0V-0.3"/>
     <circle class="head" cy="-0.5" r="0.27"/>
     <circle class="dimple" cy="-0.5" r="0.09"/>

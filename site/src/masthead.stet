@@ -5,7 +5,7 @@ import widgets/menus
 import ./commands { Command }
 import ./cutter
 import ./gallery
-import ./help
+import ./how_to_play
 import ./links
 import ./naming { Name }
 import ./replay
@@ -47,7 +47,7 @@ pub view Masthead() {
       <Item command={:watch}><Icon name={icons.play}/></Item>
     </menus.Menu>
   </header>
-  if @is_helping { <help.Help on.close={@is_helping = false}/> }
+  if @is_helping { <how_to_play.HowToPlay on.close={@is_helping = false}/> }
   if @is_choosing { <gallery.Gallery on.close={@is_choosing = false}/> }
 }
 

@@ -21,7 +21,7 @@ pub view Mold(figure: Figure, shows_seams: Bool, numbers: [Number] = []) {
         d={drawing.polygons(@tiles)}
       />
       for i, number in numbers key i {
-        (corner, size) = (number.middle - number.gap(), number.gap() * 2.0)
+        (corner, size) = (number.middle - number.half_gap(), number.half_gap() * 2.0)
         <rect x={corner.x} y={corner.y} width={size.x} height={size.y} rx="0.1"/>
       }
     </g>

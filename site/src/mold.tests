@@ -19,7 +19,7 @@ const clearance = 0.2
 
 fn touches(label: Patch, spot: Vec) -> Bool {
   gap = spot - label.middle
-  vec2(max(gap.x.abs() - label.reach.x, 0.0), max(gap.y.abs() - label.reach.y, 0.0)).length()
+  vec2(max(gap.x.abs() - label.half_box.x, 0.0), max(gap.y.abs() - label.half_box.y, 0.0)).length()
     < clearance
 }
 
@@ -118,8 +118,8 @@ fn points_on_lines(tab: BrowserTab) -> List<Vec> {
   })
 }
 
-fn comes_within(label: Patch, spot: Vec, reach: Vec) -> Bool {
-  room = label.reach + reach - (spot - label.middle).abs()
+fn comes_within(label: Patch, spot: Vec, margin: Vec) -> Bool {
+  room = label.half_box + margin - (spot - label.middle).abs()
   room.x > 0.0 and room.y > 0.0
 }
 
@@ -130,7 +130,7 @@ fn expect_legible(tab: BrowserTab, parts: [Tile]) -> List<Int> {
   for index, label in numbers {
     owner = parts.find_where(part => is_in(part, label.middle)) else panic("it's in no part")
     expect texts[index] == coach.area(parts[owner]) and not owners.has(owner)
-    expect not numbers[..index].any(other => comes_within(label, other.middle, other.reach))
+    expect not numbers[..index].any(other => comes_within(label, other.middle, other.half_box))
     expect not lines.any(spot => comes_within(label, spot, vec2(0.03, 0.03)))
     owners.push(owner)
   }
@@ -161,13 +161,13 @@ test "any kept figure's numbers are all there, and can be read" {
   width = each(390, 1280)
   var rng = random.new(u32(width))
   tab = open_studio(width, 800)
-  usual = labels(tab)[0].reach.y
+  usual = labels(tab)[0].half_box.y
   for count in [3, 6, 12, 12] {
     for design in [fiddly_design(edit rng, count), random_design(edit rng)] {
       tab.visit("/#figure={design.code()}")
       (parts, numbers) = (Figure.kept(design).tiles(), labels(tab))
       owners = expect_legible(tab, parts)
-      expect numbers.all(label => usual * 2.0 / 3.0 <= label.reach.y <= usual * 1.001)
+      expect numbers.all(label => usual * 2.0 / 3.0 <= label.half_box.y <= usual * 1.001)
       expect owners.size == parts.size
     }
   }
@@ -176,14 +176,14 @@ test "any kept figure's numbers are all there, and can be read" {
 test "the nine's numbers can all be read, and are at their usual size" {
   set_time_limit(120s)
   tab = open_studio(each(390, 1280), 800)
-  usual = labels(tab)[0].reach.y
+  usual = labels(tab)[0].half_box.y
   for figure in figures.nine {
     choose(tab, "Apprentice", figure.id())
     parts = figure.tiles()
     expect expect_legible(tab, parts) == List.filled_by(parts.size, index => index)
     for index, label in labels(tab) {
       place = numbering.clear_spot(figure, index) else drawing.middle_of(parts[index])
-      expect (label.middle - place).length() < 0.03 and (label.reach.y - usual).abs() < 0.001
+      expect (label.middle - place).length() < 0.03 and (label.half_box.y - usual).abs() < 0.001
     }
   }
 }

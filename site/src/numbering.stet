@@ -34,13 +34,14 @@ pub fn width_of(text: Str) -> F64 {
 }
 
 // The way from its middle to a corner of the box that it's written in.
-fn Number.reach(self) -> Vec { vec2(width_of(@text), 1.15) * (@em / 2.0) }
+fn Number.half_box(self) -> Vec { vec2(width_of(@text), 1.15) * (@em / 2.0) }
 
-pub fn Number.gap(self) -> Vec { @reach() + line_margin }
+// The same for the gap that the lines leave round that box.
+pub fn Number.half_gap(self) -> Vec { @half_box() + line_margin }
 
 // The area that two numbers' boxes share.
 fn Number.overlap(self, other: Number) -> F64 {
-  shared = @reach() + other.reach() + 2.0 * number_margin - (@middle - other.middle).abs()
+  shared = @half_box() + other.half_box() + 2.0 * number_margin - (@middle - other.middle).abs()
   max(shared.x, 0.0) * max(shared.y, 0.0)
 }
 
@@ -88,7 +89,7 @@ fn overhang(number: Number, edges: [Edge]) -> F64 {
   edges.sum(edge => {
     (from, to) = (drawing.at(edge.from), drawing.at(edge.to))
     out = drawing.outward(from, to)
-    max((number.middle - from).dot(out) + number.gap().dot(out.abs()), 0.0)
+    max((number.middle - from).dot(out) + number.half_gap().dot(out.abs()), 0.0)
   })
 }
 
@@ -160,14 +161,14 @@ fn Number.crossing(self, from: Vec, to: Vec) -> (F64, F64)? {
   var enters = 0.0, leaves = 1.0
   for axis in 0..2 {
     (start, way) = ((from - @middle).component(axis), (to - from).component(axis))
-    reach = @gap().component(axis)
+    half = @half_gap().component(axis)
     if way == 0.0 {
-      if start.abs() < reach { continue }
+      if start.abs() < half { continue }
       return none
     }
 
-    enters = max(enters, -start / way - reach / way.abs())
-    leaves = min(leaves, -start / way + reach / way.abs())
+    enters = max(enters, -start / way - half / way.abs())
+    leaves = min(leaves, -start / way + half / way.abs())
   }
 
   if enters < leaves { (enters, leaves) } else { none }

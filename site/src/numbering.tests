@@ -19,7 +19,7 @@ fn packed_figure(edit rng: Rng) -> Figure {
 
 fn are_apart(numbers: [Number]) -> Bool {
   numbers.size.all_below(i => numbers[..i].all(other => {
-    room = numbers[i].reach() + other.reach() - (numbers[i].middle - other.middle).abs()
+    room = numbers[i].half_box() + other.half_box() - (numbers[i].middle - other.middle).abs()
     room.x < 0.0 or room.y < 0.0
   }))
 }

@@ -7,7 +7,7 @@ import ./game { Game }
 pub view Picture(game: Game) {
   live figure = game.puzzle.recipe.figure
 
-  <g class="picture" role="img" aria-label="The finished {@figure.name_in_text()}">
+  <g class="picture" role="img" aria-label="The finished {@figure.noun() else @figure.title()}">
     <g class="sky">
       <circle cx="7" cy="6" r="8.3" fill={figures.sky(@figure)}/>
       <circle class="ring" cx="7" cy="6" r="7.85"/>

@@ -49,7 +49,7 @@ test "a lean that's taller than the wide bench is made sideways, on both benches
 
 // Whatever the other parts are, a seed can only choose among these.
 fn expect_every_scramble_has_room(home: Tile) {
-  // The ticket's rule is written out here, with no thought of room.
+  // One push may give any shape within 9 by 6. That's written out here, with no thought of room.
   fitting = shapes.exactly_away(home, 1).filter(route => {
     (width, height) = (route.tile.bounds().width(), route.tile.bounds().height())
     (width <= 9 and height <= 6) or (width <= 6 and height <= 9)

@@ -8,7 +8,7 @@ with test_tabs
 fn mark_sizes(width: Int, height: Int) -> (F64, F64) {
   tab = open_studio(width, height)
   tab.press("n")
-  (2.0 * patches(tab, ".pin .head")[0].reach.x, 2.0 * patches(tab, ".part-area")[0].reach.y)
+  (2.0 * patches(tab, ".pin .head")[0].half_box.x, 2.0 * patches(tab, ".part-area")[0].half_box.y)
 }
 
 test "in a window up to 900 wide or 560 tall, pins and numbers are half as large again" {

@@ -6,7 +6,7 @@ import ./grid { Bounds, Edge, Point, exact_sweep, sweep }
 
 part proofs/tile
 
-// Clay stretches only so far. No tile is wider or taller than this, so each one fits on the table.
+// Clay stretches only so far. No tile is wider or taller than this, so each one fits on the bench.
 pub const max_span = 12
 
 // A push holds one edge still, and slides the rest of the tile along it by a number of notches. A

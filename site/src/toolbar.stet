@@ -4,16 +4,16 @@ import ./coach
 import ./commands { Command }
 import ./game { Game }
 import ./hand
-import ./helper
 import ./naming
 import ./replay
+import ./shown_hint
 import ./studio
 
 live remark = current_remark()
 
 fn current_remark() -> coach.Remark {
   if replay.scene is some(scene) { return coach.on_replay(scene.game) }
-  if helper.hint is some(hint) { return coach.on_hint(hint, helper.shows_how, hand.held) }
+  if shown_hint.hint is some(hint) { return coach.on_hint(hint, shown_hint.shows_how, hand.held) }
 
   coach.remark(studio.game, studio.fits, hand.selected, hand.held)
 }

@@ -63,8 +63,8 @@ pub fn is_on_bench(path: Str, window_width: Int) -> Bool {
   })
 }
 
-// A box on the screen, in grid squares. `reach` is the way from its middle to a corner.
-pub data Patch { middle: Vec, reach: Vec }
+// A box on the screen, in grid squares. `half_box` is the way from its middle to a corner.
+pub data Patch { middle: Vec, half_box: Vec }
 
 pub fn patches(tab: BrowserTab, selector: Str) -> List<Patch> {
   board = tab.bounding_box(css("#board"))
@@ -76,7 +76,7 @@ pub fn patches(tab: BrowserTab, selector: Str) -> List<Patch> {
     half = vec2(box.width, box.height) / 2.0
     Patch {
       middle: frame_middle + (vec2(box.x, box.y) + half - board_middle) / scale,
-      reach: half / scale,
+      half_box: half / scale,
     }
   })
 }

@@ -1,7 +1,7 @@
 // The tiles and figures that several tests share.
 import codec
 import crc
-import ../cut { Cut, Outline }
+import ../cut { Cut, SavedPart }
 import ../design { Design }
 import ../figures { Clay }
 import ../grid { points }
@@ -16,7 +16,7 @@ pub fn tile_at(pairs: [(Int, Int)]) -> Tile {
 pub const brow = "M18,11 15,11 15,9 18,9Z"
 
 pub fn cut_of(tiles: [(Clay, List<(Int, Int)>)]) -> Cut {
-  Cut.of(tiles.map(((clay, corners)) => Outline { clay, corners: points(corners) }))
+  Cut.of(tiles.map(((clay, corners)) => SavedPart { clay, corners: points(corners) }))
     else panic("the board refused a tile")
 }
 

@@ -1,4 +1,4 @@
-// How to play.
+// The dialog that explains the game.
 import icons { Icon }
 import widgets/dialog
 import widgets/shortcuts
@@ -17,7 +17,7 @@ const square = Tile.of(points([(1, 1), (4, 1), (4, 4), (1, 4)])) else panic("it 
 const wedge = Tile.of(points([(11, 1), (13, 4), (9, 4)])) else panic("it isn't a tile")
 const sampler = Bounds { low: Point {}, high: Point { x: 17, y: 5 } }
 
-pub view Help(on.close) {
+pub view HowToPlay(on.close) {
   <dialog.Dialog class="help" aria-label="How to play" on.close={on.close()}>
     <header>
       <h2>"How to play"</h2>
