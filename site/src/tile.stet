@@ -168,7 +168,6 @@ pub proof fn every_lean_has_a_notch(tile: Tile, edge: Size, other: Tile) {
 
 // A quarter turn is the only kind that keeps the corners on the grid.
 pub type Turn = left | right
-pub Turn is Json
 
 pub fn Turn.reversed(self) -> Turn {
   if self == :left { :right } else { :left }
@@ -237,7 +236,6 @@ pub spec fn is_slid(before: Tile, offset: Point, after: Tile) -> Bool {
 }
 
 pub type Move = lean(Push) | turn(Turn) | slide(Point)
-pub Move is Json
 
 pub fn Move.reversed(self) -> Move {
   match self {
