@@ -60,9 +60,7 @@ pub spec fn is_same_cover(tiles: [Tile], figure: [Tile]) -> Bool {
 
 // A figure is given as one way to cut it into tiles, but any other way fills it too.
 pub fn fills(tiles: [Tile], figure: [Tile]) -> Bool {
-  claim if tiles == figure { result }
-  claim if result { is_same_cover(tiles, figure) }
-  claim if is_same_cover(tiles, figure) { result }
+  claim result == is_same_cover(tiles, figure)
 
   proof windings_are_depths(tiles)   // A ray from a spot leaves each tile that's over it once.
   proof windings_are_depths(figure)  // The figure's depth is counted in the same way.

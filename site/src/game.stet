@@ -107,27 +107,8 @@ pub fn Game.play(edit self, index: Int, move: Move) -> ignorable Bool {
   claim if result { is_recorded(old @pieces[index], move, @pieces[index]) }
   claim identical(@puzzle, old @puzzle)
   claim every i, piece in old @pieces { i == index or identical(@pieces[i], piece) }
-
-  // Only a lean costs anything, and no more than one push.
-  claim spent(@pieces) <= spent(old @pieces) + if move is :lean(_) { 1 } else { 0 }
-
-  // A lean on a new edge is never free, and a slide or a turn never wins a push back.
-  claim if result
-      and move is :lean(push)
-      and push.notches != 0
-      and old @pieces[index].pushes.last()?.edge != push.edge {
-    spent(@pieces) == spent(old @pieces) + 1
-  }
-
-  claim move is :lean(_) or spent(@pieces) == spent(old @pieces)
-
-  // A push is returned just when a lean takes the tile's last one right back.
-  spec is_taken_back = move is :lean(push) and cancels(push, old @pieces[index].pushes)
-  claim if result and is_taken_back {
-    spent(@pieces) == spent(old @pieces) - 1
-  } else {
-    spent(@pieces) >= spent(old @pieces)
-  }
+  claim spent(@pieces)
+    == spent(old @pieces) + if result { cost(move, old @pieces[index].pushes) } else { 0 }
 
   // A move that the tile can make is refused only if it's a lean on a new edge, and the allowance
   // is spent.
@@ -148,6 +129,16 @@ pub fn Game.play(edit self, index: Int, move: Move) -> ignorable Bool {
 
   proof record_stays_true(@puzzle.scrambles[index].tile, before, move, piece)
   true
+}
+
+// A lean on a new edge costs one push, and one that takes the tile's last push right back returns
+// it. Every other move is free.
+spec fn cost(move: Move, pushes: [Push]) -> Int {
+  match move {
+    :lean(push) if push.notches != 0 and pushes.last()?.edge != push.edge => 1
+    :lean(push) if cancels(push, pushes) => -1
+    else => 0
+  }
 }
 
 spec fn cancels(push: Push, pushes: [Push]) -> Bool {
