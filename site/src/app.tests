@@ -1,7 +1,7 @@
 import random
 import test_tabs { BrowserTab, css, open_tab }
-import ./testing/player { open_studio, point_to, tap }
-import ./testing/readings { drawn, middle_of, numbers_in, pushes }
+import ./testing/player { open_studio, point_to, press_all, tap }
+import ./testing/readings { drawn, headline, middle_of, numbers_in, pushes }
 
 with test_tabs
 
@@ -84,4 +84,14 @@ test "the page fits the window, and the bench keeps its size as the coach talks"
   tools = tab.bounding_box(css(".tools"))
   expect tools.y + tools.height <= F64(height)
     and not tools.overlaps(tab.bounding_box(css(".coach")))
+}
+
+test "README.md's example puts in the ram's first tile" {
+  tab = open_studio()
+  press_all(tab, "n e left left")
+  expect pushes(tab) == "12 of 13 pushes left"
+  press_all(tab, "escape {"left ".repeat(11)} {"up ".repeat(9)}")
+  expect drawn(tab, 0) == "M7,2 4,2 2,0 5,0Z" and headline(tab) == "That fits. 1 of 10 tiles is in"
+  press_all(tab, "n h h")
+  expect tab.count(css("#tile-1.selected")) == 1 and tab.count(css(".hint-place")) == 1
 }
