@@ -25,12 +25,14 @@ pub spec fn least_pushes(course: Course) -> Int {
   course.restart?.pushes else course.way?.pushes else 0
 }
 
+// Its way is one that the piece can take, and any restart costs no more than that.
 spec fn is_sound(piece: Piece, course: Course) -> Bool {
   if course.way is some(way) {
     is_way_for(piece, way) and least_pushes(course) <= way.pushes
   }
 }
 
+// Only such a course can be in a plan.
 spec fn gets_there(game: Game, index: Int, course: Course) -> Bool {
   is_place_for(game, index, course.place)
     and is_sound(game.pieces[index], course)
